@@ -1,0 +1,51 @@
+// A crack lies across the glacier's flow. It's widest in the middle, and closes at both ends.
+import json { Json }
+import random { Rng }
+import ./field { Point }
+
+const half_gap = 40
+
+pub type HalfLength = Int where 1 <= it <= field.width
+
+// `slant` is how many millimeters it runs south for each hundred that it runs east.
+pub data Crack { middle: Point, half_length: HalfLength, slant: Int }
+pub Crack is Json
+
+pub fn Crack.anywhere(edit rng: Rng) -> Crack {
+  Crack {
+    middle: Point {
+      x: rng.between(260, field.width - 260),
+      y: rng.between(170, field.depth - 170),
+    },
+    half_length: rng.between(140, 200),
+    slant: rng.between(-35, 35),
+  }
+}
+
+// The y of its north lip and of its south lip. They meet at its ends.
+pub fn Crack.lips_at(self, x: Int) -> (Int, Int) {
+  along = (x - @middle.x).clamp(-@half_length, @half_length)
+  spine = @middle.y + along * @slant / 100
+  reach = half_gap - half_gap * along * along / (@half_length * @half_length)
+  (spine - reach, spine + reach)
+}
+
+pub fn Crack.has(self, point: Point) -> Bool { @is_within(0, point) }
+
+pub fn Crack.is_within(self, margin: Int, point: Point) -> Bool {
+  if (point.x - @middle.x).abs() >= @half_length + margin { return false }
+  (north, south) = @lips_at(point.x)
+  north - margin < point.y < south + margin
+}
+
+pub fn Crack.crowds(self, other: Crack) -> Bool {
+  (@middle.x - other.middle.x).abs() < @half_length + other.half_length + 40
+    and (@middle.y - other.middle.y).abs() < 240
+}
+
+test "a crack narrows toward its ends" {
+  crack = Crack { middle: Point { x: 500, y: 500 }, half_length: 100, slant: 20 }
+  expect [400, 500, 550].map(x => crack.lips_at(x)) == [(480, 480), (460, 540), (480, 540)]
+  expect crack.has(Point { x: 500, y: 539 }) and not crack.has(Point { x: 500, y: 540 })
+  expect not crack.has(Point { x: 600, y: 520 }) and crack.is_within(5, Point { x: 600, y: 520 })
+}
