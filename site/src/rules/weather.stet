@@ -4,7 +4,7 @@ import random
 import vectors { Vec3, vec3 }
 import ./calendar { hours_per_day }
 import ./compass { Direction, Side, side_count }
-import ./moss { Light, Percent }
+import ./moss { Percent }
 
 const hours_per_sky = 2 * hours_per_day
 const hours_per_wind = 8 * hours_per_day
@@ -25,8 +25,6 @@ pub fn at(seed: u32, hour: Int) -> Weather {
     wind: wind_at(seed, hour),
   }
 }
-
-pub fn Weather.light(self) -> Light { Light { from: @sun, strength: @sky.brightness } }
 
 // This far north the summer sun never sets. Each day it starts in the east, stands high in the
 // south, and skims the northern mountains at midnight.

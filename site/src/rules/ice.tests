@@ -1,0 +1,76 @@
+import ./compass { Direction }
+
+const middle = Point { x: 800, y: 600 }
+const ball = Disc { center: middle, radius: 50 }
+const noon = Weather { sun: Direction { x: 0, y: 0, z: 10_000 }, sky: :clear, wind: :north }
+
+fn bare_ice() -> Ice { Ice(Stream(200, 0.0)) }
+
+fn fastest(melt: Melt) -> Side? { Side.all.max_by(side => melt[Int(side)]) }
+
+test "bare ice melts fastest on the windward side" (wind: Side) {
+  expect fastest(bare_ice().melt_around(ball, [], Weather { ..noon, wind })) == wind
+}
+
+test "a pinch of dust outdoes any wind" (side: Side, wind: Side) {
+  var ice = bare_ice()
+  ice.sprinkle(middle.toward(side, 8))
+  expect fastest(ice.melt_around(ball, [], Weather { ..noon, wind })) == side
+}
+
+test "water undercuts the side that it runs past, and wets the moss" {
+  var ice = bare_ice()
+  expect not ice.is_wet_at(middle, :clear) and ice.is_wet_at(middle, :drizzle)
+  ice.guide_water(middle.toward(:west, 7))
+  expect fastest(ice.melt_around(ball, [], noon)) == :west and ice.is_wet_at(middle, :clear)
+}
+
+test "a shade, a neighbor and the snowbank each cut a side's melt to a quarter" {
+  var ice = bare_ice()
+  north = middle.toward(:north, 11)
+  expect ice.melt_around(ball, [], noon)[0] == 96
+  expect ice.melt_around(ball, [Disc { center: north, radius: 50 }], noon)[0] == 24
+  expect ice.melt_around(Disc { center: Point { x: 800, y: 100 }, radius: 50 }, [], noon)[0] == 24
+  ice.toggle_shade(north)
+  expect ice.melt_around(ball, [], noon)[0] == 24
+  expect (ice.light_at(north, noon).strength, ice.light_at(middle, noon).strength) == (0, 100)
+}
+
+test "there are three shades, and lifting one frees it" {
+  var ice = bare_ice()
+  for x in [300, 600, 900] { ice.toggle_shade(Point { x, y: 300 }) }
+
+  expect ice.toggle_shade(middle) fails Refusal.no_shade
+  ice.toggle_shade(Point { x: 640, y: 310 })
+  ice.toggle_shade(middle)
+  expect ice.shades.map(shade => shade.x) == [300, 900, 800]
+}
+
+test "the pouch runs out, and gains three pinches a day" {
+  var ice = bare_ice()
+  for _ in 0..10 { ice.sprinkle(middle) }
+
+  expect ice.sprinkle(middle) fails Refusal.no_dust
+  for hour in 0..24 { ice.pass_hour(hour, :clear) }
+
+  expect ice.pinches == 3
+}
+
+test "dust lasts four days, or two in drizzle" {
+  (sky, hours) = each((Sky.clear, 96), (Sky.drizzle, 48))
+  var ice = bare_ice()
+  ice.sprinkle(middle)
+  for hour in 1..=hours {
+    expect ice.dust.size == 1
+    ice.pass_hour(hour, sky)
+  }
+
+  expect ice.dust.is_empty()
+}
+
+test "nothing can be put on the snow or over a crack" {
+  var ice = bare_ice()
+  ice.open_crack(Crack { middle, half_length: 100, slant: 0 })
+  expect ice.sprinkle(middle) fails Refusal.over_crack
+  expect ice.toggle_shade(Point { x: 10, y: 600 }) fails Refusal.on_snow
+}
