@@ -106,16 +106,16 @@ pub fn Ice.is_wet_at(self, point: Point, sky: Sky) -> Bool {
   sky == :drizzle or @stream.wetness(point) > 0
 }
 
-// What melts in an hour on each side of a ball. `others` are the rest of the herd, who shelter the
-// ice under them too, so that neighbors tend to fall apart.
-pub fn Ice.melt_around(self, ball: Disc, others: [Disc], weather: Weather) -> Melt {
+// What melts in an hour on each side of a ball. Its neighbors in the herd shelter the ice under
+// them too, so balls that touch tend to fall apart.
+pub fn Ice.melt_around(self, ball: Disc, herd: [Disc], weather: Weather) -> Melt {
   var melt: Melt = [0; side_count]
   for side in Side.all {
     foot = ball.center.toward(side, ball.radius / 10 + 2)
     in_the_open = melt_by_weather(side, weather) + @melt_by_dust(foot) + @stream.wetness(foot)
     is_sheltered = @shade_over(foot) is not none
       or not foot.is_on_bare_ice()
-      or others.any(other => other.has(foot))
+      or herd.any(other => other.has(foot))
     melt[Int(side)] = u16(if is_sheltered { in_the_open / 4 } else { in_the_open })
   }
 

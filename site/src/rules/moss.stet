@@ -18,7 +18,7 @@ const crumbling_green = 500
 
 pub type Green = Int where 0 <= it <= fully_green
 pub type Percent = Int where 0 <= it <= 100
-pub type Milligrams = Int where 0 <= it
+pub type Milligrams = Int where 0 <= it <= u32.max_value()
 
 pub data Patch { facing: Direction, weight: Milligrams, green: Green }
 pub Patch is Json
@@ -118,7 +118,7 @@ pub fn Coat.break_off(edit self, side: Side) -> Coat {
   piece
 }
 
-pub fn Coat.weight(self) -> Int { @patches.sum(patch => patch.weight) }
+pub fn Coat.weight(self) -> Int { @patches.sum(patch => Int(patch.weight)) }
 
 // In millimeters. Wet moss is about a quarter as dense as water.
 pub fn Coat.radius(self) -> Int { F64(@weight()).cbrt().to_int_clamped() }

@@ -1,0 +1,148 @@
+// One glacier mouse: a named ball of moss on a pedestal, and the trail of its tumbles.
+import json { Json }
+import ./compass { Side }
+import ./field { Disc, Point }
+import ./ice { Ice }
+import ./moss { Coat, Light, faces, has_grown, patch_count }
+import ./pedestal { Melt, Pedestal, load_of }
+import ./weather { Weather }
+
+pub data Tumble { hour: Int, side: Side, to: Point }
+pub Tumble is Json
+
+// A mouse is wherever its trail ends, so it can't move except by a recorded tumble.
+pub type Mouse {
+  pub readonly name: Text,
+  pub readonly born: Int,
+  pub readonly birthplace: Point,
+  pub readonly coat: Coat,
+  pub readonly pedestal: Pedestal,
+  pub readonly trail: List<Tumble> = [],
+  pub readonly is_lost: Bool = false,
+}
+
+pub Mouse is Json
+
+pub fn Mouse.new(
+  name: Str,
+  born: Int,
+  birthplace: Point,
+  coat: Coat,
+  pedestal: Pedestal = Pedestal {},
+) -> Mouse {
+  Mouse { name, born, birthplace, coat, pedestal }
+}
+
+// Where it lay after this many tumbles.
+pub fn Mouse.place_after(self, tumbles: Int) -> Point {
+  if tumbles == 0 { @birthplace } else { @trail[tumbles - 1].to }
+}
+
+pub fn Mouse.place(self) -> Point { @place_after(@trail.size) }
+pub fn Mouse.disc(self) -> Disc { Disc { center: @place(), radius: @coat.radius() } }
+
+// In millimeters, along its trail.
+pub fn Mouse.distance_traveled(self) -> F64 {
+  var distance = 0.0
+  for i, tumble in @trail { distance += @place_after(i).distance(tumble.to) }
+
+  distance
+}
+
+// All that acts on a mouse in one hour.
+pub data Conditions { hour: Int, light: Light, is_wet: Bool, melt: Melt }
+
+pub fn Mouse.conditions(self, hour: Int, weather: Weather, ice: Ice, herd: [Disc]) -> Conditions {
+  Conditions {
+    hour,
+    light: ice.light_at(@place(), weather),
+    is_wet: ice.is_wet_at(@place(), weather.sky),
+    melt: ice.melt_around(@disc(), herd, weather),
+  }
+}
+
+// The first rule: only patches that face the light get heavier or greener.
+pub spec fn grew_only_in_light(before: Mouse, after: Mouse, light: Light) -> Bool {
+  every i in 0..patch_count {
+    if has_grown(before.coat.patches[i], after.coat.patches[i]) {
+      faces(before.coat.patches[i], light)
+    }
+  }
+}
+
+spec fn support_left(mouse: Mouse, melt: Melt, side: Side) -> Int {
+  mouse.pedestal.supports[Int(side)] - melt[Int(side)]
+}
+
+// Whether a point is on the line that runs out from another toward a side.
+spec fn lies_toward(from: Point, to: Point, side: Side) -> Bool {
+  (east, south) = (to.x - from.x, to.y - from.y)
+  east * side.dy == south * side.dx and east * side.dx >= 0 and south * side.dy >= 0
+}
+
+// Returns true if it tumbled.
+pub fn Mouse.pass_hour(edit self, now: Conditions, ice: Ice, herd: [Disc]) -> Bool {
+  claim @name == old @name
+  claim grew_only_in_light(old self, self, now.light)
+
+  // The second rule. It topples exactly when a side can no longer bear it, and then it goes toward
+  // a side that has no more support than any other.
+  claim result == any side: Side {
+    support_left(old self, now.melt, side) < load_of(@coat.weight())
+  }
+
+  claim if not result { @trail == old @trail and @place() == old @place() }
+  claim if result {
+    @trail.size == old @trail.size + 1
+      and @trail.last() is some(fall)
+      and lies_toward(old @place(), @place(), fall.side)
+      and every side: Side {
+        support_left(old self, now.melt, fall.side) <= support_left(old self, now.melt, side)
+      }
+  }
+
+  // No mouse rolls off the field, and none is lost unless it has tumbled into a crack.
+  claim if old @place().is_on_bare_ice() { @place().is_on_bare_ice() }
+  claim if @is_lost and not old @is_lost { result and ice.is_cracked_at(@place()) }
+
+  @coat.bask(now.light, now.is_wet)
+  @pedestal.wear(now.melt)
+  side = @pedestal.gives_way(@coat.weight()) else return false
+  to = landing(@disc(), side, ice, herd)
+  @trail.push(Tumble { hour: now.hour, side, to })
+  @coat.tumble(side)
+  @pedestal = Pedestal {}
+  @is_lost = ice.is_cracked_at(to)
+  true
+}
+
+// A ball rolls as far as its turn takes it, unless it meets the snowbank, a neighbor or a crack.
+fn landing(ball: Disc, side: Side, ice: Ice, herd: [Disc]) -> Point {
+  claim lies_toward(ball.center, result, side)
+  claim if ball.center.is_on_bare_ice() { result.is_on_bare_ice() }
+
+  steps = (F64(ball.radius) * moss.tumble_angle / 10.0).to_int_clamped()
+  var place = ball.center
+  for _ in 0..steps {
+    next = Disc { ..ball, center: place.toward(side, 1) }
+    if not next.center.is_on_bare_ice() or herd.any(other => bumps(place, next, other)) { break }
+    place = next.center
+    if ice.is_cracked_at(place) { break }
+  }
+
+  place
+}
+
+// A ball may always roll away from one that it touches, and so from where it began.
+fn bumps(from: Point, ball: Disc, other: Disc) -> Bool {
+  ball.overlaps(other)
+    and ball.center.squared_distance(other.center) < from.squared_distance(other.center)
+}
+
+// Breaks a new mouse off one side of this one.
+pub fn Mouse.break_off(edit self, side: Side, name: Str, hour: Int, place: Point) -> Mouse {
+  claim identical(self, Mouse { ..old self, coat: @coat }) and result.name == name
+  claim @coat.weight() + result.coat.weight() == old @coat.weight()
+
+  Mouse(name, hour, place, @coat.break_off(side))
+}
