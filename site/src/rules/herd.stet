@@ -1,0 +1,139 @@
+// Every mouse that has ever lived on the glacier, and the record of their splits. A mouse's id is
+// its position in `mice`, from which nobody is ever removed.
+import json { Json }
+import ./compass { Side }
+import ./field { Disc, Point }
+import ./ice { Ice }
+import ./mouse { Mouse, grew_only_in_light }
+import ./names
+import ./weather { Weather }
+
+// A mouse of this many milligrams breaks in two when it next lands, if there's room beside it.
+pub const splitting_weight = 220_000
+
+// `weight` is what the piece weighed just after the split.
+pub data Piece { id: Size, weight: Int }
+pub Piece is Json
+
+pub data Split { hour: Int, parent: Piece, child: Piece }
+pub Split is Json
+
+pub type Herd {
+  pub readonly mice: List<Mouse> = [],
+  pub readonly founder_count: Size = 0,
+  pub readonly splits: List<Split> = [],
+}
+  // No two mice share a name, even with one that's lost.
+  // allow(slow-guard): A herd can't outgrow the list of names.
+  claim every later in 0..@mice.size {
+    every earlier in 0..later { @mice[earlier].name != @mice[later].name }
+  }
+  // Each mouse after the founders has one split on record, which names it and an older mouse.
+  claim @mice.size == @founder_count + @splits.size
+  claim every i, split in @splits {
+    split.child.id == @founder_count + i and split.parent.id < split.child.id
+  }
+
+pub Herd is Json
+
+// A founder whose name is already taken is left out.
+pub fn Herd.new(founders: [Mouse]) -> Herd {
+  var mice = List<Mouse>()
+  for founder in founders {
+    if mice.all(other => other.name != founder.name) { mice.push(founder) }
+  }
+
+  Herd { founder_count: mice.size, mice }
+}
+
+// The third rule: everyone is still there under the same name, and so is every split on record.
+pub spec fn keeps_its_records(before: Herd, after: Herd) -> Bool {
+  after.mice.size >= before.mice.size
+    and after.splits.size >= before.splits.size
+    and (every id, mouse in before.mice { after.mice[id].name == mouse.name })
+    and every i, split in before.splits { after.splits[i] == split }
+}
+
+pub fn Herd.count_on_ice(self) -> Int { @mice.count(mouse => not mouse.is_lost) }
+
+pub fn Herd.parent_of(self, id: Int) -> Size? {
+  @splits.first_where(split => split.child.id == id)?.parent.id
+}
+
+pub fn Herd.children_of(self, id: Int) -> List<Size> {
+  @splits.filter(split => split.parent.id == id).map(split => split.child.id)
+}
+
+fn Herd.discs(self) -> List<Disc> { discs_of(@mice) }
+
+fn discs_of(mice: [Mouse]) -> List<Disc> {
+  mice.filter_map(mouse => if mouse.is_lost { none } else { mouse.disc() })
+}
+
+pub fn Herd.pass_hour(edit self, hour: Int, weather: Weather, ice: Ice) {
+  claim keeps_its_records(old self, self) and @mice.size == old @mice.size
+  claim every id, before in old @mice {
+    if before.is_lost { identical(@mice[id], before) }
+  }
+
+  claim every id, before in old @mice {
+    if ice.light_at(before.place(), weather) returns light {
+      grew_only_in_light(before, @mice[id], light)
+    }
+  }
+
+  var discs = @discs()
+  for id in 0..@mice.size {
+    if @mice[id].is_lost { continue }
+    conditions = @mice[id].conditions(hour, weather, ice, discs)
+    if @mice[id].pass_hour(conditions, ice, discs) { discs = discs_of(@mice) }
+  }
+}
+
+// Splits each heavy mouse that landed in this hour.
+pub fn Herd.split_the_heavy(edit self, hour: Int, ice: Ice, seed: u32) {
+  claim keeps_its_records(old self, self)
+
+  for id in 0..@mice.size {
+    fall = @mice[id].trail.last() else continue
+    if fall.hour != hour or @mice[id].is_lost { continue }
+    if @mice[id].coat.weight() < splitting_weight { continue }
+    (side, place) = @room_beside(id, fall.side, ice) else continue
+    name = names.in_order(seed).first_where(name => not @has_name(name)) else return
+    @split(id, side, name, hour, place)
+  }
+}
+
+fn Herd.has_name(self, name: Str) -> Bool { @mice.any(mouse => mouse.name == name) }
+
+// Where a piece can come to rest. It's thrown forward if it can be, and never near a crack.
+fn Herd.room_beside(self, id: Size, forward: Side, ice: Ice) -> (Side, Point)? {
+  parent = @mice[id].disc()
+  for eighths in [1, -1, 2, -2, 0, 3, -3, 4] {
+    side = forward.turned(eighths)
+    place = parent.center.toward(side, parent.radius / 5)
+    piece = Disc { center: place, radius: parent.radius * 3 / 4 }
+    is_safe = place.is_on_bare_ice() and not ice.cracks.any(crack => crack.is_within(30, place))
+    if is_safe and not @discs().any(other => other.overlaps(piece)) { return (side, place) }
+  }
+
+  none
+}
+
+fn Herd.split(edit self, id: Size, side: Side, name: Str, hour: Int, place: Point) {
+  proved require id < @mice.size and not @has_name(name)
+  claim keeps_its_records(old self, self)
+
+  // The record has both pieces at their true weights, which add up to the whole.
+  claim @splits.size == old @splits.size + 1
+    and @splits.last() is some(split)
+    and split.parent == Piece { id, weight: @mice[id].coat.weight() }
+    and split.child.weight == @mice[split.child.id].coat.weight()
+    and split.parent.weight + split.child.weight == old @mice[id].coat.weight()
+
+  piece = @mice[id].break_off(side, name, hour, place)
+  parent = Piece { id, weight: @mice[id].coat.weight() }
+  child = Piece { id: @mice.size, weight: piece.coat.weight() }
+  @mice.push(piece)
+  @splits.push(Split { hour, parent, child })
+}

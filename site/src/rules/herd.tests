@@ -1,0 +1,56 @@
+import json
+import ./crack { Crack }
+import ./moss { Coat }
+import ./pedestal { Pedestal }
+import ./stream { Stream }
+
+const middle = Point { x: 800, y: 600 }
+
+fn about_to_fall_south(name: Str, grams: u16) -> Mouse {
+  pedestal = Pedestal { supports: [9000, 9000, 9000, 9000, 0, 9000, 9000, 9000] }
+  Mouse(name, 0, middle, Coat(Int(grams) * 1000 / 12), pedestal)
+}
+
+fn after_an_hour(mouse: Mouse, cracks: [Crack] = []) -> Herd {
+  var herd = Herd([mouse]), ice = Ice(Stream(200, 0.0))
+  for crack in cracks { ice.open_crack(crack) }
+
+  herd.pass_hour(5, weather.at(1, 5), ice)
+  herd.split_the_heavy(5, ice, 1)
+  herd
+}
+
+test "a heavy mouse splits as it lands, and the larger piece keeps the name" {
+  herd = after_an_hour(about_to_fall_south("Old Mother", 240))
+  expect herd.mice.map(mouse => mouse.name) == ["Old Mother", names.in_order(1)[0]]
+  expect herd.splits.map(
+    split => (split.hour, split.parent.weight / 1000, split.child.weight / 1000)
+  ) == [(5, 156, 84)]
+  expect (herd.parent_of(0), herd.parent_of(1), herd.children_of(0)) == (none, 0, [1])
+  expect not herd.mice[0].disc().overlaps(herd.mice[1].disc())
+}
+
+test "a light mouse lands whole, and a heavy one stays whole until it falls" {
+  expect after_an_hour(about_to_fall_south("Pip", 219)).mice.size == 1
+  expect after_an_hour(Mouse("Pip", 0, middle, Coat(30_000))).mice.size == 1
+}
+
+test "a piece passes over a name that's in use" {
+  order = names.in_order(1)
+  expect after_an_hour(about_to_fall_south(order[0], 240)).mice[1].name == order[1]
+}
+
+test "a mouse that falls into a crack stays on record, and doesn't split" {
+  crack = Crack { middle: Point { x: 800, y: 700 }, half_length: 150, slant: 0 }
+  herd = after_an_hour(about_to_fall_south("Pip", 240), [crack])
+  expect herd.mice.map(mouse => (mouse.name, mouse.is_lost)) == [("Pip", true)]
+  expect herd.count_on_ice() == 0
+}
+
+test "a saved herd is refused if two mice share a name, or a split is missing" {
+  herd = after_an_hour(about_to_fall_south("Old Mother", 240))
+  saved = json.encode(herd)
+  expect json.try_decode<Herd>(saved) == herd
+  expect json.try_decode<Herd>(saved.replace("Old Mother", herd.mice[1].name)) is none
+  expect json.try_decode<Herd>(saved.replace(json.encode(herd.splits), "[]")) is none
+}
