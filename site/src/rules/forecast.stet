@@ -1,0 +1,24 @@
+// What will become of each mouse if the keeper does nothing more. It's found by running the real
+// rules ahead on a copy of the glacier.
+import ./calendar { hours_per_day }
+import ./glacier { Glacier }
+import ./mouse { Tumble }
+
+pub const days_ahead = 6
+
+// If `is_doomed`, the last of the tumbles ends in a crack.
+pub data Outlook { tumbles: List<Tumble> = [], is_doomed: Bool = false }
+
+// There's an outlook for each mouse, by its id.
+pub fn of(glacier: Glacier) -> List<Outlook> {
+  var future = copy glacier
+  for _ in 0..days_ahead * hours_per_day {
+    future.thaw()
+    future.pass_hour()
+  }
+
+  List.filled_by(glacier.herd.mice.size, id => {
+    (now, then) = (glacier.herd.mice[id], future.herd.mice[id])
+    Outlook { tumbles: then.trail[now.trail.size..], is_doomed: then.is_lost and not now.is_lost }
+  })
+}

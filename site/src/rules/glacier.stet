@@ -1,0 +1,107 @@
+// A whole game: five summers on one stretch of ice. Given its seed and what the keeper does, it
+// always plays out the same way.
+import json { Json }
+import random { Rng }
+import ./calendar { Hour, Summer, hours_per_summer, summer_count }
+import ./compass { Side, side_count }
+import ./crack { Crack }
+import ./field { Point }
+import ./herd { Herd, keeps_its_records }
+import ./ice { Ice }
+import ./moss { Coat, Light }
+import ./mouse { Mouse }
+import ./names
+import ./pedestal { Pedestal }
+import ./stream { Stream }
+import ./weather { Weather }
+
+const founder_places = [(560, 470), (790, 390), (1010, 500), (640, 730), (830, 620), (1030, 770)]
+const first_crack_count = 3
+
+// A crack never opens nearer to a mouse than this.
+const crack_clearance = 130
+
+pub type Glacier {
+  pub readonly seed: u32,
+  pub readonly summer: Summer = 1,
+  pub readonly hour: Hour = 0,
+  pub readonly herd: Herd,
+  pub ice: Ice,
+}
+  claim (@summer - 1) * hours_per_summer <= @hour <= @summer * hours_per_summer
+
+pub Glacier is Json
+
+pub fn Glacier.new(seed: u32) -> Glacier {
+  var rng = random.new(seed), founders = List<Mouse>()
+  given_names = names.in_order(seed)
+  for i, (x, y) in founder_places {
+    place = Point { x: x + rng.between(-25, 25), y: y + rng.between(-25, 25) }
+    founders.push(founder(given_names[i], place, Coat(7500 + 1900 * i), edit rng))
+  }
+
+  stream = Stream(if rng.chance(0.5) { 340 } else { 1260 }, 55.0)
+  var glacier = Glacier { seed, herd: Herd(founders), ice: Ice(stream) }
+  for _ in 0..first_crack_count { glacier.open_crack(edit rng) }
+
+  glacier
+}
+
+// A founder has already sat in the sun for a while, so that the herd doesn't all fall at once.
+fn founder(name: Str, place: Point, take coat: Coat, edit rng: Rng) -> Mouse {
+  var pedestal = Pedestal {}
+  for _ in 0..3 { coat.tumble(Side.all[rng.below(side_count)]) }
+
+  for hour in 0..rng.between(40, 98) {
+    coat.bask(Light { from: weather.at(0, hour).sun, strength: 100 }, false)
+    pedestal.wear([70; side_count])
+  }
+
+  Mouse(name, 0, place, coat, pedestal)
+}
+
+// Opens a crack clear of the herd and of the other cracks, unless no such place turns up.
+fn Glacier.open_crack(edit self, edit rng: Rng) {
+  for _ in 0..200 {
+    crack = Crack.anywhere(edit rng)
+    is_under_herd = @herd.mice.any(mouse => crack.is_within(crack_clearance, mouse.place()))
+    if is_under_herd or @ice.cracks.any(other => other.crowds(crack)) { continue }
+    return @ice.open_crack(crack)
+  }
+}
+
+// A game is `over` after its last summer, or as soon as the whole herd is lost.
+pub type Season = summer | winter | over
+
+pub fn Glacier.season(self) -> Season {
+  if @hour == calendar.last_hour or @herd.count_on_ice() == 0 { return :over }
+  if @hour == @summer * hours_per_summer { :winter } else { :summer }
+}
+
+// The hour that the calendar shows. In winter it's still the last of the summer that has ended.
+pub fn Glacier.shown_hour(self) -> Int { min(@hour, @summer * hours_per_summer - 1) }
+
+pub fn Glacier.weather(self) -> Weather { weather.at(@seed, @shown_hour()) }
+
+pub fn Glacier.pass_hour(edit self) {
+  claim keeps_its_records(old @herd, @herd)
+  claim if old @season() == :summer { @hour == old @hour + 1 } else { identical(self, old self) }
+
+  if @season() != :summer { return }
+  now = @weather()
+  @herd.pass_hour(@hour, now, @ice)
+  @herd.split_the_heavy(@hour, @ice, @seed)
+  @ice.pass_hour(@hour, now.sky)
+  @hour += 1
+}
+
+// Begins the next summer, with one more crack than the last.
+pub fn Glacier.thaw(edit self) {
+  claim identical(@herd, old @herd)
+
+  if @season() != :winter { return }
+  @summer += 1
+  @ice.pass_winter()
+  var rng = random.new(Int(@seed) + @hour)
+  @open_crack(edit rng)
+}

@@ -1,0 +1,104 @@
+import json
+import ./forecast
+
+fn play_summer(edit glacier: Glacier, tend: fn(edit Glacier)) {
+  glacier.thaw()
+  while glacier.season() == :summer {
+    tend(edit glacier)
+    glacier.pass_hour()
+  }
+}
+
+// Twice a day, sprinkles dust behind any mouse whose next tumble would be its last.
+fn keep_from_cracks(edit glacier: Glacier) {
+  if glacier.hour % 12 != 0 { return }
+  for id, outlook in forecast.of(glacier) {
+    if not outlook.is_doomed or outlook.tumbles.size > 1 { continue }
+    behind = glacier.herd.mice[id].place().toward(outlook.tumbles[0].side.turned(4), 8)
+    glacier.ice.sprinkle(behind) catch _ { continue }
+  }
+}
+
+test "every glacier begins with six mice apart, and three cracks well clear of them" (seed: u32) {
+  glacier = Glacier(seed)
+  expect (glacier.herd.count_on_ice(), glacier.ice.cracks.size) == (6, 3)
+  for mouse in glacier.herd.mice {
+    expect glacier.herd.mice.count(other => other.disc().overlaps(mouse.disc())) == 1
+    expect not glacier.ice.cracks.any(crack => crack.is_within(130, mouse.place()))
+    expect mouse.pedestal.gives_way(mouse.coat.weight()) is none
+  }
+}
+
+test "winter stops the clock, clears the ice and opens a crack" {
+  var glacier = Glacier(1)
+  glacier.ice.toggle_shade(Point { x: 100, y: 100 })
+  play_summer(edit glacier, _ => {})
+  glacier.ice.sprinkle(Point { x: 100, y: 100 })
+  glacier.pass_hour()
+  expect (glacier.season(), glacier.hour, glacier.shown_hour()) == (:winter, 576, 575)
+  glacier.thaw()
+  glacier.thaw()
+  expect (glacier.season(), glacier.summer, glacier.ice.cracks.size) == (:summer, 2, 4)
+  expect glacier.ice.shades.is_empty() and glacier.ice.dust.is_empty() and glacier.ice.pinches == 10
+}
+
+test "a tended herd doubles, and outnumbers one that's left alone" {
+  seed: u32 = each(1, 2, 3)
+  var wild = Glacier(seed), tended = Glacier(seed)
+  for _ in 0..summer_count {
+    play_summer(edit wild, _ => {})
+    play_summer(edit tended, keep_from_cracks)
+  }
+
+  expect wild.season() == :over and tended.season() == :over
+  expect tended.herd.count_on_ice() >= 12 > wild.herd.count_on_ice()
+  expect json.try_decode<Glacier>(json.encode(tended)) == tended
+}
+
+type Chore = dust(u8, Side) | shade(u8, Side) | water(u8, Side)
+
+fn do_chore(edit glacier: Glacier, chore: Chore) {
+  :dust(id, side) | :shade(id, side) | :water(id, side) = chore
+  place = glacier.herd.mice[id % glacier.herd.mice.size].place().toward(side, 7)
+  match chore {
+    :dust(..) => glacier.ice.sprinkle(place)
+    :shade(..) => glacier.ice.toggle_shade(place)
+    :water(..) => glacier.ice.guide_water(place)
+  }
+}
+
+// This checks the code that feeds the proved rules, with its own idea of the sun and the shades.
+fn pass_checked_hour(edit glacier: Glacier) {
+  before = copy glacier
+  sun = weather.sun_at(F64(before.hour))
+  glacier.pass_hour()
+  for id, was in before.herd.mice {
+    is_shaded = before.ice.shades.any(shade => shade.distance(was.place()) < 90.0)
+    for i, patch in was.coat.patches {
+      after = glacier.herd.mice[id].coat.patches[i]
+      if is_shaded or patch.facing.vector().dot(sun) < 0.0 {
+        expect after.weight <= patch.weight and after.green <= patch.green
+      }
+    }
+  }
+}
+
+test "whatever the keeper does, dark moss never grows, and the forecast comes true" (
+  seed: u32,
+  chores: [Chore; 6],
+) {
+  var glacier = Glacier(seed)
+  for chore in chores {
+    do_chore(edit glacier, chore) catch _ {}
+    for _ in 0..10 { pass_checked_hour(edit glacier) }
+  }
+
+  (before, outlooks) = (copy glacier.herd.mice, forecast.of(glacier))
+  for _ in 0..144 { glacier.pass_hour() }
+
+  for id, outlook in outlooks {
+    mouse = glacier.herd.mice[id]
+    expect mouse.trail == before[id].trail + outlook.tumbles
+    expect mouse.is_lost == (outlook.is_doomed or before[id].is_lost)
+  }
+}
