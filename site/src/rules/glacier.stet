@@ -8,7 +8,7 @@ import ./crack { Crack }
 import ./field { Point }
 import ./herd { Herd, keeps_its_records }
 import ./ice { Ice }
-import ./moss { Coat, Light }
+import ./moss { Coat, Light, Milligrams }
 import ./mouse { Mouse }
 import ./names
 import ./pedestal { Pedestal }
@@ -37,7 +37,7 @@ pub fn Glacier.new(seed: u32) -> Glacier {
   given_names = names.in_order(seed)
   for i, (x, y) in founder_places {
     place = Point { x: x + rng.between(-25, 25), y: y + rng.between(-25, 25) }
-    founders.push(founder(given_names[i], place, Coat(7500 + 1900 * i), edit rng))
+    founders.push(founder(given_names[i], place, 7500 + 1900 * i, edit rng))
   }
 
   stream = Stream(if rng.chance(0.5) { 340 } else { 1260 }, 55.0)
@@ -48,8 +48,8 @@ pub fn Glacier.new(seed: u32) -> Glacier {
 }
 
 // A founder has already sat in the sun for a while, so that the herd doesn't all fall at once.
-fn founder(name: Str, place: Point, take coat: Coat, edit rng: Rng) -> Mouse {
-  var pedestal = Pedestal {}
+fn founder(name: Str, place: Point, patch_weight: Milligrams, edit rng: Rng) -> Mouse {
+  var coat = Coat(patch_weight), pedestal = Pedestal {}
   for _ in 0..3 { coat.tumble(Side.all[rng.below(side_count)]) }
 
   for hour in 0..rng.between(40, 98) {
