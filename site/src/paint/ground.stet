@@ -19,7 +19,7 @@ pub fn paint(pen: Pen, ice: Ice, seconds: F64) {
 
 fn channel(water: Stream, end: Int) -> List<Spot> {
   var spots = List<Spot>()
-  for y in stream.row_gap..end by stream.row_gap { spots.push(spot_of(water.point_at(y))) }
+  for y in 2 * stream.row_gap..end by stream.row_gap { spots.push(spot_of(water.point_at(y))) }
 
   spots + [spot_of(water.point_at(end))]
 }
@@ -32,7 +32,7 @@ fn paint_stream(pen: Pen, water: Stream, seconds: F64) {
 
   spots = channel(water, water.end)
   brush.trace_curve(pen, spots)
-  for width in [150.0, 110.0, 70.0] { brush.stroke(pen, "#3cb4dc10", width) }
+  for width in [130.0, 100.0, 70.0] { brush.stroke(pen, "#3cb4dc10", width) }
 
   brush.stroke(pen, "#f2fcffd0", 38.0)
   for (color, width) in [("#6fd0e8", 30.0), ("#43b9de", 21.0), ("#2ea6d4", 11.0)] {
@@ -71,14 +71,31 @@ fn paint_waterfall(pen: Pen, lip: Spot, seconds: F64) {
   }
 }
 
+fn paint_hairline(pen: Pen, edit rng: random.Rng, from: Spot, step: Spot) {
+  var spots: List<Spot> = [from]
+  for i in 1..7 {
+    spots.push(from + step * F64(i) + vec2(0.0, between(edit rng, -5.0, 5.0)))
+  }
+
+  brush.trace_line(pen, spots)
+  brush.stroke(pen, "#f7fdffc0", 4.5)
+  brush.stroke(pen, "#2f7fb5a0", 1.5)
+}
+
 fn paint_crack(pen: Pen, crack: Crack) {
   var rng = random.new(crack.middle.x), far_lip = List<Spot>(), near_lip = List<Spot>()
   for i in -14..=14 {
     x = crack.middle.x + crack.half_length * i / 14
     (north, south) = crack.lips_at(x)
-    far_lip.push(spot_of(Point { x, y: north - rng.below(8) }))
-    near_lip.push(spot_of(Point { x, y: south + rng.below(8) }))
+    chip = 1 + (south - north) / 8
+    far_lip.push(spot_of(Point { x, y: north - rng.below(chip) }))
+    near_lip.push(spot_of(Point { x, y: south + rng.below(chip) }))
   }
+
+  paint_hairline(pen, edit rng, far_lip[0], vec2(-13.0, 0.0))
+  paint_hairline(pen, edit rng, far_lip[far_lip.size - 1], vec2(13.0, 0.0))
+  paint_hairline(pen, edit rng, far_lip[rng.below(far_lip.size)], vec2(5.0, -5.0))
+  paint_hairline(pen, edit rng, near_lip[rng.below(near_lip.size)], vec2(-5.0, 5.0))
 
   pen.save()
   brush.trace_line(pen, far_lip + near_lip.reversed())

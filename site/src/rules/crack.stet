@@ -1,9 +1,10 @@
-// A crack lies across the glacier's flow. It's widest in the middle, and closes at both ends.
+// A crack zigzags across the glacier's flow. It's widest in the middle, and closes at both ends.
 import json { Json }
 import random { Rng }
 import ./field { Point }
 
-const half_gap = 40
+const half_gap = 36
+const zigzag_length = 120
 
 pub type HalfLength = Int where 1 <= it <= field.width
 
@@ -25,7 +26,8 @@ pub fn Crack.anywhere(edit rng: Rng) -> Crack {
 // The y of its north lip and of its south lip. They meet at its ends.
 pub fn Crack.lips_at(self, x: Int) -> (Int, Int) {
   along = (x - @middle.x).clamp(-@half_length, @half_length)
-  spine = @middle.y + along * @slant / 100
+  zigzag = (along.floor_mod(zigzag_length) - zigzag_length / 2).abs() / 2 - zigzag_length / 8
+  spine = @middle.y + along * @slant / 100 + zigzag
   reach = half_gap - half_gap * along * along / (@half_length * @half_length)
   (spine - reach, spine + reach)
 }
@@ -45,7 +47,7 @@ pub fn Crack.crowds(self, other: Crack) -> Bool {
 
 test "a crack narrows toward its ends" {
   crack = Crack { middle: Point { x: 500, y: 500 }, half_length: 100, slant: 20 }
-  expect [400, 500, 550].map(x => crack.lips_at(x)) == [(480, 480), (460, 540), (480, 540)]
-  expect crack.has(Point { x: 500, y: 539 }) and not crack.has(Point { x: 500, y: 540 })
-  expect not crack.has(Point { x: 600, y: 520 }) and crack.is_within(5, Point { x: 600, y: 520 })
+  expect [400, 500, 550].map(x => crack.lips_at(x)) == [(485, 485), (479, 551), (473, 527)]
+  expect crack.has(Point { x: 500, y: 550 }) and not crack.has(Point { x: 500, y: 551 })
+  expect not crack.has(Point { x: 600, y: 525 }) and crack.is_within(5, Point { x: 600, y: 525 })
 }

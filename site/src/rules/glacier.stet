@@ -50,6 +50,8 @@ pub fn Glacier.new(seed: u32) -> Glacier {
 // A founder has already sat in the sun for a while, so that the herd doesn't all fall at once.
 fn founder(name: Str, place: Point, patch_weight: Milligrams, edit rng: Rng) -> Mouse {
   var coat = Coat(patch_weight), pedestal = Pedestal {}
+  for edit patch in coat.patches { patch.weight = patch.weight * rng.between(88, 112) / 100 }
+
   for _ in 0..3 { coat.tumble(Side.all[rng.below(side_count)]) }
 
   for hour in 0..rng.between(40, 98) {

@@ -20,7 +20,7 @@ test "a crack swallows the water, until it's led round" {
   below = Point { x: 800, y: 1100 }
   var stream = Stream(800, 0.0)
   stream.run(cracks)
-  expect stream.end == 362 and stream.wetness(below) == 0
+  expect stream.end == 380 and stream.wetness(below) == 0
   stream.bend(Point { x: 550, y: 400 })
   stream.run(cracks)
   expect stream.end == field.depth and stream.wetness(below) == 100
