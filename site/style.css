@@ -1,6 +1,43 @@
 @import "stet/look";
 
-/* The build works out the page's colors from this one. `stet doc PAGE-PARTS.look` has the other settings, and the classes. */
-@palette { color: #2a5bd7 }
+@palette { color: #a5cf4f; gray: cool }
 
-canvas { display: block; width: 100% }
+:root {
+  --font-heading: "Iowan Old Style", "Palatino Linotype", Palatino, Georgia, "Liberation Serif", serif;
+  --radius: 10px;
+  --night: #0d1a27;
+  --panel: #152738;
+  --edge: #294259;
+  --moss: #a5cf4f;
+  --sunlight: #f5d67b;
+  --alarm: #ff9a84;
+}
+
+body { background: var(--night) }
+canvas { display: block; width: 100%; border-radius: var(--radius) }
+button[aria-pressed="true"] { border-color: var(--moss); background: #a5cf4f22 }
+
+/* The page is as wide as it can be with the whole glacier and its tools still in the window. */
+.page {
+  display: grid;
+  grid-template-columns: minmax(0, 1fr) 19.5rem;
+  gap: 0.6rem 1.1rem;
+  max-width: max(62rem, (100dvh - 12.6rem) * 1.504 + 23rem);
+  margin: auto;
+  padding: 0.7rem 1.2rem;
+}
+
+.page > header {
+  grid-column: 1 / -1;
+  display: flex;
+  flex-wrap: wrap;
+  align-items: center;
+  justify-content: space-between;
+  gap: 0.5rem 1rem;
+}
+
+h1 { margin: 0; font-size: 1.9rem; font-weight: 500; color: #e4f2c8 }
+
+@media (width < 56rem) {
+  .page { grid-template-columns: minmax(0, 1fr); padding: 0.6rem }
+}

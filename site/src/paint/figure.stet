@@ -1,7 +1,9 @@
 // A mouse as it's drawn, with its shadow and its pedestal.
 import browser
-import vectors { Vec2, vec2 }
+import math { pi }
+import vectors { vec2 }
 import ../rules/compass { Side }
+import ../rules/moss { tumble_angle }
 import ../rules/mouse { Mouse }
 import ../rules/pedestal { Pedestal, full_support }
 import ./brush { Pen, Spot, depth_scale, height_scale, spot_of }
@@ -16,20 +18,14 @@ const facets_from_the_back: List<Side> = [
   :northwest, :north, :west, :northeast, :southwest, :east, :south, :southeast,
 ]
 
-pub type Figure { sprite: Pen }
-
-pub fn Figure.new(mouse: Mouse) -> Figure {
-  sprite = fur.new_sprite()
-  fur.repaint(sprite, mouse.coat, :north, 0.0)
-  Figure { sprite }
-}
+const tumble_seconds = 0.9
 
 // `foot` is the spot on the ice under the ball, and `height` is that of the ball's middle.
 pub data Pose { foot: Spot, height: F64, radius: F64 }
 
 pub fn Pose.center(self) -> Spot { @foot - vec2(0.0, @height * height_scale) }
 
-pub fn resting_pose(mouse: Mouse) -> Pose {
+fn resting_pose(mouse: Mouse) -> Pose {
   radius = F64(mouse.coat.radius())
   Pose {
     foot: spot_of(mouse.place()),
@@ -38,27 +34,92 @@ pub fn resting_pose(mouse: Mouse) -> Pose {
   }
 }
 
-pub fn Figure.paint_shadow(self, pen: Pen, mouse: Mouse, air: Air) {
-  pose = resting_pose(mouse)
-  cast = brush.flat(air.sun.xy() * (-pose.height * 0.75))
-  brush.glow(
-    pen,
-    pose.foot + cast,
-    pose.radius * 1.2,
-    "30 72 124",
-    0.3 * air.sunshine(),
-    squash: depth_scale,
-    core: 0.55,
-  )
-  brush.glow(pen, pose.foot, pose.radius * 1.15, "30 72 124", 0.3, squash: depth_scale, core: 0.3)
+// The pose at some share of the way through a tumble. The ball tips, drops, and bounces once.
+fn falling_pose(from: Pose, to: Pose, share: F64) -> Pose {
+  dropped = min(share / 0.55, 1.0).powi(2)
+  bounce = 9.0 * (max(share - 0.55, 0.0) / 0.45 * pi).sin()
+  Pose {
+    foot: from.foot.mix(to.foot, eased(share)),
+    height: from.height + (to.height - from.height) * dropped + bounce,
+    radius: to.radius,
+  }
+}
+
+fn eased(share: F64) -> F64 { share * share * (3.0 - 2.0 * share) }
+
+// In the rules a tumble takes no time, and a Figure plays it out afterward. `progress` goes from 0
+// to 1 as the ball rolls, and on to 2 as it sinks, if it has rolled into a crack.
+pub type Figure {
+  sprite: Pen,
+  tumbles_seen: Int,
+  fell_from: Pose,
+  progress: F64,
+  is_lost: Bool,
+  pub readonly pose: Pose,
+}
+
+// A piece that has just broken off rolls out from its parent's pose.
+pub fn Figure.new(mouse: Mouse, parent: Pose?) -> Figure {
+  figure = Figure {
+    sprite: fur.new_sprite(),
+    tumbles_seen: mouse.trail.size,
+    fell_from: parent else resting_pose(mouse),
+    progress: if parent is none { 2.0 } else { 0.0 },
+    is_lost: mouse.is_lost,
+    pose: resting_pose(mouse),
+  }
+
+  figure.refresh(mouse)
+  figure
+}
+
+pub fn Figure.follow(edit self, mouse: Mouse, seconds: F64) {
+  if mouse.trail.size != @tumbles_seen {
+    (@tumbles_seen, @fell_from, @progress) = (mouse.trail.size, @pose, 0.0)
+  }
+
+  was_rolling = @progress < 1.0
+  @progress = min(@progress + seconds / tumble_seconds, 2.0)
+  @is_lost = mouse.is_lost
+  @pose = falling_pose(@fell_from, resting_pose(mouse), @rolled())
+  @pose.height *= 1.0 - 1.5 * @sunk()
+  if was_rolling { @refresh(mouse) }
+}
+
+fn Figure.rolled(self) -> F64 { min(@progress, 1.0) }
+
+fn Figure.sunk(self) -> F64 {
+  if @is_lost { max(@progress - 1.0, 0.0) } else { 0.0 }
+}
+
+pub fn Figure.is_gone(self) -> Bool { @sunk() == 1.0 }
+
+// Paints the sprite afresh, which is too slow to do for the whole herd in every frame.
+pub fn Figure.refresh(self, mouse: Mouse) {
+  side = mouse.trail.last()?.side else Side.south
+  fur.repaint(@sprite, mouse.coat, side, (eased(@rolled()) - 1.0) * tumble_angle)
+}
+
+pub fn Figure.paint_shadow(self, pen: Pen, air: Air) {
+  cast = brush.flat(air.sun.xy() * (-@pose.height * 0.75))
+  for (spot, strength) in [(@pose.foot + cast, air.sunshine()), (@pose.foot, 0.8)] {
+    opacity = 0.28 * strength * (1.0 - @sunk())
+    brush.glow(pen, spot, @pose.radius * 1.2, "30 72 124", opacity, squash: depth_scale, core: 0.5)
+  }
 }
 
 pub fn Figure.paint(self, pen: Pen, mouse: Mouse, air: Air) {
-  pose = resting_pose(mouse)
-  paint_pedestal(pen, pose.foot, pose.radius, mouse.pedestal, air)
-  fur.stamp(pen, @sprite, pose.center())
-  sunny_side = pose.center() + brush.project(air.sun) * (pose.radius * 0.42)
-  brush.glow(pen, sunny_side, pose.radius * 0.68, "240 250 130", 0.3 * air.sunshine())
+  if not @is_lost {
+    paint_pedestal(pen, spot_of(mouse.place()), @pose.radius, mouse.pedestal, air)
+  }
+
+  scale = 1.0 - 0.8 * @sunk()
+  sunny_side = @pose.center() + brush.project(air.sun) * (@pose.radius * 0.42 * scale)
+  pen.save()
+  pen.global_alpha = 1.0 - @sunk().powi(3)
+  fur.stamp(pen, @sprite, @pose.center(), scale)
+  brush.glow(pen, sunny_side, @pose.radius * 0.68 * scale, "240 250 130", 0.3 * air.sunshine())
+  pen.restore()
 }
 
 // A column of ice that flares into the surface. It's thinnest on the sides that have the least

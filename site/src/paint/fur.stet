@@ -109,7 +109,7 @@ fn color(tuft: Placed, brightness: F64) -> Text {
   "hsl({hue.round()} {(42.0 + 16.0 * tuft.green).round()}% {lightness.round()}%)"
 }
 
-pub fn stamp(pen: Pen, sprite: Pen, center: Spot, scale: F64 = 1.0) {
+pub fn stamp(pen: Pen, sprite: Pen, center: Spot, scale: F64) {
   size = sprite_size * scale
   corner = center - vec2(size, size) / 2.0
   pen.draw_image(sprite.canvas, corner.x, corner.y, size, size)

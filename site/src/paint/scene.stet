@@ -8,29 +8,57 @@ import ./figure { Figure }
 import ./ground
 import ./sky { Air }
 
-// What the picture keeps from one frame to the next.
-pub type Scene { backdrop: HTMLCanvasElement, air: Air, figures: List<Figure> = [] }
+// What the picture keeps from one frame to the next. `figures` are in the order of the herd's ids.
+pub type Scene {
+  seed: u32,
+  backdrop: HTMLCanvasElement,
+  air: Air,
+  figures: List<Figure>,
+  frame_count: Int = 0,
+}
 
 pub fn Scene.new(glacier: Glacier) -> Scene {
   Scene {
+    seed: glacier.seed,
     backdrop: backdrop.painted(glacier.seed),
     air: Air { sun: weather.sun_at(F64(glacier.hour)) },
+    figures: glacier.herd.mice.map(mouse => Figure(mouse, none)),
   }
+}
+
+// This is false once the glacier has been replaced by another, which needs a scene of its own.
+pub fn Scene.is_of(self, glacier: Glacier) -> Bool {
+  @seed == glacier.seed and @figures.size <= glacier.herd.mice.size
 }
 
 // Moves the picture on by some seconds. `hour` is the glacier's, with a fraction.
 pub fn Scene.follow(edit self, glacier: Glacier, hour: F64, seconds: F64) {
   @air.follow(hour, glacier.weather().sky, seconds)
-  for mouse in glacier.herd.mice[@figures.size..] { @figures.push(Figure(mouse)) }
+  @frame_count += 1
+  for id, mouse in glacier.herd.mice {
+    if id == @figures.size {
+      parent_pose = glacier.herd.parent_of(id).map(parent => @figures[parent].pose)
+      @figures.push(Figure(mouse, parent_pose))
+    }
+
+    @figures[id].follow(mouse, seconds)
+
+    // Moss changes slowly, so the mice take turns to be repainted, one in every third frame.
+    is_its_turn = @frame_count % (3 * glacier.herd.mice.size) == 3 * id
+    if is_its_turn and not mouse.is_lost { @figures[id].refresh(mouse) }
+  }
 }
 
 pub fn Scene.paint(self, pen: Pen, glacier: Glacier) {
+  shown = List.filled_by(@figures.size, id => id).filter(id => not @figures[id].is_gone())
   sky.paint(pen, @air)
   pen.draw_image(@backdrop, 0, 0)
   ground.paint(pen, glacier.ice, @air.seconds)
-  mice = glacier.herd.mice
-  far_to_near = List.filled_by(mice.size, id => id).sorted_by(id => mice[id].place().y)
-  for id in far_to_near { @figures[id].paint_shadow(pen, mice[id], @air) }
-  for id in far_to_near { @figures[id].paint(pen, mice[id], @air) }
+  for id in shown { @figures[id].paint_shadow(pen, @air) }
+
+  for id in shown.sorted_by(id => @figures[id].pose.foot.y) {
+    @figures[id].paint(pen, glacier.herd.mice[id], @air)
+  }
+
   sky.paint_weather(pen, @air)
 }

@@ -1,0 +1,71 @@
+// The game that's being played: its glacier, its clock, and the copy that the browser keeps.
+import browser
+import json { Json }
+import storage
+import ./rules/calendar { hours_per_day }
+import ./rules/glacier { Glacier }
+
+const milliseconds_per_hour = 200.0
+const hurried_speed = 4.0
+
+// A hidden tab gets no frames, so a longer gap between two counts as this long.
+const longest_frame = 250.0
+
+data Saved { glacier: Glacier? = none }
+Saved is Json
+
+live saved = storage.slot("moss", Saved {}, on.outside_change: take_over_saved_game())
+
+pub var glacier: Glacier = @saved.value.glacier else new_glacier()
+pub var is_playing = false
+pub var is_hurried = false
+
+// How much of the glacier's current hour has gone by.
+pub var hour_fraction = 0.0
+
+pub live season = @glacier.season()
+
+fn new_glacier() -> Glacier { Glacier(u32(Random.below(u32.max_value()))) }
+
+fn save() { @saved.set(Saved { glacier: @glacier }) }
+
+// Another tab is tending the herd, so this one stops and follows it.
+fn take_over_saved_game() {
+  @glacier = @saved.value.glacier else return
+  @is_playing = false
+}
+
+pub fn play() { @is_playing = @season == :summer }
+
+pub fn pause() {
+  if @is_playing { save() }
+  @is_playing = false
+}
+
+pub fn play_or_pause() {
+  if @is_playing { pause() } else { play() }
+}
+
+pub fn toggle_hurry() { @is_hurried = not @is_hurried }
+
+task pass_time {
+  run while @is_playing
+
+  window.on_pagehide(_ => pause())
+  var last_frame = await Window.next_frame()
+  loop {
+    now = await Window.next_frame()
+    speed = if @is_hurried { hurried_speed } else { 1.0 }
+    @hour_fraction += min(now - last_frame, longest_frame) * speed / milliseconds_per_hour
+    last_frame = now
+    while @hour_fraction >= 1.0 {
+      @hour_fraction -= 1.0
+      pass_hour()
+    }
+  }
+}
+
+fn pass_hour() {
+  @glacier.pass_hour()
+  if @season != :summer { pause() } else if @glacier.hour % hours_per_day == 0 { save() }
+}

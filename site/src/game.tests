@@ -1,0 +1,62 @@
+import test_tabs { css, open_blank_tab, open_tab, wait }
+import ./scenes {
+  color_on_ice, glacier_with, is_ice, is_moss, mouse_at, open_on, play_for, saved_glacier,
+}
+
+with test_tabs
+
+test "time passes only while the game is played, and four times as fast in a hurry" {
+  tab = open_on(glacier_with([mouse_at("Pip", 800, 400)]))
+  wait(5s)
+  expect tab.texts(css("#date, #weather")) == ["Summer 1, day 1", "Clear, with a warm north wind"]
+  play_for(tab, 6s)
+  expect tab.texts(css("#date")) == ["Summer 1, day 2"]
+  tab.click("Hurry")
+  play_for(tab, 3s)
+  expect tab.texts(css("#date")) == ["Summer 1, day 4"]
+}
+
+test "a mouse is drawn where it lies, before and after it tumbles" {
+  tab = open_on(glacier_with([mouse_at("Pip", 800, 400, weak: :east, support: 2700)]))
+  expect is_moss(color_on_ice(tab, 790, 350)) and is_ice(color_on_ice(tab, 890, 350))
+  play_for(tab, 1s)
+  expect is_ice(color_on_ice(tab, 790, 350)) and is_moss(color_on_ice(tab, 890, 350))
+}
+
+test "a mouse that falls into a crack sinks out of sight" {
+  tab = open_on(glacier_with([
+    mouse_at("Pip", 800, 820, support: 2700),
+    mouse_at("Tuft", 400, 400),
+  ]))
+  play_for(tab, 1s)
+  expect tab.name_of(css("#glacier")) == "The glacier, with 1 mouse on it"
+  expect is_ice(color_on_ice(tab, 800, 840)) and color_on_ice(tab, 800, 920).r < 60
+}
+
+test "a reload in the middle of a day loses nothing, and waits to be played" {
+  tab = open_on(glacier_with([mouse_at("Pip", 800, 400)], hour: 48))
+  tab.click("Play")
+  wait(2250ms)
+  tab.reload()
+  expect saved_glacier(tab).hour == 48 + 11
+  expect tab.texts(css("#date")) == ["Summer 1, day 3"] and tab.is_visible("Play")
+}
+
+test "when two tabs play at once, one stops and follows the other" {
+  first = open_on(glacier_with([mouse_at("Pip", 800, 400)], hour: 12))
+  second = open_tab("/")
+  second.set_frame_rate(4)
+  first.click("Hurry")
+  first.click("Play")
+  second.click("Play")
+  wait(1500ms)
+  expect first.is_visible("Pause") and second.is_visible("Play")
+  expect second.texts(css("#date")) == ["Summer 1, day 2"]
+}
+
+test "a damaged save gives way to a new herd" {
+  tab = open_blank_tab()
+  tab.store(:local, "moss", `{"glacier": {"seed": 8}}`)
+  tab.visit("/")
+  expect tab.name_of(css("#glacier")) == "The glacier, with 6 mice on it"
+}

@@ -1,0 +1,28 @@
+// Keeps the scene in step with the game, and paints it on the page's canvases.
+import browser
+import ./game
+import ./paint/scene { Scene }
+
+var scene: Scene? = none
+
+task follow_game {
+  var last_frame = await Window.next_frame()
+  loop {
+    now = await Window.next_frame()
+    if not (@scene?.is_of(game.glacier) else false) { @scene = Scene(game.glacier) }
+    if edit @scene is some(scene) {
+      hour = F64(game.glacier.hour) + game.hour_fraction
+      scene.follow(game.glacier, hour, (now - last_frame) / 1000.0)
+    }
+
+    last_frame = now
+  }
+}
+
+pub fn show_glacier(canvas: HTMLCanvasElement) {
+  pen = canvas.get_context("2d") else return
+  loop {
+    if @scene is some(scene) and scene.is_of(game.glacier) { scene.paint(pen, game.glacier) }
+    _ = await Window.next_frame()
+  }
+}

@@ -1,0 +1,78 @@
+// Helpers for page tests, which set up a glacier by hand and open the page on it.
+import json
+import test_tabs { BrowserTab, TestColor, css, open_blank_tab, wait }
+import ./rules/compass { Side }
+import ./rules/crack { Crack }
+import ./rules/field { Point }
+import ./rules/glacier { Glacier }
+import ./rules/herd { Herd }
+import ./rules/ice { Ice }
+import ./rules/moss { Coat }
+import ./rules/mouse { Mouse }
+import ./rules/pedestal { Pedestal }
+import ./rules/stream { Stream }
+
+// At 126 g a mouse is 10 cm across, and rolls 8 cm.
+pub fn mouse_at(
+  name: Str,
+  x: Int,
+  y: Int,
+  weak: Side = :south,
+  support: Int = 10_000,
+  grams: u16 = 126,
+) -> Mouse {
+  var pedestal = Pedestal {}
+  pedestal.supports[Int(weak)] = support
+  Mouse(name, 0, Point { x, y }, Coat(Int(grams) * 1000 / 12), pedestal)
+}
+
+// The stream runs straight down x = 200, a crack is at (800, 900), and the first wind is from the
+// north.
+pub fn glacier_with(mice: [Mouse], hour: Int = 0) -> Glacier {
+  var ice = Ice(Stream(200, 0.0))
+  ice.open_crack(Crack { middle: Point { x: 800, y: 900 }, half_length: 150, slant: 0 })
+  fields = json.fill(
+    `{"seed": 8, "summer": ?, "hour": ?, "herd": ?, "ice": ?}`,
+    hour / 576 + 1,
+    hour,
+    Herd(mice),
+    ice,
+  )
+  json.decode<Glacier>(fields)
+}
+
+pub fn open_on(glacier: Glacier) -> BrowserTab {
+  tab = open_blank_tab()
+  tab.store(:local, "moss", json.fill(`{"glacier": ?}`, glacier))
+  tab.visit("/")
+  tab.set_frame_rate(4)
+  wait(1s)
+  tab
+}
+
+pub fn saved_glacier(tab: BrowserTab) -> Glacier {
+  saved = json.parse(tab.stored(:local, "moss") else panic("nothing is saved"))
+  saved.at("glacier").decode<Glacier>()
+}
+
+// Plays for a while, and then pauses until the picture has settled.
+pub fn play_for(tab: BrowserTab, time: Duration) {
+  tab.click("Play")
+  wait(time)
+  tab.click("Pause")
+  wait(2s)
+}
+
+// Where a place on the field shows on the canvas.
+fn pixel_of(tab: BrowserTab, x: Int, y: Int) -> (F64, F64) {
+  scale = tab.bounding_box(css("#glacier")).width / 1600.0
+  (F64(x) * scale, (200.0 + F64(y) * 0.72) * scale)
+}
+
+pub fn color_on_ice(tab: BrowserTab, x: Int, y: Int) -> TestColor {
+  (across, down) = pixel_of(tab, x, y)
+  tab.color_at(css("#glacier"), across, down)
+}
+
+pub fn is_moss(color: TestColor) -> Bool { color.g > color.b + 10 and color.b < 120 }
+pub fn is_ice(color: TestColor) -> Bool { color.b >= color.g >= color.r > 130 }
