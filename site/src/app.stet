@@ -1,7 +1,9 @@
 // Mice Made of Moss, a game about tending a herd of glacier mice.
+import widgets/toasts
 import widgets/tooltips
 import ./views/clock { Almanac, PlayButtons }
 import ./views/stage { Stage }
+import ./views/toolbar { Toolbar }
 
 view Page() {
   <div class="page dark">
@@ -10,7 +12,8 @@ view Page() {
       <Almanac/>
       <div class="row"><PlayButtons/></div>
     </header>
-    <main><Stage/></main>
+    <main><Stage/><Toolbar/></main>
+    <toasts.ToastList/>
     <tooltips.Tooltips/>
   </div>
 }

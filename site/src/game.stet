@@ -3,7 +3,9 @@ import browser
 import json { Json }
 import storage
 import ./rules/calendar { hours_per_day }
+import ./rules/field { Point }
 import ./rules/glacier { Glacier }
+import ./rules/ice { Tool }
 
 const milliseconds_per_hour = 200.0
 const hurried_speed = 4.0
@@ -47,6 +49,11 @@ pub fn play_or_pause() {
 }
 
 pub fn toggle_hurry() { @is_hurried = not @is_hurried }
+
+pub fn tend(tool: Tool, point: Point) {
+  @glacier.ice.tend(tool, point)
+  save()
+}
 
 task pass_time {
   run while @is_playing

@@ -1,6 +1,8 @@
 // Keeps the scene in step with the game, and paints it on the page's canvases.
 import browser
 import ./game
+import ./keeper
+import ./paint/marks
 import ./paint/scene { Scene }
 
 var scene: Scene? = none
@@ -23,6 +25,10 @@ pub fn show_glacier(canvas: HTMLCanvasElement) {
   pen = canvas.get_context("2d") else return
   loop {
     if @scene is some(scene) and scene.is_of(game.glacier) { scene.paint(pen, game.glacier) }
+    if keeper.tool is some(tool) and keeper.pointer is some(place) {
+      marks.paint_cursor(pen, tool, place)
+    }
+
     _ = await Window.next_frame()
   }
 }

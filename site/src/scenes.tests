@@ -69,6 +69,20 @@ fn pixel_of(tab: BrowserTab, x: Int, y: Int) -> (F64, F64) {
   (F64(x) * scale, (200.0 + F64(y) * 0.72) * scale)
 }
 
+pub fn pick_tool(tab: BrowserTab, label: Str) { tab.click(css(".tools button", showing: label)) }
+
+pub fn point_at_ice(tab: BrowserTab, x: Int, y: Int) {
+  (across, down) = pixel_of(tab, x, y)
+  tab.point_at(css("#glacier"), across, down)
+}
+
+pub fn click_ice(tab: BrowserTab, x: Int, y: Int) {
+  point_at_ice(tab, x, y)
+  tab.pointer_down()
+  tab.pointer_up()
+  wait(500ms)
+}
+
 pub fn color_on_ice(tab: BrowserTab, x: Int, y: Int) -> TestColor {
   (across, down) = pixel_of(tab, x, y)
   tab.color_at(css("#glacier"), across, down)

@@ -1,5 +1,6 @@
 // How the page puts the glacier's facts into words.
 import ./rules/calendar { day_of, summer_of }
+import ./rules/ice { Refusal, Tool }
 import ./rules/weather { Sky, Weather }
 
 pub fn date(hour: Int) -> Text { "Summer {summer_of(hour)}, day {day_of(hour)}" }
@@ -12,4 +13,22 @@ table sky_word(sky: Sky) -> Str {
 
 pub fn weather_report(now: Weather) -> Text {
   "{sky_word(now.sky)}, with a warm {now.wind.name} wind"
+}
+
+pub fn advice(tool: Tool?) -> Str {
+  match tool {
+    some(:dust) => "Dark dust melts the ice. Sprinkle it beside a mouse, and the mouse will topple that way, sooner."
+    some(:shade) =>
+      "Shaded ice holds firm, so a mouse won't fall toward it. But moss in the shade can't grow."
+    some(:water) =>
+      "Drag to bend the stream. Mice topple toward the water, and grow faster beside it."
+    none => "Click a mouse to see it up close, without touching the ice."
+  }
+}
+
+pub table refusal(reason: Refusal) -> Str {
+  :on_snow    => "That's off the bare ice."
+  :over_crack => "That would drop straight into the crack."
+  :no_dust    => "Your pouch is empty. You gather three pinches of dust a day."
+  :no_shade   => "All three shades are out. Click in one's shadow to lift it."
 }

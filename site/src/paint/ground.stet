@@ -7,9 +7,14 @@ import ../rules/field { Point }
 import ../rules/ice { Ice }
 import ../rules/stream { Stream }
 import ./brush { Pen, Spot, between, spot_of }
+import ./props
 
 pub fn paint(pen: Pen, ice: Ice, seconds: F64) {
+  for dust in ice.dust { props.paint_dust(pen, dust) }
+
   paint_stream(pen, ice.stream, seconds)
+  for shade in ice.shades { props.paint_shade(pen, shade) }
+
   for crack in ice.cracks { paint_crack(pen, crack) }
 
   if ice.stream.end < field.depth {

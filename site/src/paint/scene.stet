@@ -6,6 +6,7 @@ import ./backdrop
 import ./brush { Pen }
 import ./figure { Figure }
 import ./ground
+import ./props
 import ./sky { Air }
 
 // What the picture keeps from one frame to the next. `figures` are in the order of the herd's ids.
@@ -59,6 +60,8 @@ pub fn Scene.paint(self, pen: Pen, glacier: Glacier) {
   for id in shown.sorted_by(id => @figures[id].pose.foot.y) {
     @figures[id].paint(pen, glacier.herd.mice[id], @air)
   }
+
+  for shade in glacier.ice.shades.sorted_by(shade => shade.y) { props.paint_parasol(pen, shade) }
 
   sky.paint_weather(pen, @air)
 }

@@ -1,5 +1,6 @@
 import json
 import ./forecast
+import ./ice { Tool }
 
 fn play_summer(edit glacier: Glacier, tend: fn(edit Glacier)) {
   glacier.thaw()
@@ -55,16 +56,11 @@ test "a tended herd doubles, and outnumbers one that's left alone" {
   expect json.try_decode<Glacier>(json.encode(tended)) == tended
 }
 
-type Chore = dust(u8, Side) | shade(u8, Side) | water(u8, Side)
+data Chore { tool: Tool, mouse: u8, side: Side }
 
 fn do_chore(edit glacier: Glacier, chore: Chore) {
-  :dust(id, side) | :shade(id, side) | :water(id, side) = chore
-  place = glacier.herd.mice[id % glacier.herd.mice.size].place().toward(side, 7)
-  match chore {
-    :dust(..) => glacier.ice.sprinkle(place)
-    :shade(..) => glacier.ice.toggle_shade(place)
-    :water(..) => glacier.ice.guide_water(place)
-  }
+  mouse = glacier.herd.mice[chore.mouse % glacier.herd.mice.size]
+  glacier.ice.tend(chore.tool, mouse.place().toward(chore.side, 7))
 }
 
 // This checks the code that feeds the proved rules, with its own idea of the sun and the shades.

@@ -56,6 +56,14 @@ pub spec fn keeps_its_records(before: Herd, after: Herd) -> Bool {
 
 pub fn Herd.count_on_ice(self) -> Int { @mice.count(mouse => not mouse.is_lost) }
 
+// The id of the nearest mouse that's on the ice, if any is within this distance.
+pub fn Herd.nearest(self, point: Point, within: F64) -> Int? {
+  List
+    .filled_by(@mice.size, id => id)
+    .filter(id => not @mice[id].is_lost and @mice[id].place().distance(point) <= within)
+    .min_by(id => @mice[id].place().squared_distance(point))
+}
+
 pub fn Herd.parent_of(self, id: Int) -> Size? {
   @splits.first_where(split => split.child.id == id)?.parent.id
 }

@@ -21,6 +21,7 @@ pub type Pinches = Int where 0 <= it <= pouch_size
 pub data Dust { center: Point, hours_left: Int = dust_hours }
 pub Dust is Json
 
+pub type Tool = dust | shade | water
 pub type Refusal = on_snow | over_crack | no_dust | no_shade
 
 pub type Ice {
@@ -73,6 +74,14 @@ pub fn Ice.toggle_shade(edit self, center: Point) {
 pub fn Ice.guide_water(edit self, through: Point) {
   @stream.bend(through)
   @stream.run(@cracks)
+}
+
+pub fn Ice.tend(edit self, tool: Tool, point: Point) {
+  match tool {
+    :dust => @sprinkle(point)
+    :shade => @toggle_shade(point)
+    :water => @guide_water(point)
+  }
 }
 
 pub fn Ice.open_crack(edit self, crack: Crack) {

@@ -1,0 +1,47 @@
+// The keeper's hands: the tool that they hold, where they point it, and the mouse they're watching.
+import widgets/toasts
+import ./game
+import ./rules/field { Point }
+import ./rules/ice { Tool }
+import ./words
+
+// A tool that's used within this many millimeters of a mouse brings it into the close-up.
+const noticing_distance = 170.0
+
+// With no tool in hand, the keeper only looks.
+pub var tool: Tool? = :dust
+pub var pointer: Point? = none
+var is_dragging_water = false
+var chosen_id = 0
+
+// The chosen mouse may be from a herd that has since been replaced.
+pub live watched_id = if @chosen_id < game.glacier.herd.mice.size { @chosen_id } else { 0 }
+
+pub fn watch(id: Int) { @chosen_id = id }
+
+pub fn pick_up(picked: Tool?) {
+  @tool = picked
+  @is_dragging_water = false
+}
+
+fn use_tool(point: Point) {
+  game.tend(@tool else return, point) catch refusal { toasts.show(words.refusal(refusal)) }
+}
+
+pub fn click(point: Point) {
+  if game.glacier.herd.nearest(point, noticing_distance) is some(id) { watch(id) }
+  use_tool(point)
+}
+
+pub fn press(point: Point) {
+  @is_dragging_water = @tool == :water
+  point_at(point)
+}
+
+pub fn point_at(point: Point) {
+  @pointer = point
+  if @is_dragging_water { use_tool(point) }
+}
+
+pub fn let_go() { @is_dragging_water = false }
+pub fn point_away() { @pointer = none }

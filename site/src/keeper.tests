@@ -1,0 +1,68 @@
+import test_tabs { css, wait }
+import ./rules/field { Point }
+import ./scenes {
+  click_ice, color_on_ice, glacier_with, is_ice, mouse_at, open_on, pick_tool, play_for,
+  point_at_ice, saved_glacier,
+}
+
+with test_tabs
+
+test "dust lands where it's clicked, and the mouse falls toward it" {
+  tab = open_on(glacier_with([mouse_at("Pip", 800, 400)]))
+  click_ice(tab, 720, 400)
+  expect tab.is_visible("Dust 9 left") and color_on_ice(tab, 720, 400).b < 170
+  expect saved_glacier(tab).ice.dust[0].center.distance(Point { x: 720, y: 400 }) < 4.0
+  tab.click("Hurry")
+  play_for(tab, 2500ms)
+  expect saved_glacier(tab).herd.mice[0].trail.map(tumble => tumble.side) == [:west]
+}
+
+test "dust that's aimed at a crack or the snow stays in the pouch" {
+  tab = open_on(glacier_with([mouse_at("Pip", 800, 400)]))
+  click_ice(tab, 800, 910)
+  expect tab.is_visible("That would drop straight into the crack.")
+  click_ice(tab, 20, 600)
+  expect tab.is_visible("That's off the bare ice.") and tab.is_visible("Dust 10 left")
+}
+
+test "a fourth shade is refused until one is lifted" {
+  tab = open_on(glacier_with([mouse_at("Pip", 800, 400)]))
+  pick_tool(tab, "Shade")
+  for x in [400, 700, 1000, 1300] { click_ice(tab, x, 650) }
+
+  expect tab.is_visible("All three shades are out. Click in one's shadow to lift it.")
+  expect color_on_ice(tab, 740, 650).g < 180 < color_on_ice(tab, 1340, 650).g
+  click_ice(tab, 720, 660)
+  expect tab.is_visible("Shade 1 left") and color_on_ice(tab, 740, 650).g > 180
+}
+
+test "the stream follows a drag, and stays put once it's let go" {
+  tab = open_on(glacier_with([mouse_at("Pip", 800, 400)]))
+  pick_tool(tab, "Water")
+  point_at_ice(tab, 200, 600)
+  tab.pointer_down()
+  point_at_ice(tab, 500, 600)
+  tab.pointer_up()
+  point_at_ice(tab, 1000, 600)
+  wait(500ms)
+  expect (saved_glacier(tab).ice.stream.point_at(600).x - 500).abs() <= 2
+  expect color_on_ice(tab, 504, 600).r < 130 and is_ice(color_on_ice(tab, 204, 600))
+}
+
+test "an interrupted touch lets go of the stream" {
+  tab = open_on(glacier_with([mouse_at("Pip", 800, 400)]))
+  pick_tool(tab, "Water")
+  tab.finger_down(css("#glacier"), 200.0, 300.0)
+  tab.cancel_touch()
+  course = saved_glacier(tab).ice.stream.course
+  point_at_ice(tab, 1000, 600)
+  expect saved_glacier(tab).ice.stream.course == course
+}
+
+test "looking changes nothing" {
+  glacier = glacier_with([mouse_at("Pip", 800, 400)])
+  tab = open_on(glacier)
+  pick_tool(tab, "Look")
+  click_ice(tab, 720, 400)
+  expect saved_glacier(tab) == glacier
+}
