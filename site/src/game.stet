@@ -4,6 +4,7 @@ import json { Json }
 import storage
 import ./rules/calendar { hours_per_day }
 import ./rules/field { Point }
+import ./rules/forecast
 import ./rules/glacier { Glacier }
 import ./rules/ice { Tool }
 
@@ -26,6 +27,7 @@ pub var is_hurried = false
 pub var hour_fraction = 0.0
 
 pub live season = @glacier.season()
+pub live outlooks = forecast.of(@glacier)
 
 fn new_glacier() -> Glacier { Glacier(u32(Random.below(u32.max_value()))) }
 

@@ -21,10 +21,19 @@ task follow_game {
   }
 }
 
+// A phone shrinks the whole picture, so its names need larger letters.
+fn name_size() -> F64 {
+  if Window.size().0 < 600 { 38.0 } else { 20.0 }
+}
+
 pub fn show_glacier(canvas: HTMLCanvasElement) {
   pen = canvas.get_context("2d") else return
   loop {
-    if @scene is some(scene) and scene.is_of(game.glacier) { scene.paint(pen, game.glacier) }
+    if @scene is some(scene) and scene.is_of(game.glacier) {
+      scene.paint(pen, game.glacier)
+      scene.paint_marks(pen, game.glacier, game.outlooks, keeper.watched_id, name_size())
+    }
+
     if keeper.tool is some(tool) and keeper.pointer is some(place) {
       marks.paint_cursor(pen, tool, place)
     }

@@ -1,9 +1,19 @@
 // How the page puts the glacier's facts into words.
-import ./rules/calendar { day_of, summer_of }
+import ./rules/calendar { day_of, hours_per_day, summer_of }
 import ./rules/ice { Refusal, Tool }
 import ./rules/weather { Sky, Weather }
 
 pub fn date(hour: Int) -> Text { "Summer {summer_of(hour)}, day {day_of(hour)}" }
+
+// How long it is until the end of the hour in which something will happen.
+pub fn time_until(hour: Int, now: Int) -> Text {
+  hours = hour + 1 - now
+  if hours < hours_per_day { return hours.with_noun("hour", "hours") }
+  ((hours + hours_per_day / 2) / hours_per_day).with_noun("day", "days")
+}
+
+expect [5, 27, 28, 39, 40].map(hour => time_until(hour, 5))
+  == ["1 hour", "23 hours", "1 day", "1 day", "2 days"]
 
 table sky_word(sky: Sky) -> Str {
   :clear   => "Clear"

@@ -1,11 +1,14 @@
 // Puts the picture of the glacier together.
 import browser
+import vectors { vec2 }
+import ../rules/forecast { Outlook }
 import ../rules/glacier { Glacier }
 import ../rules/weather
 import ./backdrop
 import ./brush { Pen }
 import ./figure { Figure }
 import ./ground
+import ./marks { Tag }
 import ./props
 import ./sky { Air }
 
@@ -64,4 +67,30 @@ pub fn Scene.paint(self, pen: Pen, glacier: Glacier) {
   for shade in glacier.ice.shades.sorted_by(shade => shade.y) { props.paint_parasol(pen, shade) }
 
   sky.paint_weather(pen, @air)
+}
+
+pub fn Scene.paint_marks(
+  self,
+  pen: Pen,
+  glacier: Glacier,
+  outlooks: [Outlook],
+  watched_id: Int,
+  name_size: F64,
+) {
+  for id, mouse in glacier.herd.mice { marks.paint_outlook(pen, mouse, outlooks[id]) }
+
+  for id, figure in @figures {
+    mouse = glacier.herd.mice[id]
+    if mouse.is_lost { continue }
+    tag: Tag = if outlooks[id].is_doomed {
+      :in_danger
+    } else if id == watched_id {
+      :watched
+    } else {
+      :plain
+    }
+
+    top = figure.pose.center() - vec2(0.0, figure.pose.radius + 8.0)
+    marks.paint_name(pen, mouse.name, top, tag, name_size)
+  }
 }

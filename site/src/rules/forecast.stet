@@ -22,3 +22,17 @@ pub fn of(glacier: Glacier) -> List<Outlook> {
     Outlook { tumbles: then.trail[now.trail.size..], is_doomed: then.is_lost and not now.is_lost }
   })
 }
+
+pub data Danger { key id: Int, hour: Int }
+
+// The mice that will fall into a crack, with the soonest first.
+pub fn dangers(outlooks: [Outlook]) -> List<Danger> {
+  var found = List<Danger>()
+  for id, outlook in outlooks {
+    if outlook.is_doomed and outlook.tumbles.last() is some(fall) {
+      found.push(Danger { id, hour: fall.hour })
+    }
+  }
+
+  found.sorted_by(danger => danger.hour)
+}

@@ -1,17 +1,45 @@
 // The picture of the glacier.
 import browser
+import icons { Icon }
 import vectors { vec2 }
 import ../game
 import ../keeper
 import ../paint/brush { scene_height, scene_width }
 import ../picture
 import ../rules/field { Point }
+import ../rules/forecast
+import ../words
 
 fn point_of(event: PointerEvent) -> Point {
   brush.point_under(vec2(event.x, event.y) * (scene_width / event.width))
 }
 
+// More than this would cover the field.
+const most_warnings = 2
+
 pub view Stage() {
+  <div class="stage">
+    <Field/>
+    <Warnings/>
+  </div>
+}
+
+view Warnings() {
+  live dangers = forecast.dangers(game.outlooks)
+
+  <div class="warnings">
+    for danger in @dangers[..min(@dangers.size, most_warnings)] {
+      name = game.glacier.herd.mice[danger.id].name
+      <button class="small" on.click={keeper.watch(danger.id)}>
+        <Icon name={icons.triangle_alert}/>
+        "{name} will roll into a crack in {words.time_until(danger.hour, game.glacier.hour)}"
+      </button>
+    }
+    if @dangers.size > most_warnings { <span>"and {@dangers.size - most_warnings} more"</span> }
+  </div>
+}
+
+view Field() {
   <canvas
     id="glacier"
     width={scene_width}

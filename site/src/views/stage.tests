@@ -1,0 +1,34 @@
+import test_tabs { TestColor, css }
+import ../scenes {
+  click_ice, color_on_ice, glacier_with, is_ice, mouse_at, open_on, play_for, saved_glacier,
+}
+
+with test_tabs
+
+fn is_red(color: TestColor) -> Bool { color.r > 180 and color.b < 80 }
+fn is_navy(color: TestColor) -> Bool { color.r < 80 and color.b > 120 }
+
+test "a mouse that's bound for a crack gets a warning and a red arrow, until dust turns it" {
+  tab = open_on(glacier_with([mouse_at("Pip", 800, 805, support: 6400)]))
+  expect tab.texts(css(".warnings > *")) == ["Pip will roll into a crack in 3 days"]
+  expect is_red(color_on_ice(tab, 800, 874)) and is_ice(color_on_ice(tab, 876, 805))
+  click_ice(tab, 900, 805)
+  expect tab.texts(css(".warnings > *")).is_empty()
+  expect not is_red(color_on_ice(tab, 800, 874)) and is_navy(color_on_ice(tab, 876, 805))
+}
+
+test "the soonest dangers are named, and one that's ignored comes true on the hour" {
+  tab = open_on(glacier_with([
+    mouse_at("Pip", 740, 810, support: 4000),
+    mouse_at("Tuft", 860, 810, support: 2900),
+    mouse_at("Burr", 800, 1000, weak: :north, support: 3400),
+  ]))
+  expect tab.texts(css(".warnings > *")) == [
+    "Tuft will roll into a crack in 5 hours",
+    "Burr will roll into a crack in 9 hours",
+    "and 1 more",
+  ]
+  play_for(tab, 1s)
+  expect saved_glacier(tab).herd.mice.map(mouse => mouse.is_lost) == [false, true, false]
+  expect saved_glacier(tab).herd.mice[1].trail[0].hour == 4
+}
