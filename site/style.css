@@ -38,6 +38,11 @@ button[aria-pressed="true"] { border-color: var(--moss); background: #a5cf4f22 }
 
 h1 { margin: 0; font-size: 1.9rem; font-weight: 500; color: #e4f2c8 }
 
+.figures { display: flex; justify-content: space-around; gap: 0.5rem; margin: 0; text-align: center }
+.figures > div { display: flex; flex: 1; flex-direction: column-reverse; justify-content: start }
+.figures dt { margin: 0; color: var(--muted-foreground); font-size: 0.75rem; font-weight: 400 }
+.figures dd { margin: 0; font-size: 1.1rem; font-variant-numeric: tabular-nums; white-space: nowrap }
+
 @media (width < 56rem) {
   .page { grid-template-columns: minmax(0, 1fr); padding: 0.6rem }
 }

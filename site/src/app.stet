@@ -2,6 +2,7 @@
 import widgets/toasts
 import widgets/tooltips
 import ./views/clock { Almanac, PlayButtons }
+import ./views/close_up { CloseUp, Roll }
 import ./views/stage { Stage }
 import ./views/toolbar { Toolbar }
 
@@ -13,6 +14,7 @@ view Page() {
       <div class="row"><PlayButtons/></div>
     </header>
     <main><Stage/><Toolbar/></main>
+    <aside><CloseUp/><Roll/></aside>
     <toasts.ToastList/>
     <tooltips.Tooltips/>
   </div>

@@ -1,8 +1,10 @@
 // The keeper's hands: the tool that they hold, where they point it, and the mouse they're watching.
 import widgets/toasts
 import ./game
+import ./rules/compass { Side }
 import ./rules/field { Point }
-import ./rules/ice { Tool }
+import ./rules/ice { Tool, shade_radius }
+import ./rules/mouse { Mouse }
 import ./words
 
 // A tool that's used within this many millimeters of a mouse brings it into the close-up.
@@ -26,6 +28,12 @@ pub fn pick_up(picked: Tool?) {
 
 fn use_tool(point: Point) {
   game.tend(@tool else return, point) catch refusal { toasts.show(words.refusal(refusal)) }
+}
+
+// A shade goes far enough off that the moss stays in the sun.
+pub fn use_tool_beside(mouse: Mouse, side: Side) {
+  steps = if @tool == :shade { shade_radius / 10 + 3 } else { mouse.coat.radius() / 10 + 3 }
+  use_tool(mouse.place().toward(side, steps))
 }
 
 pub fn click(point: Point) {

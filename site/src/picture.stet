@@ -2,6 +2,7 @@
 import browser
 import ./game
 import ./keeper
+import ./paint/brush { Pen }
 import ./paint/marks
 import ./paint/scene { Scene }
 
@@ -26,18 +27,27 @@ fn name_size() -> F64 {
   if Window.size().0 < 600 { 38.0 } else { 20.0 }
 }
 
-pub fn show_glacier(canvas: HTMLCanvasElement) {
+fn keep_painting(canvas: HTMLCanvasElement, paint: fn(Pen, Scene)) {
   pen = canvas.get_context("2d") else return
   loop {
-    if @scene is some(scene) and scene.is_of(game.glacier) {
-      scene.paint(pen, game.glacier)
-      scene.paint_marks(pen, game.glacier, game.outlooks, keeper.watched_id, name_size())
-    }
+    if @scene is some(scene) and scene.is_of(game.glacier) { paint(pen, scene) }
+    _ = await Window.next_frame()
+  }
+}
 
+pub fn show_glacier(canvas: HTMLCanvasElement) {
+  await keep_painting(canvas, (pen, scene) => {
+    scene.paint(pen, game.glacier)
+    scene.paint_marks(pen, game.glacier, game.outlooks, keeper.watched_id, name_size())
     if keeper.tool is some(tool) and keeper.pointer is some(place) {
       marks.paint_cursor(pen, tool, place)
     }
+  })
+}
 
-    _ = await Window.next_frame()
-  }
+pub fn show_close_up(canvas: HTMLCanvasElement) {
+  await keep_painting(
+    canvas,
+    (pen, scene) => scene.paint_close_up(pen, game.glacier, keeper.watched_id),
+  )
 }

@@ -1,6 +1,9 @@
 // How the page puts the glacier's facts into words.
 import ./rules/calendar { day_of, hours_per_day, summer_of }
+import ./rules/forecast { Outlook }
+import ./rules/herd { Herd }
 import ./rules/ice { Refusal, Tool }
+import ./rules/mouse { Mouse }
 import ./rules/weather { Sky, Weather }
 
 pub fn date(hour: Int) -> Text { "Summer {summer_of(hour)}, day {day_of(hour)}" }
@@ -41,4 +44,34 @@ pub table refusal(reason: Refusal) -> Str {
   :over_crack => "That would drop straight into the crack."
   :no_dust    => "Your pouch is empty. You gather three pinches of dust a day."
   :no_shade   => "All three shades are out. Click in one's shadow to lift it."
+}
+
+pub fn grams(milligrams: Int) -> Int { (milligrams + 500) / 1000 }
+pub fn centimeters(millimeters: F64) -> Int { (millimeters / 10.0).round().to_int_clamped() }
+
+pub fn list(names: [Text]) -> Text {
+  last = names.last() else return ""
+  if names.size == 1 { last } else { "{names[..names.size - 1].join(", ")} and {last}" }
+}
+
+expect list(["Pip", "Tuft", "Burr"]) == "Pip, Tuft and Burr"
+
+pub fn family(herd: Herd, id: Int) -> Text {
+  origin = if herd.parent_of(id) is some(parent) {
+    "Split from {herd.mice[parent].name}"
+  } else {
+    "A founder"
+  }
+
+  children = herd.children_of(id).map(child => herd.mice[child].name)
+  if children.is_empty() { origin } else { "{origin}, parent of {list(children)}" }
+}
+
+pub fn prospect(mouse: Mouse, outlook: Outlook, now: Int) -> Text {
+  if mouse.is_lost and mouse.trail.last() is some(fall) {
+    return "Fell into a crack. {date(fall.hour)}."
+  }
+
+  next = outlook.tumbles.first() else return "No tumble in sight."
+  "Will topple {next.side.name} in {time_until(next.hour, now)}."
 }

@@ -92,6 +92,7 @@ fn Figure.sunk(self) -> F64 {
   if @is_lost { max(@progress - 1.0, 0.0) } else { 0.0 }
 }
 
+pub fn Figure.is_at_rest(self) -> Bool { @progress >= 1.0 and not @is_lost }
 pub fn Figure.is_gone(self) -> Bool { @sunk() == 1.0 }
 
 // Paints the sprite afresh, which is too slow to do for the whole herd in every frame.

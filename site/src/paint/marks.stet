@@ -1,11 +1,14 @@
 // Marks that help the keeper, and aren't part of the world.
 import browser
+import math { tau }
 import vectors { vec2 }
 import ../rules/field { Point }
 import ../rules/forecast { Outlook }
 import ../rules/ice { Tool, dust_radius, shade_radius }
+import ../rules/moss { Coat, Light }
 import ../rules/mouse { Mouse }
 import ./brush { Pen, Spot, depth_scale, spot_of }
+import ./fur
 
 const ink = "#17354f"
 const alarm = "#d6361c"
@@ -45,6 +48,23 @@ pub fn paint_cross(pen: Pen, center: Spot, color: Str) {
   for arm in [vec2(10.0, 10.0), vec2(10.0, -10.0)] {
     brush.trace_line(pen, [center - arm, center + arm])
     brush.stroke(pen, color, 5.0)
+  }
+}
+
+// A spark on each patch that faces the light, which is larger where the light is stronger.
+pub fn paint_growth(pen: Pen, coat: Coat, light: Light, center: Spot) {
+  for i, patch in coat.patches {
+    facing = patch.facing.vector()
+    if patch.exposure(light) == 0 or facing.dot(brush.toward_viewer) < 0.0 { continue }
+    spot = center + brush.project(facing) * fur.reach(coat, i)
+    size = F64(patch.exposure(light)).sqrt() * 0.8
+    brush.glow(pen, spot, size * 1.8, "255 244 160", 0.55)
+    brush.trace_line(pen, List.filled_by(8, point => {
+      spot
+        + brush.heading(F64(point) * tau / 8.0) * (if point % 2 == 0 { size } else { size / 4.0 })
+    }))
+
+    brush.fill(pen, "#fffde8")
   }
 }
 

@@ -12,6 +12,9 @@ import ./marks { Tag }
 import ./props
 import ./sky { Air }
 
+// How much of the scene the close-up shows, from side to side.
+const close_up_span = 270.0
+
 // What the picture keeps from one frame to the next. `figures` are in the order of the herd's ids.
 pub type Scene {
   seed: u32,
@@ -93,4 +96,24 @@ pub fn Scene.paint_marks(
     top = figure.pose.center() - vec2(0.0, figure.pose.radius + 8.0)
     marks.paint_name(pen, mouse.name, top, tag, name_size)
   }
+}
+
+// The same scene through a magnifying glass, on a square canvas.
+pub fn Scene.paint_close_up(self, pen: Pen, glacier: Glacier, id: Int) {
+  figure = @figures.get(id) else return
+  size = F64(pen.canvas.width)
+  zoom = size / close_up_span
+  middle = figure.pose.foot - vec2(0.0, 48.0)
+  pen.fill_style = "#f6fafe"
+  pen.fill_rect(0, 0, size, size)
+  pen.save()
+  pen.set_transform(zoom, 0, 0, zoom, size / 2.0 - middle.x * zoom, size / 2.0 - middle.y * zoom)
+  @paint(pen, glacier)
+  if figure.is_at_rest() {
+    mouse = glacier.herd.mice[id]
+    light = glacier.ice.light_at(mouse.place(), glacier.weather())
+    marks.paint_growth(pen, mouse.coat, light, figure.pose.center())
+  }
+
+  pen.restore()
 }

@@ -48,6 +48,11 @@ pub fn Pedestal.gives_way(self, weight: Int) -> Side? {
   if @support(weakest) < load_of(weight) { weakest } else { none }
 }
 
+// How much is still to melt before this side gives way, from 100 for flat ice down to 0.
+pub fn Pedestal.percent_left(self, side: Side, weight: Int) -> Int {
+  (@support(side) - load_of(weight)) * 100 / (full_support - load_of(weight))
+}
+
 // How far it stands above the ice around it, in millimeters.
 pub fn Pedestal.height(self) -> F64 {
   (F64(full_support) - F64(@supports.sum()) / F64(side_count)) / F64(melt_per_millimeter)

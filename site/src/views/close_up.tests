@@ -1,0 +1,64 @@
+import test_tabs { css, wait }
+import ../scenes {
+  click_ice, glacier_with, is_moss, mouse_at, open_on, pick_tool, play_for, saved_glacier,
+}
+
+with test_tabs
+
+fn support_button(side: Side) -> Text { css(".support[aria-label^='Tend the {side.name} ']") }
+
+test "the ring shows each side's support, and marks the weakest" {
+  // The mouse needs 2,630, so 6,315 is halfway down from 10,000.
+  tab = open_on(glacier_with([mouse_at("Pip", 800, 400, weak: :west, support: 6315)]))
+  expect tab.texts(css(".support")) == ["100", "100", "100", "100", "100", "100", "50", "100"]
+  expect tab.name_of(css(".weakest")) == "Tend the west side, 50% supported"
+  expect tab.bounding_box(css(".weakest")).x < tab.bounding_box(support_button(:north)).x
+  expect tab.is_visible("Will topple west in 2 days.")
+}
+
+test "the ring uses each tool on its own side, from the keyboard" {
+  tab = open_on(glacier_with([mouse_at("Pip", 500, 400)]))
+  expect tab.has_text(css(".prospect"), "Will topple north ")
+  pick_tool(tab, "Shade")
+  tab.press_in(support_button(:north), "enter")
+  expect not tab.has_text(css(".prospect"), "north")
+  pick_tool(tab, "Water")
+  tab.press_in(support_button(:west), "enter")
+  expect tab.has_text(css(".prospect"), "Will topple west ")
+  pick_tool(tab, "Dust")
+  tab.press_in(support_button(:southeast), "enter")
+  expect tab.has_text(css(".prospect"), "Will topple southeast ")
+  glacier = saved_glacier(tab)
+  expect glacier.ice.shade_over(glacier.herd.mice[0].place()) is none
+}
+
+test "a click near a mouse, or on its name, shows its figures" {
+  tab = open_on(glacier_with([
+    mouse_at("Pip", 500, 400, grams: 90),
+    mouse_at("Tuft", 1000, 400, support: 0),
+  ]))
+  play_for(tab, 250ms)
+  pick_tool(tab, "Look")
+  click_ice(tab, 1000, 440)
+  expect tab.texts(css(".close-up :is(h2, dd)")) == ["Tuft round", "99%", "126 g", "1", "8 cm"]
+  expect is_moss(tab.color_at(css("#lens"), 100.0, 150.0))
+  tab.click("Pip")
+  expect tab.texts(css(".close-up :is(h2, dd)")) == ["Pip round", "99%", "90 g", "0", "0 cm"]
+}
+
+test "both pieces of a split know each other" {
+  tab = open_on(glacier_with([mouse_at("Mother", 500, 400, support: 0, grams: 240)]))
+  play_for(tab, 250ms)
+  child = saved_glacier(tab).herd.mice[1].name
+  expect tab.texts(css(".roll :is(h2, button)")) == ["2 mice on the ice", "Mother", child]
+  expect tab.is_visible("A founder, parent of {child}")
+  tab.click(child)
+  expect tab.is_visible("Split from Mother")
+}
+
+test "a mouse that's lost while it's watched leaves the list, and can't be tended" {
+  tab = open_on(glacier_with([mouse_at("Pip", 800, 820, support: 0), mouse_at("Tuft", 400, 400)]))
+  play_for(tab, 250ms)
+  expect tab.is_visible("Fell into a crack. Summer 1, day 1.") and tab.count(css(".support")) == 0
+  expect tab.texts(css(".roll :is(h2, button)")) == ["1 mouse on the ice", "Tuft"]
+}
