@@ -13,9 +13,22 @@
   --alarm: #ff9a84;
 }
 
-body { background: var(--night) }
+/* The look's grays give way to the blues of deep ice. */
+.page.dark {
+  --background: var(--night);
+  --card: var(--panel);
+  --popover: var(--panel);
+  --secondary: #1d3349;
+  --muted: #1d3349;
+  --accent: var(--edge);
+  --border: var(--edge);
+  --muted-foreground: #a9bfd1;
+}
+
+html, body { background: var(--night) }
+h1, h2 { font-family: var(--font-heading); font-weight: 500; letter-spacing: 0 }
 canvas { display: block; width: 100%; border-radius: var(--radius) }
-button[aria-pressed="true"] { border-color: var(--moss); background: #a5cf4f22 }
+button[aria-pressed="true"] { box-shadow: inset 0 0 0 2px var(--moss); background: #a5cf4f22 }
 
 /* The page is as wide as it can be with the whole glacier and its tools still in the window. */
 .page {
@@ -36,7 +49,7 @@ button[aria-pressed="true"] { border-color: var(--moss); background: #a5cf4f22 }
   gap: 0.5rem 1rem;
 }
 
-h1 { margin: 0; font-size: 1.9rem; font-weight: 500; color: #e4f2c8 }
+h1 { margin: 0; font-size: 1.9rem; color: #e4f2c8 }
 
 .figures { display: flex; justify-content: space-around; gap: 0.5rem; margin: 0; text-align: center }
 .figures > div { display: flex; flex: 1; flex-direction: column-reverse; justify-content: start }

@@ -1,6 +1,8 @@
 // The keeper's hands: the tool that they hold, where they point it, and the mouse they're watching.
 import widgets/toasts
 import ./game
+import ./paint/brush { spot_of }
+import ./paint/props { parasol_covers }
 import ./rules/compass { Side }
 import ./rules/field { Point }
 import ./rules/ice { Tool, shade_radius }
@@ -36,9 +38,14 @@ pub fn use_tool_beside(mouse: Mouse, side: Side) {
   use_tool(mouse.place().toward(side, steps))
 }
 
-pub fn click(point: Point) {
-  if game.glacier.herd.nearest(point, noticing_distance) is some(id) { watch(id) }
-  use_tool(point)
+// Balls and parasols stand above the ice, so a click on one means it, and not the ice behind it.
+pub fn click(point: Point, clicked_ball: Int?) {
+  if (clicked_ball else game.glacier.herd.nearest(point, noticing_distance)) is some(id) {
+    watch(id)
+  }
+
+  parasol = game.glacier.ice.shades.last_where(shade => parasol_covers(shade, spot_of(point)))
+  use_tool(if @tool == :shade { parasol else point } else { point })
 }
 
 pub fn press(point: Point) {

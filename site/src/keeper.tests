@@ -30,7 +30,7 @@ test "a fourth shade is refused until one is lifted" {
   pick_tool(tab, "Shade")
   for x in [400, 700, 1000, 1300] { click_ice(tab, x, 650) }
 
-  expect tab.is_visible("All three shades are out. Click in one's shadow to lift it.")
+  expect tab.is_visible("All three shades are out. Click one to lift it.")
   expect color_on_ice(tab, 740, 650).g < 180 < color_on_ice(tab, 1340, 650).g
   click_ice(tab, 720, 660)
   expect tab.is_visible("Shade 1 left") and color_on_ice(tab, 740, 650).g > 180
@@ -65,4 +65,19 @@ test "looking changes nothing" {
   pick_tool(tab, "Look")
   click_ice(tab, 720, 400)
   expect saved_glacier(tab) == glacier
+}
+
+test "a click on a parasol's canopy lifts it" {
+  tab = open_on(glacier_with([mouse_at("Pip", 800, 400)]))
+  pick_tool(tab, "Shade")
+  click_ice(tab, 500, 650)
+  click_ice(tab, 500, 500)
+  expect tab.is_visible("Shade 3 left")
+}
+
+test "a click on a ball picks it, though another mouse stands on the ice behind" {
+  tab = open_on(glacier_with([mouse_at("Pip", 800, 400), mouse_at("Tuft", 800, 500)]))
+  pick_tool(tab, "Look")
+  click_ice(tab, 800, 410)
+  expect tab.texts(css(".close-up h2")) == ["Tuft round"]
 }

@@ -2,7 +2,7 @@
 import browser
 import ./game
 import ./keeper
-import ./paint/brush { Pen }
+import ./paint/brush { Pen, Spot }
 import ./paint/marks
 import ./paint/scene { Scene }
 
@@ -21,6 +21,8 @@ task follow_game {
     last_frame = now
   }
 }
+
+pub fn ball_at(spot: Spot) -> Int? { (try @scene).ball_at(spot) }
 
 // A phone shrinks the whole picture, so its names need larger letters.
 fn name_size() -> F64 {

@@ -43,7 +43,7 @@ pub table refusal(reason: Refusal) -> Str {
   :on_snow    => "That's off the bare ice."
   :over_crack => "That would drop straight into the crack."
   :no_dust    => "Your pouch is empty. You gather three pinches of dust a day."
-  :no_shade   => "All three shades are out. Click in one's shadow to lift it."
+  :no_shade   => "All three shades are out. Click one to lift it."
 }
 
 pub fn grams(milligrams: Int) -> Int { (milligrams + 500) / 1000 }

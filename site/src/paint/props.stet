@@ -5,7 +5,10 @@ import random
 import vectors { vec2 }
 import ../rules/field { Point }
 import ../rules/ice { Dust, dust_hours, dust_radius, shade_radius }
-import ./brush { Pen, between, depth_scale, spot_of }
+import ./brush { Pen, Spot, between, depth_scale, spot_of }
+
+const canopy_offset: Spot = vec2(0.0, -105.0)
+const canopy_radii: Spot = vec2(72.0, 40.0)
 
 // A pinch always scatters the same way, and loses its grains one by one as it washes off.
 pub fn paint_dust(pen: Pen, dust: Dust) {
@@ -38,12 +41,13 @@ pub fn paint_shade(pen: Pen, place: Point) {
 // A paper parasol, which is thin enough to show a mouse behind it.
 pub fn paint_parasol(pen: Pen, place: Point) {
   foot = spot_of(place)
-  (hub, peak) = (foot - vec2(0.0, 105.0), foot - vec2(0.0, 128.0))
+  hub = foot + canopy_offset
+  peak = hub - vec2(0.0, 23.0)
   brush.trace_line(pen, [foot, peak])
   brush.stroke(pen, "#8a6238", 5.0)
   for panel in 0..12 {
     rim = [panel, panel + 1].map(rib => {
-      hub + brush.heading(F64(rib) * tau / 12.0).times(vec2(72.0, 40.0))
+      hub + brush.heading(F64(rib) * tau / 12.0).times(canopy_radii)
     })
 
     brush.trace_line(pen, [peak, rim[0], rim[1], peak])
@@ -53,4 +57,8 @@ pub fn paint_parasol(pen: Pen, place: Point) {
 
   brush.trace_circle(pen, peak, 4.5)
   brush.fill(pen, "#8a6238")
+}
+
+pub fn parasol_covers(place: Point, spot: Spot) -> Bool {
+  (spot - spot_of(place) - canopy_offset).over(canopy_radii).length() <= 1.0
 }

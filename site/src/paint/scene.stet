@@ -5,7 +5,7 @@ import ../rules/forecast { Outlook }
 import ../rules/glacier { Glacier }
 import ../rules/weather
 import ./backdrop
-import ./brush { Pen }
+import ./brush { Pen, Spot }
 import ./figure { Figure }
 import ./ground
 import ./marks { Tag }
@@ -57,15 +57,13 @@ pub fn Scene.follow(edit self, glacier: Glacier, hour: F64, seconds: F64) {
 }
 
 pub fn Scene.paint(self, pen: Pen, glacier: Glacier) {
-  shown = List.filled_by(@figures.size, id => id).filter(id => not @figures[id].is_gone())
+  shown = @back_to_front()
   sky.paint(pen, @air)
   pen.draw_image(@backdrop, 0, 0)
   ground.paint(pen, glacier.ice, @air.seconds)
   for id in shown { @figures[id].paint_shadow(pen, @air) }
 
-  for id in shown.sorted_by(id => @figures[id].pose.foot.y) {
-    @figures[id].paint(pen, glacier.herd.mice[id], @air)
-  }
+  for id in shown { @figures[id].paint(pen, glacier.herd.mice[id], @air) }
 
   for shade in glacier.ice.shades.sorted_by(shade => shade.y) { props.paint_parasol(pen, shade) }
 
@@ -116,4 +114,19 @@ pub fn Scene.paint_close_up(self, pen: Pen, glacier: Glacier, id: Int) {
   }
 
   pen.restore()
+}
+
+// The id of the foremost ball that covers a spot.
+pub fn Scene.ball_at(self, spot: Spot) -> Int? {
+  @back_to_front().last_where(id => {
+    pose = @figures[id].pose
+    (spot - pose.center()).length() <= pose.radius
+  })
+}
+
+fn Scene.back_to_front(self) -> List<Int> {
+  List
+    .filled_by(@figures.size, id => Int(id))
+    .filter(id => not @figures[id].is_gone())
+    .sorted_by(id => @figures[id].pose.foot.y)
 }

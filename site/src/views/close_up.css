@@ -1,5 +1,5 @@
 .close-up { padding: 0.8rem 0.9rem; border-radius: var(--radius); background: var(--panel); text-align: center }
-.close-up h2 { margin: 0; font-size: 1.6rem; font-weight: 500 }
+.close-up h2 { margin: 0; font-size: 1.6rem }
 .close-up h2 small { color: var(--moss); font-size: 1rem; font-style: italic }
 p { margin: 0; font-size: 0.85rem }
 .prospect { margin-bottom: 0.6rem; color: var(--sunlight); font-size: 0.95rem }
@@ -30,7 +30,7 @@ p { margin: 0; font-size: 0.85rem }
 .weakest { color: var(--sunlight); font-weight: 700 }
 
 .roll { margin-top: 0.8rem }
-.roll h2 { margin: 0 0 0.4rem; font-size: 1.1rem; font-weight: 500 }
+.roll h2 { margin: 0 0 0.4rem; font-size: 1.1rem }
 .roll div { display: flex; flex-wrap: wrap; gap: 0.3rem }
 .roll button { min-height: 1.75rem; padding: 0 0.6rem; border-radius: 1rem; font-size: 0.8rem }
 .in-danger { color: var(--alarm) }

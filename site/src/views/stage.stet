@@ -4,15 +4,14 @@ import icons { Icon }
 import vectors { vec2 }
 import ../game
 import ../keeper
-import ../paint/brush { scene_height, scene_width }
+import ../paint/brush { Spot, scene_height, scene_width }
 import ../picture
 import ../rules/field { Point }
 import ../rules/forecast
 import ../words
 
-fn point_of(event: PointerEvent) -> Point {
-  brush.point_under(vec2(event.x, event.y) * (scene_width / event.width))
-}
+fn spot_of(event: PointerEvent) -> Spot { vec2(event.x, event.y) * (scene_width / event.width) }
+fn point_of(event: PointerEvent) -> Point { brush.point_under(spot_of(event)) }
 
 // More than this would cover the field.
 const most_warnings = 2
@@ -40,6 +39,7 @@ view Warnings() {
 }
 
 view Field() {
+  // allow(a11y): The buttons round the close-up do the same from the keyboard.
   <canvas
     id="glacier"
     width={scene_width}
@@ -48,7 +48,7 @@ view Field() {
     aria-label="The glacier, with {game.glacier.herd.count_on_ice().with_noun("mouse", "mice")} on it"
     class.holds-tool={keeper.tool is not none}
     class.holds-water={keeper.tool == :water}
-    on.click={keeper.click(point_of(event))}
+    on.click={keeper.click(point_of(event), picture.ball_at(spot_of(event)))}
     on.pointerdown={if event.button == 0 { keeper.press(point_of(event)) }}
     on.pointermove={keeper.point_at(point_of(event))}
     on.pointerup={keeper.let_go()}
