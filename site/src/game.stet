@@ -4,7 +4,7 @@ import json { Json }
 import storage
 import ./rules/calendar { hours_per_day }
 import ./rules/field { Point }
-import ./rules/forecast
+import ./rules/forecast { Forecast }
 import ./rules/glacier { Glacier }
 import ./rules/ice { Tool }
 
@@ -20,6 +20,7 @@ Saved is Json
 live saved = storage.slot("moss", Saved {}, on.outside_change: take_over_saved_game())
 
 pub var glacier: Glacier = @saved.value.glacier else new_glacier()
+var forecast = Forecast(@glacier)
 pub var is_playing = false
 pub var is_hurried = false
 
@@ -27,7 +28,7 @@ pub var is_hurried = false
 pub var hour_fraction = 0.0
 
 pub live season = @glacier.season()
-pub live outlooks = forecast.of(@glacier)
+pub live outlooks = @forecast.outlooks(@glacier)
 
 fn new_glacier() -> Glacier { Glacier(u32(Random.below(u32.max_value()))) }
 
@@ -36,6 +37,7 @@ fn save() { @saved.set(Saved { glacier: @glacier }) }
 // Another tab is tending the herd, so this one stops and follows it.
 fn take_over_saved_game() {
   @glacier = @saved.value.glacier else return
+  @forecast = Forecast(@glacier)
   @is_playing = false
 }
 
@@ -54,6 +56,7 @@ pub fn toggle_hurry() { @is_hurried = not @is_hurried }
 
 pub fn tend(tool: Tool, point: Point) {
   @glacier.ice.tend(tool, point)
+  @forecast = Forecast(@glacier)
   save()
 }
 
@@ -67,7 +70,7 @@ task pass_time {
     speed = if @is_hurried { hurried_speed } else { 1.0 }
     @hour_fraction += min(now - last_frame, longest_frame) * speed / milliseconds_per_hour
     last_frame = now
-    while @hour_fraction >= 1.0 {
+    while @is_playing and @hour_fraction >= 1.0 {
       @hour_fraction -= 1.0
       pass_hour()
     }
@@ -76,5 +79,6 @@ task pass_time {
 
 fn pass_hour() {
   @glacier.pass_hour()
+  @forecast.pass_hour()
   if @season != :summer { pause() } else if @glacier.hour % hours_per_day == 0 { save() }
 }

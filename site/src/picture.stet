@@ -1,10 +1,11 @@
 // Keeps the scene in step with the game, and paints it on the page's canvases.
 import browser
+import vectors { vec2 }
 import ./game
 import ./keeper
-import ./paint/brush { Pen, Spot }
+import ./paint/brush { Pen, Spot, scene_height, scene_width }
 import ./paint/marks
-import ./paint/scene { Scene }
+import ./paint/scene { Scene, close_up_span }
 
 var scene: Scene? = none
 
@@ -29,16 +30,31 @@ fn name_size() -> F64 {
   if Window.size().0 < 600 { 38.0 } else { 20.0 }
 }
 
-fn keep_painting(canvas: HTMLCanvasElement, paint: fn(Pen, Scene)) {
+// Gives a canvas as many pixels as it covers on the screen, with `size` as its units.
+fn fit_to_screen(pen: Pen, size: Spot) {
+  canvas = pen.canvas
+  width = (F64(canvas.client_width) * min(window.device_pixel_ratio, 2.0)).round()
+  if F64(canvas.width) != width {
+    canvas.width = width
+    canvas.height = (width * size.y / size.x).floor()
+  }
+
+  pen.reset_transform()
+  pen.scale(width / size.x, width / size.x)
+  pen.image_smoothing_quality = :medium
+}
+
+fn keep_painting(canvas: HTMLCanvasElement, size: Spot, paint: fn(Pen, Scene)) {
   pen = canvas.get_context("2d") else return
   loop {
+    fit_to_screen(pen, size)
     if @scene is some(scene) and scene.is_of(game.glacier) { paint(pen, scene) }
     _ = await Window.next_frame()
   }
 }
 
 pub fn show_glacier(canvas: HTMLCanvasElement) {
-  await keep_painting(canvas, (pen, scene) => {
+  await keep_painting(canvas, vec2(scene_width, scene_height), (pen, scene) => {
     scene.paint(pen, game.glacier)
     scene.paint_marks(pen, game.glacier, game.outlooks, keeper.watched_id, name_size())
     if keeper.tool is some(tool) and keeper.pointer is some(place) {
@@ -50,6 +66,7 @@ pub fn show_glacier(canvas: HTMLCanvasElement) {
 pub fn show_close_up(canvas: HTMLCanvasElement) {
   await keep_painting(
     canvas,
+    vec2(close_up_span, close_up_span),
     (pen, scene) => scene.paint_close_up(pen, game.glacier, keeper.watched_id),
   )
 }

@@ -34,6 +34,14 @@ pub fn point_under(spot: Spot) -> Point {
 
 pub fn heading(angle: F64) -> Vec2<F64> { vec2(angle.cos(), angle.sin()) }
 
+// The corners of a star, around the origin.
+pub fn star(points: Int, outer: F64, inner: F64) -> List<Spot> {
+  List.filled_by(
+    2 * points,
+    i => heading(F64(i) * tau / F64(2 * points)) * (if i % 2 == 0 { outer } else { inner }),
+  )
+}
+
 pub fn between(edit rng: Rng, low: F64, high: F64) -> F64 { low + (high - low) * rng.float() }
 
 // A pen on a canvas that isn't shown, for a picture that's painted once and copied often.

@@ -3,7 +3,7 @@ import browser
 import math { pi }
 import vectors { vec2 }
 import ../rules/compass { Side }
-import ../rules/moss { tumble_angle }
+import ../rules/moss { Coat, tumble_angle }
 import ../rules/mouse { Mouse }
 import ../rules/pedestal { Pedestal, full_support }
 import ./brush { Pen, Spot, depth_scale, height_scale, spot_of }
@@ -19,6 +19,9 @@ const facets_from_the_back: List<Side> = [
 ]
 
 const tumble_seconds = 0.9
+
+// A sprite gets this stale in one frame of rolling, or in this many frames of growing.
+pub const noticeable_staleness = 60
 
 // `foot` is the spot on the ice under the ball, and `height` is that of the ball's middle.
 pub data Pose { foot: Spot, height: F64, radius: F64 }
@@ -51,6 +54,8 @@ fn eased(share: F64) -> F64 { share * share * (3.0 - 2.0 * share) }
 // to 1 as the ball rolls, and on to 2 as it sinks, if it has rolled into a crack.
 pub type Figure {
   sprite: Pen,
+  painted: Coat,
+  pub readonly staleness: Int = 0,
   tumbles_seen: Int,
   fell_from: Pose,
   progress: F64,
@@ -60,8 +65,9 @@ pub type Figure {
 
 // A piece that has just broken off rolls out from its parent's pose.
 pub fn Figure.new(mouse: Mouse, parent: Pose?) -> Figure {
-  figure = Figure {
+  var figure = Figure {
     sprite: fur.new_sprite(),
+    painted: mouse.coat,
     tumbles_seen: mouse.trail.size,
     fell_from: parent else resting_pose(mouse),
     progress: if parent is none { 2.0 } else { 0.0 },
@@ -83,7 +89,11 @@ pub fn Figure.follow(edit self, mouse: Mouse, seconds: F64) {
   @is_lost = mouse.is_lost
   @pose = falling_pose(@fell_from, resting_pose(mouse), @rolled())
   @pose.height *= 1.0 - 1.5 * @sunk()
-  if was_rolling { @refresh(mouse) }
+  if was_rolling {
+    @staleness += noticeable_staleness
+  } else if @painted != mouse.coat {
+    @staleness += 1
+  }
 }
 
 fn Figure.rolled(self) -> F64 { min(@progress, 1.0) }
@@ -95,8 +105,8 @@ fn Figure.sunk(self) -> F64 {
 pub fn Figure.is_at_rest(self) -> Bool { @progress >= 1.0 and not @is_lost }
 pub fn Figure.is_gone(self) -> Bool { @sunk() == 1.0 }
 
-// Paints the sprite afresh, which is too slow to do for the whole herd in every frame.
-pub fn Figure.refresh(self, mouse: Mouse) {
+pub fn Figure.refresh(edit self, mouse: Mouse) {
+  (@painted, @staleness) = (mouse.coat, 0)
   side = mouse.trail.last()?.side else Side.south
   fur.repaint(@sprite, mouse.coat, side, (eased(@rolled()) - 1.0) * tumble_angle)
 }

@@ -13,9 +13,10 @@ pub const sprite_size = 200.0
 const pixels_per_unit = 2.0
 
 const tuft_count = 760
+const star: List<Spot> = brush.star(6, 1.2, 0.3)
 
 // `facing` is for a ball that has never rolled. `shares` says how much of it belongs to each patch.
-data Tuft { facing: Vec3<F64>, shares: List<F64>, height: F64, tone: F64, twist: F64 }
+data Tuft { facing: Vec3<F64>, shares: List<F64>, height: F64, tone: F64, twist: Spot }
 
 const tufts: List<Tuft> = spread_tufts()
 
@@ -34,7 +35,7 @@ fn spread_tufts() -> List<Tuft> {
       shares: pulls.map(pull => pull / pulls.sum()),
       height: between(edit rng, 0.85, 0.93) + 0.035 * lump,
       tone: between(edit rng, -0.8, 0.8) + lump,
-      twist: between(edit rng, 0.0, tau),
+      twist: brush.heading(between(edit rng, 0.0, tau)),
     })
   }
 
@@ -48,7 +49,7 @@ pub fn reach(coat: Coat, patch: Int) -> F64 {
 }
 
 // A tuft where it is now. `green` is from 0 to 1.
-data Placed { facing: Vec3<F64>, reach: F64, green: F64, tone: F64, twist: F64 }
+data Placed { facing: Vec3<F64>, reach: F64, green: F64, tone: F64, twist: Spot }
 
 // The tufts that can be seen, from the back to the front.
 fn place_tufts(coat: Coat, side: Side, angle: F64) -> List<Placed> {
@@ -93,13 +94,12 @@ fn paint_tuft(pen: Pen, tuft: Placed, size: F64) {
   brush.trace_circle(pen, root, size)
   brush.fill(pen, color(tuft, 0.72))
   pen.begin_path()
-  for leaf in 0..6 {
-    tip = root + (brush.heading(tuft.twist + F64(leaf) * tau / 6.0) * 0.95 + outward * 0.9) * size
-    pen.move_to(root.x, root.y)
+  for corner in star {
+    tip = root + (corner.rotate(tuft.twist) + outward * corner.length() * 0.8) * size
     pen.line_to(tip.x, tip.y)
   }
 
-  brush.stroke(pen, color(tuft, 1.12), size * 0.2)
+  brush.fill(pen, color(tuft, 1.12))
 }
 
 fn color(tuft: Placed, brightness: F64) -> Text {

@@ -1,6 +1,5 @@
 // Marks that help the keeper, and aren't part of the world.
 import browser
-import math { tau }
 import vectors { vec2 }
 import ../rules/field { Point }
 import ../rules/forecast { Outlook }
@@ -59,11 +58,7 @@ pub fn paint_growth(pen: Pen, coat: Coat, light: Light, center: Spot) {
     spot = center + brush.project(facing) * fur.reach(coat, i)
     size = F64(patch.exposure(light)).sqrt() * 0.8
     brush.glow(pen, spot, size * 1.8, "255 244 160", 0.55)
-    brush.trace_line(pen, List.filled_by(8, point => {
-      spot
-        + brush.heading(F64(point) * tau / 8.0) * (if point % 2 == 0 { size } else { size / 4.0 })
-    }))
-
+    brush.trace_line(pen, brush.star(4, size, size / 4.0).map(corner => spot + corner))
     brush.fill(pen, "#fffde8")
   }
 }

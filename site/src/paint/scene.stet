@@ -13,16 +13,10 @@ import ./props
 import ./sky { Air }
 
 // How much of the scene the close-up shows, from side to side.
-const close_up_span = 270.0
+pub const close_up_span = 270.0
 
 // What the picture keeps from one frame to the next. `figures` are in the order of the herd's ids.
-pub type Scene {
-  seed: u32,
-  backdrop: HTMLCanvasElement,
-  air: Air,
-  figures: List<Figure>,
-  frame_count: Int = 0,
-}
+pub type Scene { seed: u32, backdrop: HTMLCanvasElement, air: Air, figures: List<Figure> }
 
 pub fn Scene.new(glacier: Glacier) -> Scene {
   Scene {
@@ -41,7 +35,6 @@ pub fn Scene.is_of(self, glacier: Glacier) -> Bool {
 // Moves the picture on by some seconds. `hour` is the glacier's, with a fraction.
 pub fn Scene.follow(edit self, glacier: Glacier, hour: F64, seconds: F64) {
   @air.follow(hour, glacier.weather().sky, seconds)
-  @frame_count += 1
   for id, mouse in glacier.herd.mice {
     if id == @figures.size {
       parent_pose = glacier.herd.parent_of(id).map(parent => @figures[parent].pose)
@@ -49,10 +42,12 @@ pub fn Scene.follow(edit self, glacier: Glacier, hour: F64, seconds: F64) {
     }
 
     @figures[id].follow(mouse, seconds)
+  }
 
-    // Moss changes slowly, so the mice take turns to be repainted, one in every third frame.
-    is_its_turn = @frame_count % (3 * glacier.herd.mice.size) == 3 * id
-    if is_its_turn and not mouse.is_lost { @figures[id].refresh(mouse) }
+  // Painting moss is slow, so just one sprite is brought up to date in a frame.
+  stalest = @back_to_front().max_by(id => @figures[id].staleness) else return
+  if @figures[stalest].staleness >= figure.noticeable_staleness {
+    @figures[stalest].refresh(glacier.herd.mice[stalest])
   }
 }
 
@@ -99,13 +94,11 @@ pub fn Scene.paint_marks(
 // The same scene through a magnifying glass, on a square canvas.
 pub fn Scene.paint_close_up(self, pen: Pen, glacier: Glacier, id: Int) {
   figure = @figures.get(id) else return
-  size = F64(pen.canvas.width)
-  zoom = size / close_up_span
   middle = figure.pose.foot - vec2(0.0, 48.0)
   pen.fill_style = "#f6fafe"
-  pen.fill_rect(0, 0, size, size)
+  pen.fill_rect(0, 0, close_up_span, close_up_span)
   pen.save()
-  pen.set_transform(zoom, 0, 0, zoom, size / 2.0 - middle.x * zoom, size / 2.0 - middle.y * zoom)
+  pen.translate(close_up_span / 2.0 - middle.x, close_up_span / 2.0 - middle.y)
   @paint(pen, glacier)
   if figure.is_at_rest() {
     mouse = glacier.herd.mice[id]

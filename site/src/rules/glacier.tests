@@ -1,5 +1,5 @@
 import json
-import ./forecast
+import ./forecast { Forecast }
 import ./ice { Tool }
 
 fn play_summer(edit glacier: Glacier, tend: fn(edit Glacier)) {
@@ -13,7 +13,7 @@ fn play_summer(edit glacier: Glacier, tend: fn(edit Glacier)) {
 // Twice a day, sprinkles dust behind any mouse whose next tumble would be its last.
 fn keep_from_cracks(edit glacier: Glacier) {
   if glacier.hour % 12 != 0 { return }
-  for id, outlook in forecast.of(glacier) {
+  for id, outlook in Forecast(glacier).outlooks(glacier) {
     if not outlook.is_doomed or outlook.tumbles.size > 1 { continue }
     behind = glacier.herd.mice[id].place().toward(outlook.tumbles[0].side.turned(4), 8)
     glacier.ice.sprinkle(behind) catch _ { continue }
@@ -89,7 +89,7 @@ test "whatever the keeper does, dark moss never grows, and the forecast comes tr
     for _ in 0..10 { pass_checked_hour(edit glacier) }
   }
 
-  (before, outlooks) = (copy glacier.herd.mice, forecast.of(glacier))
+  (before, outlooks) = (copy glacier.herd.mice, Forecast(glacier).outlooks(glacier))
   for _ in 0..144 { glacier.pass_hour() }
 
   for id, outlook in outlooks {
