@@ -51,6 +51,9 @@ button[aria-pressed="true"] { box-shadow: inset 0 0 0 2px var(--moss); backgroun
 
 h1 { margin: 0; font-size: 1.9rem; color: #e4f2c8 }
 
+[role="tablist"] { margin: 0 0 0.5rem }
+[role="tabpanel"] { margin: 0; padding: 0 }
+
 .figures { display: flex; justify-content: space-around; gap: 0.5rem; margin: 0; text-align: center }
 .figures > div { display: flex; flex: 1; flex-direction: column-reverse; justify-content: start }
 .figures dt { margin: 0; color: var(--muted-foreground); font-size: 0.75rem; font-weight: 400 }

@@ -1,10 +1,26 @@
 // Mice Made of Moss, a game about tending a herd of glacier mice.
+import widgets/tabs
 import widgets/toasts
 import widgets/tooltips
+import ./game
 import ./views/clock { Almanac, PlayButtons }
 import ./views/close_up { CloseUp, Roll }
 import ./views/stage { Stage }
 import ./views/toolbar { Toolbar }
+import ./views/travels { Travels }
+
+table Screen | title: Str {
+  glacier    | "Glacier"
+  travels    | "Travels"
+}
+
+var screen = Screen.glacier
+
+// Only the glacier shows its warnings, so time stops when the keeper turns away from it.
+fn show(chosen: Screen) {
+  @screen = chosen
+  if chosen != :glacier { game.pause() }
+}
 
 view Page() {
   <div class="page dark">
@@ -13,9 +29,32 @@ view Page() {
       <Almanac/>
       <div class="row"><PlayButtons/></div>
     </header>
-    <main><Stage/><Toolbar/></main>
+    <Screens/>
     <aside><CloseUp/><Roll/></aside>
     <toasts.ToastList/>
     <tooltips.Tooltips/>
   </div>
+}
+
+view Screens() {
+  <main>
+    <tabs.Tabs
+      id="screens"
+      aria-label="Screens"
+      items={Screen.all}
+      selected={@screen}
+      on.select={show(value)}
+    >
+      view label(choice) { {choice.title} }
+    </tabs.Tabs>
+    <tabs.Panel id="screens">
+      match @screen {
+        :glacier => {
+          <Stage/>
+          <Toolbar/>
+        }
+        :travels => <Travels/>
+      }
+    </tabs.Panel>
+  </main>
 }

@@ -68,6 +68,9 @@ pub fn Herd.parent_of(self, id: Int) -> Size? {
   @splits.first_where(split => split.child.id == id)?.parent.id
 }
 
+// The founder that a mouse descends from, which may be itself.
+pub fn Herd.founder_of(self, id: Int) -> Int { @founder_of(@parent_of(id) else return id) }
+
 pub fn Herd.children_of(self, id: Int) -> List<Size> {
   @splits.filter(split => split.parent.id == id).map(split => split.child.id)
 }

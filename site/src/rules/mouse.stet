@@ -38,6 +38,8 @@ pub fn Mouse.place_after(self, tumbles: Int) -> Point {
   if tumbles == 0 { @birthplace } else { @trail[tumbles - 1].to }
 }
 
+pub fn Mouse.tumbles_before(self, hour: Int) -> Int { @trail.count(tumble => tumble.hour < hour) }
+
 pub fn Mouse.place(self) -> Point { @place_after(@trail.size) }
 pub fn Mouse.disc(self) -> Disc { Disc { center: @place(), radius: @coat.radius() } }
 

@@ -1,0 +1,179 @@
+// The map of the herd's travels, in ink on paper. It's seen from straight above, in millimeters.
+import browser
+import vectors { vec2 }
+import ../rules/calendar { hours_per_summer }
+import ../rules/crack { Crack }
+import ../rules/field
+import ../rules/glacier { Glacier }
+import ../rules/herd { Herd }
+import ../rules/stream { row_gap }
+import ../words
+import ./brush { Pen, Spot }
+import ./marks
+
+// The sheet has the shape of the scene. The field is on its left, and the key on its right.
+pub const width = 1926.0
+pub const height = 1280.0
+const margin = 40.0
+
+const paper = "#f4ecd8"
+const ink = "#4a3f30"
+const family_colors: List<Text> = ["#3f7d2c", "#c2571a", "#27639e", "#9c3d78", "#9a7400", "#12807c"]
+
+// Paints all that happened before the hour `until`.
+pub fn paint(pen: Pen, glacier: Glacier, until: Int, watched_id: Int) {
+  pen.fill_style = paper
+  pen.fill_rect(0, 0, width, height)
+  pen.save()
+  pen.translate(margin, margin)
+  paint_grid(pen)
+  brush.trace_curve(
+    pen,
+    List.filled_by(
+      glacier.ice.stream.course.size,
+      row => glacier.ice.stream.point_at(row * row_gap).vector(),
+    ),
+  )
+  brush.stroke(pen, "#b5d3d8", 12.0)
+  for crack in glacier.ice.cracks { paint_crack(pen, crack) }
+
+  shown = List
+    .filled_by(glacier.herd.mice.size, id => id)
+    .filter(id => id < glacier.herd.founder_count or glacier.herd.mice[id].born < until)
+  for id in shown {
+    paint_trail(pen, glacier.herd, id, until, if id == watched_id { 9.0 } else { 4.0 })
+  }
+
+  for id in shown { paint_traveler(pen, glacier.herd, id, until) }
+
+  pen.translate(F64(field.width) + 32.0, 0)
+  paint_key(pen, glacier.herd, until)
+  pen.restore()
+}
+
+fn write(
+  pen: Pen,
+  text: Str,
+  at: Spot,
+  size: Int,
+  color: Str = ink,
+  align: CanvasTextAlign = :left,
+) {
+  pen.font = "italic {size}px Georgia, 'Liberation Serif', serif"
+  pen.text_align = align
+  pen.text_baseline = :middle
+  pen.stroke_style = paper
+  pen.line_width = 7
+  pen.stroke_text(text, at.x, at.y)
+  pen.fill_style = color
+  pen.fill_text(text, at.x, at.y)
+}
+
+fn paint_grid(pen: Pen) {
+  pen.begin_path()
+  for x in 0..field.width by 200 { pen.rect(x, 0, 100, field.depth) }
+  for y in 0..field.depth by 200 { pen.rect(0, y, field.width, 100) }
+
+  brush.stroke(pen, "#e4d9bd", 1.5)
+  pen.begin_path()
+  pen.rect(0, 0, field.width, field.depth)
+  brush.stroke(pen, ink, 3.0)
+}
+
+fn paint_crack(pen: Pen, crack: Crack) {
+  pen.begin_path()
+  for x in crack.middle.x - crack.half_length..=crack.middle.x + crack.half_length by 7 {
+    (north, south) = crack.lips_at(x)
+    pen.move_to(x, north)
+    pen.line_to(x, south)
+  }
+
+  brush.stroke(pen, "#7d8791", 3.5)
+}
+
+fn family_color(herd: Herd, id: Int) -> Text {
+  family_colors[herd.founder_of(id) % family_colors.size]
+}
+
+fn paint_trail(pen: Pen, herd: Herd, id: Int, until: Int, thickness: F64) {
+  (mouse, color) = (herd.mice[id], family_color(herd, id))
+  if herd.parent_of(id) is some(parent_id) {
+    parent = herd.mice[parent_id]
+    parted_at = parent.place_after(parent.tumbles_before(mouse.born + 1))
+    brush.trace_line(pen, [parted_at.vector(), mouse.birthplace.vector()])
+    stroke_split(pen, color)
+  }
+
+  stops = List.filled_by(mouse.tumbles_before(until) + 1, i => mouse.place_after(i).vector())
+  brush.trace_line(pen, stops)
+  brush.stroke(pen, "{color}b0", thickness)
+  for stop in stops {
+    brush.trace_circle(pen, stop, 3.0 + thickness / 2.0)
+    brush.fill(pen, color)
+  }
+
+  paint_start(pen, stops[0], color)
+  for winter in hours_per_summer..until by hours_per_summer {
+    if winter > mouse.born {
+      paint_winter(pen, stops[mouse.tumbles_before(winter)], color)
+    }
+  }
+}
+
+fn paint_traveler(pen: Pen, herd: Herd, id: Int, until: Int) {
+  (mouse, color) = (herd.mice[id], family_color(herd, id))
+  tumbles = mouse.tumbles_before(until)
+  spot = mouse.place_after(tumbles).vector()
+  if mouse.is_lost and tumbles == mouse.trail.size {
+    brush.trace_circle(pen, spot, 20.0)
+    brush.fill(pen, paper)
+    marks.paint_cross(pen, spot, color)
+  } else {
+    paint_burr(pen, spot, color)
+  }
+
+  write(pen, mouse.name, spot - vec2(0.0, 38.0), 30, color: color, align: :center)
+}
+
+fn stroke_split(pen: Pen, color: Str) { brush.stroke_dashes(pen, color, 4.0, [0.1, 9.0]) }
+
+fn paint_burr(pen: Pen, spot: Spot, color: Str) {
+  brush.trace_line(pen, brush.star(18, 21.0, 15.0).map(corner => spot + corner))
+  brush.fill(pen, color)
+}
+
+fn paint_start(pen: Pen, spot: Spot, color: Str) {
+  brush.trace_circle(pen, spot, 9.0)
+  brush.fill(pen, paper)
+  brush.stroke(pen, color, 4.0)
+}
+
+fn paint_winter(pen: Pen, spot: Spot, color: Str) {
+  brush.trace_line(pen, brush.star(6, 15.0, 6.0).map(corner => spot + corner))
+  pen.close_path()
+  brush.fill(pen, "white")
+  brush.stroke(pen, color, 2.0)
+}
+
+fn paint_key(pen: Pen, herd: Herd, until: Int) {
+  write(pen, "The slow", vec2(0.0, 30.0), 58)
+  write(pen, "travels", vec2(0.0, 88.0), 58)
+  write(pen, words.date(max(until - 1, 0)), vec2(0.0, 150.0), 27)
+  for id, founder in herd.mice[..herd.founder_count] {
+    spot = vec2(20.0, 250.0 + 58.0 * F64(id))
+    paint_burr(pen, spot, family_color(herd, id))
+    write(pen, "{founder.name}'s kin", spot + vec2(34.0, 0.0), 27)
+  }
+
+  paint_start(pen, vec2(20.0, 680.0), ink)
+  paint_winter(pen, vec2(20.0, 738.0), ink)
+  brush.trace_line(pen, [vec2(2.0, 796.0), vec2(40.0, 796.0)])
+  stroke_split(pen, ink)
+  marks.paint_cross(pen, vec2(20.0, 854.0), ink)
+  for i, meaning in ["Set out", "Wintered", "Split off", "Lost in a crack"] {
+    write(pen, meaning, vec2(54.0, 680.0 + 58.0 * F64(i)), 27)
+  }
+
+  write(pen, "North is up.", vec2(0.0, 1145.0), 27)
+  write(pen, "A square is 10 cm.", vec2(0.0, 1185.0), 27)
+}

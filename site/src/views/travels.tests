@@ -1,0 +1,48 @@
+import test_tabs { BrowserTab, css, wait }
+import ../scenes { glacier_with, mouse_at, open_on }
+
+with test_tabs
+
+// Pip has gone 8 cm east, and Tuft 8 cm south.
+fn open_map() -> BrowserTab {
+  var glacier = glacier_with([
+    mouse_at("Pip", 550, 450, weak: :east, support: 0),
+    mouse_at("Tuft", 1050, 450, support: 0),
+  ])
+  glacier.pass_hour()
+  tab = open_on(glacier)
+  tab.click("Travels")
+  tab
+}
+
+type Ink = blank | green | orange
+
+fn ink_at(tab: BrowserTab, x: F64, y: F64) -> Ink {
+  scale = tab.bounding_box(css("#map")).width / 1926.0
+  color = tab.color_at(css("#map"), (40.0 + x) * scale, (40.0 + y) * scale)
+  if color.b > 170 { :blank } else if color.g > color.r { :green } else { :orange }
+}
+
+test "the map has each mouse's trail in its family's color, and can be wound back" {
+  tab = open_map()
+  expect (ink_at(tab, 585.0, 450.0), ink_at(tab, 515.0, 450.0)) == (:green, :blank)
+  expect (ink_at(tab, 1050.0, 530.0), ink_at(tab, 1130.0, 450.0)) == (:orange, :blank)
+  tab.type("Days shown", "0")
+  expect tab.is_visible("After 0 days")
+  expect (ink_at(tab, 1050.0, 450.0), ink_at(tab, 1050.0, 530.0)) == (:orange, :blank)
+}
+
+test "the map can be saved as a picture" {
+  tab = open_map()
+  tab.click("Save the map")
+  wait(1s)
+  expect tab.downloads().map(file => (file.name, file.body[1..4].utf8_lossy()))
+    == [("slow-travels.png", "PNG")]
+}
+
+test "turning to the map stops the clock" {
+  tab = open_on(glacier_with([mouse_at("Pip", 550, 450)]))
+  tab.click("Play")
+  tab.click("Travels")
+  expect tab.is_visible("Play")
+}
