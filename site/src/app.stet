@@ -5,6 +5,7 @@ import widgets/tooltips
 import ./game
 import ./views/clock { Almanac, PlayButtons }
 import ./views/close_up { CloseUp, Roll }
+import ./views/notebook { Notebook }
 import ./views/stage { Stage }
 import ./views/toolbar { Toolbar }
 import ./views/travels { Travels }
@@ -12,6 +13,7 @@ import ./views/travels { Travels }
 table Screen | title: Str {
   glacier    | "Glacier"
   travels    | "Travels"
+  notebook   | "Notebook"
 }
 
 var screen = Screen.glacier
@@ -54,6 +56,7 @@ view Screens() {
           <Toolbar/>
         }
         :travels => <Travels/>
+        :notebook => <Notebook/>
       }
     </tabs.Panel>
   </main>

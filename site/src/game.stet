@@ -2,6 +2,8 @@
 import browser
 import json { Json }
 import storage
+import widgets/toasts
+import ./journal
 import ./rules/calendar { hours_per_day }
 import ./rules/field { Point }
 import ./rules/forecast { Forecast }
@@ -80,5 +82,9 @@ task pass_time {
 fn pass_hour() {
   @glacier.pass_hour()
   @forecast.pass_hour()
+  for entry in journal.entries(@glacier.herd) {
+    if entry.hour == @glacier.hour - 1 { toasts.show(entry.text) }
+  }
+
   if @season != :summer { pause() } else if @glacier.hour % hours_per_day == 0 { save() }
 }

@@ -1,0 +1,83 @@
+// The keeper's notebook: a table of every mouse there has been, and a journal of splits and losses.
+import fields { Fields }
+import extra/data_table { column }
+import ../game
+import ../journal
+import ../keeper
+import ../rules/herd { Herd }
+import ../words
+
+data Row {
+  id: Int,
+  name: Text,
+  parent: Text,
+  shape: Text,
+  grams: Int,
+  green: Int,
+  centimeters: Int,
+}
+
+pub Row is Fields
+
+fn rows_of(herd: Herd) -> List<Row> {
+  List.filled_by(herd.mice.size, id => {
+    mouse = herd.mice[id]
+    Row {
+      id,
+      name: mouse.name,
+      parent: herd.parent_of(id).map(parent => herd.mice[parent].name) else "Founder",
+      shape: if mouse.is_lost { "lost" } else { mouse.coat.shape().name },
+      grams: words.grams(mouse.coat.weight()),
+      green: mouse.coat.percent_green(),
+      centimeters: words.centimeters(mouse.distance_traveled()),
+    }
+  })
+}
+
+pub view Notebook() {
+  <div class="notebook">
+    <Census/>
+    <Journal/>
+  </div>
+}
+
+view Census() {
+  live columns = [
+    column("name", "Name"),
+    column("parent", "Parent"),
+    column("shape", "State"),
+    column("grams", "Grams", numeric: true),
+    column("green", "% green", numeric: true),
+    column("centimeters", "Trail, cm", numeric: true),
+  ]
+  live table =
+    data_table.table(rows_of(game.glacier.herd), row => row.name, @columns, is_paged: false)
+
+  <data_table.Table table={@table} label="The herd" cards={false} class="census">
+    view cell(row, field) {
+      if field == "name" {
+        <button class="link" on.click={keeper.watch(row.id)}>{row.name}</button>
+      } else {
+        {@table.cell_text(row, field)}
+      }
+    }
+  </data_table.Table>
+}
+
+view Journal() {
+  live entries = journal.entries(game.glacier.herd).reversed()
+
+  <section class="journal" tabindex="0" aria-label="Journal">
+    <h2>"Journal"</h2>
+    if @entries.is_empty() {
+      <p>
+        "Nothing yet. When a mouse of {words.grams(herd.splitting_weight)} g lands, it splits, and both pieces are written down here."
+      </p>
+    }
+    <ol>
+      for entry in @entries {
+        <li class={entry.kind.name}><small>{words.date(entry.hour)}</small> " " {entry.text}</li>
+      }
+    </ol>
+  </section>
+}
