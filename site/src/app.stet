@@ -1,4 +1,6 @@
 // Mice Made of Moss, a game about tending a herd of glacier mice.
+import icons { Icon }
+import widgets/dialog
 import widgets/tabs
 import widgets/toasts
 import widgets/tooltips
@@ -29,10 +31,21 @@ view Page() {
     <header>
       <h1>"Mice Made of Moss"</h1>
       <Almanac/>
-      <div class="row"><PlayButtons/></div>
+      <div class="row">
+        <PlayButtons/>
+        <button
+          class="icon ghost"
+          aria-label="New herd"
+          data-tip="New herd"
+          on.click={game.ask_for_new_herd()}
+        >
+          <Icon name={icons.rotate_ccw}/>
+        </button>
+      </div>
     </header>
     <Screens/>
     <aside><CloseUp/><Roll/></aside>
+    <dialog.ConfirmDialog/>
     <toasts.ToastList/>
     <tooltips.Tooltips/>
   </div>
@@ -52,7 +65,7 @@ view Screens() {
     <tabs.Panel id="screens">
       match @screen {
         :glacier => {
-          <Stage/>
+          <Stage on.see_map={show(:travels)}/>
           <Toolbar/>
         }
         :travels => <Travels/>

@@ -2,6 +2,7 @@
 import browser
 import json { Json }
 import storage
+import widgets/dialog
 import widgets/toasts
 import ./journal
 import ./rules/calendar { hours_per_day }
@@ -37,9 +38,11 @@ fn new_glacier() -> Glacier { Glacier(u32(Random.below(u32.max_value()))) }
 fn save() { @saved.set(Saved { glacier: @glacier }) }
 
 // Another tab is tending the herd, so this one stops and follows it.
-fn take_over_saved_game() {
-  @glacier = @saved.value.glacier else return
-  @forecast = Forecast(@glacier)
+fn take_over_saved_game() { replace_glacier(@saved.value.glacier else return) }
+
+fn replace_glacier(next: Glacier) {
+  @glacier = next
+  @forecast = Forecast(next)
   @is_playing = false
 }
 
@@ -56,7 +59,30 @@ pub fn play_or_pause() {
 
 pub fn toggle_hurry() { @is_hurried = not @is_hurried }
 
+pub fn begin_next_summer() {
+  @glacier.thaw()
+  save()
+  play()
+}
+
+pub action ask_for_new_herd() {
+  skip if running
+
+  pause()
+  is_sure = await dialog.confirm(
+    "Leave this herd?",
+    detail: "Its map and its notebook will be gone for good.",
+    accept: "Leave them",
+    decline: "Stay",
+    is_destructive: true,
+  )
+  if not is_sure { return }
+  replace_glacier(new_glacier())
+  save()
+}
+
 pub fn tend(tool: Tool, point: Point) {
+  if @season != :summer { return }
   @glacier.ice.tend(tool, point)
   @forecast = Forecast(@glacier)
   save()

@@ -49,7 +49,7 @@ view SupportButton(mouse: Mouse, side: Side) {
     style.--left="{@percent}%"
     aria-label="Tend the {side.name} side, {@percent}% supported"
     data-tip="Support on the {side.name} side. Press to use your tool there."
-    disabled={keeper.tool is none}
+    disabled={keeper.tool is none or game.season != :summer}
     on.click={keeper.use_tool_beside(mouse, side)}
   >
     "{@percent}"

@@ -3,7 +3,8 @@
 /* With any other tool, a finger that slides over the glacier scrolls the page. */
 .holds-water { cursor: grab; touch-action: none }
 
-.stage { position: relative }
+.stage { position: relative; display: grid; grid-template-columns: minmax(0, 1fr) }
+canvas { grid-area: 1 / 1 }
 
 .warnings {
   position: absolute;

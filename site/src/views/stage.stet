@@ -9,6 +9,7 @@ import ../picture
 import ../rules/field { Point }
 import ../rules/forecast
 import ../words
+import ./report { Report }
 
 fn spot_of(event: PointerEvent) -> Spot { vec2(event.x, event.y) * (scene_width / event.width) }
 fn point_of(event: PointerEvent) -> Point { brush.point_under(spot_of(event)) }
@@ -16,10 +17,10 @@ fn point_of(event: PointerEvent) -> Point { brush.point_under(spot_of(event)) }
 // More than this would cover the field.
 const most_warnings = 2
 
-pub view Stage() {
+pub view Stage(on.see_map) {
   <div class="stage">
     <Field/>
-    <Warnings/>
+    if game.season == :summer { <Warnings/> } else { <Report on.see_map={on.see_map()}/> }
   </div>
 }
 
