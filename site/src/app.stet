@@ -4,9 +4,11 @@ import widgets/dialog
 import widgets/tabs
 import widgets/toasts
 import widgets/tooltips
+import ./commands
 import ./game
 import ./views/clock { Almanac, PlayButtons }
 import ./views/close_up { CloseUp, Roll }
+import ./views/guide { GuideButton }
 import ./views/notebook { Notebook }
 import ./views/stage { Stage }
 import ./views/toolbar { Toolbar }
@@ -27,12 +29,13 @@ fn show(chosen: Screen) {
 }
 
 view Page() {
-  <div class="page dark">
+  <div class="page dark" on.keydown={commands.press(event)}>
     <header>
       <h1>"Mice Made of Moss"</h1>
       <Almanac/>
       <div class="row">
         <PlayButtons/>
+        <GuideButton/>
         <button
           class="icon ghost"
           aria-label="New herd"

@@ -24,6 +24,7 @@ live saved = storage.slot("moss", Saved {}, on.outside_change: take_over_saved_g
 
 pub var glacier: Glacier = @saved.value.glacier else new_glacier()
 var forecast = Forecast(@glacier)
+pub var is_newcomer = @saved.value.glacier is none
 pub var is_playing = false
 pub var is_hurried = false
 
@@ -46,7 +47,10 @@ fn replace_glacier(next: Glacier) {
   @is_playing = false
 }
 
-pub fn play() { @is_playing = @season == :summer }
+pub fn play() {
+  @is_playing = @season == :summer
+  @is_newcomer = false
+}
 
 pub fn pause() {
   if @is_playing { save() }

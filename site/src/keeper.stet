@@ -23,6 +23,14 @@ pub live watched_id = if @chosen_id < game.glacier.herd.mice.size { @chosen_id }
 
 pub fn watch(id: Int) { @chosen_id = id }
 
+pub fn watch_next() {
+  mice = game.glacier.herd.mice
+  for step in 1..mice.size {
+    id = (@watched_id + step) % mice.size
+    if not mice[id].is_lost { return watch(id) }
+  }
+}
+
 pub fn pick_up(picked: Tool?) {
   @tool = picked
   @is_dragging_water = false

@@ -26,7 +26,24 @@ canvas { grid-area: 1 / 1 }
   font-variant-numeric: tabular-nums;
 }
 
+.welcome {
+  position: absolute;
+  inset: 0.9rem 0.9rem auto;
+  display: flex;
+  flex-wrap: wrap;
+  align-items: center;
+  gap: 0.6rem 1.2rem;
+  max-width: 42rem;
+  margin: auto;
+  padding: 0.8rem 1.1rem;
+  border-radius: var(--radius);
+  background: #152738e8;
+}
+
+.welcome p { flex: 1 1 18rem; margin: 0; font: 1.05rem / 1.3 var(--font-heading) }
+
 /* A phone's sky has room for one warning. The red names show the rest. */
 @media (width < 40rem) {
   .warnings > :not(:first-child) { display: none }
+  .welcome { position: static; margin-top: 0.6rem }
 }

@@ -20,7 +20,24 @@ const most_warnings = 2
 pub view Stage(on.see_map) {
   <div class="stage">
     <Field/>
-    if game.season == :summer { <Warnings/> } else { <Report on.see_map={on.see_map()}/> }
+    if game.season != :summer {
+      <Report on.see_map={on.see_map()}/>
+    } else if game.is_newcomer {
+      <Welcome/>
+    } else {
+      <Warnings/>
+    }
+  </div>
+}
+
+view Welcome() {
+  <div class="welcome">
+    <p>
+      <strong>"These are glacier mice. "</strong>
+      "Each shades the ice into a pedestal, then falls off it and turns a new side to the sun. "
+      "Keep them tumbling for five summers, and away from the cracks."
+    </p>
+    <button class="primary" on.click={game.play()}>"Begin the summer"</button>
   </div>
 }
 

@@ -1,0 +1,41 @@
+import test_tabs { css, open_tab }
+import ./scenes { glacier_with, mouse_at, open_on }
+
+with test_tabs
+
+test "a newcomer is welcomed once, and the guide stops the clock" {
+  tab = open_tab("/")
+  tab.click("Begin the summer")
+  expect tab.is_visible("Pause")
+  tab.click("Field guide")
+  expect tab.is_visible("How to tend them")
+  tab.click("Close")
+  expect tab.is_visible("Play")
+  tab.reload()
+  expect not tab.is_visible("Begin the summer")
+}
+
+test "the keys pick a tool, start the clock, and go round the mice that aren't lost" {
+  var glacier = glacier_with([
+    mouse_at("Pip", 500, 400),
+    mouse_at("Tuft", 800, 820, support: 0),
+    mouse_at("Burr", 900, 400),
+  ])
+  glacier.pass_hour()
+  tab = open_on(glacier)
+  for key in ["3", "n", "p"] { tab.press(key) }
+
+  expect tab.texts(css(":is(.tools, .roll) [aria-pressed=true], .play"))
+    == ["Pause", "Water", "Burr"]
+  tab.press("n")
+  expect tab.texts(css(".roll [aria-pressed=true]")) == ["Pip"]
+}
+
+test "every screen fits a phone" {
+  tab = open_tab("/")
+  tab.resize(360, 740)
+  for screen in ["Glacier", "Travels", "Notebook"] {
+    tab.click(screen)
+    expect not tab.overflows_horizontally(css("html"))
+  }
+}
