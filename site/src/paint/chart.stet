@@ -35,7 +35,9 @@ pub fn paint(pen: Pen, glacier: Glacier, until: Int, watched_id: Int) {
     ),
   )
   brush.stroke(pen, "#b5d3d8", 12.0)
-  for crack in glacier.ice.cracks { paint_crack(pen, crack) }
+  for crack in glacier.ice.cracks {
+    if crack.opened <= until { paint_crack(pen, crack) }
+  }
 
   shown = List
     .filled_by(glacier.herd.mice.size, id => id)
@@ -45,6 +47,8 @@ pub fn paint(pen: Pen, glacier: Glacier, until: Int, watched_id: Int) {
   }
 
   for id in shown { paint_traveler(pen, glacier.herd, id, until) }
+
+  for id in shown { paint_name(pen, glacier.herd, id, until) }
 
   pen.translate(F64(field.width) + 32.0, 0)
   paint_key(pen, glacier.herd, until)
@@ -89,6 +93,12 @@ fn paint_crack(pen: Pen, crack: Crack) {
   }
 
   brush.stroke(pen, "#7d8791", 3.5)
+
+  // This explains any older trails that seem to cross it.
+  if crack.opened > 0 {
+    note = "since summer {calendar.summer_of(crack.opened)}"
+    write(pen, note, crack.middle.vector(), 24, color: "#59636d", align: :center)
+  }
 }
 
 fn family_color(herd: Herd, id: Int) -> Text {
@@ -131,8 +141,12 @@ fn paint_traveler(pen: Pen, herd: Herd, id: Int, until: Int) {
   } else {
     paint_burr(pen, spot, color)
   }
+}
 
-  write(pen, mouse.name, spot - vec2(0.0, 38.0), 30, color: color, align: :center)
+fn paint_name(pen: Pen, herd: Herd, id: Int, until: Int) {
+  mouse = herd.mice[id]
+  above = mouse.place_after(mouse.tumbles_before(until)).vector() - vec2(0.0, 38.0)
+  write(pen, mouse.name, above, 30, color: family_color(herd, id), align: :center)
 }
 
 fn stroke_split(pen: Pen, color: Str) { brush.stroke_dashes(pen, color, 4.0, [0.1, 9.0]) }
@@ -174,6 +188,6 @@ fn paint_key(pen: Pen, herd: Herd, until: Int) {
     write(pen, meaning, vec2(54.0, 680.0 + 58.0 * F64(i)), 27)
   }
 
-  write(pen, "North is up.", vec2(0.0, 1145.0), 27)
-  write(pen, "A square is 10 cm.", vec2(0.0, 1185.0), 27)
+  write(pen, "North is up.", vec2(0.0, 960.0), 27)
+  write(pen, "A square is 10 cm.", vec2(0.0, 1000.0), 27)
 }

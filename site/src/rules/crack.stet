@@ -8,8 +8,9 @@ const zigzag_length = 120
 
 pub type HalfLength = Int where 1 <= it <= field.width
 
-// `slant` is how many millimeters it runs south for each hundred that it runs east.
-pub data Crack { middle: Point, half_length: HalfLength, slant: Int }
+// `slant` is how many millimeters it runs south for each hundred that it runs east. `opened` is
+// an hour.
+pub data Crack { middle: Point, half_length: HalfLength, slant: Int, opened: Int = 0 }
 pub Crack is Json
 
 pub fn Crack.anywhere(edit rng: Rng) -> Crack {

@@ -65,7 +65,7 @@ fn founder(name: Str, place: Point, patch_weight: Milligrams, edit rng: Rng) -> 
 // Opens a crack clear of the herd and of the other cracks, unless no such place turns up.
 fn Glacier.open_crack(edit self, edit rng: Rng) {
   for _ in 0..200 {
-    crack = Crack.anywhere(edit rng)
+    crack = Crack { ..Crack.anywhere(edit rng), opened: @hour }
     is_under_herd = @herd.mice.any(mouse => crack.is_within(crack_clearance, mouse.place()))
     if is_under_herd or @ice.cracks.any(other => other.crowds(crack)) { continue }
     return @ice.open_crack(crack)

@@ -46,3 +46,15 @@ test "turning to the map stops the clock" {
   tab.click("Travels")
   expect tab.is_visible("Play")
 }
+
+test "a piece has its parent's color, and isn't on the map before it split off" {
+  var glacier =
+    glacier_with([mouse_at("Pip", 550, 450), mouse_at("Mother", 1050, 450, support: 0, grams: 240)])
+  glacier.pass_hour()
+  place = glacier.herd.mice[2].place().vector()
+  tab = open_on(glacier)
+  tab.click("Travels")
+  expect ink_at(tab, place.x, place.y) == :orange
+  tab.type("Days shown", "0")
+  expect ink_at(tab, place.x, place.y) == :blank
+}
