@@ -35,7 +35,7 @@ button[aria-pressed="true"] { box-shadow: inset 0 0 0 2px var(--moss); backgroun
   display: grid;
   grid-template-columns: minmax(0, 1fr) 19.5rem;
   gap: 0.6rem 1.1rem;
-  max-width: max(62rem, (100dvh - 12.6rem) * 1.504 + 23rem);
+  max-width: max(62rem, (100dvh - 10.6rem) * 1.504 + 23rem);
   margin: auto;
   padding: 0.7rem 1.2rem;
 }

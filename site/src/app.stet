@@ -6,6 +6,7 @@ import widgets/toasts
 import widgets/tooltips
 import ./commands
 import ./game
+import ./views/chimes { ChimesButton }
 import ./views/clock { Almanac, PlayButtons }
 import ./views/close_up { CloseUp, Roll }
 import ./views/guide { GuideButton }
@@ -35,6 +36,7 @@ view Page() {
       <Almanac/>
       <div class="row">
         <PlayButtons/>
+        <ChimesButton/>
         <GuideButton/>
         <button
           class="icon ghost"

@@ -15,12 +15,17 @@ task follow_game {
     now = await Window.next_frame()
     if not (@scene?.is_of(game.glacier) else false) { @scene = Scene(game.glacier) }
     if edit @scene is some(scene) {
-      hour = F64(game.glacier.hour) + game.hour_fraction
-      scene.follow(game.glacier, hour, (now - last_frame) / 1000.0)
+      scene.follow(game.glacier, hour_of_the_sun(), (now - last_frame) / 1000.0)
     }
 
     last_frame = now
   }
+}
+
+// For someone who has asked for less motion, the shadows and the sky stay as they are at noon.
+fn hour_of_the_sun() -> F64 {
+  if Window.matches_media("(prefers-reduced-motion: reduce)") { return 6.0 }
+  F64(game.glacier.hour) + game.hour_fraction
 }
 
 pub fn ball_at(spot: Spot) -> Int? { (try @scene).ball_at(spot) }

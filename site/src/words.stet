@@ -30,9 +30,9 @@ pub fn weather_report(now: Weather) -> Text {
 
 pub fn advice(tool: Tool?) -> Str {
   match tool {
-    some(:dust) => "Dark dust melts the ice. Sprinkle it beside a mouse, and the mouse will topple that way, sooner."
-    some(:shade) =>
-      "Shaded ice holds firm, so a mouse won't fall toward it. But moss in the shade can't grow."
+    some(:dust) =>
+      "Dark dust melts the ice. Click beside a mouse to sprinkle some, and tip it that way, sooner."
+    some(:shade) => "Shaded ice melts slowly, so a shade props up that side of a mouse. But shaded moss can't grow."
     some(:water) =>
       "Drag to bend the stream. Mice topple toward the water, and grow faster beside it."
     none => "Click a mouse to see it up close, without touching the ice."

@@ -3,6 +3,7 @@ import browser
 import math { pi }
 import vectors { vec2 }
 import ../rules/compass { Side }
+import ../rules/ice { Ice }
 import ../rules/moss { Coat, tumble_angle }
 import ../rules/mouse { Mouse }
 import ../rules/pedestal { Pedestal, full_support }
@@ -119,7 +120,7 @@ pub fn Figure.paint_shadow(self, pen: Pen, air: Air) {
   }
 }
 
-pub fn Figure.paint(self, pen: Pen, mouse: Mouse, air: Air) {
+pub fn Figure.paint(self, pen: Pen, mouse: Mouse, ice: Ice, air: Air) {
   if not @is_lost {
     paint_pedestal(pen, spot_of(mouse.place()), @pose.radius, mouse.pedestal, air)
   }
@@ -128,8 +129,16 @@ pub fn Figure.paint(self, pen: Pen, mouse: Mouse, air: Air) {
   sunny_side = @pose.center() + brush.project(air.sun) * (@pose.radius * 0.42 * scale)
   pen.save()
   pen.global_alpha = 1.0 - @sunk().powi(3)
+
+  // A dark halo sets a ball off from any that's behind it.
+  brush.glow(pen, @pose.center(), @pose.radius * 1.25 * scale, "8 30 30", 0.45, core: 0.55)
   fur.stamp(pen, @sprite, @pose.center(), scale)
-  brush.glow(pen, sunny_side, @pose.radius * 0.68 * scale, "240 250 130", 0.3 * air.sunshine())
+  if ice.shade_over(mouse.place()) is none {
+    brush.glow(pen, sunny_side, @pose.radius * 0.68 * scale, "240 250 130", 0.3 * air.sunshine())
+  } else {
+    brush.glow(pen, @pose.center(), @pose.radius * scale, "10 28 56", 0.4, core: 0.8)
+  }
+
   pen.restore()
 }
 

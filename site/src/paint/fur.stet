@@ -9,8 +9,8 @@ import ../rules/moss { Coat, first_facings, fully_green, patch_count }
 import ./brush { Pen, Spot, between, toward_viewer }
 
 // A sprite is this many units of the scene across, which fits the largest ball.
-pub const sprite_size = 200.0
-const pixels_per_unit = 2.0
+pub const sprite_size = 220.0
+const pixels_per_unit = 1.8
 
 const tuft_count = 760
 const star: List<Spot> = brush.star(6, 1.2, 0.3)
@@ -45,7 +45,7 @@ fn spread_tufts() -> List<Tuft> {
 // How far a patch reaches from the middle of its ball, in millimeters.
 pub fn reach(coat: Coat, patch: Int) -> F64 {
   thickness = F64(coat.patches[patch].weight) * F64(patch_count) / F64(max(coat.weight(), 1))
-  F64(coat.radius()) * (0.4 + 0.6 * thickness)
+  F64(coat.radius()) * (0.15 + 0.85 * min(thickness, 1.5))
 }
 
 // A tuft where it is now. `green` is from 0 to 1.

@@ -58,7 +58,9 @@ pub fn Scene.paint(self, pen: Pen, glacier: Glacier) {
   ground.paint(pen, glacier.ice, @air.seconds)
   for id in shown { @figures[id].paint_shadow(pen, @air) }
 
-  for id in shown { @figures[id].paint(pen, glacier.herd.mice[id], @air) }
+  for id in shown {
+    @figures[id].paint(pen, glacier.herd.mice[id], glacier.ice, @air)
+  }
 
   for shade in glacier.ice.shades.sorted_by(shade => shade.y) { props.paint_parasol(pen, shade) }
 
@@ -102,6 +104,9 @@ pub fn Scene.paint_close_up(self, pen: Pen, glacier: Glacier, id: Int) {
   @paint(pen, glacier)
   if figure.is_at_rest() {
     mouse = glacier.herd.mice[id]
+
+    // It's painted again, in case a neighbor stands in front of it.
+    figure.paint(pen, mouse, glacier.ice, @air)
     light = glacier.ice.light_at(mouse.place(), glacier.weather())
     marks.paint_growth(pen, mouse.coat, light, figure.pose.center())
   }

@@ -56,8 +56,10 @@ fn founder(name: Str, place: Point, patch_weight: Milligrams, edit rng: Rng) -> 
 
   for hour in 0..rng.between(40, 98) {
     coat.bask(Light { from: weather.at(0, hour).sun, strength: 100 }, false)
-    pedestal.wear([70; side_count])
+    pedestal.wear([64; side_count])
   }
+
+  for edit support in pedestal.supports { support -= rng.below(500) }
 
   Mouse(name, 0, place, coat, pedestal)
 }

@@ -1,6 +1,7 @@
 .notebook { display: flex; flex-wrap: wrap; align-items: start; gap: 1rem }
 .census, .journal { max-height: calc(100dvh - 8.5rem); overflow: auto }
-.census { flex: 5 1 33rem; min-width: 0 }
+.census { flex: 5 1 33rem; min-width: 0; margin: 0; border-radius: var(--radius) }
+.census :global(:is(th, td)) { background: var(--panel) }
 
 .journal {
   flex: 1 1 14rem;

@@ -43,12 +43,12 @@ pub view Notebook() {
 
 view Census() {
   live columns = [
-    column("name", "Name"),
-    column("parent", "Parent"),
-    column("shape", "State"),
-    column("grams", "Grams", numeric: true),
-    column("green", "% green", numeric: true),
-    column("centimeters", "Trail, cm", numeric: true),
+    column("name", "Name", width: 96),
+    column("parent", "Parent", width: 96),
+    column("shape", "State", width: 96),
+    column("grams", "Grams", width: 104, numeric: true),
+    column("green", "% green", width: 104, numeric: true),
+    column("centimeters", "Trail, cm", width: 104, numeric: true),
   ]
   live table =
     data_table.table(rows_of(game.glacier.herd), row => row.name, @columns, is_paged: false)
