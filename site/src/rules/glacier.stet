@@ -64,14 +64,20 @@ fn founder(name: Str, place: Point, patch_weight: Milligrams, edit rng: Rng) -> 
   Mouse(name, 0, place, coat, pedestal)
 }
 
-// Opens a crack clear of the herd and of the other cracks, unless no such place turns up.
+// Opens a crack as near to the herd as is fair, unless no place for one turns up.
 fn Glacier.open_crack(edit self, edit rng: Rng) {
+  places = @herd.mice.filter(mouse => not mouse.is_lost).map(mouse => mouse.place())
+  var choices = List<Crack>()
   for _ in 0..200 {
     crack = Crack { ..Crack.anywhere(edit rng), opened: @hour }
-    is_under_herd = @herd.mice.any(mouse => crack.is_within(crack_clearance, mouse.place()))
-    if is_under_herd or @ice.cracks.any(other => other.crowds(crack)) { continue }
-    return @ice.open_crack(crack)
+    is_under_herd = places.any(place => crack.is_within(crack_clearance, place))
+    if not is_under_herd and not @ice.cracks.any(other => other.crowds(crack)) {
+      choices.push(crack)
+    }
   }
+
+  nearest = choices.min_by(crack => places.sum(place => place.squared_distance(crack.middle)))
+  @ice.open_crack(nearest else return)
 }
 
 // A game is `over` after its last summer, or as soon as the whole herd is lost.
