@@ -131,7 +131,7 @@ pub fn Figure.paint(self, pen: Pen, mouse: Mouse, ice: Ice, air: Air) {
   pen.global_alpha = 1.0 - @sunk().powi(3)
 
   // A dark halo sets a ball off from any that's behind it.
-  brush.glow(pen, @pose.center(), @pose.radius * 1.25 * scale, "8 30 30", 0.45, core: 0.55)
+  brush.glow(pen, @pose.center(), @pose.radius * 1.17 * scale, "8 30 30", 0.45, core: 0.55)
   fur.stamp(pen, @sprite, @pose.center(), scale)
   if ice.shade_over(mouse.place()) is none {
     brush.glow(pen, sunny_side, @pose.radius * 0.68 * scale, "240 250 130", 0.3 * air.sunshine())

@@ -42,10 +42,11 @@ fn spread_tufts() -> List<Tuft> {
   spread
 }
 
-// How far a patch reaches from the middle of its ball, in millimeters.
+// How far a patch reaches from the middle of its ball, in millimeters. Thick ones bulge, or a
+// lopsided ball would look like a round one that had been moved aside.
 pub fn reach(coat: Coat, patch: Int) -> F64 {
   thickness = F64(coat.patches[patch].weight) * F64(patch_count) / F64(max(coat.weight(), 1))
-  F64(coat.radius()) * (0.15 + 0.85 * min(thickness, 1.5))
+  F64(coat.radius()) * (0.65 + 0.35 * min(thickness, 1.33).powi(3))
 }
 
 // A tuft where it is now. `green` is from 0 to 1.

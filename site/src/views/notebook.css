@@ -1,6 +1,6 @@
 .notebook { display: flex; flex-wrap: wrap; align-items: start; gap: 1rem }
 .census, .journal { max-height: calc(100dvh - 8.5rem); overflow: auto }
-.census { flex: 5 1 33rem; min-width: 0; margin: 0; border-radius: var(--radius) }
+.census { flex: 5 1 33rem; min-width: 0; margin: 0; border-radius: var(--radius); background: var(--panel) }
 .census :global(:is(th, td)) { background: var(--panel) }
 
 .journal {
