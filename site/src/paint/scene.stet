@@ -107,7 +107,7 @@ pub fn Scene.paint_close_up(self, pen: Pen, glacier: Glacier, id: Int) {
 
     // It's painted again, in case a neighbor stands in front of it.
     figure.paint(pen, mouse, glacier.ice, @air)
-    light = glacier.ice.light_at(mouse.place(), glacier.weather())
+    light = glacier.light_on(mouse)
     marks.paint_growth(pen, mouse.coat, light, figure.pose.center())
   }
 

@@ -9,7 +9,7 @@ import ./field { Point }
 import ./herd { Herd, keeps_its_records }
 import ./ice { Ice }
 import ./moss { Coat, Light, Milligrams }
-import ./mouse { Mouse }
+import ./mouse { Mouse, grew_only_in_light }
 import ./names
 import ./pedestal { Pedestal }
 import ./stream { Stream }
@@ -93,8 +93,16 @@ pub fn Glacier.shown_hour(self) -> Int { min(@hour, @summer * hours_per_summer -
 
 pub fn Glacier.weather(self) -> Weather { weather.at(@seed, @shown_hour()) }
 
+pub fn Glacier.light_on(self, mouse: Mouse) -> Light { @ice.light_at(mouse.place(), @weather()) }
+
 pub fn Glacier.pass_hour(edit self) {
   claim keeps_its_records(old @herd, @herd)
+  claim every id, before in old @herd.mice {
+    if (old self).light_on(before) returns light {
+      grew_only_in_light(before, @herd.mice[id], light)
+    }
+  }
+
   claim if old @season() == :summer { @hour == old @hour + 1 } else { identical(self, old self) }
 
   if @season() != :summer { return }

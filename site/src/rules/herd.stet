@@ -4,6 +4,7 @@ import json { Json }
 import ./compass { Side }
 import ./field { Disc, Point }
 import ./ice { Ice }
+import ./moss { has_grown, patch_count }
 import ./mouse { Mouse, grew_only_in_light }
 import ./names
 import ./weather { Weather }
@@ -104,6 +105,13 @@ pub fn Herd.pass_hour(edit self, hour: Int, weather: Weather, ice: Ice) {
 // Splits each heavy mouse that landed in this hour.
 pub fn Herd.split_the_heavy(edit self, hour: Int, ice: Ice, seed: u32) {
   claim keeps_its_records(old self, self)
+
+  // A split is no way for a mouse to move, or to grow.
+  claim every id, before in old @mice {
+    @mice[id].trail == before.trail and every i in 0..patch_count {
+      not has_grown(before.coat.patches[i], @mice[id].coat.patches[i])
+    }
+  }
 
   for id in 0..@mice.size {
     fall = @mice[id].trail.last() else continue

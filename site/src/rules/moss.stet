@@ -105,6 +105,7 @@ pub fn Coat.tumble(edit self, side: Side) {
 pub fn Coat.break_off(edit self, side: Side) -> Coat {
   // A split neither makes moss nor loses any.
   claim @weight() + result.weight() == old @weight()
+  claim result.weight() <= @weight()
   claim every i in 0..patch_count { not has_grown(old @patches[i], @patches[i]) }
 
   var piece = self
