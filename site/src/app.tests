@@ -39,3 +39,18 @@ test "every screen fits a phone" {
     expect not tab.overflows_horizontally(css("html"))
   }
 }
+
+test "the page survives random use" {
+  set_time_limit(120s)
+  tab = open_on(
+    glacier_with(
+      [
+        mouse_at("Pip", 800, 820, support: 3000),
+        mouse_at("Mother", 500, 400, support: 0, grams: 240),
+      ],
+      hour: 560,
+    )
+  )
+  tab.run_random_steps(60)
+  expect tab.count(css("h1")) == 1
+}

@@ -38,15 +38,15 @@ test "a summer ends with its report, and the next begins when it's asked to" {
   expect tab.texts(css("#date")) == ["Summer 2, day 1"] and tab.is_visible("Pause")
 }
 
-test "a later summer's report leaves out the earlier ones" {
-  var glacier =
-    glacier_with([mouse_at("Pip", 800, 820, support: 0), mouse_at("Tuft", 1200, 300)], hour: 575)
-  glacier.pass_hour()
-  glacier.thaw()
-  while glacier.season() == :summer { glacier.pass_hour() }
+test "a later summer's report leaves out the earlier ones, and the last report has them all" {
+  (last_hour, totals) = each((1151, "5 1 0 0"), (2879, "5 4 0 2"))
+  var first_summer = glacier_with(eventful_herd(), hour: 575)
+  first_summer.pass_hour()
 
-  tab = open_on(glacier)
-  expect tab.texts(css(".totals dd")) == ["1", "{glacier.herd.mice[1].trail.size}", "0", "0"]
+  // These all count as founders of the later glacier, so nobody is born there.
+  mice = first_summer.herd.mice + [mouse_at("Latecomer", 1300, 700, support: 0)]
+  tab = play_out(glacier_with(mice, hour: last_hour))
+  expect tab.texts(css(".totals dd")).join(" ") == totals
 }
 
 test "the fifth summer ends the game, and leads to the map" {
