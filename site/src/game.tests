@@ -6,6 +6,7 @@ import ./scenes {
 with test_tabs
 
 test "time passes only while the game is played, and four times as fast in a hurry" {
+  set_time_limit(120s)
   tab = open_on(glacier_with([mouse_at("Pip", 800, 400)]))
   wait(5s)
   expect tab.texts(css("#date, #weather")) == ["Summer 1, day 1", "Clear, with a warm north wind"]
@@ -59,4 +60,15 @@ test "a damaged save gives way to a new herd" {
   tab.store(:local, "moss", `{"glacier": {"seed": 8}}`)
   tab.visit("/")
   expect tab.name_of(css("#glacier")) == "The glacier, with 6 mice on it"
+}
+
+test "the forecast and the summers' bars keep up with the days" {
+  set_time_limit(120s)
+  tab = open_on(glacier_with([mouse_at("Pip", 1200, 400)], hour: 576))
+  tab.click("Hurry")
+  play_for(tab, 8s)
+  expect tab.has_text(css(".prospect"), "Will topple")
+  expect [1, 2, 3].map(
+    summer => tab.attribute(css("[aria-label='Summer {summer}']"), "value") else ""
+  ) == ["576", "160", "0"]
 }

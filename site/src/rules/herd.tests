@@ -54,3 +54,10 @@ test "a saved herd is refused if two mice share a name, or a split is missing" {
   expect json.try_decode<Herd>(saved.replace("Old Mother", herd.mice[1].name)) is none
   expect json.try_decode<Herd>(saved.replace(json.encode(herd.splits), "[]")) is none
 }
+
+test "a mouse beside the stream grows faster than one on dry ice" {
+  weights = [240, 800].map(
+    x => after_an_hour(Mouse("Pip", 0, Point { x, y: 600 }, Coat(10_000))).mice[0].coat.weight()
+  )
+  expect weights[0] > weights[1] > 120_000
+}

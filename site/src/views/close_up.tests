@@ -1,4 +1,6 @@
 import test_tabs { css, wait }
+import ../rules/field { Point }
+import ../rules/moss { Coat }
 import ../scenes {
   click_ice, glacier_with, is_moss, mouse_at, open_on, pick_tool, play_for, saved_glacier,
 }
@@ -61,4 +63,13 @@ test "a mouse that's lost while it's watched leaves the list, and can't be tende
   play_for(tab, 250ms)
   expect tab.is_visible("Fell into a crack. Summer 1, day 1.") and tab.count(css(".support")) == 0
   expect tab.texts(css(".roll :is(h2, button)")) == ["1 mouse on the ice", "Tuft"]
+}
+
+test "a mouse's shape and its greenness are told apart" {
+  var coat = Coat(10_000)
+  coat.patches[0].weight = 4000
+  for i in 0..3 { coat.patches[i].green = 0 }
+
+  tab = open_on(glacier_with([Mouse("Lumpy", 0, Point { x: 500, y: 400 }, coat)]))
+  expect tab.texts(css(".close-up :is(h2, dd)")) == ["Lumpy lopsided", "75%", "114 g", "0", "0 cm"]
 }

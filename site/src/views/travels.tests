@@ -58,3 +58,15 @@ test "a piece has its parent's color, and isn't on the map before it split off" 
   tab.type("Days shown", "0")
   expect ink_at(tab, place.x, place.y) == :blank
 }
+
+test "a lost mouse has no cross until the day that it fell" {
+  var glacier = glacier_with([mouse_at("Pip", 800, 820, support: 0), mouse_at("Tuft", 400, 400)])
+  glacier.pass_hour()
+  tab = open_on(glacier)
+  tab.click("Travels")
+
+  // A burr is solid, but a cross has bare paper between its arms.
+  expect (ink_at(tab, 800.0, 880.0), ink_at(tab, 812.0, 880.0)) == (:green, :blank)
+  tab.type("Days shown", "0")
+  expect ink_at(tab, 812.0, 820.0) == :green
+}
