@@ -29,6 +29,7 @@ pub type Glacier {
   pub ice: Ice,
 }
   claim (@summer - 1) * hours_per_summer <= @hour <= @summer * hours_per_summer
+  claim every method { keeps_its_records(old @herd, @herd) }
 
 pub Glacier is Json
 
@@ -96,7 +97,6 @@ pub fn Glacier.weather(self) -> Weather { weather.at(@seed, @shown_hour()) }
 pub fn Glacier.light_on(self, mouse: Mouse) -> Light { @ice.light_at(mouse.place(), @weather()) }
 
 pub fn Glacier.pass_hour(edit self) {
-  claim keeps_its_records(old @herd, @herd)
   claim every id, before in old @herd.mice {
     if (old self).light_on(before) returns light {
       grew_only_in_light(before, @herd.mice[id], light)

@@ -5,7 +5,7 @@ import ./compass { Side }
 import ./field { Disc, Point }
 import ./ice { Ice }
 import ./moss { has_grown, patch_count }
-import ./mouse { Mouse, grew_only_in_light }
+import ./mouse { Mouse, grew_only_in_light, keeps_its_past }
 import ./names
 import ./weather { Weather }
 
@@ -47,11 +47,12 @@ pub fn Herd.new(founders: [Mouse]) -> Herd {
   Herd { founder_count: mice.size, mice }
 }
 
-// The third rule: everyone is still there under the same name, and so is every split on record.
+// The third rule: everyone is still there under the same name and with the same past, and so is
+// every split on record.
 pub spec fn keeps_its_records(before: Herd, after: Herd) -> Bool {
   after.mice.size >= before.mice.size
     and after.splits.size >= before.splits.size
-    and (every id, mouse in before.mice { after.mice[id].name == mouse.name })
+    and (every id, mouse in before.mice { keeps_its_past(mouse, after.mice[id]) })
     and every i, split in before.splits { after.splits[i] == split }
 }
 
@@ -84,10 +85,6 @@ fn discs_of(mice: [Mouse]) -> List<Disc> {
 
 pub fn Herd.pass_hour(edit self, hour: Int, weather: Weather, ice: Ice) {
   claim keeps_its_records(old self, self) and @mice.size == old @mice.size
-  claim every id, before in old @mice {
-    if before.is_lost { identical(@mice[id], before) }
-  }
-
   claim every id, before in old @mice {
     if ice.light_at(before.place(), weather) returns light {
       grew_only_in_light(before, @mice[id], light)
@@ -140,7 +137,7 @@ fn Herd.room_beside(self, id: Size, forward: Side, ice: Ice) -> (Side, Point)? {
 }
 
 fn Herd.split(edit self, id: Size, side: Side, name: Str, hour: Int, place: Point) {
-  proved require id < @mice.size and not @has_name(name)
+  proved require id < @mice.size and not @mice[id].is_lost and not @has_name(name)
   claim keeps_its_records(old self, self)
 
   // The record has both pieces at their true weights, which add up to the whole.

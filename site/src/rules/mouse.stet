@@ -63,6 +63,17 @@ pub fn Mouse.conditions(self, hour: Int, weather: Weather, ice: Ice, herd: [Disc
   }
 }
 
+// The third rule, and the map's: a mouse keeps its name and all of its past. Once it's lost,
+// nothing about it changes.
+pub spec fn keeps_its_past(before: Mouse, after: Mouse) -> Bool {
+  after.name == before.name
+    and after.born == before.born
+    and after.birthplace == before.birthplace
+    and after.trail.size >= before.trail.size
+    and (every i, tumble in before.trail { after.trail[i] == tumble })
+    and if before.is_lost { identical(after, before) }
+}
+
 // The first rule: only patches that face the light get heavier or greener.
 pub spec fn grew_only_in_light(before: Mouse, after: Mouse, light: Light) -> Bool {
   every i in 0..patch_count {
@@ -84,7 +95,7 @@ spec fn lies_toward(from: Point, to: Point, side: Side) -> Bool {
 
 // Returns true if it tumbled.
 pub fn Mouse.pass_hour(edit self, now: Conditions, ice: Ice, herd: [Disc]) -> Bool {
-  claim @name == old @name
+  claim if not old @is_lost { keeps_its_past(old self, self) }
   claim grew_only_in_light(old self, self, now.light)
 
   // The second rule. It topples exactly when a side can no longer bear it, and then it goes toward
@@ -97,6 +108,7 @@ pub fn Mouse.pass_hour(edit self, now: Conditions, ice: Ice, herd: [Disc]) -> Bo
   claim if result {
     @trail.size == old @trail.size + 1
       and @trail.last() is some(fall)
+      and fall.hour == now.hour
       and lies_toward(old @place(), @place(), fall.side)
       and every side: Side {
         support_left(old self, now.melt, fall.side) <= support_left(old self, now.melt, side)

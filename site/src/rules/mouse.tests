@@ -40,6 +40,16 @@ test "the distance is along the trail, and not from end to end" {
   expect mouse.distance_traveled() == 240.0
 }
 
+test "a long trail has every tumble, in order" {
+  var mouse = pip(Point { x: 100, y: 600 })
+  for hour in 0..15 {
+    expect mouse.pass_hour(Conditions { ..melting(:east, 9000), hour }, bare_ice(), [])
+  }
+
+  expect mouse.trail.map(tumble => (tumble.hour, tumble.to.x))
+    == List.filled_by(15, hour => (Int(hour), 180 + 80 * hour))
+}
+
 test "the snowbank stops a roll" {
   var mouse = pip(Point { x: 85, y: 600 })
   expect mouse.pass_hour(melting(:west, 9000), bare_ice(), [])
