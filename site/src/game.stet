@@ -86,8 +86,7 @@ pub action ask_for_new_herd() {
 }
 
 pub fn tend(tool: Tool, point: Point) {
-  if @season != :summer { return }
-  @glacier.ice.tend(tool, point)
+  @glacier.tend(tool, point)
   @forecast = Forecast(@glacier)
   save()
 }

@@ -13,7 +13,12 @@ pub type HalfLength = Int where 1 <= it <= field.width
 pub data Crack { middle: Point, half_length: HalfLength, slant: Int, opened: Int = 0 }
 pub Crack is Json
 
+// This keeps the sums in `lips_at` from overflowing.
+pub fn Crack.fits_the_field(self) -> Bool { @middle.is_on_bare_ice() and -100 <= @slant <= 100 }
+
 pub fn Crack.anywhere(edit rng: Rng) -> Crack {
+  claim result.fits_the_field()
+
   Crack {
     middle: Point {
       x: rng.between(260, field.width - 260),

@@ -6,8 +6,8 @@ import ./calendar { Hour, Summer, hours_per_summer, summer_count }
 import ./compass { Side, side_count }
 import ./crack { Crack }
 import ./field { Point }
-import ./herd { Herd, keeps_its_records }
-import ./ice { Ice }
+import ./herd { Herd, is_sound, keeps_its_records }
+import ./ice { Ice, Tool }
 import ./moss { Coat, Light, Milligrams }
 import ./mouse { Mouse, grew_only_in_light }
 import ./names
@@ -26,9 +26,12 @@ pub type Glacier {
   pub readonly summer: Summer = 1,
   pub readonly hour: Hour = 0,
   pub readonly herd: Herd,
-  pub ice: Ice,
+  pub readonly ice: Ice,
 }
   claim (@summer - 1) * hours_per_summer <= @hour <= @summer * hours_per_summer
+  // No mouse is ever on the snowbank, or in a crack without being lost, however it got there.
+  // allow(slow-guard): A game has at most 76 mice and 7 cracks.
+  claim is_sound(@herd, @ice)
   claim every method { keeps_its_records(old @herd, @herd) }
 
 pub Glacier is Json
@@ -65,11 +68,27 @@ fn founder(name: Str, place: Point, patch_weight: Milligrams, edit rng: Rng) -> 
   Mouse(name, 0, place, coat, pedestal)
 }
 
+// The old cracks stay as they were, and a new one is at least 13 cm from each mouse on the ice.
+spec fn cracks_spare_the_herd(before: Ice, after: Ice, herd: Herd) -> Bool {
+  if after.cracks == before.cracks { return true }
+  crack = after.cracks.last() else return false
+  after.cracks == before.cracks + [crack] and is_clear_of(crack, herd)
+}
+
+spec fn is_clear_of(crack: Crack, herd: Herd) -> Bool {
+  every mouse in herd.mice { mouse.is_lost or not crack.is_within(130, mouse.place()) }
+}
+
 // Opens a crack as near to the herd as is fair, unless no place for one turns up.
 fn Glacier.open_crack(edit self, edit rng: Rng) {
+  claim identical(self, Glacier { ..old self, ice: @ice })
+  claim cracks_spare_the_herd(old @ice, @ice, @herd)
+
   places = @herd.mice.filter(mouse => not mouse.is_lost).map(mouse => mouse.place())
   var choices = List<Crack>()
   for _ in 0..200 {
+    invariant every choice in choices { choice.fits_the_field() and is_clear_of(choice, @herd) }
+
     crack = Crack { ..Crack.anywhere(edit rng), opened: @hour }
     is_under_herd = places.any(place => crack.is_within(crack_clearance, place))
     if not is_under_herd and not @ice.cracks.any(other => other.crowds(crack)) {
@@ -103,6 +122,7 @@ pub fn Glacier.pass_hour(edit self) {
     }
   }
 
+  claim @ice.cracks == old @ice.cracks
   claim if old @season() == :summer { @hour == old @hour + 1 } else { identical(self, old self) }
 
   if @season() != :summer { return }
@@ -113,9 +133,18 @@ pub fn Glacier.pass_hour(edit self) {
   @hour += 1
 }
 
+// Uses one of the keeper's tools. They do nothing under the snow.
+pub fn Glacier.tend(edit self, tool: Tool, point: Point) {
+  claim identical(self, Glacier { ..old self, ice: @ice }) and @ice.cracks == old @ice.cracks
+  claim if fails or old @season() != :summer { identical(self, old self) }
+
+  if @season() == :summer { @ice.tend(tool, point) }
+}
+
 // Begins the next summer, with one more crack than the last.
 pub fn Glacier.thaw(edit self) {
   claim identical(@herd, old @herd)
+  claim cracks_spare_the_herd(old @ice, @ice, @herd)
 
   if @season() != :winter { return }
   @summer += 1

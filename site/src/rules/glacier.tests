@@ -1,6 +1,5 @@
 import json
 import ./forecast { Forecast }
-import ./ice { Tool }
 
 fn play_summer(edit glacier: Glacier, tend: fn(edit Glacier)) {
   glacier.thaw()
@@ -43,6 +42,38 @@ test "winter stops the clock, clears the ice and opens a crack" {
   expect glacier.ice.shades.is_empty() and glacier.ice.dust.is_empty() and glacier.ice.pinches == 10
 }
 
+test "the tools do nothing in winter" {
+  var glacier = Glacier(1)
+  play_summer(edit glacier, _ => {})
+  before = copy glacier
+  for tool in Tool.all { glacier.tend(tool, Point { x: 100, y: 100 }) }
+
+  expect glacier == before
+}
+
+test "a winter's crack opens under no part of any mouse" (seed: u32) {
+  var glacier = Glacier { ..Glacier(seed), hour: hours_per_summer }
+  glacier.thaw()
+  for crack in glacier.ice.cracks[3..] {
+    expect crack.opened == 576
+    for mouse in glacier.herd.mice {
+      expect Side.all.all(
+        side => [0, 3, 7].all(steps => not crack.has(mouse.place().toward(side, steps)))
+      )
+    }
+  }
+}
+
+test "a save is refused if a mouse is on the snowbank or in a crack, or a crack is off the field" {
+  glacier = Glacier(1)
+  (place, middle) = (glacier.herd.mice[0].place(), glacier.ice.cracks[0].middle)
+  (from, to) =
+    each((place, Point { x: 49, y: 600 }), (place, middle), (middle, Point { x: 800, y: 1 << 62 }))
+  saved = json.encode(glacier)
+  expect json.try_decode<Glacier>(saved) == glacier
+  expect json.try_decode<Glacier>(saved.replace(json.encode(from), json.encode(to))) is none
+}
+
 test "a tended herd doubles, and outnumbers one that's left alone" {
   seed: u32 = each(1, 2, 3)
   var wild = Glacier(seed), tended = Glacier(seed)
@@ -60,7 +91,7 @@ data Chore { tool: Tool, mouse: u8, side: Side }
 
 fn do_chore(edit glacier: Glacier, chore: Chore) {
   mouse = glacier.herd.mice[chore.mouse % glacier.herd.mice.size]
-  glacier.ice.tend(chore.tool, mouse.place().toward(chore.side, 7))
+  glacier.tend(chore.tool, mouse.place().toward(chore.side, 7))
 }
 
 // This checks the code that feeds the proved rules, with its own idea of the sun and the shades.

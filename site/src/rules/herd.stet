@@ -5,7 +5,7 @@ import ./compass { Side }
 import ./field { Disc, Point }
 import ./ice { Ice }
 import ./moss { has_grown, patch_count }
-import ./mouse { Mouse, grew_only_in_light, keeps_its_past }
+import ./mouse { Mouse, grew_only_in_light, keeps_its_past, lies_soundly }
 import ./names
 import ./weather { Weather }
 
@@ -39,6 +39,8 @@ pub Herd is Json
 
 // A founder whose name is already taken is left out.
 pub fn Herd.new(founders: [Mouse]) -> Herd {
+  claim every mouse in result.mice { founders.has(mouse) }
+
   var mice = List<Mouse>()
   for founder in founders {
     if mice.all(other => other.name != founder.name) { mice.push(founder) }
@@ -54,6 +56,10 @@ pub spec fn keeps_its_records(before: Herd, after: Herd) -> Bool {
     and after.splits.size >= before.splits.size
     and (every id, mouse in before.mice { keeps_its_past(mouse, after.mice[id]) })
     and every i, split in before.splits { after.splits[i] == split }
+}
+
+pub spec fn is_sound(herd: Herd, ice: Ice) -> Bool {
+  every mouse in herd.mice { lies_soundly(mouse, ice.cracks) }
 }
 
 pub fn Herd.count_on_ice(self) -> Int { @mice.count(mouse => not mouse.is_lost) }
@@ -85,6 +91,7 @@ fn discs_of(mice: [Mouse]) -> List<Disc> {
 
 pub fn Herd.pass_hour(edit self, hour: Int, weather: Weather, ice: Ice) {
   claim keeps_its_records(old self, self) and @mice.size == old @mice.size
+  claim if is_sound(old self, ice) { is_sound(self, ice) }
   claim every id, before in old @mice {
     if ice.light_at(before.place(), weather) returns light {
       grew_only_in_light(before, @mice[id], light)
@@ -102,6 +109,7 @@ pub fn Herd.pass_hour(edit self, hour: Int, weather: Weather, ice: Ice) {
 // Splits each heavy mouse that landed in this hour.
 pub fn Herd.split_the_heavy(edit self, hour: Int, ice: Ice, seed: u32) {
   claim keeps_its_records(old self, self)
+  claim if is_sound(old self, ice) { is_sound(self, ice) }
 
   // A split is no way for a mouse to move, or to grow.
   claim every id, before in old @mice {
@@ -124,6 +132,10 @@ fn Herd.has_name(self, name: Str) -> Bool { @mice.any(mouse => mouse.name == nam
 
 // Where a piece can come to rest. It's thrown forward if it can be, and never near a crack.
 fn Herd.room_beside(self, id: Size, forward: Side, ice: Ice) -> (Side, Point)? {
+  claim if result is some((_, place)) {
+    place.is_on_bare_ice() and every crack in ice.cracks { not crack.has(place) }
+  }
+
   parent = @mice[id].disc()
   for eighths in [1, -1, 2, -2, 0, 3, -3, 4] {
     side = forward.turned(eighths)

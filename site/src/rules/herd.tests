@@ -30,6 +30,25 @@ test "a heavy mouse splits as it lands, and the larger piece keeps the name" {
   expect not herd.mice[0].disc().overlaps(herd.mice[1].disc())
 }
 
+// It weighs 240 g, and is about to fall south.
+fn heavy_mouse_at(x: Int, y: Int) -> Mouse {
+  Mouse("Mother", 0, Point { x, y }, Coat(20_000), about_to_fall_south("", 0).pedestal)
+}
+
+// The ball lands 10 cm to the south, and a piece would go 84 mm south and west of that.
+test "a piece that would land on the snowbank goes to another side" {
+  expect after_an_hour(heavy_mouse_at(800, 600)).mice[1].place() == Point { x: 716, y: 784 }
+  expect after_an_hour(heavy_mouse_at(100, 600)).mice[1].place() == Point { x: 184, y: 784 }
+  expect after_an_hour(heavy_mouse_at(800, 1000)).mice[1].place() == Point { x: 680, y: 1100 }
+}
+
+test "a piece that would land in a crack, or on its lip, goes to another side" {
+  y = each(784, 830)  // The second has its north lip at 809.
+  crack = Crack { middle: Point { x: 716, y }, half_length: 50, slant: 0 }
+  expect after_an_hour(heavy_mouse_at(800, 600), [crack]).mice[1].place()
+    == Point { x: 884, y: 784 }
+}
+
 test "a light mouse lands whole, and a heavy one stays whole until it falls" {
   expect after_an_hour(about_to_fall_south("Pip", 219)).mice.size == 1
   expect after_an_hour(Mouse("Pip", 0, middle, Coat(30_000))).mice.size == 1

@@ -32,6 +32,8 @@ pub type Ice {
   pub readonly pinches: Pinches = pouch_size,
 }
   claim @shades.size <= shade_count
+  claim every crack in @cracks { crack.fits_the_field() }
+  claim every method except [open_crack] { @cracks == old @cracks }
 
 pub Ice is Json
 
@@ -85,6 +87,9 @@ pub fn Ice.tend(edit self, tool: Tool, point: Point) {
 }
 
 pub fn Ice.open_crack(edit self, crack: Crack) {
+  proved require crack.fits_the_field()
+  claim @cracks == old @cracks + [crack]
+
   @cracks.push(crack)
   @stream.run(@cracks)
 }

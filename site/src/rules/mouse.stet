@@ -1,6 +1,7 @@
 // One glacier mouse: a named ball of moss on a pedestal, and the trail of its tumbles.
 import json { Json }
 import ./compass { Side }
+import ./crack { Crack }
 import ./field { Disc, Point }
 import ./ice { Ice }
 import ./moss { Coat, Light, faces, has_grown, patch_count }
@@ -63,6 +64,12 @@ pub fn Mouse.conditions(self, hour: Int, weather: Weather, ice: Ice, herd: [Disc
   }
 }
 
+// A mouse is inside the snowbank, and it's lost exactly if it lies in a crack.
+pub spec fn lies_soundly(mouse: Mouse, cracks: [Crack]) -> Bool {
+  mouse.place().is_on_bare_ice()
+    and mouse.is_lost == any crack in cracks { crack.has(mouse.place()) }
+}
+
 // The third rule, and the map's: a mouse keeps its name and all of its past. Once it's lost,
 // nothing about it changes.
 pub spec fn keeps_its_past(before: Mouse, after: Mouse) -> Bool {
@@ -118,6 +125,7 @@ pub fn Mouse.pass_hour(edit self, now: Conditions, ice: Ice, herd: [Disc]) -> Bo
   // No mouse rolls off the field, and none is lost unless it has tumbled into a crack.
   claim if old @place().is_on_bare_ice() { @place().is_on_bare_ice() }
   claim if @is_lost and not old @is_lost { result and ice.is_cracked_at(@place()) }
+  claim if lies_soundly(old self, ice.cracks) { lies_soundly(self, ice.cracks) }
 
   @coat.bask(now.light, now.is_wet)
   @pedestal.wear(now.melt)
@@ -155,7 +163,8 @@ fn bumps(from: Point, ball: Disc, other: Disc) -> Bool {
 
 // Breaks a new mouse off one side of this one.
 pub fn Mouse.break_off(edit self, side: Side, name: Str, hour: Int, place: Point) -> Mouse {
-  claim identical(self, Mouse { ..old self, coat: @coat }) and result.name == name
+  claim identical(self, Mouse { ..old self, coat: @coat })
+  claim identical(result, Mouse(name, hour, place, result.coat))
   claim @coat.weight() + result.coat.weight() == old @coat.weight()
 
   Mouse(name, hour, place, @coat.break_off(side))

@@ -1,5 +1,4 @@
 import ./compass { Direction }
-import ./crack { Crack }
 import ./stream { Stream }
 
 const middle = Point { x: 800, y: 600 }
