@@ -9,7 +9,7 @@ import ./field { Point }
 import ./herd { Herd, is_sound, keeps_its_records }
 import ./ice { Ice, Tool }
 import ./moss { Coat, Light, Milligrams }
-import ./mouse { Mouse, grew_only_in_light }
+import ./mouse { Mouse, grew_only_in_light, pieces_grew_only_in_light }
 import ./names
 import ./pedestal { Pedestal }
 import ./stream { Stream }
@@ -119,6 +119,14 @@ pub fn Glacier.pass_hour(edit self) {
   claim every id, before in old @herd.mice {
     if (old self).light_on(before) returns light {
       grew_only_in_light(before, @herd.mice[id], light)
+    }
+  }
+
+  claim every split in @herd.splits[old @herd.splits.size..] {
+    before = (old @herd.mice)[split.parent.id]
+    (parent, child) = (@herd.mice[split.parent.id], @herd.mice[split.child.id])
+    if (old self).light_on(before) returns light {
+      pieces_grew_only_in_light(before, parent, child, light)
     }
   }
 

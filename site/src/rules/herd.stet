@@ -4,7 +4,7 @@ import json { Json }
 import ./compass { Side }
 import ./field { Disc, Point }
 import ./ice { Ice }
-import ./moss { has_grown, patch_count }
+import ./moss { has_grown, is_shared_out, patch_count }
 import ./mouse { Mouse, grew_only_in_light, keeps_its_past, lies_soundly }
 import ./names
 import ./weather { Weather }
@@ -106,9 +106,45 @@ pub fn Herd.pass_hour(edit self, hour: Int, weather: Weather, ice: Ice) {
   }
 }
 
+// The record has both pieces at their true weights, the larger keeps the name, and between them
+// they have just the moss that the whole had.
+spec fn is_true_record(split: Split, whole: Mouse, parent: Mouse, child: Mouse) -> Bool {
+  split.parent.weight == parent.coat.weight()
+    and split.child.weight == child.coat.weight()
+    and split.parent.weight + split.child.weight == whole.coat.weight()
+    and split.child.weight <= split.parent.weight
+    and is_shared_out(whole.coat, parent.coat, child.coat)
+    and child.born == split.hour
+    and child.trail.is_empty()
+    and not child.is_lost
+}
+
+spec fn may_split(mouse: Mouse, hour: Int) -> Bool {
+  not mouse.is_lost and mouse.trail.last()?.hour == hour and mouse.coat.weight() >= 220_000
+}
+
+// Nothing has happened but splits, and a mouse has given up moss only if its split is on record.
+pub spec fn has_only_split(before: Herd, after: Herd, hour: Int) -> Bool {
+  if not keeps_its_records(before, after) { return false }
+  (first, end) = (before.splits.size, after.splits.size)
+  are_true = every i in first..end {
+    split = after.splits[i]
+    before.mice.get(split.parent.id) is some(whole)
+      and split.hour == hour
+      and may_split(whole, hour)
+      and is_true_record(split, whole, after.mice[split.parent.id], after.mice[split.child.id])
+  }
+
+  are_true and every id, was in before.mice {
+    now = after.mice[id]
+    (now.trail, now.pedestal, now.is_lost) == (was.trail, was.pedestal, was.is_lost)
+      and (now.coat == was.coat or any i in first..end { after.splits[i].parent.id == id })
+  }
+}
+
 // Splits each heavy mouse that landed in this hour.
 pub fn Herd.split_the_heavy(edit self, hour: Int, ice: Ice, seed: u32) {
-  claim keeps_its_records(old self, self)
+  claim has_only_split(old self, self, hour)
   claim if is_sound(old self, ice) { is_sound(self, ice) }
 
   // A split is no way for a mouse to move, or to grow.
@@ -119,6 +155,9 @@ pub fn Herd.split_the_heavy(edit self, hour: Int, ice: Ice, seed: u32) {
   }
 
   for id in 0..@mice.size {
+    invariant has_only_split(old self, self, hour)
+    invariant every i in old @splits.size..@splits.size { @splits[i].parent.id < id }
+
     fall = @mice[id].trail.last() else continue
     if fall.hour != hour or @mice[id].is_lost { continue }
     if @mice[id].coat.weight() < splitting_weight { continue }

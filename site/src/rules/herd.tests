@@ -49,6 +49,15 @@ test "a piece that would land in a crack, or on its lip, goes to another side" {
     == Point { x: 884, y: 784 }
 }
 
+test "a piece is as brown as the moss that it came from" {
+  var coat = Coat(20_000)
+  for edit patch in coat.patches { patch.green = 600 }
+
+  herd = after_an_hour(Mouse("Mother", 0, middle, coat, about_to_fall_south("", 0).pedestal))
+  greens = herd.mice.map(mouse => mouse.coat.patches.map(patch => patch.green))
+  expect greens[1] == greens[0] and greens[1].min() == 591
+}
+
 test "a light mouse lands whole, and a heavy one stays whole until it falls" {
   expect after_an_hour(about_to_fall_south("Pip", 219)).mice.size == 1
   expect after_an_hour(Mouse("Pip", 0, middle, Coat(30_000))).mice.size == 1

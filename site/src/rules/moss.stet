@@ -101,12 +101,24 @@ pub fn Coat.tumble(edit self, side: Side) {
   }
 }
 
+// Each patch's moss is divided between two pieces, and is as green and faces the same way in both.
+pub spec fn is_shared_out(whole: Coat, kept: Coat, piece: Coat) -> Bool {
+  every i in 0..patch_count {
+    (was, stays, goes) = (whole.patches[i], kept.patches[i], piece.patches[i])
+    stays.weight + goes.weight == was.weight
+      and stays.green == was.green
+      and goes.green == was.green
+      and stays.facing == was.facing
+      and goes.facing == was.facing
+  }
+}
+
 // Breaks off about a third of the moss, mostly from one side, and returns it as a coat of its own.
 pub fn Coat.break_off(edit self, side: Side) -> Coat {
   // A split neither makes moss nor loses any.
   claim @weight() + result.weight() == old @weight()
   claim result.weight() <= @weight()
-  claim every i in 0..patch_count { not has_grown(old @patches[i], @patches[i]) }
+  claim is_shared_out(old self, self, result)
 
   var piece = self
   for i in 0..patch_count {

@@ -4,7 +4,7 @@ import ./compass { Side }
 import ./crack { Crack }
 import ./field { Disc, Point }
 import ./ice { Ice }
-import ./moss { Coat, Light, faces, has_grown, patch_count }
+import ./moss { Coat, Light, faces, has_grown, is_shared_out, patch_count }
 import ./pedestal { Melt, Pedestal, load_of }
 import ./weather { Weather }
 
@@ -90,6 +90,21 @@ pub spec fn grew_only_in_light(before: Mouse, after: Mouse, light: Light) -> Boo
   }
 }
 
+// The first rule, for a mouse that has split. A patch's two shares are weighed together.
+pub spec fn pieces_grew_only_in_light(
+  before: Mouse,
+  parent: Mouse,
+  child: Mouse,
+  light: Light,
+) -> Bool {
+  every i in 0..patch_count {
+    (was, stays, goes) = (before.coat.patches[i], parent.coat.patches[i], child.coat.patches[i])
+    if stays.weight + goes.weight > was.weight or max(stays.green, goes.green) > was.green {
+      faces(was, light)
+    }
+  }
+}
+
 spec fn support_left(mouse: Mouse, melt: Melt, side: Side) -> Int {
   mouse.pedestal.supports[Int(side)] - melt[Int(side)]
 }
@@ -166,6 +181,7 @@ pub fn Mouse.break_off(edit self, side: Side, name: Str, hour: Int, place: Point
   claim identical(self, Mouse { ..old self, coat: @coat })
   claim identical(result, Mouse(name, hour, place, result.coat))
   claim @coat.weight() + result.coat.weight() == old @coat.weight()
+  claim result.coat.weight() <= @coat.weight() and is_shared_out(old @coat, @coat, result.coat)
 
   Mouse(name, hour, place, @coat.break_off(side))
 }
