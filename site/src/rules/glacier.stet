@@ -6,10 +6,10 @@ import ./calendar { Hour, Summer, hours_per_summer, summer_count }
 import ./compass { Side, side_count }
 import ./crack { Crack }
 import ./field { Point }
-import ./herd { Herd, is_sound, keeps_its_records }
+import ./herd { Herd, all_had_their_turn, has_only_split, is_sound, keeps_its_records }
 import ./ice { Ice, Tool }
 import ./moss { Coat, Light, Milligrams }
-import ./mouse { Mouse, grew_only_in_light, pieces_grew_only_in_light }
+import ./mouse { Mouse, grew_only_in_light, has_worn_on, pieces_grew_only_in_light }
 import ./names
 import ./pedestal { Pedestal }
 import ./stream { Stream }
@@ -128,6 +128,27 @@ pub fn Glacier.pass_hour(edit self) {
     if (old self).light_on(before) returns light {
       pieces_grew_only_in_light(before, parent, child, light)
     }
+  }
+
+  // In an hour of summer each mouse has its turn, then some split, and nothing else happens to
+  // them.
+  claim if old @season() == :summer {
+    any landed: Herd {
+      landed.mice.size == old @herd.mice.size
+        and landed.splits == old @herd.splits
+        and all_had_their_turn(
+          old @herd.mice,
+          landed.mice,
+          old @hour,
+          weather.at(@seed, old @hour),
+          old @ice,
+        )
+        and has_only_split(landed, @herd, old @hour)
+    }
+  }
+
+  claim if old @season() == :summer {
+    every id, before in old @herd.mice { before.is_lost or has_worn_on(before, @herd.mice[id]) }
   }
 
   claim @ice.cracks == old @ice.cracks

@@ -5,9 +5,13 @@ import ./compass { Side }
 import ./field { Disc, Point }
 import ./ice { Ice }
 import ./moss { has_grown, is_shared_out, patch_count }
-import ./mouse { Mouse, grew_only_in_light, keeps_its_past, lies_soundly }
+import ./mouse {
+  Mouse, grew_only_in_light, has_worn_on, keeps_its_past, lies_soundly, obeyed_its_pedestal,
+}
 import ./names
 import ./weather { Weather }
+
+part proofs/herd
 
 // A mouse of this many milligrams breaks in two when it next lands, if there's room beside it.
 pub const splitting_weight = 220_000
@@ -86,10 +90,68 @@ pub fn Herd.children_of(self, id: Int) -> List<Size> {
 fn Herd.discs(self) -> List<Disc> { discs_of(@mice) }
 
 fn discs_of(mice: [Mouse]) -> List<Disc> {
+  claim every mouse in mice { mouse.is_lost or result.has(mouse.disc()) }
+  claim every disc in result {
+    any mouse in mice { not mouse.is_lost and disc == mouse.disc() }
+  }
+
   mice.filter_map(mouse => if mouse.is_lost { none } else { mouse.disc() })
 }
 
+// A mouse as its neighbors meet it. The radius may not yet count the growth of this same hour.
+spec fn is_outline(disc: Disc, was: Mouse, now: Mouse) -> Bool {
+  not now.is_lost
+    and disc.center == now.place()
+    and (disc.radius == now.coat.radius() or disc.radius == was.coat.radius())
+}
+
+// These are the outlines of all who are on the ice now, and of nobody else.
+spec fn are_outlines(discs: [Disc], before: [Mouse], now: [Mouse]) -> Bool {
+  opaque
+  now.size == before.size
+    and (every id, mouse in now {
+      mouse.is_lost or any disc in discs { is_outline(disc, before[id], mouse) }
+    })
+    and every disc in discs {
+      any id, mouse in now { is_outline(disc, before[id], mouse) }
+    }
+}
+
+// A mouse has obeyed its pedestal, in the melt of its own place among its neighbors.
+spec fn had_its_turn(
+  was: Mouse,
+  now: Mouse,
+  before: [Mouse],
+  neighbors: [Mouse],
+  hour: Int,
+  weather: Weather,
+  ice: Ice,
+) -> Bool {
+  opaque
+  any discs: List<Disc> {
+    are_outlines(discs, before, neighbors)
+      and ice.melt_around(was.disc(), discs, weather) returns _
+      and obeyed_its_pedestal(was, now, ice.melt_around(was.disc(), discs, weather), hour)
+  }
+}
+
+// Every mouse on the ice has a turn. They go in order of id, so each meets the earlier ones where
+// they've landed.
+pub spec fn all_had_their_turn(
+  before: [Mouse],
+  after: [Mouse],
+  hour: Int,
+  weather: Weather,
+  ice: Ice,
+) -> Bool {
+  after.size <= before.size and every id, now in after {
+    before[id].is_lost
+      or had_its_turn(before[id], now, before, after[..id] + before[id..], hour, weather, ice)
+  }
+}
+
 pub fn Herd.pass_hour(edit self, hour: Int, weather: Weather, ice: Ice) {
+  claim all_had_their_turn(old @mice, @mice, hour, weather, ice)
   claim keeps_its_records(old self, self) and @mice.size == old @mice.size
   claim if is_sound(old self, ice) { is_sound(self, ice) }
   claim every id, before in old @mice {
@@ -98,11 +160,26 @@ pub fn Herd.pass_hour(edit self, hour: Int, weather: Weather, ice: Ice) {
     }
   }
 
+  // No mouse sits out an hour. If it doesn't tumble, it's nearer to it on every side.
+  claim every id, before in old @mice { before.is_lost or has_worn_on(before, @mice[id]) }
+
   var discs = @discs()
   for id in 0..@mice.size {
+    invariant @mice.size == old @mice.size and identical(@mice[id..], (old @mice)[id..])
+    invariant are_outlines(discs, old @mice, @mice)
+    invariant all_had_their_turn(old @mice, @mice[..id], hour, weather, ice)
+
+    spec neighbors = @mice
     if @mice[id].is_lost { continue }
     conditions = @mice[id].conditions(hour, weather, ice, discs)
-    if @mice[id].pass_hour(conditions, ice, discs) { discs = discs_of(@mice) }
+    if @mice[id].pass_hour(conditions, ice, discs) {
+      discs = discs_of(@mice)
+    } else {
+      proof outlines_stay(discs, old @mice, neighbors, @mice, id)
+    }
+
+    prove had_its_turn(neighbors[id], @mice[id], old @mice, neighbors, hour, weather, ice)
+    proof one_more_turn(old @mice, neighbors, @mice, id, hour, weather, ice)
   }
 }
 

@@ -75,6 +75,22 @@ test "a mouse that falls into a crack stays on record, and doesn't split" {
   expect herd.count_on_ice() == 0
 }
 
+// They're about to fall south, in rows of twelve that are too far apart to meet.
+fn crowd(count: Int, grams: u16) -> List<Mouse> {
+  given_names = names.in_order(1)
+  List.filled_by(count, id => {
+    model = about_to_fall_south("", grams)
+    place = Point { x: 120 + id % 12 * 120, y: 60 + id / 12 * 170 }
+    Mouse(given_names[id], 0, place, model.coat, model.pedestal)
+  })
+}
+
+test "every mouse of the largest herd has its hour" {
+  var herd = Herd(crowd(76, 126))
+  herd.pass_hour(5, weather.at(1, 5), Ice(Stream(200, 0.0)))
+  expect herd.mice.count(mouse => mouse.trail.map(fall => fall.side) == [:south]) == 76
+}
+
 test "a saved herd is refused if two mice share a name, or a split is missing" {
   herd = after_an_hour(about_to_fall_south("Old Mother", 240))
   saved = json.encode(herd)

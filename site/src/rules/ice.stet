@@ -123,6 +123,9 @@ pub fn Ice.is_wet_at(self, point: Point, sky: Sky) -> Bool {
 // What melts in an hour on each side of a ball. Its neighbors in the herd shelter the ice under
 // them too, so balls that touch tend to fall apart.
 pub fn Ice.melt_around(self, ball: Disc, herd: [Disc], weather: Weather) -> Melt {
+  // Nothing that the keeper does can stop the melt.
+  claim every amount in result { amount > 0 }
+
   var melt: Melt = [0; side_count]
   for side in Side.all {
     foot = ball.center.toward(side, ball.radius / 10 + 2)

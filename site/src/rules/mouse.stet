@@ -115,27 +115,46 @@ spec fn lies_toward(from: Point, to: Point, side: Side) -> Bool {
   east * side.dy == south * side.dx and east * side.dx >= 0 and south * side.dy >= 0
 }
 
+// The second rule. While every side can bear a mouse, it stays as it lies, on what the melt has
+// left. Otherwise it tumbles once, toward the first of its weakest sides, and lands on flat ice.
+pub spec fn obeyed_its_pedestal(before: Mouse, after: Mouse, melt: Melt, hour: Int) -> Bool {
+  is_held = every side: Side {
+    support_left(before, melt, side) >= load_of(after.coat.weight())
+  }
+
+  if is_held {
+    return after.trail == before.trail
+      and after.place() == before.place()
+      and (every side: Side {
+        after.pedestal.support(side) == support_left(before, melt, side)
+      })
+      and every i in 0..patch_count {
+        after.coat.patches[i].facing == before.coat.patches[i].facing
+      }
+  }
+
+  fall = after.trail.last() else return false
+  after.trail == before.trail + [fall]
+    and fall.hour == hour
+    and lies_toward(before.place(), after.place(), fall.side)
+    and after.pedestal == Pedestal {}
+    and every side: Side {
+      lead = support_left(before, melt, side) - support_left(before, melt, fall.side)
+      if Int(side) < Int(fall.side) { lead > 0 } else { lead >= 0 }
+    }
+}
+
+pub spec fn has_worn_on(before: Mouse, after: Mouse) -> Bool {
+  after.trail.size > before.trail.size
+    or every side: Side { after.pedestal.support(side) < before.pedestal.support(side) }
+}
+
 // Returns true if it tumbled.
 pub fn Mouse.pass_hour(edit self, now: Conditions, ice: Ice, herd: [Disc]) -> Bool {
   claim if not old @is_lost { keeps_its_past(old self, self) }
   claim grew_only_in_light(old self, self, now.light)
-
-  // The second rule. It topples exactly when a side can no longer bear it, and then it goes toward
-  // a side that has no more support than any other.
-  claim result == any side: Side {
-    support_left(old self, now.melt, side) < load_of(@coat.weight())
-  }
-
-  claim if not result { @trail == old @trail and @place() == old @place() }
-  claim if result {
-    @trail.size == old @trail.size + 1
-      and @trail.last() is some(fall)
-      and fall.hour == now.hour
-      and lies_toward(old @place(), @place(), fall.side)
-      and every side: Side {
-        support_left(old self, now.melt, fall.side) <= support_left(old self, now.melt, side)
-      }
-  }
+  claim obeyed_its_pedestal(old self, self, now.melt, now.hour)
+  claim result == (@trail != old @trail)
 
   // No mouse rolls off the field, and none is lost unless it has tumbled into a crack.
   claim if old @place().is_on_bare_ice() { @place().is_on_bare_ice() }

@@ -28,6 +28,9 @@ pub fn Pedestal.wear(edit self, melt: Melt) {
 // Of sides that are equally weak, this is the first, going clockwise from north.
 pub fn Pedestal.weakest_side(self) -> Side {
   claim every side: Side { @support(result) <= @support(side) }
+  claim every side: Side {
+    Int(side) >= Int(result) or @support(side) > @support(result)
+  }
 
   var weakest = Side.north
   for side in Side.all {
