@@ -6,7 +6,9 @@ import ./calendar { Hour, Summer, hours_per_summer, summer_count }
 import ./compass { Side, side_count }
 import ./crack { Crack }
 import ./field { Point }
-import ./herd { Herd, all_had_their_turn, has_only_split, is_sound, keeps_its_records }
+import ./herd {
+  Herd, all_had_their_turn, has_only_split, is_sound, keeps_its_records, none_collided,
+}
 import ./ice { Ice, Tool }
 import ./moss { Coat, Light, Milligrams }
 import ./mouse { Mouse, grew_only_in_light, has_worn_on, pieces_grew_only_in_light }
@@ -143,6 +145,7 @@ pub fn Glacier.pass_hour(edit self) {
           weather.at(@seed, old @hour),
           old @ice,
         )
+        and none_collided(old @herd.mice, landed.mice)
         and has_only_split(landed, @herd, old @hour)
     }
   }

@@ -7,6 +7,7 @@ import ./ice { Ice }
 import ./moss { has_grown, is_shared_out, patch_count }
 import ./mouse {
   Mouse, grew_only_in_light, has_worn_on, keeps_its_past, lies_soundly, obeyed_its_pedestal,
+  squared_gap, stopped_short,
 }
 import ./names
 import ./weather { Weather }
@@ -150,8 +151,30 @@ pub spec fn all_had_their_turn(
   }
 }
 
+// Two mice that end an hour overlapping, and not just because they grew in it, are no closer than
+// they began it.
+spec fn kept_apart(a: Mouse, a_now: Mouse, b: Mouse, b_now: Mouse) -> Bool {
+  opaque
+  gap = squared_gap(a_now.place(), b_now.place())
+  gap >= squared_gap(a.place(), b.place()) or any one in [a.coat.radius(), a_now.coat.radius()] {
+    any other in [b.coat.radius(), b_now.coat.radius()] { gap >= (one + other) * (one + other) }
+  }
+}
+
+// No mouse has rolled into another that's on the ice, whichever of them moved first.
+pub spec fn none_collided(before: [Mouse], after: [Mouse]) -> Bool {
+  after.size <= before.size and every later, b in after {
+    every earlier in 0..later {
+      after[earlier].is_lost
+        or b.is_lost
+        or kept_apart(before[earlier], after[earlier], before[later], b)
+    }
+  }
+}
+
 pub fn Herd.pass_hour(edit self, hour: Int, weather: Weather, ice: Ice) {
   claim all_had_their_turn(old @mice, @mice, hour, weather, ice)
+  claim none_collided(old @mice, @mice)
   claim keeps_its_records(old self, self) and @mice.size == old @mice.size
   claim if is_sound(old self, ice) { is_sound(self, ice) }
   claim every id, before in old @mice {
@@ -168,8 +191,9 @@ pub fn Herd.pass_hour(edit self, hour: Int, weather: Weather, ice: Ice) {
     invariant @mice.size == old @mice.size and identical(@mice[id..], (old @mice)[id..])
     invariant are_outlines(discs, old @mice, @mice)
     invariant all_had_their_turn(old @mice, @mice[..id], hour, weather, ice)
+    invariant has_left_room(old @mice, @mice, id)
 
-    spec neighbors = @mice
+    spec (neighbors, met) = (@mice, discs)
     if @mice[id].is_lost { continue }
     conditions = @mice[id].conditions(hour, weather, ice, discs)
     if @mice[id].pass_hour(conditions, ice, discs) {
@@ -179,6 +203,7 @@ pub fn Herd.pass_hour(edit self, hour: Int, weather: Weather, ice: Ice) {
     }
 
     prove had_its_turn(neighbors[id], @mice[id], old @mice, neighbors, hour, weather, ice)
+    proof one_more_roll(met, old @mice, neighbors, @mice, id)
     proof one_more_turn(old @mice, neighbors, @mice, id, hour, weather, ice)
   }
 }

@@ -91,6 +91,30 @@ test "every mouse of the largest herd has its hour" {
   expect herd.mice.count(mouse => mouse.trail.map(fall => fall.side) == [:south]) == 76
 }
 
+// It's 50 mm in radius, and would roll 80 mm.
+fn about_to_fall(name: Str, x: Int, side: Side) -> Mouse {
+  var pedestal = Pedestal {}
+  pedestal.supports[Int(side)] = 0
+  Mouse(name, 0, Point { x, y: 600 }, Coat(10_500), pedestal)
+}
+
+fn xs_after_an_hour(mice: [Mouse]) -> List<Int> {
+  var herd = Herd(mice)
+  herd.pass_hour(5, weather.at(1, 5), Ice(Stream(200, 0.0)))
+  herd.mice.map(mouse => mouse.place().x)
+}
+
+test "a mouse stops at a neighbor that has just rolled into its way" {
+  expect xs_after_an_hour([about_to_fall("Pip", 700, :east), about_to_fall("Tuft", 900, :west)])
+    == [780, 880]
+}
+
+test "a mouse rolls on through the place that a neighbor has just left" {
+  (leader, follower) = (about_to_fall("Pip", 800, :east), about_to_fall("Tuft", 700, :east))
+  expect xs_after_an_hour([leader, follower]) == [880, 780]
+  expect xs_after_an_hour([follower, leader]) == [700, 880]
+}
+
 test "a saved herd is refused if two mice share a name, or a split is missing" {
   herd = after_an_hour(about_to_fall_south("Old Mother", 240))
   saved = json.encode(herd)

@@ -149,12 +149,23 @@ pub spec fn has_worn_on(before: Mouse, after: Mouse) -> Bool {
     or every side: Side { after.pedestal.support(side) < before.pedestal.support(side) }
 }
 
+pub spec fn squared_gap(a: Point, b: Point) -> Int {
+  (a.x - b.x) * (a.x - b.x) + (a.y - b.y) * (a.y - b.y)
+}
+
+// A ball that has rolled from a place is clear of another, or no nearer to it than it was.
+pub spec fn stopped_short(from: Point, to: Point, radius: Int, other: Disc) -> Bool {
+  gap = squared_gap(to, other.center)
+  gap >= (radius + other.radius) * (radius + other.radius) or gap >= squared_gap(from, other.center)
+}
+
 // Returns true if it tumbled.
 pub fn Mouse.pass_hour(edit self, now: Conditions, ice: Ice, herd: [Disc]) -> Bool {
   claim if not old @is_lost { keeps_its_past(old self, self) }
   claim grew_only_in_light(old self, self, now.light)
   claim obeyed_its_pedestal(old self, self, now.melt, now.hour)
   claim result == (@trail != old @trail)
+  claim every other in herd { stopped_short(old @place(), @place(), @coat.radius(), other) }
 
   // No mouse rolls off the field, and none is lost unless it has tumbled into a crack.
   claim if old @place().is_on_bare_ice() { @place().is_on_bare_ice() }
@@ -175,6 +186,7 @@ pub fn Mouse.pass_hour(edit self, now: Conditions, ice: Ice, herd: [Disc]) -> Bo
 // A ball rolls as far as its turn takes it, unless it meets the snowbank, a neighbor or a crack.
 fn landing(ball: Disc, side: Side, ice: Ice, herd: [Disc]) -> Point {
   claim lies_toward(ball.center, result, side)
+  claim every other in herd { stopped_short(ball.center, result, ball.radius, other) }
   claim if ball.center.is_on_bare_ice() { result.is_on_bare_ice() }
 
   steps = (F64(ball.radius) * moss.tumble_angle / 10.0).to_int_clamped()

@@ -31,3 +31,31 @@ proof fn one_more_turn(
 
   prove every other in 0..=id { identical(now[..id + 1][..other], then[..id][..other]) }
 }
+
+// Those that have had their turn are apart, and have stopped short of those that are still to go.
+spec fn has_left_room(before: [Mouse], now: [Mouse], turn: Int) -> Bool {
+  now.size == before.size and every later, b in now {
+    every earlier in 0..min(later, turn) {
+      a = now[earlier]
+      a.is_lost
+        or b.is_lost
+        or if later < turn {
+          kept_apart(before[earlier], a, before[later], b)
+        } else {
+          stopped_short(before[earlier].place(), a.place(), a.coat.radius(), b.disc())
+        }
+    }
+  }
+}
+
+proof fn one_more_roll(discs: [Disc], before: [Mouse], then: [Mouse], now: [Mouse], id: Int) {
+  require now.size == then.size == before.size and 0 <= id < now.size and not before[id].is_lost
+  require every other in 0..now.size { other == id or identical(now[other], then[other]) }
+  require identical(then[id..], before[id..])
+  require are_outlines(discs, before, then) and has_left_room(before, then, id)
+  require every disc in discs {
+    stopped_short(before[id].place(), now[id].place(), now[id].coat.radius(), disc)
+  }
+
+  claim has_left_room(before, now, id + 1)
+}
