@@ -27,6 +27,11 @@ pub fn Point.squared_distance(self, other: Point) -> Int {
   (@x - other.x) * (@x - other.x) + (@y - other.y) * (@y - other.y)
 }
 
+// The claims measure with this, and not with the code that they check.
+pub spec fn squared_gap(a: Point, b: Point) -> Int {
+  (a.x - b.x) * (a.x - b.x) + (a.y - b.y) * (a.y - b.y)
+}
+
 pub fn Point.distance(self, other: Point) -> F64 { F64(@squared_distance(other)).sqrt() }
 
 pub fn Point.is_on_bare_ice(self) -> Bool {

@@ -11,7 +11,9 @@ import ./herd {
 }
 import ./ice { Ice, Tool }
 import ./moss { Coat, Light, Milligrams }
-import ./mouse { Mouse, grew_only_in_light, has_worn_on, pieces_grew_only_in_light }
+import ./mouse {
+  Mouse, grew_in_good_light, grew_only_in_light, has_worn_on, pieces_grew_only_in_light,
+}
 import ./names
 import ./pedestal { Pedestal }
 import ./stream { Stream }
@@ -115,7 +117,27 @@ pub fn Glacier.shown_hour(self) -> Int { min(@hour, @summer * hours_per_summer -
 
 pub fn Glacier.weather(self) -> Weather { weather.at(@seed, @shown_hour()) }
 
-pub fn Glacier.light_on(self, mouse: Mouse) -> Light { @ice.light_at(mouse.place(), @weather()) }
+pub fn Glacier.light_on(self, mouse: Mouse) -> Light {
+  claim if @season() == :summer {
+    result == @ice.light_at(mouse.place(), weather.at(@seed, @hour))
+  }
+
+  @ice.light_at(mouse.place(), @weather())
+}
+
+// `landed` is the herd once everyone has basked and tumbled, and before any has split.
+spec fn took_turns(glacier: Glacier, landed: Herd) -> Bool {
+  (mice, now) = (glacier.herd.mice, weather.at(glacier.seed, glacier.hour))
+  landed.mice.size == mice.size
+    and landed.splits == glacier.herd.splits
+    and all_had_their_turn(mice, landed.mice, glacier.hour, now, glacier.ice)
+    and none_collided(mice, landed.mice)
+    and every id, before in mice {
+      if glacier.light_on(before) returns light {
+        before.is_lost or grew_in_good_light(before, landed.mice[id], light)
+      }
+    }
+}
 
 pub fn Glacier.pass_hour(edit self) {
   claim every id, before in old @herd.mice {
@@ -132,21 +154,10 @@ pub fn Glacier.pass_hour(edit self) {
     }
   }
 
-  // In an hour of summer each mouse has its turn, then some split, and nothing else happens to
-  // them.
+  // In an hour of summer each mouse has its turn, then some split, and that's all.
   claim if old @season() == :summer {
     any landed: Herd {
-      landed.mice.size == old @herd.mice.size
-        and landed.splits == old @herd.splits
-        and all_had_their_turn(
-          old @herd.mice,
-          landed.mice,
-          old @hour,
-          weather.at(@seed, old @hour),
-          old @ice,
-        )
-        and none_collided(old @herd.mice, landed.mice)
-        and has_only_split(landed, @herd, old @hour)
+      took_turns(old self, landed) and has_only_split(landed, @herd, old @hour)
     }
   }
 

@@ -2,12 +2,12 @@
 // its position in `mice`, from which nobody is ever removed.
 import json { Json }
 import ./compass { Side }
-import ./field { Disc, Point }
+import ./field { Disc, Point, squared_gap }
 import ./ice { Ice }
 import ./moss { has_grown, is_shared_out, patch_count }
 import ./mouse {
-  Mouse, grew_only_in_light, has_worn_on, keeps_its_past, lies_soundly, obeyed_its_pedestal,
-  squared_gap, stopped_short,
+  Mouse, grew_in_good_light, grew_only_in_light, has_worn_on, keeps_its_past, lies_soundly,
+  obeyed_its_pedestal, stopped_short,
 }
 import ./names
 import ./weather { Weather }
@@ -180,6 +180,7 @@ pub fn Herd.pass_hour(edit self, hour: Int, weather: Weather, ice: Ice) {
   claim every id, before in old @mice {
     if ice.light_at(before.place(), weather) returns light {
       grew_only_in_light(before, @mice[id], light)
+        and (before.is_lost or grew_in_good_light(before, @mice[id], light))
     }
   }
 

@@ -2,7 +2,7 @@
 import json { Json }
 import ./compass { Side, side_count }
 import ./crack { Crack }
-import ./field { Disc, Point }
+import ./field { Disc, Point, squared_gap }
 import ./moss { Light }
 import ./pedestal { Melt }
 import ./stream { Stream }
@@ -112,6 +112,13 @@ pub fn Ice.pass_winter(edit self) {
 }
 
 pub fn Ice.light_at(self, point: Point, weather: Weather) -> Light {
+  claim result.from == weather.sun
+  claim if any shade in @shades { squared_gap(shade, point) < 90 * 90 } {
+    result.strength == 0
+  } else {
+    result.strength >= 60
+  }
+
   is_shaded = @shade_over(point) is not none
   Light { from: weather.sun, strength: if is_shaded { 0 } else { weather.sky.brightness } }
 }

@@ -37,6 +37,12 @@ pub spec fn has_grown(before: Patch, after: Patch) -> Bool {
   after.weight > before.weight or after.green > before.green
 }
 
+// The sun is within 60 degrees of straight above the patch, and no dimmer than in drizzle.
+pub spec fn is_well_lit(patch: Patch, light: Light) -> Bool {
+  (facing, sun) = (patch.facing, light.from)
+  light.strength >= 60 and facing.x * sun.x + facing.y * sun.y + facing.z * sun.z >= unit * unit / 2
+}
+
 // How much light falls on a patch, where 100 is the full sun, head on.
 pub fn Patch.exposure(self, light: Light) -> Int {
   max(@facing.dot(light.from), 0) / unit * light.strength / unit
@@ -85,6 +91,10 @@ pub fn Coat.new(patch_weight: Milligrams) -> Coat {
 pub fn Coat.bask(edit self, light: Light, is_wet: Bool) {
   claim every i in 0..patch_count {
     if has_grown(old @patches[i], @patches[i]) { faces(old @patches[i], light) }
+  }
+
+  claim every i in 0..patch_count {
+    if is_well_lit(old @patches[i], light) { has_grown(old @patches[i], @patches[i]) }
   }
 
   for edit patch in @patches { patch.bask(light, is_wet) }

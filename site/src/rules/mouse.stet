@@ -2,9 +2,9 @@
 import json { Json }
 import ./compass { Side }
 import ./crack { Crack }
-import ./field { Disc, Point }
+import ./field { Disc, Point, squared_gap }
 import ./ice { Ice }
-import ./moss { Coat, Light, faces, has_grown, is_shared_out, patch_count }
+import ./moss { Coat, Light, faces, has_grown, is_shared_out, is_well_lit, patch_count }
 import ./pedestal { Melt, Pedestal, load_of }
 import ./weather { Weather }
 
@@ -90,6 +90,15 @@ pub spec fn grew_only_in_light(before: Mouse, after: Mouse, light: Light) -> Boo
   }
 }
 
+// Moss that never grew would keep the first rule too, so this says that it does.
+pub spec fn grew_in_good_light(before: Mouse, after: Mouse, light: Light) -> Bool {
+  every i in 0..patch_count {
+    if is_well_lit(before.coat.patches[i], light) {
+      has_grown(before.coat.patches[i], after.coat.patches[i])
+    }
+  }
+}
+
 // The first rule, for a mouse that has split. A patch's two shares are weighed together.
 pub spec fn pieces_grew_only_in_light(
   before: Mouse,
@@ -149,10 +158,6 @@ pub spec fn has_worn_on(before: Mouse, after: Mouse) -> Bool {
     or every side: Side { after.pedestal.support(side) < before.pedestal.support(side) }
 }
 
-pub spec fn squared_gap(a: Point, b: Point) -> Int {
-  (a.x - b.x) * (a.x - b.x) + (a.y - b.y) * (a.y - b.y)
-}
-
 // A ball that has rolled from a place is clear of another, or no nearer to it than it was.
 pub spec fn stopped_short(from: Point, to: Point, radius: Int, other: Disc) -> Bool {
   gap = squared_gap(to, other.center)
@@ -163,6 +168,7 @@ pub spec fn stopped_short(from: Point, to: Point, radius: Int, other: Disc) -> B
 pub fn Mouse.pass_hour(edit self, now: Conditions, ice: Ice, herd: [Disc]) -> Bool {
   claim if not old @is_lost { keeps_its_past(old self, self) }
   claim grew_only_in_light(old self, self, now.light)
+    and grew_in_good_light(old self, self, now.light)
   claim obeyed_its_pedestal(old self, self, now.melt, now.hour)
   claim result == (@trail != old @trail)
   claim every other in herd { stopped_short(old @place(), @place(), @coat.radius(), other) }
