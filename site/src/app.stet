@@ -15,6 +15,9 @@ import ./views/stage { Stage }
 import ./views/toolbar { Toolbar }
 import ./views/travels { Travels }
 
+// A herd's names and its map can't be got back, so it's only left once the keeper has said yes.
+claim before game.leave_herd() { dialog.confirm returned true }
+
 table Screen | title: Str {
   glacier    | "Glacier"
   travels    | "Travels"

@@ -80,7 +80,10 @@ pub action ask_for_new_herd() {
     decline: "Stay",
     is_destructive: true,
   )
-  if not is_sure { return }
+  if is_sure { leave_herd() }
+}
+
+fn leave_herd() {
   replace_glacier(new_glacier())
   save()
 }

@@ -37,6 +37,8 @@ pub type Glacier {
   // allow(slow-guard): A game has at most 76 mice and 7 cracks.
   claim is_sound(@herd, @ice)
   claim every method { keeps_its_records(old @herd, @herd) }
+  // So the claims on `pass_hour` cover all that ever happens to a mouse.
+  claim every method except [pass_hour] { identical(@herd, old @herd) and @hour == old @hour }
 
 pub Glacier is Json
 
@@ -108,6 +110,9 @@ fn Glacier.open_crack(edit self, edit rng: Rng) {
 pub type Season = summer | winter | over
 
 pub fn Glacier.season(self) -> Season {
+  claim (result == :summer)
+    == (@hour < @summer * 576 and any mouse in @herd.mice { not mouse.is_lost })
+
   if @hour == calendar.last_hour or @herd.count_on_ice() == 0 { return :over }
   if @hour == @summer * hours_per_summer { :winter } else { :summer }
 }
@@ -186,8 +191,12 @@ pub fn Glacier.tend(edit self, tool: Tool, point: Point) {
 
 // Begins the next summer, with one more crack than the last.
 pub fn Glacier.thaw(edit self) {
-  claim identical(@herd, old @herd)
   claim cracks_spare_the_herd(old @ice, @ice, @herd)
+  claim if old @season() == :winter {
+    @season() == :summer and @ice.dust.is_empty() and @ice.shades.is_empty()
+  } else {
+    identical(self, old self)
+  }
 
   if @season() != :winter { return }
   @summer += 1
