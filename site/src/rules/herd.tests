@@ -63,6 +63,70 @@ test "a light mouse lands whole, and a heavy one stays whole until it falls" {
   expect after_an_hour(Mouse("Pip", 0, middle, Coat(30_000))).mice.size == 1
 }
 
+test "a mouse splits from 220 g exactly" {
+  (weight, count) = each((219_999, 1), (220_000, 2))
+  var coat = Coat(18_000), ice = Ice(Stream(200, 0.0))
+  coat.patches[0].weight += weight - 216_000
+  ice.toggle_shade(middle)  // So it doesn't grow.
+  var herd = Herd([Mouse("Mother", 0, middle, coat, about_to_fall_south("", 0).pedestal)])
+  herd.pass_hour(5, weather.at(1, 5), ice)
+  herd.split_the_heavy(5, ice, 1)
+  expect herd.mice.size == count
+}
+
+// It weighs 240 g, and has landed here in hour 5.
+fn just_landed(name: Str, place: Point) -> Mouse {
+  model = heavy_mouse_at(place.x, place.y - 100)
+  var herd = Herd([Mouse(name, 0, model.place(), model.coat, model.pedestal)])
+  herd.pass_hour(5, weather.at(1, 5), Ice(Stream(200, 0.0)))
+  herd.mice[0]
+}
+
+fn after_splitting(mice: [Mouse]) -> Herd {
+  var herd = Herd(mice)
+  herd.split_the_heavy(5, Ice(Stream(200, 0.0)), 1)
+  herd
+}
+
+// A tiny mouse that would just touch the far edge of a piece on this side of the middle.
+fn blocker(side: Side) -> Mouse { Mouse(side.name, 0, middle.toward(side, 17), Coat(100)) }
+
+test "a piece finds the one gap between its neighbors" (gap: Side) {
+  blockers = Side.all.filter(side => side != gap).map(blocker)
+  herd = after_splitting(blockers + [just_landed("Mother", middle)])
+  expect herd.mice[8].place() == middle.toward(gap, 12)
+}
+
+test "a mouse that's hemmed in stays whole, and doesn't hold up the next" {
+  heavy = [just_landed("Mother", middle), just_landed("Aunt", Point { x: 1200, y: 600 })]
+  herd = after_splitting(Side.all.map(blocker) + heavy)
+  expect herd.splits.map(split => herd.mice[split.parent.id].name) == ["Aunt"]
+}
+
+test "the last name goes to the first to split, and then nobody can" {
+  order = names.in_order(1)
+  var mice = order[..73].map(name => Mouse(name, 0, Point { x: 100, y: 100 }, Coat(100)))
+  mice.extend([just_landed(order[73], middle), just_landed(order[74], Point { x: 1200, y: 600 })])
+  herd = after_splitting(mice)
+  expect herd.mice.map(mouse => mouse.name) == order
+  expect herd.splits.map(split => split.parent.id) == [73]
+}
+
+test "a piece of a piece descends from the same founder" {
+  var herd = Herd([about_to_fall("Pip", 300, :west), about_to_fall("Mother", 800, :east)])
+  herd.split(1, :east, "Daughter", 5, Point { x: 950, y: 600 })
+  herd.split(2, :east, "Granddaughter", 9, Point { x: 1100, y: 600 })
+  expect [0, 1, 2, 3].map(id => herd.founder_of(id)) == [0, 1, 1, 1]
+  expect (herd.parent_of(3), herd.children_of(1)) == (2, [2])
+}
+
+test "the nearest mouse is one that's on the ice, and within reach" {
+  crack = Crack { middle: Point { x: 800, y: 650 }, half_length: 50, slant: 0 }
+  lost = after_an_hour(about_to_fall_south("Lost", 126), [crack]).mice[0]
+  herd = Herd([lost, about_to_fall("Far", 950, :east), about_to_fall("Near", 700, :east)])
+  expect lost.is_lost and (herd.nearest(middle, 170.0), herd.nearest(middle, 99.0)) == (2, none)
+}
+
 test "a piece passes over a name that's in use" {
   order = names.in_order(1)
   expect after_an_hour(about_to_fall_south(order[0], 240)).mice[1].name == order[1]
