@@ -47,4 +47,10 @@ pub fn Disc.overlaps(self, other: Disc) -> Bool {
 }
 
 expect Point { x: 0, y: 0 }.toward(:southwest, 3) == Point { x: -21, y: 21 }
+expect [(50, 50), (1550, 1150)].all(((x, y)) => Point { x, y }.is_on_bare_ice())
+
+expect not [(49, 600), (1551, 600), (800, 49), (800, 1151)].any(
+  ((x, y)) => Point { x, y }.is_on_bare_ice()
+)
+
 expect Point { x: 1, y: 1 }.distance(Point { x: 4, y: 5 }) == 5.0

@@ -12,6 +12,44 @@ test "bare ice melts fastest on the windward side" (wind: Side) {
   expect fastest(bare_ice().melt_around(ball, [], Weather { ..noon, wind })) == wind
 }
 
+test "the sun melts the sides that are turned to it, and less under a dull sky" {
+  southeast = Weather { ..noon, sun: Direction { x: 4800, y: 3600, z: 8000 } }
+  expect bare_ice().melt_around(ball, [], southeast) == [87, 82, 83, 76, 64, 60, 71, 82]
+  expect bare_ice().melt_around(ball, [], Weather { ..southeast, sky: :drizzle })
+    == [72, 67, 63, 55, 46, 45, 56, 67]
+}
+
+test "cloud and drizzle dim the light" {
+  expect Sky.all.map(sky => bare_ice().light_at(middle, Weather { ..noon, sky }).strength)
+    == [100, 75, 60]
+}
+
+// Bare ice melts by 80 on the east side, 2 cm out from the ball.
+test "dust melts less as it wears away, and a heap of it has a limit" {
+  radius = each(50, 80)
+  (large, foot) = (Disc { center: middle, radius }, Point { x: 820 + radius, y: 600 })
+  var ice = bare_ice()
+  ice.sprinkle(foot)
+  expect ice.melt_around(large, [], noon)[2] == 80 + 192
+  for hour in 0..48 { ice.pass_hour(hour, :clear) }
+
+  expect ice.melt_around(large, [], noon)[2] == 80 + 96
+  for _ in 0..10 { ice.sprinkle(foot) }
+
+  expect ice.melt_around(large, [], noon)[2] == 80 + 500
+}
+
+test "a new crack swallows the stream, and so does an old one that it's led into" {
+  var ice = bare_ice()
+  below = Point { x: 200, y: 1100 }
+  ice.open_crack(Crack { middle: Point { x: 200, y: 400 }, half_length: 100, slant: 0 })
+  expect not ice.is_wet_at(below, :clear)
+  ice.guide_water(Point { x: 450, y: 400 })
+  expect ice.is_wet_at(below, :clear)
+  ice.guide_water(Point { x: 200, y: 400 })
+  expect not ice.is_wet_at(below, :clear)
+}
+
 test "a pinch of dust outdoes any wind" (side: Side, wind: Side) {
   var ice = bare_ice()
   ice.sprinkle(middle.toward(side, 8))

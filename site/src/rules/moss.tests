@@ -17,6 +17,29 @@ test "wet moss grows half as fast again" {
   expect (dry.weight, wet.weight) == (33, 50)
 }
 
+test "moss grows with the strength of the light, and with how squarely it faces it" {
+  slanting = Direction { x: 8660, y: 0, z: 5000 }
+  (from, strength, gain) = each((up, 60, 20), (slanting, 100, 16), (up, 0, 0))
+  var patch = Patch { facing: up, weight: 0, green: fully_green }
+  patch.bask(Light { from, strength }, false)
+  expect patch.weight == gain
+}
+
+test "moss crumbles once it's less than half green" {
+  (green, weight) = each((509, 15_000), (508, 14_990))
+  var patch = Patch { facing: up, weight: 15_000, green }
+  patch.bask(Light { from: up, strength: 0 }, false)
+  expect patch.weight == weight
+}
+
+test "a coat's shape goes by its thinnest patch" {
+  (thinnest, shape) =
+    each((4999, Shape.lopsided), (5000, Shape.oval), (6999, Shape.oval), (7000, Shape.round))
+  var coat = Coat(10_000)
+  coat.patches[5].weight = thinnest
+  expect coat.shape() == shape
+}
+
 test "a ball that never turns goes brown underneath, and lopsided" {
   var coat = Coat(10_000)
   for _ in 0..500 { coat.bask(overhead, false) }

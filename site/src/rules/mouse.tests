@@ -61,6 +61,24 @@ test "a neighbor stops a roll" {
   expect mouse.place() == Point { x: 830, y: 600 }
 }
 
+test "a mouse with a neighbor right beside it turns over where it is" {
+  var mouse = pip(middle)
+  top = mouse.coat.patches.find_where(patch => patch.facing.z > 8000) else panic("it has one")
+  expect mouse.pass_hour(melting(:east, 9000), bare_ice(), [pip(Point { x: 900, y: 600 }).disc()])
+  expect mouse.trail == [Tumble { hour: 9, side: :east, to: middle }]
+  expect mouse.coat.patches[top].facing.x > 7000
+  expect (mouse.tumbles_before(9), mouse.tumbles_before(10)) == (0, 1)
+}
+
+test "a mouse is wet where it lies now, and anywhere in drizzle" {
+  var mouse = pip(Point { x: 330, y: 600 })
+  clear = weather.at(1, 0)
+  expect not mouse.conditions(0, clear, bare_ice(), []).is_wet
+  expect mouse.conditions(0, Weather { ..clear, sky: :drizzle }, bare_ice(), []).is_wet
+  expect mouse.pass_hour(melting(:west, 9000), bare_ice(), [])
+  expect mouse.conditions(0, clear, bare_ice(), []).is_wet
+}
+
 test "a mouse can't roll over a crack, even near its narrow end" {
   var ice = bare_ice()
   ice.open_crack(Crack { middle: Point { x: 890, y: 640 }, half_length: 100, slant: 0 })

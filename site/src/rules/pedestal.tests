@@ -24,5 +24,6 @@ test "a heavier ball falls from a pedestal that holds a lighter one" {
   expect pedestal.gives_way(weight) is none and pedestal.gives_way(2 * weight) is not none
 }
 
+expect [0, 100_000, 400_000].map(load_of) == [2000, 2500, 4000]
 expect Pedestal {}.height() == 0.0
 expect Pedestal { supports: [6600; side_count] }.height() == 20.0

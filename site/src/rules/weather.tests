@@ -3,6 +3,10 @@ test "the sun goes round by the south, and never sets" {
   for hour in 0..24 { expect sun_at(6.0).z >= sun_at(F64(hour)).z > 0.3 }
 }
 
+test "the sun that the moss sees keeps the time of day, in every summer" (hour: calendar.Hour) {
+  expect (at(1, hour).sun.vector() - sun_at(F64(hour % 24))).length() < 0.001
+}
+
 test "the wind holds for eight days at a time" (seed: u32) {
   expect at(seed, 0).wind == at(seed, 191).wind
   expect at(seed, 0).wind != at(seed, 384).wind
