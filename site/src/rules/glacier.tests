@@ -56,11 +56,43 @@ test "a winter's crack opens under no part of any mouse" (seed: u32) {
   glacier.thaw()
   for crack in glacier.ice.cracks[3..] {
     expect crack.opened == 576
+    expect not glacier.ice.cracks[..3].any(other => other.has(crack.middle) or other.crowds(crack))
     for mouse in glacier.herd.mice {
       expect Side.all.all(
         side => [0, 3, 7].all(steps => not crack.has(mouse.place().toward(side, steps)))
       )
     }
+  }
+}
+
+test "the glacier's hours wear the dust away by the day's own sky, and fill the pouch" {
+  start = List
+      .filled_by(10, spell => 48 * spell)
+      .first_where(hour => weather.at(7, hour).sky == :drizzle)
+    else panic("it rains in that summer")
+  var glacier = Glacier { ..Glacier(7), hour: start }
+  glacier.tend(:dust, Point { x: 100, y: 100 })
+  for _ in 0..8 { glacier.pass_hour() }
+
+  expect (glacier.ice.dust[0].hours_left, glacier.ice.pinches) == (96 - 16, 10)
+}
+
+test "a forecast sees through the winter, and can be kept up an hour at a time" {
+  seed: u32 = each(1, 2, 3)
+  var glacier = Glacier(seed)
+  for _ in 0..hours_per_summer - 10 { glacier.pass_hour() }
+
+  (before, outlooks) = (copy glacier.herd.mice, Forecast(glacier).outlooks(glacier))
+  var kept_up = Forecast(glacier)
+  for _ in 0..144 {
+    glacier.thaw()
+    glacier.pass_hour()
+    kept_up.pass_hour()
+  }
+
+  expect glacier.summer == 2 and kept_up.outlooks(glacier) == Forecast(glacier).outlooks(glacier)
+  for id, outlook in outlooks {
+    expect glacier.herd.mice[id].trail == before[id].trail + outlook.tumbles
   }
 }
 
