@@ -11,6 +11,7 @@ import ./rules/moss { Coat }
 import ./rules/mouse { Mouse }
 import ./rules/pedestal { Pedestal }
 import ./rules/stream { Stream }
+import ./rules/weather
 
 // At 126 g a mouse is 10 cm across, and rolls 8 cm.
 pub fn mouse_at(
@@ -24,6 +25,18 @@ pub fn mouse_at(
   var pedestal = Pedestal {}
   pedestal.supports[Int(weak)] = support
   Mouse(name, 0, Point { x, y }, Coat(Int(grams) * 1000 / 12), pedestal)
+}
+
+// The same mouse, after it has tumbled once in each of these hours, toward these sides.
+pub fn after_tumbles(take mouse: Mouse, tumbles: [(Int, Side)]) -> Mouse {
+  ice = glacier_with([]).ice
+  for (hour, side) in tumbles {
+    var now = mouse.conditions(hour, weather.at(8, hour), ice, [])
+    now.melt[Int(side)] = 9000
+    expect mouse.pass_hour(now, ice, [])
+  }
+
+  mouse
 }
 
 // The stream runs straight down x = 200, a crack is at (800, 900), and the first wind is from the

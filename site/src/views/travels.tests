@@ -1,5 +1,5 @@
-import test_tabs { BrowserTab, css, wait }
-import ../scenes { glacier_with, mouse_at, open_on }
+import test_tabs { BrowserTab, TestColor, css, wait }
+import ../scenes { after_tumbles, glacier_with, mouse_at, open_on }
 
 with test_tabs
 
@@ -17,9 +17,13 @@ fn open_map() -> BrowserTab {
 
 type Ink = blank | green | orange
 
-fn ink_at(tab: BrowserTab, x: F64, y: F64) -> Ink {
+fn color_on_map(tab: BrowserTab, x: F64, y: F64) -> TestColor {
   scale = tab.bounding_box(css("#map")).width / 1926.0
-  color = tab.color_at(css("#map"), (40.0 + x) * scale, (40.0 + y) * scale)
+  tab.color_at(css("#map"), (40.0 + x) * scale, (40.0 + y) * scale)
+}
+
+fn ink_at(tab: BrowserTab, x: F64, y: F64) -> Ink {
+  color = color_on_map(tab, x, y)
   if color.b > 170 { :blank } else if color.g > color.r { :green } else { :orange }
 }
 
@@ -30,6 +34,34 @@ test "the map has each mouse's trail in its family's color, and can be wound bac
   tab.type("Days shown", "0")
   expect tab.is_visible("After 0 days")
   expect (ink_at(tab, 1050.0, 450.0), ink_at(tab, 1050.0, 530.0)) == (:orange, :blank)
+}
+
+test "a trail turns at each tumble, and winds back a day at a time" {
+  pip = after_tumbles(mouse_at("Pip", 550, 450), [(10, :east), (30, :south), (50, :east)])
+  tab = open_on(glacier_with([pip], hour: 72))
+  tab.click("Travels")
+  legs = [(590.0, 450.0), (630.0, 490.0), (670.0, 530.0)]
+  expect legs.map(((x, y)) => ink_at(tab, x, y)) == [:green, :green, :green]
+  expect ink_at(tab, 590.0, 490.0) == :blank
+  tab.type("Days shown", "1")
+  expect legs.map(((x, y)) => ink_at(tab, x, y)) == [:green, :blank, :blank]
+}
+
+test "a winter's crack isn't on the map of the summer before" {
+  var glacier = glacier_with([mouse_at("Pip", 550, 450)], hour: 575)
+  glacier.pass_hour()
+  glacier.thaw()
+  tab = open_on(glacier)
+  tab.click("Travels")
+
+  // This is beside its label. A crack is hatched in gray, and the paper and its grid are cream.
+  crack = glacier.ice.cracks[1]
+  (north, south) = crack.lips_at(crack.middle.x + 100)
+  (across_a_stroke, y) =
+    (List.filled_by(7, i => F64(crack.middle.x + 97 + i)), F64(north + south) / 2.0)
+  expect across_a_stroke.any(x => color_on_map(tab, x, y).r < 200)
+  tab.type("Days shown", "23")
+  expect across_a_stroke.all(x => color_on_map(tab, x, y).r > 225)
 }
 
 test "the map can be saved as a picture" {
