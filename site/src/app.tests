@@ -31,6 +31,17 @@ test "the keys pick a tool, start the clock, and go round the mice that aren't l
   expect tab.texts(css(".roll [aria-pressed=true]")) == ["Pip"]
 }
 
+test "each tool has its key, and H hurries" {
+  tab = open_on(glacier_with([mouse_at("Pip", 500, 400)]))
+  for (key, tool) in [("4", "Look"), ("3", "Water"), ("2", "Shade 3 left"), ("1", "Dust 10 left")] {
+    tab.press(key)
+    expect tab.texts(css(".tools [aria-pressed=true]")) == [tool]
+  }
+
+  tab.press("h")
+  expect tab.attribute("Hurry", "aria-pressed") == "true"
+}
+
 test "every screen fits a phone" {
   tab = open_tab("/")
   tab.resize(360, 740)

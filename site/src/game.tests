@@ -1,6 +1,7 @@
 import test_tabs { css, open_blank_tab, open_tab, wait }
 import ./scenes {
-  color_on_ice, glacier_with, is_ice, is_moss, mouse_at, open_on, play_for, saved_glacier,
+  click_ice, color_on_ice, glacier_with, is_ice, is_moss, mouse_at, open_on, play_for,
+  saved_glacier,
 }
 
 with test_tabs
@@ -53,6 +54,47 @@ test "when two tabs play at once, one stops and follows the other" {
   wait(1500ms)
   expect first.is_visible("Pause") and second.is_visible("Play")
   expect second.texts(css("#date")) == ["Summer 1, day 2"]
+}
+
+test "two tabs that take turns with the tools each keep the other's work" {
+  set_time_limit(120s)
+  first = open_on(glacier_with([mouse_at("Pip", 800, 400)]))
+  second = open_tab("/")
+  second.set_frame_rate(4)
+  click_ice(first, 720, 400)
+  expect second.has_text(css(".prospect"), "Will topple west ")
+  click_ice(second, 1200, 600)
+  expect first.is_visible("Dust 8 left") and saved_glacier(first).ice.dust.size == 2
+}
+
+test "a long gap between frames doesn't rush the herd on" {
+  set_time_limit(120s)
+  tab = open_on(glacier_with([mouse_at("Pip", 800, 400)]))
+  tab.set_frame_rate(1)
+  play_for(tab, 5s)
+
+  // Each of the five gaps counts as a quarter of a second, and an hour takes a fifth.
+  expect saved_glacier(tab).hour == 6
+}
+
+test "a new herd can replace a larger one while its youngest is watched" {
+  tab = open_on(glacier_with(List.filled_by(7, i => mouse_at("Pip {i}", 400 + 150 * i, 400))))
+  tab.click("Pip 6")
+  tab.click("New herd")
+  tab.click("Leave them")
+  wait(1s)
+  expect tab.has_text(css(".close-up h2"), saved_glacier(tab).herd.mice[0].name)
+}
+
+test "a split is announced once" {
+  tab = open_on(glacier_with([mouse_at("Mother", 500, 400, support: 0, grams: 240)]))
+  play_for(tab, 250ms)
+  news = "Mother split into Mother (156 g) and {saved_glacier(tab).herd.mice[1].name} (84 g)."
+  expect tab.is_visible(news)
+  tab.reload()
+  tab.set_frame_rate(4)
+  play_for(tab, 1s)
+  expect saved_glacier(tab).hour > 1 and not tab.is_visible(news)
 }
 
 test "a damaged save gives way to a new herd" {

@@ -36,6 +36,7 @@ test "a summer ends with its report, and the next begins when it's asked to" {
   tab.reload()
   tab.click("Begin summer 2")
   expect tab.texts(css("#date")) == ["Summer 2, day 1"] and tab.is_visible("Pause")
+  expect saved_glacier(tab).summer == 2
 }
 
 test "a later summer's report leaves out the earlier ones, and the last report has them all" {
