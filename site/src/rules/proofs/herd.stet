@@ -28,8 +28,6 @@ proof fn one_more_turn(
   require all_had_their_turn(before, then[..id], hour, weather, ice)
   require before[id].is_lost or had_its_turn(before[id], now[id], before, then, hour, weather, ice)
   claim all_had_their_turn(before, now[..id + 1], hour, weather, ice)
-
-  prove every other in 0..=id { identical(now[..id + 1][..other], then[..id][..other]) }
 }
 
 // Those that have had their turn are apart, and have stopped short of those that are still to go.
