@@ -55,14 +55,16 @@ pub fn Herd.new(founders: [Mouse]) -> Herd {
 }
 
 // The third rule: everyone is still there under the same name and with the same past, and so is
-// every split on record.
+// every split on record. Nobody joins as a founder, so a newcomer needs a split.
 pub spec fn keeps_its_records(before: Herd, after: Herd) -> Bool {
-  after.mice.size >= before.mice.size
+  after.founder_count == before.founder_count
+    and after.mice.size >= before.mice.size
     and after.splits.size >= before.splits.size
     and (every id, mouse in before.mice { keeps_its_past(mouse, after.mice[id]) })
     and every i, split in before.splits { after.splits[i] == split }
 }
 
+// Nobody is on the snowbank, or in a crack without being lost.
 pub spec fn is_sound(herd: Herd, ice: Ice) -> Bool {
   every mouse in herd.mice { lies_soundly(mouse, ice.cracks) }
 }
@@ -184,7 +186,7 @@ pub fn Herd.pass_hour(edit self, hour: Int, weather: Weather, ice: Ice) {
     }
   }
 
-  // No mouse sits out an hour. If it doesn't tumble, it's nearer to it on every side.
+  // No mouse sits out an hour.
   claim every id, before in old @mice { before.is_lost or has_worn_on(before, @mice[id]) }
 
   var discs = @discs()

@@ -153,6 +153,7 @@ pub spec fn obeyed_its_pedestal(before: Mouse, after: Mouse, melt: Melt, hour: I
     }
 }
 
+// It has tumbled, or else it's nearer to that on every side.
 pub spec fn has_worn_on(before: Mouse, after: Mouse) -> Bool {
   after.trail.size > before.trail.size
     or every side: Side { after.pedestal.support(side) < before.pedestal.support(side) }
