@@ -26,15 +26,19 @@ The numbers round the close-up are the support that's left on each side of that 
 
 ## The rules, and what's proved
 
-The rules are in site/src/rules. These are proved for every call that returns:
+The rules are in site/src/rules. These are proved of the whole glacier that the page runs, however large its herd, for every call that returns. Only an hour of summer can change a mouse, so no tool and no winter gets round them.
 
-- **Only patches that face the light can grow.** In an hour of the glacier, no patch gets heavier or greener unless light reaches its ball and the sun is above that patch's own horizon. Where the sun is, which balls are in the shade, and that lit moss does grow are only tested.
-- **A ball topples toward its least supported side, and only when its pedestal can't hold it.** In a ball's hour, it tumbles exactly when the melt leaves some side with less support than the ball needs. It then goes toward a side that has no more than any other, and otherwise it doesn't move. How much each side melts, how much a ball needs, how far it rolls, and that every ball gets its hour are only tested.
-- **Every ball keeps its name.** No hour and no winter renames a mouse or drops one from the herd, even a lost one. No two share a name.
-- **Any split records both pieces.** Each mouse after the founders has exactly one record, which names it and its parent, and never changes. The record has both weights, and they add up to what the parent weighed.
-- **No mouse rolls off the field, or is lost without tumbling into a crack.** The outline of a crack is only tested.
+- **Only patches that face the light can grow.** No patch gets heavier or greener unless its ball is out of the shade and the sun is above that patch's own horizon. That goes for both pieces of a split, weighed together. A ball is in the shade when its middle is under one. Out of the shade, a patch that's within 60° of the sun does grow. Where the sun is, how fast moss grows, and how a tumble turns the patches are only tested.
+- **A ball topples toward its least supported side, and only when its pedestal can't hold it.** In each hour of summer, every ball on the ice tumbles exactly if the melt leaves some side with less support than it needs. It then goes toward the first of its weakest sides, and starts again on flat ice. Otherwise it doesn't move or turn, and every side has less support than before. How much each side melts, how much a ball needs, and how far it rolls are only tested.
+- **No ball rolls into another.** If two that were on the ice end an hour there overlapping, and not just because they grew or split, they're no closer than they began it. How wide a ball is, and that a new piece lands clear of its neighbors, are only tested.
+- **Every ball keeps its name, and its trail.** No mouse is renamed or dropped from the herd, and no two share a name. A trail only ever gains a tumble at its end, and a lost mouse never changes. That the map draws the trails is only tested.
+- **Any split records both pieces.** Each mouse after the founders has exactly one record, which names it and its parent, and never changes. The record has both weights, which add up to what the parent weighed, and the larger piece keeps the name. Only a ball of 220 g or more splits, in the hour that it lands. That it then does split, if there's room and a name, is only tested.
+- **Every mouse is inside the snowbank, and is lost exactly if it lies in a crack.** That includes a founder and a new piece, and a mouse is only lost by a tumble. A winter's crack keeps 13 cm from the middle of each mouse on the ice, measured north and south or past its end, and no crack moves or closes. A crack's outline and that measure, that a winter does open one, and that a roll ends at the first crack it meets are only tested.
+- **"New herd" only leaves the old one after a yes.** This rests on Stet's model of a page, which is experimental. Another tab's save replaces the herd without asking.
 
-All the rest is only tested: the tools, the forecast, the seasons, saving, and the figures and lists on the page. Tests read some pixels of the glacier, the close-up and the map, and the rest of the painting was checked by eye. The chimes are only tested to run, and nobody has listened to them.
+A save is checked each time it's read. It's refused if two mice share a name, a split's record is missing, or a mouse is on the snowbank or is in a crack without being lost. Its weights, supports and earlier tumbles are taken on trust.
+
+All the rest is only tested: what the tools do, the weather, the forecast, the end of the game, saving, and the figures and lists on the page. Tests read some pixels of the glacier, the close-up and the map, and the rest of the painting was checked by eye. The chimes are only tested to run, and nobody has listened to them.
 
 ## Where the brief was silent
 
@@ -47,6 +51,6 @@ All the rest is only tested: the tools, the forecast, the seasons, saving, and t
 
 ## The code
 
-In site/src, rules/ has the simulation, with no vars or views, paint/ draws it, and views/ has the markup. game.stet holds the glacier and its clock, keeper.stet the tool in hand, and picture.stet the frame loop.
+In site/src, rules/ has the simulation, with no vars or views, and rules/proofs/ its lemmas. paint/ draws it, and views/ has the markup. game.stet holds the glacier and its clock, keeper.stet the tool in hand, and picture.stet the frame loop.
 
 The page uses Stet's look, icons, tabs, dialogs, toasts, tooltips and shortcuts, extra/data_table for the notebook, and extra/zoomable for the map. The glacier itself isn't in a zoomable, because a drag there bends the stream and a double click is two pinches of dust.
