@@ -86,3 +86,12 @@ test "a mouse can't roll over a crack, even near its narrow end" {
   expect mouse.pass_hour(melting(:south, 9000), ice, [])
   expect mouse.is_lost and mouse.place() == Point { x: 800, y: 640 }
 }
+
+test "a mouse falls into a crack that's narrower than one step of its roll" {
+  // Where the mouse meets it, this is open from y = 643 to y = 647.
+  var ice = bare_ice()
+  ice.open_crack(Crack { middle: Point { x: 896, y: 642 }, half_length: 100, slant: 0 })
+  var mouse = pip(middle)
+  expect mouse.pass_hour(melting(:south, 9000), ice, [])
+  expect mouse.is_lost and mouse.place() == Point { x: 800, y: 643 }
+}
