@@ -12,7 +12,8 @@ import ./herd {
 import ./ice { Ice, Tool }
 import ./moss { Coat, Light, Milligrams }
 import ./mouse {
-  Mouse, grew_in_good_light, grew_only_in_light, has_worn_on, pieces_grew_only_in_light,
+  Mouse, crosses_no_crack, grew_in_good_light, grew_only_in_light, has_worn_on,
+  pieces_grew_only_in_light,
 }
 import ./names
 import ./pedestal { Pedestal }
@@ -168,6 +169,11 @@ pub fn Glacier.pass_hour(edit self) {
 
   claim if old @season() == :summer {
     every id, before in old @herd.mice { before.is_lost or has_worn_on(before, @herd.mice[id]) }
+  }
+
+  // A roll ends at the first crack that it meets.
+  claim every id, before in old @herd.mice {
+    crosses_no_crack(before.place(), @herd.mice[id].place(), @ice.cracks)
   }
 
   claim @ice.cracks == old @ice.cracks

@@ -6,8 +6,8 @@ import ./field { Disc, Point, squared_gap }
 import ./ice { Ice }
 import ./moss { has_grown, is_shared_out, patch_count }
 import ./mouse {
-  Mouse, grew_in_good_light, grew_only_in_light, has_worn_on, keeps_its_past, lies_soundly,
-  obeyed_its_pedestal, stopped_short,
+  Mouse, crosses_no_crack, grew_in_good_light, grew_only_in_light, has_worn_on, keeps_its_past,
+  lies_soundly, obeyed_its_pedestal, stopped_short,
 }
 import ./names
 import ./weather { Weather }
@@ -179,6 +179,10 @@ pub fn Herd.pass_hour(edit self, hour: Int, weather: Weather, ice: Ice) {
   claim none_collided(old @mice, @mice)
   claim keeps_its_records(old self, self) and @mice.size == old @mice.size
   claim if is_sound(old self, ice) { is_sound(self, ice) }
+  claim every id, before in old @mice {
+    crosses_no_crack(before.place(), @mice[id].place(), ice.cracks)
+  }
+
   claim every id, before in old @mice {
     if ice.light_at(before.place(), weather) returns light {
       grew_only_in_light(before, @mice[id], light)

@@ -124,6 +124,18 @@ spec fn lies_toward(from: Point, to: Point, side: Side) -> Bool {
   east * side.dy == south * side.dx and east * side.dx >= 0 and south * side.dy >= 0
 }
 
+// No crack is open at any millimeter between the two ends of a roll.
+pub spec fn crosses_no_crack(from: Point, to: Point, cracks: [Crack]) -> Bool {
+  every side: Side {
+    every point: Point {
+      is_between = lies_toward(from, point, side) and lies_toward(point, to, side)
+      if is_between and point != from and point != to {
+        every crack in cracks { not crack.has(point) }
+      }
+    }
+  }
+}
+
 // The second rule. While every side can bear a mouse, it stays as it lies, on what the melt has
 // left. Otherwise it tumbles once, toward the first of its weakest sides, and lands on flat ice.
 pub spec fn obeyed_its_pedestal(before: Mouse, after: Mouse, melt: Melt, hour: Int) -> Bool {
@@ -178,6 +190,7 @@ pub fn Mouse.pass_hour(edit self, now: Conditions, ice: Ice, herd: [Disc]) -> Bo
   claim if old @place().is_on_bare_ice() { @place().is_on_bare_ice() }
   claim if @is_lost and not old @is_lost { result and ice.is_cracked_at(@place()) }
   claim if lies_soundly(old self, ice.cracks) { lies_soundly(self, ice.cracks) }
+  claim crosses_no_crack(old @place(), @place(), ice.cracks)
 
   @coat.bask(now.light, now.is_wet)
   @pedestal.wear(now.melt)
@@ -195,6 +208,7 @@ fn landing(ball: Disc, side: Side, ice: Ice, herd: [Disc]) -> Point {
   claim lies_toward(ball.center, result, side)
   claim every other in herd { stopped_short(ball.center, result, ball.radius, other) }
   claim if ball.center.is_on_bare_ice() { result.is_on_bare_ice() }
+  claim crosses_no_crack(ball.center, result, ice.cracks)
 
   steps = (F64(ball.radius) * moss.tumble_angle / 10.0).to_int_clamped()
   var place = ball.center
