@@ -8,6 +8,8 @@ import ./moss { Coat, Light, faces, has_grown, is_shared_out, is_well_lit, patch
 import ./pedestal { Melt, Pedestal, load_of }
 import ./weather { Weather }
 
+part proofs/mouse
+
 pub data Tumble { hour: Int, side: Side, to: Point }
 pub Tumble is Json
 
@@ -213,13 +215,30 @@ fn landing(ball: Disc, side: Side, ice: Ice, herd: [Disc]) -> Point {
   steps = (F64(ball.radius) * moss.tumble_angle / 10.0).to_int_clamped()
   var place = ball.center
   for _ in 0..steps {
-    next = Disc { ..ball, center: place.toward(side, 1) }
+    invariant lies_toward(ball.center, place, side)
+    invariant crosses_no_crack(ball.center, place, ice.cracks)
+    invariant place == ball.center or every crack in ice.cracks { not crack.has(place) }
+
+    next = Disc { ..ball, center: step(place, side, ice) }
     if not next.center.is_on_bare_ice() or herd.any(other => bumps(place, next, other)) { break }
+    proof one_more_step(ball.center, place, next.center, side, ice.cracks)
     place = next.center
     if ice.is_cracked_at(place) { break }
   }
 
   place
+}
+
+// A step ends early at the lip of a crack, which may be much narrower than the step is long.
+fn step(from: Point, side: Side, ice: Ice) -> Point {
+  claim lies_toward(from, result, side) and crosses_no_crack(from, result, ice.cracks)
+
+  for length in 1..max(side.dx.abs(), side.dy.abs()) {
+    point = Point { x: from.x + side.dx.sign() * length, y: from.y + side.dy.sign() * length }
+    if ice.is_cracked_at(point) { return point }
+  }
+
+  from.toward(side, 1)
 }
 
 // A ball may always roll away from one that it touches, and so from where it began.

@@ -84,7 +84,7 @@ test "a mouse can't roll over a crack, even near its narrow end" {
   ice.open_crack(Crack { middle: Point { x: 890, y: 640 }, half_length: 100, slant: 0 })
   var mouse = pip(middle)
   expect mouse.pass_hour(melting(:south, 9000), ice, [])
-  expect mouse.is_lost and mouse.place() == Point { x: 800, y: 640 }
+  expect mouse.is_lost and mouse.place() == Point { x: 800, y: 634 }
 }
 
 test "a mouse falls into a crack that's narrower than one step of its roll" {
