@@ -1,3 +1,4 @@
+import json
 import test_tabs { css, open_blank_tab, open_tab, wait }
 import ./scenes {
   click_ice, color_on_ice, glacier_with, is_ice, is_moss, mouse_at, open_on, play_for,
@@ -100,6 +101,19 @@ test "a split is announced once" {
 test "a damaged save gives way to a new herd" {
   tab = open_blank_tab()
   tab.store(:local, "moss", `{"glacier": {"seed": 8}}`)
+  tab.visit("/")
+  expect tab.name_of(css("#glacier")) == "The glacier, with 6 mice on it"
+}
+
+test "a save that no game could have written gives way to a new herd" {
+  set_time_limit(120s)
+  real = glacier_with([mouse_at("Pip", 800, 400)])
+  (from, to) = each(
+    (`"weight":10500`, `"weight":4294967295`),
+    (json.encode(real.herd), `{"mice": [], "founder_count": 0, "splits": []}`),
+  )
+  tab = open_blank_tab()
+  tab.store(:local, "moss", json.fill(`{"glacier": ?}`, real).replace(from, to))
   tab.visit("/")
   expect tab.name_of(css("#glacier")) == "The glacier, with 6 mice on it"
 }
