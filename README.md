@@ -36,7 +36,7 @@ The rules are in site/src/rules. These are proved of the whole glacier that the 
 - **Every mouse is inside the snowbank, and is lost exactly if it lies in a crack.** That includes a founder and a new piece, and a mouse is only lost by a tumble. A roll ends at the first millimeter of crack under the ball's middle. A winter's crack keeps 13 cm from the middle of each mouse on the ice, measured north and south or past its end, and no crack moves or closes. A crack's outline and that measure, and that a winter does open one, are only tested.
 - **"New herd" only leaves the old one after a yes.** This rests on Stet's model of a page, which is experimental. Another tab's save replaces the herd without asking.
 
-A save is checked each time it's read. It's refused if two mice share a name, a split's record is missing, or a mouse is on the snowbank or is in a crack without being lost. Its weights, supports and earlier tumbles are taken on trust.
+A save is checked each time it's read. It's refused if it has no mice, two share a name, a split's record is missing, a mouse is in a crack without being lost, or any place, hour, weight or support is out of range. It's proved that play keeps a glacier within those checks. A save that passes them is believed, even if its story is made up, and that the page can play it is only tested.
 
 All the rest is only tested: what the tools do, the weather, the forecast, the end of the game, saving, and the figures and lists on the page. Tests read some pixels of the glacier, the close-up and the map, and the rest of the painting was checked by eye. The chimes are only tested to run, and nobody has listened to them.
 

@@ -29,7 +29,7 @@ pub fn mouse_at(
 
 // The same mouse, after it has tumbled once in each of these hours, toward these sides.
 pub fn after_tumbles(take mouse: Mouse, tumbles: [(Int, Side)]) -> Mouse {
-  ice = glacier_with([]).ice
+  ice = cracked_ice()
   for (hour, side) in tumbles {
     var now = mouse.conditions(hour, weather.at(8, hour), ice, [])
     now.melt[Int(side)] = 9000
@@ -39,17 +39,21 @@ pub fn after_tumbles(take mouse: Mouse, tumbles: [(Int, Side)]) -> Mouse {
   mouse
 }
 
+fn cracked_ice() -> Ice {
+  var ice = Ice(Stream(200, 0.0))
+  ice.open_crack(Crack { middle: Point { x: 800, y: 900 }, half_length: 150, slant: 0 })
+  ice
+}
+
 // The stream runs straight down x = 200, a crack is at (800, 900), and the first wind is from the
 // north.
 pub fn glacier_with(mice: [Mouse], hour: Int = 0) -> Glacier {
-  var ice = Ice(Stream(200, 0.0))
-  ice.open_crack(Crack { middle: Point { x: 800, y: 900 }, half_length: 150, slant: 0 })
   fields = json.fill(
     `{"seed": 8, "summer": ?, "hour": ?, "herd": ?, "ice": ?}`,
     hour / 576 + 1,
     hour,
     Herd(mice),
-    ice,
+    cracked_ice(),
   )
   json.decode<Glacier>(fields)
 }

@@ -9,6 +9,8 @@ pub const last_hour = summer_count * hours_per_summer
 pub type Hour = Int where 0 <= it <= last_hour
 pub type Summer = Int where 1 <= it <= summer_count
 
+pub fn is_in_game(hour: Int) -> Bool { 0 <= hour <= last_hour }
+
 pub fn summer_of(hour: Int) -> Int { hour / hours_per_summer + 1 }
 pub fn day_of(hour: Int) -> Int { hour % hours_per_summer / hours_per_day + 1 }
 

@@ -7,10 +7,11 @@ import ./compass { Side, side_count }
 import ./crack { Crack }
 import ./field { Point }
 import ./herd {
-  Herd, all_had_their_turn, has_only_split, is_sound, keeps_its_records, none_collided,
+  Herd, all_had_their_turn, has_likely_weights, has_only_split, is_sound, keeps_its_records,
+  none_collided,
 }
 import ./ice { Ice, Tool }
-import ./moss { Coat, Light, Milligrams }
+import ./moss { Coat, Light, Milligrams, could_have_grown_in, patch_count }
 import ./mouse {
   Mouse, crosses_no_crack, grew_in_good_light, grew_only_in_light, has_worn_on,
   pieces_grew_only_in_light,
@@ -37,6 +38,8 @@ pub type Glacier {
   // No mouse is ever on the snowbank, or in a crack without being lost, however it got there.
   // allow(slow-guard): A game has at most 76 mice and 7 cracks.
   claim is_sound(@herd, @ice)
+  // The page always has a mouse to show, and no weight can grow out of its range.
+  claim not @herd.mice.is_empty() and has_likely_weights(@hour, @herd)
   claim every method { keeps_its_records(old @herd, @herd) }
   // So the claims on `pass_hour` cover all that ever happens to a mouse.
   claim every method except [pass_hour] { identical(@herd, old @herd) and @hour == old @hour }
@@ -60,12 +63,19 @@ pub fn Glacier.new(seed: u32) -> Glacier {
 
 // A founder has already sat in the sun for a while, so that the herd doesn't all fall at once.
 fn founder(name: Str, place: Point, patch_weight: Milligrams, edit rng: Rng) -> Mouse {
+  claim not result.is_lost and result.place() == place
+  claim if patch_weight <= 17_000 { could_have_grown_in(0, result.coat) }
+
   var coat = Coat(patch_weight), pedestal = Pedestal {}
   for edit patch in coat.patches { patch.weight = patch.weight * rng.between(88, 112) / 100 }
 
   for _ in 0..3 { coat.tumble(Side.all[rng.below(side_count)]) }
 
   for hour in 0..rng.between(40, 98) {
+    invariant every i in 0..patch_count {
+      coat.patches[i].weight <= patch_weight * 112 / 100 + 150 * hour
+    }
+
     coat.bask(Light { from: weather.at(0, hour).sun, strength: 100 }, false)
     pedestal.wear([64; side_count])
   }
@@ -94,7 +104,9 @@ fn Glacier.open_crack(edit self, edit rng: Rng) {
   places = @herd.mice.filter(mouse => not mouse.is_lost).map(mouse => mouse.place())
   var choices = List<Crack>()
   for _ in 0..200 {
-    invariant every choice in choices { choice.fits_the_field() and is_clear_of(choice, @herd) }
+    invariant every choice in choices {
+      choice.fits_the_field() and choice.opened == @hour and is_clear_of(choice, @herd)
+    }
 
     crack = Crack { ..Crack.anywhere(edit rng), opened: @hour }
     is_under_herd = places.any(place => crack.is_within(crack_clearance, place))

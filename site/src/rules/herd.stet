@@ -1,10 +1,11 @@
 // Every mouse that has ever lived on the glacier, and the record of their splits. A mouse's id is
 // its position in `mice`, from which nobody is ever removed.
 import json { Json }
+import ./calendar { Hour, is_in_game }
 import ./compass { Side }
 import ./field { Disc, Point, squared_gap }
 import ./ice { Ice }
-import ./moss { has_grown, is_shared_out, patch_count }
+import ./moss { could_have_grown_in, has_grown, is_shared_out, patch_count }
 import ./mouse {
   Mouse, crosses_no_crack, grew_in_good_light, grew_only_in_light, has_worn_on, keeps_its_past,
   lies_soundly, obeyed_its_pedestal, stopped_short,
@@ -39,12 +40,17 @@ pub type Herd {
   claim every i, split in @splits {
     split.child.id == @founder_count + i and split.parent.id < split.child.id
   }
+  claim every split in @splits {
+    is_in_game(split.hour)
+      and 0 <= split.child.weight <= split.parent.weight <= patch_count * u32.max_value()
+  }
 
 pub Herd is Json
 
 // A founder whose name is already taken is left out.
 pub fn Herd.new(founders: [Mouse]) -> Herd {
   claim every mouse in result.mice { founders.has(mouse) }
+  claim result.mice.is_empty() == founders.is_empty()
 
   var mice = List<Mouse>()
   for founder in founders {
@@ -67,6 +73,11 @@ pub spec fn keeps_its_records(before: Herd, after: Herd) -> Bool {
 // Nobody is on the snowbank, or in a crack without being lost.
 pub spec fn is_sound(herd: Herd, ice: Ice) -> Bool {
   every mouse in herd.mice { lies_soundly(mouse, ice.cracks) }
+}
+
+// Nobody is heavier than this many hours could have made them.
+pub spec fn has_likely_weights(hours: Int, herd: Herd) -> Bool {
+  every mouse in herd.mice { could_have_grown_in(hours, mouse.coat) }
 }
 
 pub fn Herd.count_on_ice(self) -> Int { @mice.count(mouse => not mouse.is_lost) }
@@ -174,11 +185,12 @@ pub spec fn none_collided(before: [Mouse], after: [Mouse]) -> Bool {
   }
 }
 
-pub fn Herd.pass_hour(edit self, hour: Int, weather: Weather, ice: Ice) {
+pub fn Herd.pass_hour(edit self, hour: Hour, weather: Weather, ice: Ice) {
   claim all_had_their_turn(old @mice, @mice, hour, weather, ice)
   claim none_collided(old @mice, @mice)
   claim keeps_its_records(old self, self) and @mice.size == old @mice.size
   claim if is_sound(old self, ice) { is_sound(self, ice) }
+  claim if has_likely_weights(hour, old self) { has_likely_weights(hour + 1, self) }
   claim every id, before in old @mice {
     crosses_no_crack(before.place(), @mice[id].place(), ice.cracks)
   }
@@ -252,8 +264,9 @@ pub spec fn has_only_split(before: Herd, after: Herd, hour: Int) -> Bool {
 }
 
 // Splits each heavy mouse that landed in this hour.
-pub fn Herd.split_the_heavy(edit self, hour: Int, ice: Ice, seed: u32) {
+pub fn Herd.split_the_heavy(edit self, hour: Hour, ice: Ice, seed: u32) {
   claim has_only_split(old self, self, hour)
+  claim if has_likely_weights(hour + 1, old self) { has_likely_weights(hour + 1, self) }
   claim if is_sound(old self, ice) { is_sound(self, ice) }
 
   // A split is no way for a mouse to move, or to grow.
@@ -296,7 +309,7 @@ fn Herd.room_beside(self, id: Size, forward: Side, ice: Ice) -> (Side, Point)? {
   none
 }
 
-fn Herd.split(edit self, id: Size, side: Side, name: Str, hour: Int, place: Point) {
+fn Herd.split(edit self, id: Size, side: Side, name: Str, hour: Hour, place: Point) {
   proved require id < @mice.size and not @mice[id].is_lost and not @has_name(name)
   claim keeps_its_records(old self, self)
 

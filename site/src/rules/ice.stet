@@ -1,5 +1,6 @@
 // The surface of the glacier, with all that the keeper has put on it, and how fast it melts.
 import json { Json }
+import ./calendar { is_in_game }
 import ./compass { Side, side_count }
 import ./crack { Crack }
 import ./field { Disc, Point, squared_gap }
@@ -32,7 +33,11 @@ pub type Ice {
   pub readonly pinches: Pinches = pouch_size,
 }
   claim @shades.size <= shade_count
-  claim every crack in @cracks { crack.fits_the_field() }
+  claim every shade in @shades { shade.is_on_bare_ice() }
+  claim every dust in @dust {
+    dust.center.is_on_bare_ice() and 0 < dust.hours_left <= dust_hours
+  }
+  claim every crack in @cracks { crack.fits_the_field() and is_in_game(crack.opened) }
   claim every method except [open_crack] { @cracks == old @cracks }
 
 pub Ice is Json
@@ -87,7 +92,7 @@ pub fn Ice.tend(edit self, tool: Tool, point: Point) {
 }
 
 pub fn Ice.open_crack(edit self, crack: Crack) {
-  proved require crack.fits_the_field()
+  proved require crack.fits_the_field() and is_in_game(crack.opened)
   claim @cracks == old @cracks + [crack]
 
   @cracks.push(crack)
@@ -96,11 +101,10 @@ pub fn Ice.open_crack(edit self, crack: Crack) {
 
 // Washes some dust away, twice as fast in drizzle, and now and then adds a pinch to the pouch.
 pub fn Ice.pass_hour(edit self, hour: Int, sky: Sky) {
-  for edit dust in @dust {
-    dust.hours_left -= if sky == :drizzle { 2 } else { 1 }
-  }
+  washed_away = if sky == :drizzle { 2 } else { 1 }
+  @dust.retain(dust => dust.hours_left > washed_away)
+  for edit dust in @dust { dust.hours_left -= washed_away }
 
-  @dust.retain(dust => dust.hours_left > 0)
   if (hour + 1) % hours_per_pinch == 0 { @pinches = min(@pinches + 1, pouch_size) }
 }
 

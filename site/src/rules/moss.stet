@@ -58,6 +58,11 @@ fn Patch.bask(edit self, light: Light, is_wet: Bool) {
 pub data Coat { patches: [Patch; patch_count] }
 pub Coat is Json
 
+// A founder's patch weighs under 35 g, and no light adds more than 150 mg to it in an hour.
+pub spec fn could_have_grown_in(hours: Int, coat: Coat) -> Bool {
+  every i in 0..patch_count { coat.patches[i].weight <= 35_000 + 150 * hours }
+}
+
 // Where the patches of a ball that has never rolled face. They're the corners of an icosahedron.
 pub const first_facings: List<Vec3<F64>> = icosahedron()
 
@@ -75,6 +80,8 @@ fn icosahedron() -> List<Vec3<F64>> {
 
 // A round, green coat.
 pub fn Coat.new(patch_weight: Milligrams) -> Coat {
+  claim every patch in result.patches { patch.weight == patch_weight }
+
   blank = Patch {
     facing: Direction { x: 0, y: 0, z: unit },
     weight: patch_weight,
@@ -96,6 +103,8 @@ pub fn Coat.bask(edit self, light: Light, is_wet: Bool) {
   claim every i in 0..patch_count {
     if is_well_lit(old @patches[i], light) { has_grown(old @patches[i], @patches[i]) }
   }
+
+  claim every i in 0..patch_count { @patches[i].weight <= old @patches[i].weight + 150 }
 
   for edit patch in @patches { patch.bask(light, is_wet) }
 }

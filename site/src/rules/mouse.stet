@@ -1,10 +1,13 @@
 // One glacier mouse: a named ball of moss on a pedestal, and the trail of its tumbles.
 import json { Json }
+import ./calendar { Hour, is_in_game }
 import ./compass { Side }
 import ./crack { Crack }
 import ./field { Disc, Point, squared_gap }
 import ./ice { Ice }
-import ./moss { Coat, Light, faces, has_grown, is_shared_out, is_well_lit, patch_count }
+import ./moss {
+  Coat, Light, could_have_grown_in, faces, has_grown, is_shared_out, is_well_lit, patch_count,
+}
 import ./pedestal { Melt, Pedestal, load_of }
 import ./weather { Weather }
 
@@ -23,16 +26,20 @@ pub type Mouse {
   pub readonly trail: List<Tumble> = [],
   pub readonly is_lost: Bool = false,
 }
+  claim is_in_game(@born) and @birthplace.is_on_bare_ice() and @pedestal.is_standing()
+  claim every tumble in @trail { is_in_game(tumble.hour) and tumble.to.is_on_bare_ice() }
 
 pub Mouse is Json
 
 pub fn Mouse.new(
   name: Str,
-  born: Int,
+  born: Hour,
   birthplace: Point,
   coat: Coat,
   pedestal: Pedestal = Pedestal {},
 ) -> Mouse {
+  require birthplace.is_on_bare_ice() and pedestal.is_standing()
+
   Mouse { name, born, birthplace, coat, pedestal }
 }
 
@@ -55,9 +62,9 @@ pub fn Mouse.distance_traveled(self) -> F64 {
 }
 
 // All that acts on a mouse in one hour.
-pub data Conditions { hour: Int, light: Light, is_wet: Bool, melt: Melt }
+pub data Conditions { hour: Hour, light: Light, is_wet: Bool, melt: Melt }
 
-pub fn Mouse.conditions(self, hour: Int, weather: Weather, ice: Ice, herd: [Disc]) -> Conditions {
+pub fn Mouse.conditions(self, hour: Hour, weather: Weather, ice: Ice, herd: [Disc]) -> Conditions {
   Conditions {
     hour,
     light: ice.light_at(@place(), weather),
@@ -184,6 +191,7 @@ pub fn Mouse.pass_hour(edit self, now: Conditions, ice: Ice, herd: [Disc]) -> Bo
   claim if not old @is_lost { keeps_its_past(old self, self) }
   claim grew_only_in_light(old self, self, now.light)
     and grew_in_good_light(old self, self, now.light)
+  claim if could_have_grown_in(now.hour, old @coat) { could_have_grown_in(now.hour + 1, @coat) }
   claim obeyed_its_pedestal(old self, self, now.melt, now.hour)
   claim result == (@trail != old @trail)
   claim every other in herd { stopped_short(old @place(), @place(), @coat.radius(), other) }
@@ -197,10 +205,10 @@ pub fn Mouse.pass_hour(edit self, now: Conditions, ice: Ice, herd: [Disc]) -> Bo
   @coat.bask(now.light, now.is_wet)
   @pedestal.wear(now.melt)
   side = @pedestal.gives_way(@coat.weight()) else return false
+  @pedestal = Pedestal {}
   to = landing(@disc(), side, ice, herd)
   @trail.push(Tumble { hour: now.hour, side, to })
   @coat.tumble(side)
-  @pedestal = Pedestal {}
   @is_lost = ice.is_cracked_at(to)
   true
 }
@@ -248,7 +256,7 @@ fn bumps(from: Point, ball: Disc, other: Disc) -> Bool {
 }
 
 // Breaks a new mouse off one side of this one.
-pub fn Mouse.break_off(edit self, side: Side, name: Str, hour: Int, place: Point) -> Mouse {
+pub fn Mouse.break_off(edit self, side: Side, name: Str, hour: Hour, place: Point) -> Mouse {
   claim identical(self, Mouse { ..old self, coat: @coat })
   claim identical(result, Mouse(name, hour, place, result.coat))
   claim @coat.weight() + result.coat.weight() == old @coat.weight()

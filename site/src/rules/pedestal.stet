@@ -19,6 +19,9 @@ pub fn load_of(weight: Int) -> Int { 2000 + weight / 200 }
 
 pub fn Pedestal.support(self, side: Side) -> Int { @supports[Int(side)] }
 
+// No side has more than flat ice, or less than nothing.
+pub fn Pedestal.is_standing(self) -> Bool { @supports.all(support => 0 <= support <= full_support) }
+
 pub fn Pedestal.wear(edit self, melt: Melt) {
   claim every side: Side { @support(side) == old @support(side) - melt[Int(side)] }
 
@@ -53,6 +56,7 @@ pub fn Pedestal.gives_way(self, weight: Int) -> Side? {
 
 // How much is still to melt before this side gives way, from 100 for flat ice down to 0.
 pub fn Pedestal.percent_left(self, side: Side, weight: Int) -> Int {
+  if @support(side) <= load_of(weight) { return 0 }
   (@support(side) - load_of(weight)) * 100 / (full_support - load_of(weight))
 }
 

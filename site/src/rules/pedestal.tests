@@ -27,3 +27,7 @@ test "a heavier ball falls from a pedestal that holds a lighter one" {
 expect [0, 100_000, 400_000].map(load_of) == [2000, 2500, 4000]
 expect Pedestal {}.height() == 0.0
 expect Pedestal { supports: [6600; side_count] }.height() == 20.0
+
+test "a ball that even flat ice can't hold has no support left" {
+  expect [1_600_000, 2_000_000].map(heavy => Pedestal {}.percent_left(:north, heavy)) == [0, 0]
+}

@@ -14,7 +14,9 @@ pub const wet_reach = 85.0
 pub type Across = Int where field.snowbank <= it <= field.width - field.snowbank
 
 // The water runs as far south as `end`, where it leaves the field or pours into a crack.
-pub data Stream { course: [Across; row_count], end: Int = field.depth }
+pub type Stream { pub readonly course: [Across; row_count], pub readonly end: Int = field.depth }
+  claim 0 <= @end <= field.depth
+
 pub Stream is Json
 
 fn across(x: F64) -> Across {
@@ -50,7 +52,11 @@ pub fn Stream.bend(edit self, through: Point) {
 // Lets the water run until it meets the first crack.
 pub fn Stream.run(edit self, cracks: [Crack]) {
   @end = 0
-  while @end < field.depth and not cracks.any(crack => crack.has(@point_at(@end))) { @end += 2 }
+  while @end < field.depth and not cracks.any(crack => crack.has(@point_at(@end))) {
+    invariant @end % 2 == 0
+
+    @end += 2
+  }
 }
 
 // From 100 in the middle of the water, to 0 where the ice is dry.
