@@ -81,3 +81,14 @@ test "a click on a ball picks it, though another mouse stands on the ice behind"
   click_ice(tab, 800, 410)
   expect tab.texts(css(".close-up h2")) == ["Tuft round"]
 }
+
+test "a shade that the herd has left behind can be lifted from the keyboard" {
+  var glacier = glacier_with([mouse_at("Pip", 800, 400)])
+  glacier.tend(:shade, Point { x: 1100, y: 400 })
+  tab = open_on(glacier)
+  tab.press("2")
+  for _ in 0..12 { tab.press_in(css("#glacier"), "right") }
+
+  tab.press("enter")
+  expect tab.is_visible("Shade 3 left")
+}
