@@ -1,5 +1,6 @@
 import test_tabs { css, wait }
 import ./rules/field { Point }
+import ./rules/ice { Tool }
 import ./scenes {
   click_ice, color_on_ice, glacier_with, is_ice, mouse_at, open_on, pick_tool, play_for,
   point_at_ice, saved_glacier,
@@ -91,4 +92,31 @@ test "a shade that the herd has left behind can be lifted from the keyboard" {
 
   tab.press("enter")
   expect tab.is_visible("Shade 3 left")
+}
+
+// Each arrow key moves the ring 2 cm, starting from the watched mouse.
+test "the keys use any tool far from the herd, whichever way that lies" {
+  set_time_limit(120s)
+  (in_hand, key) = each((Tool.dust, "1"), (Tool.shade, "2"), (Tool.water, "3"))
+  var glacier = glacier_with([mouse_at("Pip", 800, 400)])
+  tab = open_on(glacier)
+  tab.press(key)
+  for (arrow, x, y) in [("left", 560, 400), ("down", 560, 640), ("right", 800, 640)] {
+    for _ in 0..12 { tab.press_in(css("#glacier"), arrow) }
+
+    tab.press("enter")
+    glacier.tend(in_hand, Point { x, y })
+  }
+
+  expect saved_glacier(tab) == glacier
+}
+
+test "the keys stop the ring at the edge of the field" {
+  tab = open_on(glacier_with([mouse_at("Pip", 800, 100)]))
+  for _ in 0..8 { tab.press_in(css("#glacier"), "up") }
+
+  for _ in 0..4 { tab.press("down") }
+
+  tab.press("enter")
+  expect saved_glacier(tab).ice.dust.map(dust => dust.center) == [Point { x: 800, y: 80 }]
 }

@@ -57,7 +57,6 @@ view Warnings() {
 }
 
 view Field() {
-  // allow(a11y): The buttons round the close-up do the same from the keyboard.
   <canvas
     id="glacier"
     width={scene_width}
