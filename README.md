@@ -20,7 +20,7 @@ Choose a tool, and click the ice. An arrow shows where each mouse will fall if y
 | Water | 3 | Drag to bend the stream. It undercuts pedestals, and wet moss grows faster. A crack swallows it. |
 | Look | 4 | Picks a mouse for the close-up, and touches nothing. |
 
-The numbers round the close-up are the support that's left on each side of that mouse's pedestal. Pressing one uses your tool there, which suits a keyboard or a phone. P plays or pauses, H hurries, and N goes to the next mouse.
+The numbers round the close-up are the support that's left on each side of that mouse's pedestal. Pressing one uses your tool there, which suits a keyboard or a phone. P plays or pauses, H hurries, and N goes to the next mouse. To reach any other spot, Tab to the glacier, move the ring with the arrow keys, and press Enter.
 
 **Travels** is a map of every trail, which you can wind back and save as a picture. **Notebook** lists every mouse, split and loss. The browser keeps your game.
 

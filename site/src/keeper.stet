@@ -66,5 +66,13 @@ pub fn point_at(point: Point) {
   if @is_dragging_water { use_tool(point) }
 }
 
+// Moves the pointer 2 cm, for the arrow keys. It starts from the watched mouse.
+pub fn nudge_pointer(side: Side) {
+  to = (@pointer else game.glacier.herd.mice[@watched_id].place()).toward(side, 2)
+  point_at(Point { x: to.x.clamp(0, field.width), y: to.y.clamp(0, field.depth) })
+}
+
+pub fn click_at_pointer() { click(@pointer else return, none) }
+
 pub fn let_go() { @is_dragging_water = false }
 pub fn point_away() { @pointer = none }

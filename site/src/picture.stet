@@ -62,9 +62,7 @@ pub fn show_glacier(canvas: HTMLCanvasElement) {
   await keep_painting(canvas, vec2(scene_width, scene_height), (pen, scene) => {
     scene.paint(pen, game.glacier)
     scene.paint_marks(pen, game.glacier, game.outlooks, keeper.watched_id, name_size())
-    if keeper.tool is some(tool) and keeper.pointer is some(place) {
-      marks.paint_cursor(pen, tool, place)
-    }
+    if keeper.pointer is some(place) { marks.paint_cursor(pen, keeper.tool, place) }
   })
 }
 

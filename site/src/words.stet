@@ -39,6 +39,8 @@ pub fn advice(tool: Tool?) -> Str {
   }
 }
 
+pub const glacier_keys = "The arrow keys move a ring over the ice, and Enter uses your tool there."
+
 pub table refusal(reason: Refusal) -> Str {
   :on_snow    => "That's off the bare ice."
   :over_crack => "That would drop straight into the crack."

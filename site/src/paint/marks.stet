@@ -13,11 +13,11 @@ const ink = "#17354f"
 const alarm = "#d6361c"
 
 // Shows how far the tool would reach.
-pub fn paint_cursor(pen: Pen, tool: Tool, place: Point) {
+pub fn paint_cursor(pen: Pen, tool: Tool?, place: Point) {
   radius = match tool {
-    :dust => dust_radius
-    :shade => shade_radius
-    :water => 32
+    some(:dust) => dust_radius
+    some(:shade) => shade_radius
+    some(:water) | none => 32
   }
 
   brush.trace_circle(pen, spot_of(place), F64(radius), squash: depth_scale)

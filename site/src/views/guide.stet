@@ -51,6 +51,7 @@ view Guide(on.close) {
       <section>
         <h3>"Keys"</h3>
         <shortcuts.Sheet commands={commands.all}/>
+        <p>"Tab to the glacier to reach any spot. {words.glacier_keys}"</p>
       </section>
     </div>
   </dialog.Dialog>

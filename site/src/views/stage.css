@@ -6,6 +6,20 @@
 .stage { position: relative; display: grid; grid-template-columns: minmax(0, 1fr) }
 canvas { grid-area: 1 / 1 }
 
+.keys {
+  display: none;
+  grid-area: 1 / 1;
+  place-self: end center;
+  margin: 0.4rem;
+  padding: 0.25rem 0.75rem;
+  border-radius: 1rem;
+  background: #152738e8;
+  font-size: 0.85rem;
+  pointer-events: none;
+}
+
+canvas:focus-visible + .keys { display: block }
+
 .warnings {
   position: absolute;
   inset: 0.6rem 0.6rem auto;

@@ -14,6 +14,20 @@ import ./report { Report }
 fn spot_of(event: PointerEvent) -> Spot { vec2(event.x, event.y) * (scene_width / event.width) }
 fn point_of(event: PointerEvent) -> Point { brush.point_under(spot_of(event)) }
 
+fn press_key(event: KeyEvent) {
+  if event.alt or event.ctrl or event.meta { return }
+  match event.key {
+    "ArrowUp" => keeper.nudge_pointer(:north)
+    "ArrowRight" => keeper.nudge_pointer(:east)
+    "ArrowDown" => keeper.nudge_pointer(:south)
+    "ArrowLeft" => keeper.nudge_pointer(:west)
+    "Enter" => if not event.repeat { keeper.click_at_pointer() }
+    else => return
+  }
+
+  event.prevent_default()
+}
+
 // More than this would cover the field.
 const most_warnings = 2
 
@@ -61,7 +75,9 @@ view Field() {
     id="glacier"
     width={scene_width}
     height={scene_height}
-    role="img"
+    role="application"
+    tabindex="0"
+    aria-describedby="glacier-keys"
     aria-label="The glacier, with {game.glacier.herd.count_on_ice().with_noun("mouse", "mice")} on it"
     class.holds-tool={keeper.tool is not none}
     class.holds-water={keeper.tool == :water}
@@ -71,6 +87,9 @@ view Field() {
     on.pointerup={keeper.let_go()}
     on.pointercancel={keeper.let_go()}
     on.pointerleave={keeper.point_away()}
+    on.keydown={press_key(event)}
+    on.blur={keeper.point_away()}
     on.mount={await picture.show_glacier(element)}
   ></canvas>
+  <p id="glacier-keys" class="keys">{words.glacier_keys}</p>
 }
