@@ -68,6 +68,16 @@ test "two tabs that take turns with the tools each keep the other's work" {
   expect first.is_visible("Dust 8 left") and saved_glacier(first).ice.dust.size == 2
 }
 
+test "a split is kept when its tab is left playing in the background" {
+  set_time_limit(120s)
+  first = open_on(glacier_with([mouse_at("Mother", 500, 400, support: 0, grams: 240)]))
+  first.click("Play")
+  wait(1s)
+  expect first.is_visible("2 mice on the ice")
+  first.hide()
+  expect open_tab("/").is_visible("2 mice on the ice")
+}
+
 test "a long gap between frames doesn't rush the herd on" {
   set_time_limit(120s)
   tab = open_on(glacier_with([mouse_at("Pip", 800, 400)]))
