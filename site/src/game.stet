@@ -10,6 +10,7 @@ import ./rules/field { Point }
 import ./rules/forecast { Forecast }
 import ./rules/glacier { Glacier }
 import ./rules/ice { Tool }
+import ./rules/mouse { Tumble }
 
 const milliseconds_per_hour = 200.0
 const hurried_speed = 4.0
@@ -33,6 +34,18 @@ pub var hour_fraction = 0.0
 
 pub live season = @glacier.season()
 pub live outlooks = @forecast.outlooks(@glacier)
+
+// Whatever becomes of this tab, every name and tumble that it has shown is in the save.
+tested claim @saved.has_failed
+  or if @saved.value.glacier is some(kept) {
+    travels_on(kept) == travels_on(@glacier)
+  } else {
+    @glacier.herd.mice.all(mouse => mouse.trail.is_empty())
+  }
+
+fn travels_on(shown: Glacier) -> List<(Text, List<Tumble>)> {
+  shown.herd.mice.map(mouse => (mouse.name, mouse.trail))
+}
 
 fn new_glacier() -> Glacier { Glacier(u32(Random.below(u32.max_value()))) }
 
