@@ -22,7 +22,7 @@ Choose a tool, and click the ice. An arrow shows where each mouse will fall if y
 
 The numbers round the close-up are the support that's left on each side of that mouse's pedestal. Pressing one uses your tool there, which suits a keyboard or a phone. P plays or pauses, H hurries, and N goes to the next mouse. To reach any other spot, Tab to the glacier, move the ring with the arrow keys, and press Enter.
 
-**Travels** is a map of every trail, which you can wind back and save as a picture. **Notebook** lists every mouse, split and loss. The browser keeps your game.
+**Travels** is a map of every trail, which you can wind back and save as a picture. **Notebook** lists every mouse, split and loss. The browser keeps your game, which is saved each day and whenever you use a tool, pause, or a mouse tumbles.
 
 ## The rules, and what's proved
 

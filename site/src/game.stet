@@ -131,5 +131,11 @@ fn pass_hour() {
     if entry.hour == @glacier.hour - 1 { toasts.show(entry.text) }
   }
 
-  if @season != :summer { pause() } else if @glacier.hour % hours_per_day == 0 { save() }
+  // Splits and losses come with a tumble. The hours between would only play out the same way again.
+  has_tumbled = @glacier.herd.mice.any(mouse => mouse.trail.last()?.hour == @glacier.hour - 1)
+  if @season != :summer {
+    pause()
+  } else if has_tumbled or @glacier.hour % hours_per_day == 0 {
+    save()
+  }
 }
