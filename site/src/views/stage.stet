@@ -21,7 +21,7 @@ fn press_key(event: KeyEvent) {
     "ArrowRight" => keeper.nudge_pointer(:east)
     "ArrowDown" => keeper.nudge_pointer(:south)
     "ArrowLeft" => keeper.nudge_pointer(:west)
-    "Enter" => if not event.repeat { keeper.click_at_pointer() }
+    "Enter" | " " => if not event.repeat { keeper.click_at_pointer() }
     else => return
   }
 
@@ -75,7 +75,7 @@ view Field() {
     id="glacier"
     width={scene_width}
     height={scene_height}
-    role="application"
+    role="button"
     tabindex="0"
     aria-describedby="glacier-keys"
     aria-label="The glacier, with {game.glacier.herd.count_on_ice().with_noun("mouse", "mice")} on it"
