@@ -1,5 +1,5 @@
 import json
-import test_tabs { css, open_blank_tab, open_tab, wait }
+import test_tabs { BrowserTab, css, open_blank_tab, open_tab, wait }
 import ./scenes {
   click_ice, color_on_ice, glacier_with, is_ice, is_moss, mouse_at, open_on, play_for,
   saved_glacier,
@@ -95,6 +95,20 @@ test "a new herd can replace a larger one while its youngest is watched" {
   tab.click("Leave them")
   wait(1s)
   expect tab.has_text(css(".close-up h2"), saved_glacier(tab).herd.mice[0].name)
+}
+
+// Another tab saves this as a herd of its own.
+fn save_as_new_herd(tab: BrowserTab, other: Glacier) {
+  tab.store(:local, "moss", json.fill(`{"glacier": ?}`, other).replace(`"seed":8`, `"seed":9`))
+  wait(1s)
+}
+
+test "the close-up doesn't jump to a new herd's first piece" {
+  tab = open_on(glacier_with([mouse_at("Pip", 500, 400), mouse_at("Tuft", 900, 400)]))
+  tab.click("Tuft")
+  save_as_new_herd(tab, glacier_with([mouse_at("Mother", 500, 400, support: 0, grams: 240)]))
+  play_for(tab, 250ms)
+  expect tab.is_visible("2 mice on the ice") and tab.texts(css(".close-up h2")) == ["Mother round"]
 }
 
 test "a split is announced once" {
