@@ -111,6 +111,21 @@ test "the close-up doesn't jump to a new herd's first piece" {
   expect tab.is_visible("2 mice on the ice") and tab.texts(css(".close-up h2")) == ["Mother round"]
 }
 
+test "a new herd looks as it would in a new tab, whatever was chosen for the old one" {
+  set_time_limit(120s)
+  screen = each("Glacier", "Travels", "Notebook")
+  herd = [mouse_at("Pip", 500, 400), mouse_at("Tuft", 900, 400)]
+  tab = open_on(glacier_with(herd, hour: 72))
+  tab.click("Tuft")
+  tab.click(screen)
+  if screen == "Travels" { tab.type("Days shown", "1") }
+  save_as_new_herd(tab, glacier_with(herd, hour: 96))
+  shown = tab.texts(css("main, aside"))
+  tab.reload()
+  tab.click(screen)
+  expect tab.texts(css("main, aside")) == shown
+}
+
 test "a split is announced once" {
   tab = open_on(glacier_with([mouse_at("Mother", 500, 400, support: 0, grams: 240)]))
   play_for(tab, 250ms)
