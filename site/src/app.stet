@@ -76,7 +76,7 @@ view Screens() {
           <Stage on.see_map={show(:travels)}/>
           <Toolbar/>
         }
-        :travels => <Travels/>
+        :travels => <Travels key={game.glacier.seed}/>
         :notebook => <Notebook/>
       }
     </tabs.Panel>

@@ -5,6 +5,7 @@ import ./paint/brush { spot_of }
 import ./paint/props { parasol_covers }
 import ./rules/compass { Side }
 import ./rules/field { Point }
+import ./rules/glacier { Glacier }
 import ./rules/ice { Tool, shade_radius }
 import ./rules/mouse { Mouse }
 import ./words
@@ -16,12 +17,18 @@ const noticing_distance = 170.0
 pub var tool: Tool? = :dust
 pub var pointer: Point? = none
 var is_dragging_water = false
-var chosen_id = 0
 
-// The chosen mouse may be from a herd that has since been replaced.
-pub live watched_id = if @chosen_id < game.glacier.herd.mice.size { @chosen_id } else { 0 }
+// An id only means something in the herd of one seed, and the herd can be replaced.
+data Choice { seed: u32, id: Int }
 
-pub fn watch(id: Int) { @chosen_id = id }
+fn Choice.is_in(self, glacier: Glacier) -> Bool {
+  @seed == glacier.seed and @id < glacier.herd.mice.size
+}
+
+var chosen = Choice { seed: 0, id: 0 }
+pub live watched_id = if @chosen.is_in(game.glacier) { @chosen.id } else { 0 }
+
+pub fn watch(id: Int) { @chosen = Choice { seed: game.glacier.seed, id } }
 
 pub fn watch_next() {
   mice = game.glacier.herd.mice
