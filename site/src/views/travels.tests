@@ -102,3 +102,20 @@ test "a lost mouse has no cross until the day that it fell" {
   tab.type("Days shown", "0")
   expect ink_at(tab, 812.0, 820.0) == :green
 }
+
+test "a winter's crack isn't on the map of the last day before it" {
+  var glacier = glacier_with([mouse_at("Pip", 550, 450)], hour: 575)
+  for _ in 0..2 {
+    glacier.pass_hour()
+    glacier.thaw()
+  }
+
+  tab = open_on(glacier)
+  tab.click("Travels")
+  tab.type("Days shown", "24")
+  crack = glacier.ice.cracks[1]
+  (north, south) = crack.lips_at(crack.middle.x + 100)
+  for x in crack.middle.x + 97..crack.middle.x + 104 {
+    expect color_on_map(tab, F64(x), F64(north + south) / 2.0).r > 225
+  }
+}
