@@ -1,3 +1,4 @@
+import json
 import test_tabs { BrowserTab, TestColor, css, wait }
 import ../scenes { after_tumbles, glacier_with, mouse_at, open_on }
 
@@ -118,4 +119,37 @@ test "a winter's crack isn't on the map of the last day before it" {
   for x in crack.middle.x + 97..crack.middle.x + 104 {
     expect color_on_map(tab, F64(x), F64(north + south) / 2.0).r > 225
   }
+}
+
+fn saved_map(tab: BrowserTab) -> List<u8> {
+  tab.click("Save the map")
+  wait(1s)
+  (tab.downloads().last() else panic("it was just saved")).body
+}
+
+test "a map that's wound back to a day is the one that the keeper had on that day" {
+  set_time_limit(120s)
+  day = each(23, 24, 25)
+  var glacier = glacier_with(
+    [
+      mouse_at("Mother", 500, 400, support: 5000, grams: 240),
+      mouse_at("Pip", 800, 820, support: 4000),
+    ],
+    hour: 22 * 24,
+  )
+  var on_that_day = copy glacier
+  while glacier.hour < 32 * 24 {
+    glacier.thaw()
+    glacier.pass_hour()
+    if glacier.hour == day * 24 { on_that_day = glacier }
+  }
+
+  expect glacier.herd.splits.size == 1 and glacier.herd.mice[1].is_lost
+  tab = open_on(on_that_day)
+  tab.click("Travels")
+  original = saved_map(tab)
+  tab.store(:local, "moss", json.fill(`{"glacier": ?}`, glacier))
+  tab.type("Days shown", "{day}")
+  is_same = saved_map(tab) == original
+  expect is_same
 }
