@@ -35,8 +35,10 @@ pub fn paint(pen: Pen, glacier: Glacier, until: Int, watched_id: Int) {
     ),
   )
   brush.stroke(pen, "#b5d3d8", 12.0)
+
+  // A thaw takes no time, so its crack has the hour at which the summer before it ended.
   for crack in glacier.ice.cracks {
-    if crack.opened <= until { paint_crack(pen, crack) }
+    if crack.opened < max(until, 1) or until == glacier.hour { paint_crack(pen, crack) }
   }
 
   shown = List
