@@ -34,7 +34,7 @@ The rules are in site/src/rules. These are proved of the whole glacier that the 
 - **Every ball keeps its name, and its trail.** No mouse is renamed or dropped from the herd, and no two share a name. A trail only ever gains a tumble at its end, and a lost mouse never changes. That the map draws the trails is only tested.
 - **Any split records both pieces.** Each mouse after the founders has exactly one record, which names it and its parent, and never changes. The record has both weights, which add up to what the parent weighed, and the larger piece keeps the name. Only a ball of 220 g or more splits, in the hour that it lands. That it then does split, if there's room and a name, is only tested.
 - **Every mouse is inside the snowbank, and is lost exactly if it lies in a crack.** That includes a founder and a new piece, and a mouse is only lost by a tumble. A roll ends at the first millimeter of crack under the ball's middle. A winter's crack keeps 13 cm from the middle of each mouse on the ice, measured north and south or past its end, and no crack moves or closes. A crack's outline and that measure, and that a winter does open one, are only tested.
-- **"New herd" only leaves the old one after a yes.** This rests on Stet's model of a page, which is experimental. Another tab's save replaces the herd without asking.
+- **"New herd" only leaves the old one after a yes.** No other code makes a herd, except at a start with no save. This rests on Stet's model of a page, which is experimental. Another tab's save replaces the herd without asking.
 
 A save is checked each time it's read. It's refused if it has no mice, two share a name, a split's record is missing, a mouse is in a crack without being lost, or any place, hour, weight or support is out of range. It's proved that play keeps a glacier within those checks. A save that passes them is believed, even if its story is made up, and that the page can play it is only tested.
 

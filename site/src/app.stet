@@ -6,6 +6,7 @@ import widgets/toasts
 import widgets/tooltips
 import ./commands
 import ./game
+import ./rules/glacier
 import ./views/chimes { ChimesButton }
 import ./views/clock { Almanac, PlayButtons }
 import ./views/close_up { CloseUp, Roll }
@@ -17,6 +18,7 @@ import ./views/travels { Travels }
 
 // A herd's names and its map can't be got back, so it's only left once the keeper has said yes.
 claim before game.leave_herd() { dialog.confirm returned true }
+claim never uses glacier.Glacier.new except [game.leave_herd, game.saved_or_new]
 
 table Screen | title: Str {
   glacier    | "Glacier"

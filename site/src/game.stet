@@ -23,7 +23,7 @@ Saved is Json
 
 live saved = storage.slot("moss", Saved {}, on.outside_change: take_over_saved_game())
 
-pub var glacier: Glacier = @saved.value.glacier else new_glacier()
+pub var glacier: Glacier = saved_or_new(@saved.value)
 var forecast = Forecast(@glacier)
 pub var is_newcomer = @saved.value.glacier is none
 pub var is_playing = false
@@ -47,6 +47,7 @@ fn travels_on(shown: Glacier) -> List<(Text, List<Tumble>)> {
   shown.herd.mice.map(mouse => (mouse.name, mouse.trail))
 }
 
+fn saved_or_new(kept: Saved) -> Glacier { kept.glacier else new_glacier() }
 fn new_glacier() -> Glacier { Glacier(u32(Random.below(u32.max_value()))) }
 
 fn save() { @saved.set(Saved { glacier: @glacier }) }
