@@ -120,6 +120,16 @@ test "a piece of a piece descends from the same founder" {
   expect (herd.parent_of(3), herd.children_of(1)) == (2, [2])
 }
 
+test "a piece splits in its turn, once it's heavy enough and lands" {
+  var herd = after_splitting([just_landed("Mother", middle)]), ice = Ice(Stream(200, 0.0))
+  for hour in 6..calendar.last_hour {
+    herd.pass_hour(hour, weather.at(1, hour), ice)
+    herd.split_the_heavy(hour, ice, 1)
+  }
+
+  expect not herd.children_of(1).is_empty()
+}
+
 test "the nearest mouse is one that's on the ice, and within reach" {
   crack = Crack { middle: Point { x: 800, y: 650 }, half_length: 50, slant: 0 }
   lost = after_an_hour(about_to_fall_south("Lost", 126), [crack]).mice[0]

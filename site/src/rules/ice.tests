@@ -39,6 +39,12 @@ test "dust melts less as it wears away, and a heap of it has a limit" {
   expect ice.melt_around(large, [], noon)[2] == 80 + 500
 }
 
+// The ball's east foot is at x = 870, where bare ice melts by 80.
+test "water adds up to 100 to the melt, and less away from its channel" {
+  (x, melt) = each((870, 80 + 100), (887, 80 + 80), (955, 80))
+  expect Ice(Stream(x, 0.0)).melt_around(ball, [], noon)[2] == melt
+}
+
 test "a new crack swallows the stream, and so does an old one that it's led into" {
   var ice = bare_ice()
   below = Point { x: 200, y: 1100 }
