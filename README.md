@@ -1,6 +1,6 @@
 # Mice Made of Moss
 
-Glacier mice are balls of moss that live loose on the ice. Each shades the patch under it into a pedestal, falls off, and turns a new side to the sun. In this page you tend six of them for five summers, which take about two minutes each. Keep them tumbling and they stay green, grow and split. Leave them alone and they grow lopsided, and the cracks take most of them.
+Glacier mice are balls of moss that live loose on the ice. Each shades the patch under it into a pedestal, falls off, and turns a new side to the sun. In this page you tend six of them for five summers, which take about two minutes each. Keep them tumbling and they stay green, grow and split. Leave them alone and many grow lopsided, and the cracks take most of them.
 
     stet run --watch    # serves the page, and prints its address
     stet prove          # proves the rules
@@ -8,6 +8,14 @@ Glacier mice are balls of moss that live loose on the ice. Each shades the patch
     stet release        # writes the site to site/dist
 
 It's written in Stet, whose pages are experimental. It has only been tried in Chromium.
+
+## Open questions
+
+The brief doesn't settle these. Each says what the game does today.
+
+- **May a new piece land on the far side of a crack?** It may, and about one piece in fifty does. It could be kept on its parent's side, and then some splits would wait for a later tumble.
+- **Should growing balls push each other apart?** They don't, since only a tumble moves a ball. So neighbors can grow into each other, and a roll can end a millimeter or so inside one that grew in the same hour.
+- **Should the map remember where the stream ran?** It shows today's course on every day. Keeping the old ones would add to the save.
 
 ## How to play
 
@@ -20,9 +28,9 @@ Choose a tool, and click the ice. An arrow shows where each mouse will fall if y
 | Water | 3 | Drag to bend the stream. It undercuts pedestals, and wet moss grows faster. A crack swallows it. |
 | Look | 4 | Picks a mouse for the close-up, and touches nothing. |
 
-The numbers round the close-up are the support that's left on each side of that mouse's pedestal. Pressing one uses your tool there, which suits a keyboard or a phone. P plays or pauses, H hurries, and N goes to the next mouse. To reach any other spot, Tab to the glacier, move the ring with the arrow keys, and press Enter.
+The numbers round the close-up are the support that's left on each side of that mouse's pedestal. Pressing one uses your tool there, which suits a keyboard or a phone. P plays or pauses, H hurries, and N goes to the next mouse. To reach any other spot, Tab to the glacier, move the dotted ring with the arrow keys, and press Enter.
 
-**Travels** is a map of every trail, which you can wind back and save as a picture. **Notebook** lists every mouse, split and loss. The browser keeps your game, which is saved each day and whenever you use a tool, pause, or a mouse tumbles.
+**Travels** is a map of every trail, which you can wind back and save as a picture. **Notebook** lists every mouse, split and loss. The browser keeps your game, which is saved each day, at each tumble, and when you pause or use a tool.
 
 ## The rules, and what's proved
 
@@ -34,7 +42,7 @@ The rules are in site/src/rules. These are proved of the whole glacier that the 
 - **Every ball keeps its name, and its trail.** No mouse is renamed or dropped from the herd, and no two share a name. A trail only ever gains a tumble at its end, and a lost mouse never changes. That the map draws the trails is only tested.
 - **Any split records both pieces.** Each mouse after the founders has exactly one record, which names it and its parent, and never changes. The record has both weights, which add up to what the parent weighed, and the larger piece keeps the name. Only a ball of 220 g or more splits, in the hour that it lands. That it then does split, if there's room and a name, is only tested.
 - **Every mouse is inside the snowbank, and is lost exactly if it lies in a crack.** That includes a founder and a new piece, and a mouse is only lost by a tumble. A roll ends at the first millimeter of crack under the ball's middle. A winter's crack keeps 13 cm from the middle of each mouse on the ice, measured north and south or past its end, and no crack moves or closes. A crack's outline and that measure, and that a winter does open one, are only tested.
-- **"New herd" only leaves the old one after a yes.** No other code makes a herd, except at a start with no save. This rests on Stet's model of a page, which is experimental. Another tab's save replaces the herd without asking.
+- **"New herd" only leaves the old one after a yes.** The only other code that can make a herd is the one line that opens the save, and that it keeps a good save is only tested. This rests on Stet's model of a page, which is experimental. Another tab's save replaces the herd without asking.
 
 A save is checked each time it's read. It's refused if it has no mice, two share a name, a split's record is missing, a mouse is in a crack without being lost, or any place, hour, weight or support is out of range. It's proved that play keeps a glacier within those checks. A save that passes them is believed, even if its story is made up, and that the page can play it is only tested.
 
