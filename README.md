@@ -9,14 +9,6 @@ Glacier mice are balls of moss that live loose on the ice. Each shades the patch
 
 It's written in Stet, whose pages are experimental. It has only been tried in Chromium.
 
-## Open questions
-
-The brief doesn't settle these. Each says what the game does today.
-
-- **May a new piece land on the far side of a crack?** It may, and about one piece in fifty does. It could be kept on its parent's side, and then some splits would wait for a later tumble.
-- **Should growing balls push each other apart?** They don't, since only a tumble moves a ball. So neighbors can grow into each other, and a roll can end a millimeter or so inside one that grew in the same hour.
-- **Should the map remember where the stream ran?** It shows today's course on every day. Keeping the old ones would add to the save.
-
 ## How to play
 
 Choose a tool, and click the ice. An arrow shows where each mouse will fall if you do nothing, and turns red if that leads to a crack within six days. You can pause at any time, and still use the tools.
@@ -31,6 +23,25 @@ Choose a tool, and click the ice. An arrow shows where each mouse will fall if y
 The numbers round the close-up are the support that's left on each side of that mouse's pedestal. Pressing one uses your tool there, which suits a keyboard or a phone. P plays or pauses, H hurries, and N goes to the next mouse. To reach any other spot, Tab to the glacier, move the dotted ring with the arrow keys, and press Enter.
 
 **Travels** is a map of every trail, which you can wind back and save as a picture. **Notebook** lists every mouse, split and loss. The browser keeps your game, which is saved each day, at each tumble, and when you pause or use a tool.
+
+## Tasks, ribbons and advice
+
+As each summer begins, three different mice on the ice get a task, in this order, while there are mice left. They're compared by the figures that the close-up shows, and a tie goes to the first in the herd's list.
+
+| Task | Goes to | It's met | What helps |
+|-|-|-|-|
+| Round off | the least round | if it ends the summer 15 points rounder than it began, or at 70%, whichever is lower | Dust, on the advised side |
+| Fatten | the lightest of the rest | in the first hour that ends with it 50 g heavier than it began, counting the pieces that it shed this summer at their weight when they broke off | Water |
+| Sit still | the greenest of the rest | after 8 days in a row of this summer with no tumble and no hour with its middle under a shade. Each later summer asks one more day | Shades, beside it |
+
+- Roundness is the thinnest patch's weight as a percentage of the thickest's, rounded down.
+- After a split, the task stays with the name. It fails if its mouse is lost, or the summer ends, before it's met. A loss in that very hour comes first.
+- A ribbon is given exactly when its task is met, once, to that task's mouse. It's never taken back or moved.
+- The last report gives the ribbons out of 15, a title that rises at 5, 10 and 15, and the best total of any game that has ended in this browser. "New herd" keeps that best.
+- Tasks, ribbons and advice change nothing on the ice.
+- The close-up advises the side toward which one tumble would leave the thinnest patch facing most nearly straight up. It never points where tumbling now would end in a crack, and says so if that leaves no side. Ties go clockwise from north.
+- A save from before there were tasks opens with its herd unchanged, and gets them from its next summer.
+- A reopened game watches the first mouse on the ice, if there is one.
 
 ## The rules, and what's proved
 
@@ -53,6 +64,9 @@ All the rest is only tested: what the tools do, the weather, the forecast, the e
 - Of sides that are equally weak, a ball takes the first, going clockwise from north.
 - A ball stops at a neighbor or the snowbank. If one is right beside it, it falls and turns over where it is.
 - A ball of 220 g splits as it lands, if there's room beside it and one of the 76 names is free. The larger piece keeps the name.
+- A new piece may land on the far side of a crack from its parent.
+- Growing balls don't push each other apart, since only a tumble moves a ball. So neighbors can grow into each other.
+- The map shows today's stream, however far it's wound back.
 - The sun never sets. The warm wind melts the side that it blows on, so the herd drifts into it together.
 - Nothing moves or grows in winter. It clears the dust and the shades, and opens a crack near the herd if there's room, but never under a mouse.
 - If two tabs are open, the one that saves takes over, and the other pauses and follows it. A save that can't be read gives way to a new herd.
