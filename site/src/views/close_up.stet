@@ -29,6 +29,7 @@ pub view CloseUp() {
     </div>
     <p class="prospect">{words.prospect(@mouse, game.outlooks[@id], game.glacier.hour)}</p>
     <dl class="figures">
+      <div><dt>"Round"</dt><dd>"{@mouse.coat.roundness()}%"</dd></div>
       <div><dt>"Green"</dt><dd>"{@mouse.coat.percent_green()}%"</dd></div>
       <div><dt>"Weight"</dt><dd>"{words.grams(@mouse.coat.weight())} g"</dd></div>
       <div><dt>"Tumbles"</dt><dd>"{@mouse.trail.size}"</dd></div>

@@ -42,10 +42,11 @@ test "a click near a mouse, or on its name, shows its figures" {
   play_for(tab, 250ms)
   pick_tool(tab, "Look")
   click_ice(tab, 1000, 440)
-  expect tab.texts(css(".close-up :is(h2, dd)")) == ["Tuft round", "99%", "126 g", "1", "8 cm"]
+  expect tab.texts(css(".close-up :is(h2, dd)"))
+    == ["Tuft round", "99%", "99%", "126 g", "1", "8 cm"]
   expect is_moss(tab.color_at(css("#lens"), 100.0, 150.0))
   tab.click("Pip")
-  expect tab.texts(css(".close-up :is(h2, dd)")) == ["Pip round", "99%", "90 g", "0", "0 cm"]
+  expect tab.texts(css(".close-up :is(h2, dd)")) == ["Pip round", "99%", "99%", "90 g", "0", "0 cm"]
 }
 
 test "both pieces of a split know each other" {
@@ -71,5 +72,6 @@ test "a mouse's shape and its greenness are told apart" {
   for i in 0..3 { coat.patches[i].green = 0 }
 
   tab = open_on(glacier_with([Mouse("Lumpy", 0, Point { x: 500, y: 400 }, coat)]))
-  expect tab.texts(css(".close-up :is(h2, dd)")) == ["Lumpy lopsided", "75%", "114 g", "0", "0 cm"]
+  expect tab.texts(css(".close-up :is(h2, dd)"))
+    == ["Lumpy lopsided", "40%", "75%", "114 g", "0", "0 cm"]
 }
