@@ -1,6 +1,6 @@
 // The herd's history in sentences, worked out from its records.
 import ./rules/herd { Herd, Piece }
-import ./words
+import ./rules/moss { grams }
 
 pub type Kind = split | loss
 pub data Entry { hour: Int, kind: Kind, key text: Text }
@@ -24,5 +24,5 @@ pub fn entries(herd: Herd) -> List<Entry> {
 }
 
 fn piece_label(herd: Herd, piece: Piece) -> Text {
-  "{herd.mice[piece.id].name} ({words.grams(piece.weight)} g)"
+  "{herd.mice[piece.id].name} ({grams(piece.weight)} g)"
 }

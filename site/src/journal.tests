@@ -6,7 +6,7 @@ test "a split keeps the weights of its day, and a loss is dated by the last tumb
   for _ in 0..48 { glacier.pass_hour() }
 
   (parent, child) = (glacier.herd.mice[1], glacier.herd.mice[2])
-  expect words.grams(parent.coat.weight()) > 156 and words.grams(child.coat.weight()) > 84
+  expect grams(parent.coat.weight()) > 156 and grams(child.coat.weight()) > 84
   expect entries(glacier.herd).map(entry => (entry.hour, entry.text)) == [
     (40, "Pip fell into a crack."),
     (50, "Mother split into Mother (156 g) and {child.name} (84 g)."),

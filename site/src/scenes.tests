@@ -27,6 +27,27 @@ pub fn mouse_at(
   Mouse(name, 0, Point { x, y }, Coat(Int(grams) * 1000 / 12), pedestal)
 }
 
+// A mouse at y = 400 with just these figures. Its first patch is the thinnest, and its second the
+// thickest.
+pub fn mouse_with(
+  name: Str,
+  x: Int,
+  round: Int = 80,
+  milligrams: Int = 126_000,
+  green: Int = 100,
+) -> Mouse {
+  thickest = milligrams * 100 / (1080 + round)
+  thinnest = (thickest * round).ceil_div(100)
+  rest = milligrams - thickest - thinnest
+  var coat = Coat(rest / 10)
+  (coat.patches[0].weight, coat.patches[1].weight) = (thinnest, thickest)
+  coat.patches[2].weight += rest % 10
+  for edit patch in coat.patches { patch.green = green * 10 }
+
+  expect (coat.roundness(), coat.weight(), coat.percent_green()) == (round, milligrams, green)
+  Mouse(name, 0, Point { x, y: 400 }, coat)
+}
+
 // The same mouse, after it has tumbled once in each of these hours, toward these sides.
 pub fn after_tumbles(take mouse: Mouse, tumbles: [(Int, Side)]) -> Mouse {
   ice = cracked_ice()

@@ -48,7 +48,6 @@ pub table refusal(reason: Refusal) -> Str {
   :no_shade   => "All three shades are out. Click one to lift it."
 }
 
-pub fn grams(milligrams: Int) -> Int { (milligrams + 500) / 1000 }
 pub fn centimeters(millimeters: F64) -> Int { (millimeters / 10.0).round().to_int_clamped() }
 
 pub fn list(names: [Text]) -> Text {

@@ -20,6 +20,9 @@ pub type Green = Int where 0 <= it <= fully_green
 pub type Percent = Int where 0 <= it <= 100
 pub type Milligrams = Int where 0 <= it <= u32.max_value()
 
+// A weight as the page shows it.
+pub fn grams(milligrams: Int) -> Int { (milligrams + 500) / 1000 }
+
 pub data Patch { facing: Direction, weight: Milligrams, green: Green }
 pub Patch is Json
 

@@ -4,6 +4,7 @@ import ../game
 import ../keeper
 import ../picture
 import ../rules/compass { Side }
+import ../rules/moss { grams }
 import ../rules/mouse { Mouse }
 import ../words
 
@@ -31,7 +32,7 @@ pub view CloseUp() {
     <dl class="figures">
       <div><dt>"Round"</dt><dd>"{@mouse.coat.roundness()}%"</dd></div>
       <div><dt>"Green"</dt><dd>"{@mouse.coat.percent_green()}%"</dd></div>
-      <div><dt>"Weight"</dt><dd>"{words.grams(@mouse.coat.weight())} g"</dd></div>
+      <div><dt>"Weight"</dt><dd>"{grams(@mouse.coat.weight())} g"</dd></div>
       <div><dt>"Tumbles"</dt><dd>"{@mouse.trail.size}"</dd></div>
       <div><dt>"Traveled"</dt><dd>"{words.centimeters(@mouse.distance_traveled())} cm"</dd></div>
     </dl>

@@ -6,6 +6,7 @@ import ../commands
 import ../game
 import ../rules/herd { splitting_weight }
 import ../rules/ice { Tool }
+import ../rules/moss { grams }
 import ../words
 
 pub view GuideButton() {
@@ -38,7 +39,7 @@ view Guide(on.close) {
           "Sun and warm wind melt its pedestal. The numbers round the close-up show the support that's left on each side. When one runs out, the mouse topples that way. Its arrow shows where it will go if you do nothing."
         </p>
         <p>
-          "A mouse of {words.grams(splitting_weight)} g splits as it lands, if there's room. The larger piece keeps the name."
+          "A mouse of {grams(splitting_weight)} g splits as it lands, if there's room. The larger piece keeps the name."
         </p>
       </section>
       <section>

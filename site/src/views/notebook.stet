@@ -5,6 +5,7 @@ import ../game
 import ../journal
 import ../keeper
 import ../rules/herd { Herd }
+import ../rules/moss
 import ../words
 
 data Row {
@@ -27,7 +28,7 @@ fn rows_of(herd: Herd) -> List<Row> {
       name: mouse.name,
       parent: herd.parent_of(id).map(parent => herd.mice[parent].name) else "Founder",
       shape: if mouse.is_lost { "lost" } else { mouse.coat.shape().name },
-      grams: words.grams(mouse.coat.weight()),
+      grams: moss.grams(mouse.coat.weight()),
       green: mouse.coat.percent_green(),
       centimeters: words.centimeters(mouse.distance_traveled()),
     }
@@ -71,7 +72,7 @@ view Journal() {
     <h2>"Journal"</h2>
     if @entries.is_empty() {
       <p>
-        "Nothing yet. When a mouse of {words.grams(herd.splitting_weight)} g lands, it splits, and both pieces are written down here."
+        "Nothing yet. When a mouse of {moss.grams(herd.splitting_weight)} g lands, it splits, and both pieces are written down here."
       </p>
     }
     <ol>
