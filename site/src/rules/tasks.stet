@@ -1,12 +1,17 @@
-// The three tasks of a summer, and which mice get them.
+// The three tasks of a summer: which mice get them, and when each is met.
 import json { Json }
-import ./calendar { Hour, Summer }
+import ./calendar { Hour, Summer, hours_per_day, hours_per_summer, summer_of }
+import ./field { squared_gap }
+import ./glacier { Glacier }
 import ./herd { Herd }
 import ./moss { Coat, grams, patch_count }
 import ./mouse { Mouse }
 
 pub const points_to_gain = 15
 pub const round_enough = 70
+pub const milligrams_to_gain = 50_000
+
+pub fn days_to_sit(summer: Summer) -> Int { 7 + summer }
 
 pub type Roundness = Int where 0 <= it <= round_enough
 pub type Weight = Int where 0 <= it <= patch_count * u32.max_value()
@@ -109,4 +114,102 @@ fn Kind.goal_for(self, coat: Coat) -> Goal {
     :fatten => :fatten(coat.weight())
     :sit_still => :sit_still(0)
   }
+}
+
+// What the pieces that it shed in the task's summer weighed as they broke off.
+pub fn Task.weight_shed(self, herd: Herd) -> Int {
+  herd.splits.sum(split => {
+    if split.parent.id == @mouse and summer_of(split.hour) == @summer { split.child.weight } else { 0 }
+  })
+}
+
+// Like the target, this is in percent, milligrams or hours.
+pub fn Task.progress(self, herd: Herd) -> Int {
+  coat = herd.mice[@mouse].coat
+  match @goal {
+    :round_off(_) => coat.roundness()
+    :fatten(from) => coat.weight() + @weight_shed(herd) - from
+    :sit_still(hours) => hours
+  }
+}
+
+pub fn Task.target(self) -> Int {
+  match @goal {
+    :round_off(target) => target
+    :fatten(_) => milligrams_to_gain
+    :sit_still(_) => days_to_sit(@summer) * hours_per_day
+  }
+}
+
+pub type Standing = open | met | mouse_lost | out_of_time
+
+pub fn Task.standing(self, glacier: Glacier) -> Standing {
+  if @ribbon is not none { return :met }
+  if glacier.herd.mice[@mouse].is_lost { return :mouse_lost }
+  if glacier.hour < @summer * hours_per_summer { :open } else { :out_of_time }
+}
+
+// A task is for a mouse of the herd, and counts no hour that's outside its summer or still to come.
+pub spec fn fits(task: Task, glacier: Glacier) -> Bool {
+  (first, end) = ((task.summer - 1) * 576, min(task.summer * 576, glacier.hour))
+  task.mouse < glacier.herd.mice.size
+    and task.summer <= glacier.summer
+    and (if task.ribbon is some(hour) { first <= hour < end })
+    and if task.goal is :sit_still(hours) { hours <= end - first }
+}
+
+spec fn sat_still(id: Int, before: Glacier, after: Herd) -> Bool {
+  was = before.herd.mice[id]
+  after.mice[id].trail.size == was.trail.size
+    and every shade in before.ice.shades { squared_gap(shade, was.place()) >= 90 * 90 }
+}
+
+// Whether the hour that began with this glacier, and ended with this herd, meets a task.
+spec fn is_met(task: Task, before: Glacier, after: Herd) -> Bool {
+  mouse = after.mice[task.mouse]
+  not mouse.is_lost and match task.goal {
+    :round_off(target) => before.hour == 576 * task.summer - 1 and mouse.coat.roundness() >= target
+    :fatten(from) => {
+      shed = after.splits.sum(split => {
+        is_this_summer = 576 * (task.summer - 1) <= split.hour < 576 * task.summer
+        if is_this_summer and split.parent.id == task.mouse { split.child.weight } else { 0 }
+      })
+
+      mouse.coat.weight() + shed >= from + 50_000
+    }
+    :sit_still(hours) => sat_still(task.mouse, before, after) and hours + 1 >= 24 * (7 + task.summer)
+  }
+}
+
+// All that an hour of summer does to a task. One that's met or has failed stays as it is.
+pub spec fn was_judged(was: Task, now: Task, before: Glacier, after: Herd) -> Bool {
+  if was.ribbon is not none or was.summer != before.summer or before.herd.mice[was.mouse].is_lost {
+    return now == was
+  }
+
+  (now.summer, now.mouse) == (was.summer, was.mouse)
+    and (if is_met(was, before, after) { now.ribbon == before.hour } else { now.ribbon is none })
+    and if was.goal is :sit_still(hours) {
+      now.goal is :sit_still(count)
+        and count == if sat_still(was.mouse, before, after) { hours + 1 } else { 0 }
+    } else {
+      now.goal == was.goal
+    }
+}
+
+// Judges the hour of summer that began with this glacier, and ended with this herd.
+pub fn Task.pass_hour(edit self, before: Glacier, after: Herd) {
+  proved require fits(self, before) and before.hour < before.summer * hours_per_summer
+  proved require @mouse < after.mice.size
+  claim was_judged(old self, self, before, after)
+
+  if @standing(before) != :open { return }
+  (was, now) = (before.herd.mice[@mouse], after.mice[@mouse])
+  if @goal is :sit_still(hours) {
+    is_still = now.trail.size == was.trail.size and before.ice.shade_over(was.place()) is none
+    @goal = :sit_still(if is_still { hours + 1 } else { 0 })
+  }
+
+  is_due = @goal is not :round_off(_) or before.hour + 1 == @summer * hours_per_summer
+  if is_due and not now.is_lost and @progress(after) >= @target() { @ribbon = before.hour }
 }
