@@ -11,6 +11,7 @@
   --moss: #a5cf4f;
   --sunlight: #f5d67b;
   --alarm: #ff9a84;
+  --ribbon: #dcb0ff;
 }
 
 /* The look's grays give way to the blues of deep ice. */
@@ -30,12 +31,12 @@ h1, h2 { font-family: var(--font-heading); font-weight: 500; letter-spacing: 0 }
 canvas { display: block; width: 100%; border-radius: var(--radius) }
 button[aria-pressed="true"] { box-shadow: inset 0 0 0 2px var(--moss); background: #a5cf4f22 }
 
-/* The page is as wide as it can be with the whole glacier and its tools still in the window. */
+/* The page is as wide as it can be with the whole glacier, its tools and its tasks still in the window. */
 .page {
   display: grid;
   grid-template-columns: minmax(0, 1fr) 19.5rem;
   gap: 0.6rem 1.1rem;
-  max-width: max(62rem, (100dvh - 10.6rem) * 1.504 + 23rem);
+  max-width: max(62rem, (100dvh - 14.6rem) * 1.504 + 23rem);
   margin: auto;
   padding: 0.7rem 1.2rem;
 }

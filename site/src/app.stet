@@ -13,6 +13,7 @@ import ./views/close_up { CloseUp, Roll }
 import ./views/guide { GuideButton }
 import ./views/notebook { Notebook }
 import ./views/stage { Stage }
+import ./views/task_cards { TaskCards }
 import ./views/toolbar { Toolbar }
 import ./views/travels { Travels }
 
@@ -77,6 +78,7 @@ view Screens() {
         :glacier => {
           <Stage on.see_map={show(:travels)}/>
           <Toolbar/>
+          if game.season == :summer { <TaskCards/> }
         }
         :travels => <Travels key={game.glacier.seed}/>
         :notebook => <Notebook/>

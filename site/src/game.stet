@@ -1,4 +1,5 @@
-// The game that's being played: its glacier, its clock, and the copy that the browser keeps.
+// The game that's being played: its glacier and tasks, its clock, and the copy that the browser
+// keeps.
 import browser
 import json { Json }
 import storage
@@ -6,11 +7,13 @@ import widgets/dialog
 import widgets/toasts
 import ./journal
 import ./rules/calendar { hours_per_day }
+import ./rules/contest { Contest, all_fit }
 import ./rules/field { Point }
 import ./rules/forecast { Forecast }
 import ./rules/glacier { Glacier }
 import ./rules/ice { Tool }
 import ./rules/mouse { Tumble }
+import ./rules/tasks { Task }
 
 const milliseconds_per_hour = 200.0
 const hurried_speed = 4.0
@@ -18,12 +21,18 @@ const hurried_speed = 4.0
 // A hidden tab gets no frames, so a longer gap between two counts as this long.
 const longest_frame = 250.0
 
-data Saved { glacier: Glacier? = none }
-Saved is Json
+pub type Saved { glacier: Glacier? = none, tasks: List<Task> = [] }
+  // allow(slow-guard): A game has at most 15 tasks.
+  claim @tasks.is_empty() or (@glacier is some(glacier) and all_fit(@tasks, glacier))
+
+pub Saved is Json
+
+pub fn Saved.contest(self) -> Contest? { Contest.resume(try @glacier, @tasks) }
 
 live saved = storage.slot("moss", Saved {}, on.outside_change: take_over_saved_game())
 
-pub var glacier: Glacier = saved_or_new(@saved.value)
+pub var contest: Contest = saved_or_new(@saved.value)
+pub live glacier = @contest.glacier
 var forecast = Forecast(@glacier)
 pub var is_newcomer = @saved.value.glacier is none
 pub var is_playing = false
@@ -47,17 +56,19 @@ fn travels_on(shown: Glacier) -> List<(Text, List<Tumble>)> {
   shown.herd.mice.map(mouse => (mouse.name, mouse.trail))
 }
 
-fn saved_or_new(kept: Saved) -> Glacier { kept.glacier else new_glacier() }
-fn new_glacier() -> Glacier { Glacier(u32(Random.below(u32.max_value()))) }
+fn saved_or_new(kept: Saved) -> Contest { kept.contest() else new_contest() }
+fn new_contest() -> Contest { Contest.begin(Glacier(u32(Random.below(u32.max_value())))) }
 
-fn save() { @saved.set(Saved { glacier: @glacier }) }
+fn save() {
+  @saved.set(Saved { glacier: @contest.glacier, tasks: @contest.tasks })
+}
 
 // Another tab is tending the herd, so this one stops and follows it.
-fn take_over_saved_game() { replace_glacier(@saved.value.glacier else return) }
+fn take_over_saved_game() { replace_contest(@saved.value.contest() else return) }
 
-fn replace_glacier(next: Glacier) {
-  @glacier = next
-  @forecast = Forecast(next)
+fn replace_contest(next: Contest) {
+  @contest = next
+  @forecast = Forecast(next.glacier)
   @is_playing = false
 }
 
@@ -78,7 +89,7 @@ pub fn play_or_pause() {
 pub fn toggle_hurry() { @is_hurried = not @is_hurried }
 
 pub fn begin_next_summer() {
-  @glacier.thaw()
+  @contest.thaw()
   save()
   play()
 }
@@ -98,12 +109,12 @@ pub action ask_for_new_herd() {
 }
 
 fn leave_herd() {
-  replace_glacier(new_glacier())
+  replace_contest(new_contest())
   save()
 }
 
 pub fn tend(tool: Tool, point: Point) {
-  @glacier.tend(tool, point)
+  @contest.tend(tool, point)
   @forecast = Forecast(@glacier)
   save()
 }
@@ -126,7 +137,7 @@ task pass_time {
 }
 
 fn pass_hour() {
-  @glacier.pass_hour()
+  @contest.pass_hour()
   @forecast.pass_hour()
   for entry in journal.entries(@glacier.herd) {
     if entry.hour == @glacier.hour - 1 { toasts.show(entry.text) }

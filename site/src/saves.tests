@@ -1,16 +1,19 @@
 // Damages a real save, one number at a time. The page opens on whatever can be read, so that has to
 // be a game that it can play and show.
 import json
+import ./game { Saved }
 import ./journal
 import ./rules/compass { Side }
+import ./rules/contest { Contest }
 import ./rules/field { Point }
 import ./rules/forecast { Forecast }
-import ./rules/glacier { Glacier }
+import ./rules/tasks { Task }
 import ./scenes { after_tumbles, glacier_with, mouse_at }
 import ./tally
 import ./words
 
-// It has some of all that a save can hold: a trail, a loss, a split, dust and a shade.
+// It has some of all that a save can hold: a trail, a loss, a split, dust, a shade, each kind
+// of task and a ribbon.
 fn eventful_save() -> Text {
   lost = after_tumbles(mouse_at("Pip", 800, 740), [(3, :south), (40, :south)])
   var glacier =
@@ -18,7 +21,12 @@ fn eventful_save() -> Text {
   glacier.tend(:dust, Point { x: 500, y: 580 })
   glacier.tend(:shade, Point { x: 1200, y: 400 })
   glacier.pass_hour()
-  json.encode(glacier)
+  tasks: List<Task> = [
+    Task { summer: 4, mouse: 0, goal: :round_off(60), ribbon: 2303 },
+    Task { summer: 5, mouse: 1, goal: :fatten(230_000) },
+    Task { summer: 5, mouse: 2, goal: :sit_still(1) },
+  ]
+  json.fill(`{"glacier": ?, "tasks": ?}`, glacier, tasks)
 }
 
 // A save with one of its numbers cut out.
@@ -37,12 +45,12 @@ fn gaps_in(saved: Str) -> List<Gap> {
   gaps
 }
 
-fn Gap.read_with(self, number: Int) -> Glacier? {
-  json.try_decode<Glacier>("{@before}{number}{@after}")
+fn Gap.read_with(self, number: Int) -> Contest? {
+  (try json.try_decode<Saved>("{@before}{number}{@after}")).contest()
 }
 
 // Goes as far toward a number as it can while the save is still read.
-fn Gap.read_at_limit(self, toward: Int) -> Glacier {
+fn Gap.read_at_limit(self, toward: Int) -> Contest {
   var read = @was, refused = toward
   while (refused - read).abs() > 1 {
     middle = (read + refused) / 2
@@ -52,8 +60,9 @@ fn Gap.read_at_limit(self, toward: Int) -> Glacier {
   @read_with(read) else panic("it was read before")
 }
 
-fn play_and_show(take glacier: Glacier) {
+fn play_and_show(take contest: Contest) {
   for _ in 0..3 {
+    glacier = contest.glacier
     outlooks = Forecast(glacier).outlooks(glacier)
     for id, mouse in glacier.herd.mice {
       expect words.prospect(mouse, outlooks[id], glacier.hour).ends_with(".")
@@ -65,8 +74,25 @@ fn play_and_show(take glacier: Glacier) {
 
     totals = tally.since(0, glacier.herd)
     expect totals.born + totals.lost == journal.entries(glacier.herd).size
-    glacier.pass_hour()
+    for task in contest.tasks {
+      expect not words.target(task, glacier.herd).is_empty()
+      expect not words.progress(task, glacier).is_empty()
+    }
+
+    contest.pass_hour()
   }
+}
+
+test "a save is refused if a task can't belong to its game" {
+  saved = eventful_save()
+  (from, to) = each(
+    (`"mouse":2`, `"mouse":3`),
+    (`"mouse":2`, `"mouse":1`),
+    (`"ribbon":2303`, `"ribbon":2304`),
+    (`"sit_still":1`, `"sit_still":568`),
+  )
+  expect json.try_decode<Saved>(saved) is not none
+  expect json.try_decode<Saved>(saved.replace(from, to)) is none
 }
 
 test "every number in a save has limits" {

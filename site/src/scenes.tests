@@ -11,6 +11,7 @@ import ./rules/moss { Coat }
 import ./rules/mouse { Mouse }
 import ./rules/pedestal { Pedestal }
 import ./rules/stream { Stream }
+import ./rules/tasks { Task }
 import ./rules/weather
 
 // At 126 g a mouse is 10 cm across, and rolls 8 cm.
@@ -79,9 +80,16 @@ pub fn glacier_with(mice: [Mouse], hour: Int = 0) -> Glacier {
   json.decode<Glacier>(fields)
 }
 
-pub fn open_on(glacier: Glacier) -> BrowserTab {
+// This is a save as the page wrote them before there were tasks.
+pub fn open_on(glacier: Glacier) -> BrowserTab { open_save(json.fill(`{"glacier": ?}`, glacier)) }
+
+pub fn open_with_tasks(glacier: Glacier, tasks: List<Task>) -> BrowserTab {
+  open_save(json.fill(`{"glacier": ?, "tasks": ?}`, glacier, tasks))
+}
+
+fn open_save(saved: Str) -> BrowserTab {
   tab = open_blank_tab()
-  tab.store(:local, "moss", json.fill(`{"glacier": ?}`, glacier))
+  tab.store(:local, "moss", saved)
   tab.visit("/")
   tab.set_frame_rate(4)
   wait(1s)

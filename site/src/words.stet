@@ -1,9 +1,12 @@
 // How the page puts the glacier's facts into words.
-import ./rules/calendar { day_of, hours_per_day, summer_of }
+import ./rules/calendar { day_of, hours_per_day, summer_count, summer_of }
 import ./rules/forecast { Outlook }
+import ./rules/glacier { Glacier }
 import ./rules/herd { Herd }
 import ./rules/ice { Refusal, Tool }
+import ./rules/moss { grams }
 import ./rules/mouse { Mouse }
+import ./rules/tasks { Goal, Task, days_to_sit }
 import ./rules/weather { Sky, Weather }
 
 pub fn date(hour: Int) -> Text { "Summer {summer_of(hour)}, day {day_of(hour)}" }
@@ -75,4 +78,44 @@ pub fn prospect(mouse: Mouse, outlook: Outlook, now: Int) -> Text {
 
   next = outlook.tumbles.first() else return "No tumble in sight."
   "Will topple {next.side.name} in {time_until(next.hour, now)}."
+}
+
+pub fn target(task: Task, herd: Herd) -> Text {
+  match task.goal {
+    :round_off(percent) => "Round off to {percent}%"
+    :fatten(from) => "Fatten to {grams(from + task.target() - task.weight_shed(herd))} g"
+    :sit_still(_) => "Sit still for {days_to_sit(task.summer)} days"
+  }
+}
+
+// Grams are rounded down here, so that a task never looks met before it is.
+pub fn progress(task: Task, glacier: Glacier) -> Text {
+  (done, needed) = (task.progress(glacier.herd), task.target())
+  figures = match task.goal {
+    :round_off(_) => "{done} of {needed}%"
+    :fatten(_) => "{done / 1000} of {needed / 1000} g"
+    :sit_still(_) => "{done} of {needed} hours"
+  }
+
+  match task.standing(glacier) {
+    :open => figures
+    :met => "Won a ribbon"
+    :mouse_lost => "Failed, lost in a crack"
+    :out_of_time => "Failed, at {figures}"
+  }
+}
+
+pub table help(goal: Goal) -> Str {
+  :round_off(_) => "Dust the advised side"
+  :fatten(_)    => "Water beside it"
+  :sit_still(_) => "Shade beside it"
+}
+
+// Only a game that was saved before there were tasks has a summer without any.
+pub fn no_tasks(glacier: Glacier) -> Str {
+  if glacier.summer == summer_count or glacier.season() == :over {
+    "Tasks begin with your next herd."
+  } else {
+    "Tasks begin next summer."
+  }
 }

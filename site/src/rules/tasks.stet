@@ -119,7 +119,11 @@ fn Kind.goal_for(self, coat: Coat) -> Goal {
 // What the pieces that it shed in the task's summer weighed as they broke off.
 pub fn Task.weight_shed(self, herd: Herd) -> Int {
   herd.splits.sum(split => {
-    if split.parent.id == @mouse and summer_of(split.hour) == @summer { split.child.weight } else { 0 }
+    if split.parent.id == @mouse and summer_of(split.hour) == @summer {
+      split.child.weight
+    } else {
+      0
+    }
   })
 }
 
@@ -177,7 +181,8 @@ spec fn is_met(task: Task, before: Glacier, after: Herd) -> Bool {
 
       mouse.coat.weight() + shed >= from + 50_000
     }
-    :sit_still(hours) => sat_still(task.mouse, before, after) and hours + 1 >= 24 * (7 + task.summer)
+    :sit_still(hours) =>
+      sat_still(task.mouse, before, after) and hours + 1 >= 24 * (7 + task.summer)
   }
 }
 
