@@ -1,5 +1,4 @@
-// The game that's being played: its glacier and tasks, its clock, and the copy that the browser
-// keeps.
+// The game that's being played: its glacier and tasks, its clock, and the browser's copy of it.
 import browser
 import json { Json }
 import storage
@@ -51,6 +50,10 @@ tested claim @saved.has_failed
   } else {
     @glacier.herd.mice.all(mouse => mouse.trail.is_empty())
   }
+
+// So is every ribbon.
+tested claim @saved.has_failed
+  or @saved.value.tasks.count(task => task.ribbon is not none) == @contest.ribbons()
 
 fn travels_on(shown: Glacier) -> List<(Text, List<Tumble>)> {
   shown.herd.mice.map(mouse => (mouse.name, mouse.trail))
@@ -139,15 +142,16 @@ task pass_time {
 fn pass_hour() {
   @contest.pass_hour()
   @forecast.pass_hour()
-  for entry in journal.entries(@glacier.herd) {
+  for entry in journal.entries(@glacier.herd, @contest.tasks) {
     if entry.hour == @glacier.hour - 1 { toasts.show(entry.text) }
   }
 
   // Splits and losses come with a tumble. The hours between would only play out the same way again.
   has_tumbled = @glacier.herd.mice.any(mouse => mouse.trail.last()?.hour == @glacier.hour - 1)
+  has_won = @contest.tasks.any(task => task.ribbon == @glacier.hour - 1)
   if @season != :summer {
     pause()
-  } else if has_tumbled or @glacier.hour % hours_per_day == 0 {
+  } else if has_tumbled or has_won or @glacier.hour % hours_per_day == 0 {
     save()
   }
 }

@@ -1,12 +1,14 @@
 // The herd's history in sentences, worked out from its records.
 import ./rules/herd { Herd, Piece }
 import ./rules/moss { grams }
+import ./rules/tasks { Task }
+import ./words
 
-pub type Kind = split | loss
+pub type Kind = split | loss | ribbon
 pub data Entry { hour: Int, kind: Kind, key text: Text }
 
 // The oldest is first.
-pub fn entries(herd: Herd) -> List<Entry> {
+pub fn entries(herd: Herd, tasks: [Task] = []) -> List<Entry> {
   var found = List<Entry>()
   for split in herd.splits {
     name = herd.mice[split.parent.id].name
@@ -18,6 +20,12 @@ pub fn entries(herd: Herd) -> List<Entry> {
     if mouse.is_lost and mouse.trail.last() is some(fall) {
       found.push(Entry { hour: fall.hour, kind: :loss, text: "{mouse.name} fell into a crack." })
     }
+  }
+
+  for task in tasks {
+    text =
+      "{herd.mice[task.mouse].name} won summer {task.summer}'s ribbon for {words.feat(task.goal)}."
+    found.push(Entry { hour: task.ribbon else continue, kind: :ribbon, text })
   }
 
   found.sorted_by(entry => entry.hour)

@@ -111,6 +111,12 @@ pub table help(goal: Goal) -> Str {
   :sit_still(_) => "Shade beside it"
 }
 
+pub table feat(goal: Goal) -> Str {
+  :round_off(_) => "rounding off"
+  :fatten(_)    => "fattening"
+  :sit_still(_) => "sitting still"
+}
+
 // Only a game that was saved before there were tasks has a summer without any.
 pub fn no_tasks(glacier: Glacier) -> Str {
   if glacier.summer == summer_count or glacier.season() == :over {

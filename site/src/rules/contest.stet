@@ -55,6 +55,10 @@ pub fn Contest.current_tasks(self) -> List<Task> {
 
 pub fn Contest.ribbons(self) -> Ribbons { @tasks.count(task => task.ribbon is not none) }
 
+pub fn Contest.won_by(self, id: Int) -> List<Task> {
+  @tasks.filter(task => task.mouse == id and task.ribbon is not none)
+}
+
 // What becomes of a glacier that has no tasks.
 spec fn after_an_hour(before: Glacier) -> Glacier {
   var glacier = before

@@ -2,6 +2,7 @@
 .close-up h2 { margin: 0; font-size: 1.6rem }
 .close-up h2 small { color: var(--moss); font-size: 1rem; font-style: italic }
 p { margin: 0; font-size: 0.85rem }
+.ribbon { display: flex; align-items: center; justify-content: center; gap: 0.2rem; margin-top: 0.3rem; color: var(--ribbon) }
 .prospect { margin-bottom: 0.6rem; color: var(--sunlight); font-size: 0.95rem }
 
 .lens { position: relative; max-width: 19rem; margin: 0.5rem auto; padding: 1.1rem }

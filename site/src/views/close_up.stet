@@ -1,5 +1,6 @@
 // One mouse up close, and the list of the herd to choose it from.
 import browser
+import icons { Icon }
 import ../game
 import ../keeper
 import ../picture
@@ -36,6 +37,11 @@ pub view CloseUp() {
       <div><dt>"Tumbles"</dt><dd>"{@mouse.trail.size}"</dd></div>
       <div><dt>"Traveled"</dt><dd>"{words.centimeters(@mouse.distance_traveled())} cm"</dd></div>
     </dl>
+    for task in game.contest.won_by(@id) key task.summer {
+      <p class="ribbon">
+        <Icon name={icons.award}/>"Ribbon for {words.feat(task.goal)}, summer {task.summer}"
+      </p>
+    }
   </section>
 }
 

@@ -1,6 +1,6 @@
 .notebook { display: flex; flex-wrap: wrap; align-items: start; gap: 1rem }
 .census, .journal { max-height: calc(100dvh - 8.5rem); overflow: auto }
-.census { flex: 5 1 33rem; min-width: 0; margin: 0; border-radius: var(--radius); background: var(--panel) }
+.census { flex: 5 1 44rem; min-width: 0; margin: 0; border-radius: var(--radius); background: var(--panel) }
 .census :global(:is(th, td)) { background: var(--panel) }
 
 .journal {
@@ -17,3 +17,4 @@ ol { margin: 0; padding: 0; list-style: none }
 li { padding: 0.5rem 0; border-top: 1px solid #dccfae }
 li small { display: block; color: #6d6049; font-style: italic }
 .loss { color: #a12d16 }
+.ribbon { color: #6a2c9c }

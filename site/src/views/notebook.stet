@@ -1,10 +1,12 @@
-// The keeper's notebook: a table of every mouse there has been, and a journal of splits and losses.
+// The keeper's notebook: a table of every mouse there has been, and a journal of splits, losses and
+// ribbons.
 import fields { Fields }
 import extra/data_table { column }
 import ../game
 import ../journal
 import ../keeper
-import ../rules/herd { Herd }
+import ../rules/contest { Contest }
+import ../rules/herd
 import ../rules/moss
 import ../words
 
@@ -16,11 +18,13 @@ data Row {
   grams: Int,
   green: Int,
   centimeters: Int,
+  ribbons: Int,
 }
 
 pub Row is Fields
 
-fn rows_of(herd: Herd) -> List<Row> {
+fn rows_of(contest: Contest) -> List<Row> {
+  herd = contest.glacier.herd
   List.filled_by(herd.mice.size, id => {
     mouse = herd.mice[id]
     Row {
@@ -31,6 +35,7 @@ fn rows_of(herd: Herd) -> List<Row> {
       grams: moss.grams(mouse.coat.weight()),
       green: mouse.coat.percent_green(),
       centimeters: words.centimeters(mouse.distance_traveled()),
+      ribbons: contest.won_by(id).size,
     }
   })
 }
@@ -50,9 +55,9 @@ view Census() {
     column("grams", "Grams", width: 104, numeric: true),
     column("green", "% green", width: 104, numeric: true),
     column("centimeters", "Trail, cm", width: 104, numeric: true),
+    column("ribbons", "Ribbons", width: 104, numeric: true),
   ]
-  live table =
-    data_table.table(rows_of(game.glacier.herd), row => row.name, @columns, is_paged: false)
+  live table = data_table.table(rows_of(game.contest), row => row.name, @columns, is_paged: false)
 
   <data_table.Table table={@table} label="The herd" cards={false} class="census">
     view cell(row, field) {
@@ -66,13 +71,13 @@ view Census() {
 }
 
 view Journal() {
-  live entries = journal.entries(game.glacier.herd).reversed()
+  live entries = journal.entries(game.glacier.herd, game.contest.tasks).reversed()
 
   <section class="journal" tabindex="0" aria-label="Journal">
     <h2>"Journal"</h2>
     if @entries.is_empty() {
       <p>
-        "Nothing yet. When a mouse of {moss.grams(herd.splitting_weight)} g lands, it splits, and both pieces are written down here."
+        "Nothing yet. When a mouse of {moss.grams(herd.splitting_weight)} g lands, it splits, and both pieces are written down here. So is each ribbon."
       </p>
     }
     <ol>

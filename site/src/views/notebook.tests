@@ -1,5 +1,6 @@
-import test_tabs { css }
-import ../scenes { glacier_with, mouse_at, open_on, play_for, saved_glacier }
+import test_tabs { css, open_tab, wait }
+import ../rules/tasks { Task }
+import ../scenes { glacier_with, mouse_at, open_on, open_with_tasks, play_for, saved_glacier }
 
 with test_tabs
 
@@ -18,9 +19,9 @@ test "a split and a loss are announced, and everyone stays in the notebook after
   expect tab.texts(css(".journal li"))
     == ["Summer 1, day 1 Pip fell into a crack.", "Summer 1, day 1 {split}"]
   expect tab.texts(css("tbody tr:has(button)")) == [
-    "Mother Founder round 156 99 10",
-    "Pip Founder lost 126 99 6",
-    "{child} Mother round 84 99 0",
+    "Mother Founder round 156 99 10 0",
+    "Pip Founder lost 126 99 6 0",
+    "{child} Mother round 84 99 0 0",
   ]
   tab.click(css("tbody button", text: "Pip"))
   expect tab.is_visible("Fell into a crack. Summer 1, day 1.")
@@ -30,4 +31,40 @@ test "an empty journal says what will go in it" {
   tab = open_on(glacier_with([mouse_at("Pip", 500, 400)]))
   tab.click("Notebook")
   expect tab.has_text(css(".journal"), "When a mouse of 220 g lands, it splits")
+}
+
+test "a ribbon is announced once, and stays with its mouse after that's lost" {
+  set_time_limit(120s)
+  mice = [mouse_at("Tuft", 400, 400), mouse_at("Pip", 800, 820, support: 2900)]
+  tab = open_with_tasks(glacier_with(mice, hour: 576 + 14 * 24), [
+    Task { summer: 1, mouse: 1, goal: :fatten(50_000), ribbon: 30 },
+    Task { summer: 2, mouse: 0, goal: :round_off(70) },
+    Task { summer: 2, mouse: 1, goal: :fatten(76_000) },
+  ])
+  play_for(tab, 2s)
+  news = "Pip won summer 2's ribbon for fattening."
+  expect tab.count(css(".toast"), showing: news) == 1 and tab.count(css(".ribbon")) == 0
+
+  tab.reload()
+  tab.click("Notebook")
+  expect tab.texts(css(".journal li")) == [
+    "Summer 2, day 15 Pip fell into a crack.",
+    "Summer 2, day 15 {news}",
+    "Summer 1, day 2 Pip won summer 1's ribbon for fattening.",
+  ]
+  expect tab.texts(css("tbody tr:has(button) > :last-child")) == ["0", "2"]
+  tab.click(css("tbody button", text: "Pip"))
+  expect tab.texts(css(".close-up .ribbon"))
+    == ["Ribbon for fattening, summer 1", "Ribbon for fattening, summer 2"]
+}
+
+test "a ribbon is kept when its tab is left playing in the background" {
+  set_time_limit(120s)
+  first = open_with_tasks(glacier_with([mouse_at("Pip", 800, 400)], hour: 200), [
+    Task { summer: 1, mouse: 0, goal: :sit_still(191) },
+  ])
+  first.click("Play")
+  wait(1s)
+  first.hide()
+  expect open_tab("/").is_visible("Ribbon for sitting still, summer 1")
 }
