@@ -6,7 +6,7 @@ import widgets/dialog
 import widgets/toasts
 import ./journal
 import ./rules/calendar { hours_per_day }
-import ./rules/contest { Contest, all_fit }
+import ./rules/contest { Contest, Ribbons, all_fit }
 import ./rules/field { Point }
 import ./rules/forecast { Forecast }
 import ./rules/glacier { Glacier }
@@ -29,6 +29,13 @@ pub Saved is Json
 pub fn Saved.contest(self) -> Contest? { Contest.resume(try @glacier, @tasks) }
 
 live saved = storage.slot("moss", Saved {}, on.outside_change: take_over_saved_game())
+
+// The best total has a slot of its own, so that it outlasts any herd, and a damaged save.
+data Best { ribbons: Ribbons = 0 }
+Best is Json
+
+live best = storage.slot("moss-best", Best {})
+pub live best_total = @best.value.ribbons
 
 pub var contest: Contest = saved_or_new(@saved.value)
 pub live glacier = @contest.glacier
@@ -63,6 +70,11 @@ fn saved_or_new(kept: Saved) -> Contest { kept.contest() else new_contest() }
 fn new_contest() -> Contest { Contest.begin(Glacier(u32(Random.below(u32.max_value())))) }
 
 fn save() {
+  if @season == :over {
+    total = @contest.ribbons()
+    @best.change(it => it.ribbons = max(it.ribbons, total))
+  }
+
   @saved.set(Saved { glacier: @contest.glacier, tasks: @contest.tasks })
 }
 

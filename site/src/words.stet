@@ -117,6 +117,16 @@ pub table feat(goal: Goal) -> Str {
   :sit_still(_) => "sitting still"
 }
 
+pub table title(ribbons: Int) -> Str {
+  0..=4   => "Ice Wanderer"
+  5..=9   => "Moss Minder"
+  10..=14 => "Herd Warden"
+  else    => "Keeper of the Glacier"
+}
+
+expect [4, 5, 9].map(ribbons => title(ribbons)) == ["Ice Wanderer", "Moss Minder", "Moss Minder"]
+expect [10, 14, 15].map(ribbons => title(ribbons)) == ["Herd Warden", "Herd Warden", "Keeper of the Glacier"]
+
 // Only a game that was saved before there were tasks has a summer without any.
 pub fn no_tasks(glacier: Glacier) -> Str {
   if glacier.summer == summer_count or glacier.season() == :over {

@@ -20,9 +20,9 @@
 
 .report {
   display: grid;
-  gap: 1.1rem;
-  width: min(100%, 31rem);
-  padding: 1.4rem clamp(0.6rem, 3vw, 1.6rem);
+  gap: 0.7rem;
+  width: min(100%, 36rem);
+  padding: 1.1rem clamp(0.6rem, 3vw, 1.6rem);
   border-radius: var(--radius);
   background: var(--panel);
   box-shadow: 0 1rem 3rem #0d1a2770;
@@ -33,4 +33,10 @@ h2 { margin: 0 0 0.3rem; font-size: 1.9rem }
 p { margin: 0; color: var(--muted-foreground) }
 .totals dd { font-size: 1.9rem; line-height: 1.2 }
 .honors dd { color: var(--moss); font-family: var(--font-heading) }
+.ribbons dd { color: var(--ribbon); font: 1.3rem / 1.2 var(--font-heading); white-space: normal }
+.ribbons > :nth-child(2) { flex: 1.8 }
+.outcomes { margin: 0; padding: 0; border-top: 1px solid var(--edge); list-style: none; font-size: 0.85rem }
+.outcomes li { display: flex; flex-wrap: wrap; column-gap: 0.5rem; margin: 0; padding: 0.25rem 0; border-bottom: 1px solid var(--edge) }
+.outcome { display: flex; align-items: center; gap: 0.2rem; margin-left: auto; color: var(--muted-foreground) }
+.won .outcome { color: var(--ribbon) }
 .row { justify-content: center }

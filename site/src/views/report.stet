@@ -1,7 +1,10 @@
 // What the keeper reads when a summer ends.
+import icons { Icon }
 import ../game
 import ../rules/calendar { hours_per_summer }
+import ../rules/contest { most_ribbons }
 import ../tally
+import ../words
 
 pub view Report(on.see_map) {
   live herd = game.glacier.herd
@@ -12,6 +15,8 @@ pub view Report(on.see_map) {
   <div class="snow">
     <section class="report" aria-label="Report">
       <Headline/>
+      <Outcomes/>
+      if @is_over { <RibbonTotal/> }
       <dl class="figures totals">
         <div><dt>"On the ice"</dt><dd>"{@herd.count_on_ice()}"</dd></div>
         <div><dt>"Tumbles"</dt><dd>"{@totals.tumbles}"</dd></div>
@@ -33,6 +38,39 @@ pub view Report(on.see_map) {
       </div>
     </section>
   </div>
+}
+
+view Outcomes() {
+  live current = game.contest.current_tasks()
+
+  if @current.is_empty() {
+    <p>{words.no_tasks(game.glacier)}</p>
+  } else {
+    <ul class="outcomes" aria-label="Tasks">
+      for task in @current key task.mouse {
+        <li class.won={task.ribbon is not none}>
+          <strong>{game.glacier.herd.mice[task.mouse].name}</strong>
+          " "
+          <span>{words.target(task, game.glacier.herd)}</span>
+          " "
+          <span class="outcome">
+            if task.ribbon is not none { <Icon name={icons.award}/> }
+            {words.progress(task, game.glacier)}
+          </span>
+        </li>
+      }
+    </ul>
+  }
+}
+
+view RibbonTotal() {
+  live total = game.contest.ribbons()
+
+  <dl class="figures ribbons">
+    <div><dt>"Ribbons"</dt><dd>"{@total} of {most_ribbons}"</dd></div>
+    <div><dt>"Your title"</dt><dd>{words.title(@total)}</dd></div>
+    <div><dt>"Your best"</dt><dd>"{game.best_total}"</dd></div>
+  </dl>
 }
 
 view Headline() {

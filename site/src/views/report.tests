@@ -3,12 +3,14 @@ import ../rules/field { Point }
 import ../rules/glacier { Glacier }
 import ../rules/moss { Coat }
 import ../rules/mouse { Mouse }
-import ../scenes { glacier_with, mouse_at, open_on, saved_glacier }
+import ../rules/tasks { Task }
+import ../scenes { glacier_with, mouse_at, mouse_with, open_on, open_with_tasks, saved_glacier }
 
 with test_tabs
 
-fn play_out(glacier: Glacier) -> BrowserTab {
-  tab = open_on(glacier)
+fn play_out(glacier: Glacier) -> BrowserTab { play_on(open_on(glacier)) }
+
+fn play_on(tab: BrowserTab) -> BrowserTab {
   tab.click("Hurry")
   tab.click("Play")
   wait(1s)
@@ -67,4 +69,77 @@ test "losing the last mouse ends the game, and a new herd comes only once it's c
   tab.click("Leave them")
   wait(1s)
   expect tab.is_visible("6 mice on the ice") and saved_glacier(tab).hour == 0
+}
+
+test "a report says how each task went, with a ribbon from the summer's last hour" {
+  (round, outcome) = each((58, "Failed, at 58 of 59%"), (59, "Won a ribbon"))
+  var glacier = glacier_with(
+    [
+      mouse_with("Pip", 500, round: round),
+      mouse_at("Burr", 740, 820, support: 0),
+      mouse_at("Tuft", 860, 820, support: 0),
+    ],
+    hour: 575,
+  )
+  glacier.tend(:shade, Point { x: 500, y: 400 })  // So that Pip doesn't grow.
+  tab = play_on(open_with_tasks(glacier, [
+    Task { summer: 1, mouse: 0, goal: :round_off(59) },
+    Task { summer: 1, mouse: 1, goal: :fatten(70_000), ribbon: 14 * 24 },
+    Task { summer: 1, mouse: 2, goal: :sit_still(40) },
+  ]))
+  expect tab.texts(css(".outcomes li")) == [
+    "Pip Round off to 59% {outcome}",
+    "Burr Fatten to 120 g Won a ribbon",
+    "Tuft Sit still for 8 days Failed, lost in a crack",
+  ]
+  expect tab.count(css(".ribbons")) == 0
+}
+
+// Three mice that all fall into the crack in their next hour, with this many ribbons between them.
+fn open_on_the_brink(ribbons: Int, hour: Int) -> BrowserTab {
+  mice = List.filled_by(3, i => mouse_at("Pip {i}", 690 + 110 * i, 830, support: 0))
+  won = List.filled_by(ribbons, i => Task {
+    summer: i / 3 + 1,
+    mouse: i % 3,
+    goal: :fatten(0),
+    ribbon: i / 3 * 576,
+  })
+
+  open_with_tasks(glacier_with(mice, hour: hour), won)
+}
+
+fn last_figures(tab: BrowserTab) -> List<Text> { tab.texts(css(".ribbons dd")) }
+
+fn leave_herd(tab: BrowserTab) {
+  tab.click("New herd")
+  tab.click("Leave them")
+  tab.reload()
+}
+
+test "the best total rises only when a game ends, and outlasts a new herd" {
+  set_time_limit(120s)
+  play_on(open_on_the_brink(6, 3 * 576 + 9)).close()
+  seven = play_on(open_on_the_brink(7, 3 * 576 + 9))
+  expect last_figures(seven) == ["7 of 15", "Moss Minder", "7"]
+  leave_herd(seven)
+  seven.close()
+
+  nine = open_on_the_brink(9, 4 * 576 + 9)
+  nine.click(css(".support[aria-label^='Tend the north ']"))  // This saves the game.
+  leave_herd(nine)
+  nine.close()
+  expect last_figures(play_on(open_on_the_brink(2, 9))) == ["2 of 15", "Ice Wanderer", "7"]
+}
+
+test "a ribbon from the game's very last hour counts toward the best" {
+  tab = play_on(open_with_tasks(glacier_with([mouse_at("Pip", 800, 400)], hour: 2879), [
+    Task { summer: 5, mouse: 0, goal: :round_off(70) },
+  ]))
+  expect last_figures(tab) == ["1 of 15", "Ice Wanderer", "1"]
+}
+
+test "the last report shows a new best even if it can't be saved" {
+  tab = open_on_the_brink(15, 2879)
+  tab.set_storage_full(true)
+  expect last_figures(play_on(tab)) == ["15 of 15", "Keeper of the Glacier", "15"]
 }
