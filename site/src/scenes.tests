@@ -1,7 +1,8 @@
 // Helpers for page tests, which set up a glacier by hand and open the page on it.
 import json
 import test_tabs { BrowserTab, TestColor, css, open_blank_tab, wait }
-import ./rules/compass { Side }
+import vectors { Vec3 }
+import ./rules/compass { Direction, Side }
 import ./rules/crack { Crack }
 import ./rules/field { Point }
 import ./rules/glacier { Glacier }
@@ -47,6 +48,24 @@ pub fn mouse_with(
 
   expect (coat.roundness(), coat.weight(), coat.percent_green()) == (round, milligrams, green)
   Mouse(name, 0, Point { x, y: 400 }, coat)
+}
+
+// A mouse at (800, 400), whose thinnest patch faces this side, level with the horizon.
+pub fn thin_toward(side: Side) -> Mouse {
+  var coat = Coat(11_000)
+  coat.patches[5].weight = 5000
+  coat.patches[5].facing = Direction.along(Vec3.of(side.vector(), 0.0))
+  Mouse("Pip", 0, Point { x: 800, y: 400 }, coat)
+}
+
+// Every roll from (800, 400) ends in one of these.
+pub fn cracks_all_round() -> Ice {
+  var ice = Ice(Stream(200, 0.0))
+  for (x, y) in [(800, 340), (800, 450), (960, 400), (640, 400)] {
+    ice.open_crack(Crack { middle: Point { x, y }, half_length: 110, slant: 0 })
+  }
+
+  ice
 }
 
 // The same mouse, after it has tumbled once in each of these hours, toward these sides.

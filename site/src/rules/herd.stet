@@ -101,7 +101,7 @@ pub fn Herd.children_of(self, id: Int) -> List<Size> {
   @splits.filter(split => split.parent.id == id).map(split => split.child.id)
 }
 
-fn Herd.discs(self) -> List<Disc> { discs_of(@mice) }
+pub fn Herd.discs(self) -> List<Disc> { discs_of(@mice) }
 
 fn discs_of(mice: [Mouse]) -> List<Disc> {
   claim every mouse in mice { mouse.is_lost or result.has(mouse.disc()) }

@@ -206,11 +206,16 @@ pub fn Mouse.pass_hour(edit self, now: Conditions, ice: Ice, herd: [Disc]) -> Bo
   @pedestal.wear(now.melt)
   side = @pedestal.gives_way(@coat.weight()) else return false
   @pedestal = Pedestal {}
-  to = landing(@disc(), side, ice, herd)
+  to = @landing_toward(side, ice, herd)
   @trail.push(Tumble { hour: now.hour, side, to })
   @coat.tumble(side)
   @is_lost = ice.is_cracked_at(to)
   true
+}
+
+// Where it would come to rest if it tumbled now.
+pub fn Mouse.landing_toward(self, side: Side, ice: Ice, herd: [Disc]) -> Point {
+  landing(@disc(), side, ice, herd)
 }
 
 // A ball rolls as far as its turn takes it, unless it meets the snowbank, a neighbor or a crack.
