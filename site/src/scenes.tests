@@ -58,6 +58,13 @@ pub fn thin_toward(side: Side) -> Mouse {
   Mouse("Pip", 0, Point { x: 800, y: 400 }, coat)
 }
 
+// This crack's tip is in the way of a roll east from (800, 400), and of no other.
+pub fn tip_to_the_east() -> Ice {
+  var ice = Ice(Stream(200, 0.0))
+  ice.open_crack(Crack { middle: Point { x: 960, y: 400 }, half_length: 100, slant: 0 })
+  ice
+}
+
 // Every roll from (800, 400) ends in one of these.
 pub fn cracks_all_round() -> Ice {
   var ice = Ice(Stream(200, 0.0))
@@ -88,13 +95,13 @@ fn cracked_ice() -> Ice {
 
 // The stream runs straight down x = 200, a crack is at (800, 900), and the first wind is from the
 // north.
-pub fn glacier_with(mice: [Mouse], hour: Int = 0) -> Glacier {
+pub fn glacier_with(mice: [Mouse], hour: Int = 0, ice: Ice = cracked_ice()) -> Glacier {
   fields = json.fill(
     `{"seed": 8, "summer": ?, "hour": ?, "herd": ?, "ice": ?}`,
     hour / 576 + 1,
     hour,
     Herd(mice),
-    cracked_ice(),
+    ice,
   )
   json.decode<Glacier>(fields)
 }

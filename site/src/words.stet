@@ -1,5 +1,6 @@
 // How the page puts the glacier's facts into words.
 import ./rules/calendar { day_of, hours_per_day, summer_count, summer_of }
+import ./rules/compass { Side }
 import ./rules/forecast { Outlook }
 import ./rules/glacier { Glacier }
 import ./rules/herd { Herd }
@@ -78,6 +79,11 @@ pub fn prospect(mouse: Mouse, outlook: Outlook, now: Int) -> Text {
 
   next = outlook.tumbles.first() else return "No tumble in sight."
   "Will topple {next.side.name} in {time_until(next.hour, now)}."
+}
+
+pub fn rounding_advice(best: Side?) -> Text {
+  side = best else return "No advice: a tumble any way would end in a crack."
+  "To round it off, tip it {side.name}."
 }
 
 pub fn target(task: Task, herd: Herd) -> Text {

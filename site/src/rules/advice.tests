@@ -1,17 +1,9 @@
-import ../scenes { cracks_all_round, thin_toward }
-import ./crack { Crack }
+import ../scenes { cracks_all_round, thin_toward, tip_to_the_east }
 import ./field { Point }
 import ./glacier { Glacier }
 import ./stream { Stream }
 
 fn open_ice() -> Ice { Ice(Stream(200, 0.0)) }
-
-// Its tip is in the way of a roll east from (800, 400), and of no other.
-fn tip_to_the_east() -> Ice {
-  var ice = open_ice()
-  ice.open_crack(Crack { middle: Point { x: 960, y: 400 }, half_length: 100, slant: 0 })
-  ice
-}
 
 test "a thin patch on the horizon is turned up by a tumble away from it" (side: Side) {
   expect best_side(thin_toward(side), open_ice(), []) == side.turned(4)

@@ -4,6 +4,7 @@ import icons { Icon }
 import ../game
 import ../keeper
 import ../picture
+import ../rules/advice
 import ../rules/compass { Side }
 import ../rules/moss { grams }
 import ../rules/mouse { Mouse }
@@ -12,6 +13,7 @@ import ../words
 pub view CloseUp() {
   live id = keeper.watched_id
   live mouse = game.glacier.herd.mice[@id]
+  live advised = advice.best_side(@mouse, game.glacier.ice, game.glacier.herd.discs())
 
   <section class="close-up" aria-label="Close-up">
     <h2>{@mouse.name} " " <small>{@mouse.coat.shape().name}</small></h2>
@@ -26,10 +28,15 @@ pub view CloseUp() {
         on.mount={await picture.show_close_up(element)}
       ></canvas>
       if not @mouse.is_lost {
-        for side in Side.all { <SupportButton mouse={@mouse} side={side}/> }
+        for side in Side.all {
+          <SupportButton mouse={@mouse} side={side} is_advised={side == @advised}/>
+        }
       }
     </div>
     <p class="prospect">{words.prospect(@mouse, game.outlooks[@id], game.glacier.hour)}</p>
+    if not @mouse.is_lost {
+      <p class="advice">{words.rounding_advice(@advised)}</p>
+    }
     <dl class="figures">
       <div><dt>"Round"</dt><dd>"{@mouse.coat.roundness()}%"</dd></div>
       <div><dt>"Green"</dt><dd>"{@mouse.coat.percent_green()}%"</dd></div>
@@ -42,16 +49,29 @@ pub view CloseUp() {
         <Icon name={icons.award}/>"Ribbon for {words.feat(task.goal)}, summer {task.summer}"
       </p>
     }
+    if not @mouse.is_lost { <Legend/> }
   </section>
 }
 
+view Legend() {
+  <ul class="legend" aria-label="What the ring's marks mean">
+    <li><span class="mark"></span>"Each number is the support left on a side."</li>
+    <li>
+      <span class="mark gold"></span>
+      "Gold is the weakest now. “Will topple” looks ahead, and another side may melt faster."
+    </li>
+    <li><span class="mark ringed"></span>"A green ring marks the advised side."</li>
+  </ul>
+}
+
 // Shows how much support one side of the pedestal has left, and uses the tool on that side.
-view SupportButton(mouse: Mouse, side: Side) {
+view SupportButton(mouse: Mouse, side: Side, is_advised: Bool) {
   live percent = mouse.pedestal.percent_left(side, mouse.coat.weight())
 
   <button
     class="support"
     class.weakest={@percent < 100 and side == mouse.pedestal.weakest_side()}
+    class.advised={is_advised}
     style.left="{50.0 + 43.5 * side.vector().x}%"
     style.top="{50.0 + 43.5 * side.vector().y}%"
     style.--left="{@percent}%"

@@ -2,7 +2,8 @@ import test_tabs { css, wait }
 import ../rules/field { Point }
 import ../rules/moss { Coat }
 import ../scenes {
-  click_ice, glacier_with, is_moss, mouse_at, open_on, pick_tool, play_for, saved_glacier,
+  click_ice, cracks_all_round, thin_toward, tip_to_the_east, glacier_with, is_moss, mouse_at,
+  open_on, pick_tool, play_for, saved_glacier,
 }
 
 with test_tabs
@@ -63,6 +64,7 @@ test "a mouse that's lost while it's watched leaves the list, and can't be tende
   tab = open_on(glacier_with([mouse_at("Pip", 800, 820, support: 0), mouse_at("Tuft", 400, 400)]))
   play_for(tab, 250ms)
   expect tab.is_visible("Fell into a crack. Summer 1, day 1.") and tab.count(css(".support")) == 0
+  expect tab.count(css(".advice, .legend")) == 0
   expect tab.texts(css(".roll :is(h2, button)")) == ["1 mouse on the ice", "Tuft"]
 }
 
@@ -74,4 +76,32 @@ test "a mouse's shape and its greenness are told apart" {
   tab = open_on(glacier_with([Mouse("Lumpy", 0, Point { x: 500, y: 400 }, coat)]))
   expect tab.texts(css(".close-up :is(h2, dd)"))
     == ["Lumpy lopsided", "40%", "75%", "114 g", "0", "0 cm"]
+}
+
+test "the advice is named, and marked on the ring" {
+  tab = open_on(glacier_with([thin_toward(:west)]))
+  expect tab.texts(css(".advice")) == ["To round it off, tip it east."]
+  expect tab.name_of(css(".advised")) == "Tend the east side, 100% supported"
+}
+
+test "the advice steers round a crack, and says when there's no way round" {
+  tab = open_on(glacier_with([thin_toward(:west)], ice: tip_to_the_east()))
+  expect tab.texts(css(".advice")) == ["To round it off, tip it northeast."]
+  expect tab.name_of(css(".advised")) == "Tend the northeast side, 100% supported"
+  tab.close()
+
+  trapped = open_on(glacier_with([thin_toward(:west)], ice: cracks_all_round()))
+  expect trapped.texts(css(".advice")) == ["No advice: a tumble any way would end in a crack."]
+  expect trapped.count(css(".advised")) == 0
+}
+
+test "the close-up explains a gold number that isn't on the side that will topple" {
+  tab = open_on(glacier_with([mouse_at("Pip", 800, 400, weak: :south, support: 9900)]))
+  expect tab.has_text(css(".prospect"), "Will topple north ")
+  expect tab.name_of(css(".weakest")) == "Tend the south side, 98% supported"
+  expect tab.texts(css(".legend li")) == [
+    "Each number is the support left on a side.",
+    "Gold is the weakest now. “Will topple” looks ahead, and another side may melt faster.",
+    "A green ring marks the advised side.",
+  ]
 }
