@@ -40,6 +40,10 @@ pub live best_total = @best.value.ribbons
 pub var contest: Contest = saved_or_new(@saved.value)
 pub live glacier = @contest.glacier
 var forecast = Forecast(@glacier)
+
+// The mouse to watch until the keeper picks one. It isn't live, so it stays watched if it's lost.
+pub var first_found = @glacier.herd.first_on_ice() else 0
+
 pub var is_newcomer = @saved.value.glacier is none
 pub var is_playing = false
 pub var is_hurried = false
@@ -84,6 +88,7 @@ fn take_over_saved_game() { replace_contest(@saved.value.contest() else return) 
 fn replace_contest(next: Contest) {
   @contest = next
   @forecast = Forecast(next.glacier)
+  @first_found = next.glacier.herd.first_on_ice() else 0
   @is_playing = false
 }
 

@@ -1,8 +1,9 @@
 import json
 import test_tabs { BrowserTab, css, open_blank_tab, open_tab, wait }
+import ./rules/mouse { Mouse }
 import ./scenes {
-  click_ice, color_on_ice, glacier_with, is_ice, is_moss, mouse_at, open_on, play_for,
-  saved_glacier,
+  after_tumbles, click_ice, color_on_ice, glacier_with, is_ice, is_moss, mouse_at, open_on,
+  play_for, saved_glacier,
 }
 
 with test_tabs
@@ -166,4 +167,25 @@ test "the forecast and the summers' bars keep up with the days" {
   expect [1, 2, 3].map(
     summer => tab.attribute(css("[aria-label='Summer {summer}']"), "value") else ""
   ) == ["576", "160", "0"]
+}
+
+fn long_lost_founder() -> Mouse { after_tumbles(mouse_at("Pip", 800, 820), [(3, :south)]) }
+
+test "an older save opens unchanged, and watches the first mouse that's on the ice" {
+  mice = [long_lost_founder(), mouse_at("Tuft", 500, 400), mouse_at("Burr", 900, 400)]
+  older = glacier_with(mice, hour: 2 * 576 + 10 * 24)
+  tab = open_on(older)
+  expect tab.texts(css("#date, .tasks, .close-up h2"))
+    == ["Summer 3, day 11", "Tasks begin next summer.", "Tuft round"]
+
+  // A tool makes the page write its game back.
+  click_ice(tab, 1300, 700)
+  expect saved_glacier(tab).ice.dust.size == 1 and saved_glacier(tab).herd == older.herd
+}
+
+test "another tab's herd is watched from its first mouse on the ice, or else its first" {
+  tab = open_on(glacier_with([long_lost_founder()], hour: 48))
+  expect tab.texts(css(".close-up h2")) == ["Pip round"]
+  save_as_new_herd(tab, glacier_with([long_lost_founder(), mouse_at("Tuft", 500, 400)], hour: 48))
+  expect tab.texts(css(".close-up h2")) == ["Tuft round"]
 }

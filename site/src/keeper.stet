@@ -25,8 +25,8 @@ fn Choice.is_in(self, glacier: Glacier) -> Bool {
   @seed == glacier.seed and @id < glacier.herd.mice.size
 }
 
-var chosen = Choice { seed: 0, id: 0 }
-pub live watched_id = if @chosen.is_in(game.glacier) { @chosen.id } else { 0 }
+var chosen: Choice? = none
+pub live watched_id = if @chosen is some(chosen) and chosen.is_in(game.glacier) { chosen.id } else { game.first_found }
 
 pub fn watch(id: Int) { @chosen = Choice { seed: game.glacier.seed, id } }
 

@@ -81,6 +81,7 @@ pub spec fn has_likely_weights(hours: Int, herd: Herd) -> Bool {
 }
 
 pub fn Herd.count_on_ice(self) -> Int { @mice.count(mouse => not mouse.is_lost) }
+pub fn Herd.first_on_ice(self) -> Int? { @mice.find_where(mouse => not mouse.is_lost) }
 
 // The id of the nearest mouse that's on the ice, if any is within this distance.
 pub fn Herd.nearest(self, point: Point, within: F64) -> Int? {
