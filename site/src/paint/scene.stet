@@ -52,16 +52,23 @@ pub fn Scene.follow(edit self, glacier: Glacier, hour: F64, seconds: F64) {
 }
 
 pub fn Scene.paint(self, pen: Pen, glacier: Glacier) {
-  shown = @back_to_front()
+  @paint_ice(pen, glacier)
+  @paint_figures(pen, glacier, @back_to_front())
+  @paint_overhead(pen, glacier)
+}
+
+fn Scene.paint_ice(self, pen: Pen, glacier: Glacier) {
   sky.paint(pen, @air)
   pen.draw_image(@backdrop, 0, 0)
   ground.paint(pen, glacier.ice, @air.seconds)
-  for id in shown { @figures[id].paint_shadow(pen, @air) }
+  for id in @back_to_front() { @figures[id].paint_shadow(pen, @air) }
+}
 
-  for id in shown {
-    @figures[id].paint(pen, glacier.herd.mice[id], glacier.ice, @air)
-  }
+fn Scene.paint_figures(self, pen: Pen, glacier: Glacier, ids: [Int]) {
+  for id in ids { @figures[id].paint(pen, glacier.herd.mice[id], glacier.ice, @air) }
+}
 
+fn Scene.paint_overhead(self, pen: Pen, glacier: Glacier) {
   for shade in glacier.ice.shades.sorted_by(shade => shade.y) { props.paint_parasol(pen, shade) }
 
   sky.paint_weather(pen, @air)
@@ -101,14 +108,18 @@ pub fn Scene.paint_close_up(self, pen: Pen, glacier: Glacier, id: Int) {
   pen.fill_rect(0, 0, close_up_span, close_up_span)
   pen.save()
   pen.translate(close_up_span / 2.0 - middle.x, close_up_span / 2.0 - middle.y)
-  @paint(pen, glacier)
-  if figure.is_at_rest() {
+  shown = @back_to_front()
+  if figure.is_at_rest() and shown.find(id) is some(turn) {
+    // No parasol hides the mouse here, but a neighbor that's in front of it does.
     mouse = glacier.herd.mice[id]
-
-    // It's painted again, in case a neighbor stands in front of it.
+    @paint_ice(pen, glacier)
+    @paint_figures(pen, glacier, shown[..turn])
+    @paint_overhead(pen, glacier)
     figure.paint(pen, mouse, glacier.ice, @air)
-    light = glacier.light_on(mouse)
-    marks.paint_growth(pen, mouse.coat, light, figure.pose.center())
+    marks.paint_growth(pen, mouse.coat, glacier.light_on(mouse), figure.pose.center())
+    @paint_figures(pen, glacier, shown[turn + 1..])
+  } else {
+    @paint(pen, glacier)
   }
 
   pen.restore()

@@ -1,6 +1,7 @@
 import test_tabs { css, wait }
 import ../rules/field { Point }
 import ../rules/moss { Coat }
+import ../rules/pedestal { Pedestal }
 import ../scenes {
   click_ice, cracks_all_round, thin_toward, tip_to_the_east, glacier_with, is_moss, mouse_at,
   open_on, pick_tool, play_for, saved_glacier,
@@ -104,4 +105,20 @@ test "the close-up explains a gold number that isn't on the side that will toppl
     "Gold is the weakest now. “Will topple” looks ahead, and another side may melt faster.",
     "A green ring marks the advised side.",
   ]
+}
+
+test "a neighbor hides the watched mouse if it's in front, and not if it's behind" {
+  (y, is_green) = each((500, false), (340, true))
+  var brown = Coat(10_500)
+  for edit patch in brown.patches { patch.green = 0 }
+
+  // From in front, it takes a tall pedestal to reach the middle of the lens.
+  pedestal = Pedestal { supports: [if y > 400 { 3000 } else { 10_000 }; 8] }
+  neighbor = Mouse("Brown", 0, Point { x: 800, y }, brown, pedestal)
+  tab = open_on(glacier_with([mouse_at("Pip", 800, 400), neighbor]))
+  middle = tab.bounding_box(css("#lens")).width / 2.0
+  for across in [-12.0, 0.0, 12.0] {
+    color = tab.color_at(css("#lens"), middle + across, middle + 5.0)
+    expect (color.g > color.r) == is_green
+  }
 }
