@@ -4,10 +4,13 @@ import vectors { vec2 }
 import ./game
 import ./keeper
 import ./paint/brush { Pen, Spot, scene_height, scene_width }
+import ./paint/labels
 import ./paint/marks
 import ./paint/scene { Scene, close_up_span }
 
 var scene: Scene? = none
+var name_size = name_size_for_window()
+live laid_out = labels.lay_out(game.glacier.herd.mice, game.outlooks, @name_size)
 
 task follow_game {
   var last_frame = await Window.next_frame()
@@ -18,6 +21,7 @@ task follow_game {
       scene.follow(game.glacier, hour_of_the_sun(), (now - last_frame) / 1000.0)
     }
 
+    @name_size = name_size_for_window()
     last_frame = now
   }
 }
@@ -31,7 +35,7 @@ fn hour_of_the_sun() -> F64 {
 pub fn ball_at(spot: Spot) -> Int? { (try @scene).ball_at(spot) }
 
 // A phone shrinks the whole picture, so its names need larger letters.
-fn name_size() -> F64 {
+fn name_size_for_window() -> F64 {
   if Window.size().0 < 600 { 38.0 } else { 20.0 }
 }
 
@@ -60,8 +64,7 @@ fn keep_painting(canvas: HTMLCanvasElement, size: Spot, paint: fn(Pen, Scene)) {
 
 pub fn show_glacier(canvas: HTMLCanvasElement) {
   await keep_painting(canvas, vec2(scene_width, scene_height), (pen, scene) => {
-    scene.paint(pen, game.glacier)
-    scene.paint_marks(pen, game.glacier, game.outlooks, keeper.watched_id, name_size())
+    scene.paint_with_marks(pen, game.glacier, game.outlooks, @laid_out, keeper.watched_id, @name_size)
     if keeper.pointer is some(place) { marks.paint_cursor(pen, keeper.tool, place) }
   })
 }

@@ -29,7 +29,7 @@ pub data Pose { foot: Spot, height: F64, radius: F64 }
 
 pub fn Pose.center(self) -> Spot { @foot - vec2(0.0, @height * height_scale) }
 
-fn resting_pose(mouse: Mouse) -> Pose {
+pub fn resting_pose(mouse: Mouse) -> Pose {
   radius = F64(mouse.coat.radius())
   Pose {
     foot: spot_of(mouse.place()),

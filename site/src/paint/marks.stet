@@ -5,7 +5,6 @@ import ../rules/field { Point }
 import ../rules/forecast { Outlook }
 import ../rules/ice { Tool, dust_radius, shade_radius }
 import ../rules/moss { Coat, Light }
-import ../rules/mouse { Mouse }
 import ./brush { Pen, Spot, depth_scale, spot_of }
 import ./fur
 
@@ -24,23 +23,29 @@ pub fn paint_cursor(pen: Pen, tool: Tool?, place: Point) {
   brush.stroke_dashes(pen, ink, 2.0, [3.0, 9.0])
 }
 
-// An arrow for the next tumble, and dots along the way of those that follow it.
-pub fn paint_outlook(pen: Pen, mouse: Mouse, outlook: Outlook) {
-  next = outlook.tumbles.first() else return
-  color = if outlook.is_doomed { alarm } else { "#2a628f" }
-  foot = spot_of(mouse.place())
-  stops = outlook.tumbles.map(tumble => spot_of(tumble.to))
-  brush.trace_line(pen, stops)
-  brush.stroke_dashes(pen, color, 4.0, [0.1, 11.0])
+fn color_of(outlook: Outlook) -> Str {
+  if outlook.is_doomed { alarm } else { "#2a628f" }
+}
 
+// Dots along the way of the tumbles after the next, and a cross if they end in a crack.
+pub fn paint_way(pen: Pen, outlook: Outlook) {
+  stops = outlook.tumbles.map(tumble => spot_of(tumble.to))
+  end = stops.last() else return
+  brush.trace_line(pen, stops)
+  brush.stroke_dashes(pen, color_of(outlook), 4.0, [0.1, 11.0])
+  if outlook.is_doomed { paint_cross(pen, end, "#ff8a70") }
+}
+
+// An arrow for the next tumble.
+pub fn paint_arrow(pen: Pen, middle: Spot, outlook: Outlook) {
+  next = outlook.tumbles.first() else return
   ahead = brush.flat(next.side.vector())
   across = brush.flat(next.side.turned(2).vector()) * 17.0
-  base = foot + ahead * (F64(mouse.coat.radius()) + 8.0)
+  base = middle - ahead * 16.0
   brush.trace_line(pen, [base + across, base + ahead * 32.0, base - across, base + ahead * 8.0])
   pen.close_path()
   brush.stroke(pen, "#ffffffc0", 5.0)
-  brush.fill(pen, color)
-  if outlook.is_doomed { paint_cross(pen, stops[stops.size - 1], "#ff8a70") }
+  brush.fill(pen, color_of(outlook))
 }
 
 pub fn paint_cross(pen: Pen, center: Spot, color: Str) {
@@ -64,20 +69,29 @@ pub fn paint_growth(pen: Pen, coat: Coat, light: Light, center: Spot) {
 }
 
 pub table Tag | paper: Str  | lettering: Str {
-  plain       | "#ffffffb0" | ink
+  plain       | "#f6fafe" | ink
   watched     | ink         | "white"
   in_danger   | alarm       | "white"
 }
 
-pub fn paint_name(pen: Pen, name: Str, above: Spot, tag: Tag, size: F64) {
+// The line from a name to its mouse.
+pub fn paint_tether(pen: Pen, name: Spot, pin: Spot, size: F64) {
+  for (color, width) in [("#ffffffc0", size * 0.26), (ink, size * 0.11)] {
+    brush.trace_line(pen, [name, pin])
+    brush.stroke(pen, color, width)
+    brush.trace_circle(pen, pin, width / 2.0 + size * 0.13)
+    brush.fill(pen, color)
+  }
+}
+
+pub fn paint_name(pen: Pen, name: Str, middle: Spot, tag: Tag, size: F64) {
   pen.font = "600 {size}px system-ui, sans-serif"
   pen.text_align = :center
   pen.text_baseline = :middle
   width = pen.measure_text(name).width + size * 0.8
-  x = above.x.clamp(width / 2.0, brush.scene_width - width / 2.0)
   pen.begin_path()
-  pen.round_rect(x - width / 2.0, above.y - size * 1.4, width, size * 1.4, size)
+  pen.round_rect(middle.x - width / 2.0, middle.y - size * 0.7, width, size * 1.4, size)
   brush.fill(pen, tag.paper)
   pen.fill_style = tag.lettering
-  pen.fill_text(name, x, above.y - size * 0.66)
+  pen.fill_text(name, middle.x, middle.y + size * 0.04)
 }

@@ -8,6 +8,7 @@ import ./backdrop
 import ./brush { Pen, Spot }
 import ./figure { Figure }
 import ./ground
+import ./labels { Label }
 import ./marks { Tag }
 import ./props
 import ./sky { Air }
@@ -51,7 +52,7 @@ pub fn Scene.follow(edit self, glacier: Glacier, hour: F64, seconds: F64) {
   }
 }
 
-pub fn Scene.paint(self, pen: Pen, glacier: Glacier) {
+fn Scene.paint(self, pen: Pen, glacier: Glacier) {
   @paint_ice(pen, glacier)
   @paint_figures(pen, glacier, @back_to_front())
   @paint_overhead(pen, glacier)
@@ -74,29 +75,37 @@ fn Scene.paint_overhead(self, pen: Pen, glacier: Glacier) {
   sky.paint_weather(pen, @air)
 }
 
-pub fn Scene.paint_marks(
+pub fn Scene.paint_with_marks(
   self,
   pen: Pen,
   glacier: Glacier,
   outlooks: [Outlook],
+  labels: [Label],
   watched_id: Int,
   name_size: F64,
 ) {
-  for id, mouse in glacier.herd.mice { marks.paint_outlook(pen, mouse, outlooks[id]) }
+  // What's marked on the ice goes under the mice.
+  @paint_ice(pen, glacier)
+  for outlook in outlooks { marks.paint_way(pen, outlook) }
 
-  for id, figure in @figures {
-    mouse = glacier.herd.mice[id]
-    if mouse.is_lost { continue }
-    tag: Tag = if outlooks[id].is_doomed {
+  @paint_figures(pen, glacier, @back_to_front())
+  @paint_overhead(pen, glacier)
+
+  // A label keeps with its ball as that rolls. A new piece may not have its figure yet.
+  moved = labels.filter_map(label => label.moved_to((try @figures.get(label.id)).pose.center()))
+  for label in moved { marks.paint_tether(pen, label.name, label.pin, name_size) }
+
+  for label in moved {
+    tag: Tag = if outlooks[label.id].is_doomed {
       :in_danger
-    } else if id == watched_id {
+    } else if label.id == watched_id {
       :watched
     } else {
       :plain
     }
 
-    top = figure.pose.center() - vec2(0.0, figure.pose.radius + 8.0)
-    marks.paint_name(pen, mouse.name, top, tag, name_size)
+    marks.paint_name(pen, glacier.herd.mice[label.id].name, label.name, tag, name_size)
+    if label.arrow is some(middle) { marks.paint_arrow(pen, middle, outlooks[label.id]) }
   }
 }
 

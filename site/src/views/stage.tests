@@ -1,6 +1,7 @@
 import test_tabs { TestColor, css }
 import ../scenes {
-  click_ice, color_on_ice, glacier_with, is_ice, mouse_at, open_on, play_for, saved_glacier,
+  click_ice, color_on_ice, glacier_with, is_ice, is_moss, mouse_at, open_on, play_for,
+  saved_glacier,
 }
 
 with test_tabs
@@ -31,4 +32,14 @@ test "the soonest dangers are named, and one that's ignored comes true on the ho
   play_for(tab, 1s)
   expect saved_glacier(tab).herd.mice.map(mouse => mouse.is_lost) == [false, true, false]
   expect saved_glacier(tab).herd.mice[1].trail[0].hour == 4
+}
+
+test "an arrow that would lie on a neighbor is on its own mouse" {
+  tab = open_on(glacier_with([
+    mouse_at("Pip", 700, 400, weak: :east, support: 4000),
+    mouse_at("Tuft", 800, 440),
+  ]))
+
+  // On flat ice, a ball's middle shows over the place that's 4 or 5 cm north of it.
+  expect is_navy(color_on_ice(tab, 702, 353)) and is_moss(color_on_ice(tab, 776, 400))
 }
