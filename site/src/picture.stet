@@ -11,6 +11,7 @@ import ./paint/scene { Scene, close_up_span }
 var scene: Scene? = none
 var name_size = name_size_for_window()
 live laid_out = labels.lay_out(game.glacier.herd.mice, game.outlooks, @name_size)
+live tasked_ids = game.contest.current_tasks().map(task => Int(task.mouse))
 
 task follow_game {
   var last_frame = await Window.next_frame()
@@ -64,7 +65,7 @@ fn keep_painting(canvas: HTMLCanvasElement, size: Spot, paint: fn(Pen, Scene)) {
 
 pub fn show_glacier(canvas: HTMLCanvasElement) {
   await keep_painting(canvas, vec2(scene_width, scene_height), (pen, scene) => {
-    scene.paint_with_marks(pen, game.glacier, game.outlooks, @laid_out, keeper.watched_id, @name_size)
+    scene.paint_with_marks(pen, game.glacier, game.outlooks, @laid_out, keeper.watched_id, @tasked_ids, @name_size)
     if keeper.pointer is some(place) { marks.paint_cursor(pen, keeper.tool, place) }
   })
 }

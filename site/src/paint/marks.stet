@@ -10,6 +10,7 @@ import ./fur
 
 const ink = "#17354f"
 const alarm = "#d6361c"
+const violet = "#8a35d6"
 
 // Shows how far the tool would reach.
 pub fn paint_cursor(pen: Pen, tool: Tool?, place: Point) {
@@ -70,8 +71,16 @@ pub fn paint_growth(pen: Pen, coat: Coat, light: Light, center: Spot) {
 
 pub table Tag | paper: Str  | lettering: Str {
   plain       | "#f6fafe" | ink
+  tasked      | violet    | "white"
   watched     | ink         | "white"
   in_danger   | alarm       | "white"
+}
+
+// A ring on the ice, round a mouse that has a task.
+pub fn paint_task_ring(pen: Pen, foot: Spot, radius: F64) {
+  brush.trace_circle(pen, foot, radius + 16.0, squash: depth_scale)
+  brush.fill(pen, "{violet}30")
+  brush.stroke(pen, violet, 8.0)
 }
 
 // The line from a name to its mouse.
@@ -84,13 +93,14 @@ pub fn paint_tether(pen: Pen, name: Spot, pin: Spot, size: F64) {
   }
 }
 
-pub fn paint_name(pen: Pen, name: Str, middle: Spot, tag: Tag, size: F64) {
+pub fn paint_name(pen: Pen, name: Str, middle: Spot, tag: Tag, has_task: Bool, size: F64) {
   pen.font = "600 {size}px system-ui, sans-serif"
   pen.text_align = :center
   pen.text_baseline = :middle
   width = pen.measure_text(name).width + size * 0.8
   pen.begin_path()
   pen.round_rect(middle.x - width / 2.0, middle.y - size * 0.7, width, size * 1.4, size)
+  if has_task { brush.stroke(pen, violet, size * 0.4) }
   brush.fill(pen, tag.paper)
   pen.fill_style = tag.lettering
   pen.fill_text(name, middle.x, middle.y + size * 0.04)

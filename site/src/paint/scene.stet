@@ -82,11 +82,18 @@ pub fn Scene.paint_with_marks(
   outlooks: [Outlook],
   labels: [Label],
   watched_id: Int,
+  tasked_ids: [Int],
   name_size: F64,
 ) {
   // What's marked on the ice goes under the mice.
   @paint_ice(pen, glacier)
   for outlook in outlooks { marks.paint_way(pen, outlook) }
+
+  for id, figure in @figures {
+    if tasked_ids.has(id) and not glacier.herd.mice[id].is_lost {
+      marks.paint_task_ring(pen, figure.pose.foot, figure.pose.radius)
+    }
+  }
 
   @paint_figures(pen, glacier, @back_to_front())
   @paint_overhead(pen, glacier)
@@ -96,15 +103,18 @@ pub fn Scene.paint_with_marks(
   for label in moved { marks.paint_tether(pen, label.name, label.pin, name_size) }
 
   for label in moved {
+    has_task = tasked_ids.has(label.id)
     tag: Tag = if outlooks[label.id].is_doomed {
       :in_danger
     } else if label.id == watched_id {
       :watched
+    } else if has_task {
+      :tasked
     } else {
       :plain
     }
 
-    marks.paint_name(pen, glacier.herd.mice[label.id].name, label.name, tag, name_size)
+    marks.paint_name(pen, glacier.herd.mice[label.id].name, label.name, tag, has_task, name_size)
     if label.arrow is some(middle) { marks.paint_arrow(pen, middle, outlooks[label.id]) }
   }
 }

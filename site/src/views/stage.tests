@@ -1,7 +1,8 @@
 import test_tabs { TestColor, css }
+import ../rules/tasks { Task }
 import ../scenes {
-  click_ice, color_on_ice, glacier_with, is_ice, is_moss, mouse_at, open_on, play_for,
-  saved_glacier,
+  click_ice, color_on_ice, glacier_with, is_ice, is_moss, mouse_at, open_on, open_with_tasks,
+  play_for, saved_glacier,
 }
 
 with test_tabs
@@ -42,4 +43,16 @@ test "an arrow that would lie on a neighbor is on its own mouse" {
 
   // On flat ice, a ball's middle shows over the place that's 4 or 5 cm north of it.
   expect is_navy(color_on_ice(tab, 702, 353)) and is_moss(color_on_ice(tab, 776, 400))
+}
+
+fn is_violet(color: TestColor) -> Bool { color.b > 180 and color.r > 110 and color.g < 100 }
+
+test "only a mouse with a task this summer has a violet ring" {
+  mice = [mouse_at("Pip", 500, 400), mouse_at("Tuft", 800, 400), mouse_at("Burr", 1100, 400)]
+  tab = open_with_tasks(glacier_with(mice, hour: 576), [
+    Task { summer: 1, mouse: 0, goal: :round_off(70) },
+    Task { summer: 2, mouse: 1, goal: :round_off(70) },
+  ])
+  expect [500, 800, 1100].map(x => is_violet(color_on_ice(tab, x - 66, 400)))
+    == [false, true, false]
 }
