@@ -65,3 +65,17 @@ test "the page survives random use" {
   tab.run_random_steps(60)
   expect tab.count(css("h1")) == 1
 }
+
+test "the guide explains the tasks, the ribbons and the advice" {
+  tab = open_tab("/")
+  tab.click("Field guide")
+  for fact in [
+    "15 points rounder, or at 70%",
+    "gain 50 g",
+    "8 days in a row",
+    "15 ribbons",
+    "thinnest patch most",
+  ] {
+    expect tab.has_text(css(".guide"), fact)
+  }
+}

@@ -7,6 +7,8 @@ import ../game
 import ../rules/herd { splitting_weight }
 import ../rules/ice { Tool }
 import ../rules/moss { grams }
+import ../rules/contest { most_ribbons }
+import ../rules/tasks { days_to_sit, milligrams_to_gain, points_to_gain, round_enough }
 import ../words
 
 pub view GuideButton() {
@@ -36,7 +38,7 @@ view Guide(on.close) {
           "A mouse has twelve patches of moss, and only those that face the light can grow. They sparkle in the close-up. The side underneath turns brown and crumbles, so a mouse that sits too long grows lopsided."
         </p>
         <p>
-          "Sun and warm wind melt its pedestal. The numbers round the close-up show the support that's left on each side. When one runs out, the mouse topples that way. Its arrow shows where it will go if you do nothing."
+          "Sun and warm wind melt its pedestal. The numbers round the close-up show the support that's left on each side. When one runs out, the mouse topples that way. Gold is the side that's weakest now, though another may melt faster. A mouse's arrow, and “Will topple”, show where it will go if you do nothing. In a crowd, the arrow is on the mouse itself."
         </p>
         <p>
           "A mouse of {grams(splitting_weight)} g splits as it lands, if there's room. The larger piece keeps the name."
@@ -49,6 +51,7 @@ view Guide(on.close) {
           "Use a tool by clicking the ice, or a number round the close-up. You can pause, and take your time."
         </p>
       </section>
+      <TaskChapters/>
       <section>
         <h3>"Keys"</h3>
         <shortcuts.Sheet commands={commands.all}/>
@@ -56,4 +59,37 @@ view Guide(on.close) {
       </section>
     </div>
   </dialog.Dialog>
+}
+
+view TaskChapters() {
+  <section>
+    <h3>"Tasks"</h3>
+    <p>
+      "As each summer begins, three mice get a task, and are marked in violet. Press a task to watch its mouse."
+    </p>
+    <p>
+      <strong>"Round off"</strong>
+      " goes to the least round. It must end the summer {points_to_gain} points rounder, or at {round_enough}%, whichever is lower. Roundness is the thinnest patch's weight as a percentage of the thickest's. Dust the side that the close-up advises."
+    </p>
+    <p>
+      <strong>"Fatten"</strong>
+      " goes to the lightest of the rest. It must gain {grams(milligrams_to_gain)} g, and any pieces that it sheds that summer count. Lead the water beside it."
+    </p>
+    <p>
+      <strong>"Sit still"</strong>
+      " goes to the greenest of the rest. It must pass {days_to_sit(1)} days in a row without a tumble, and one more each later summer. Prop it up with shades, but keep them off its middle. A tumble or a shaded hour restarts the count."
+    </p>
+  </section>
+  <section>
+    <h3>"Ribbons and advice"</h3>
+    <p>
+      "A mouse that meets its task wins a ribbon, and keeps it for good. The task fails if the mouse is lost, or the summer ends, first. After a split, it stays with the name."
+    </p>
+    <p>
+      "There are {most_ribbons} ribbons to win, and your title rises at 5, 10 and 15. This browser keeps your best total from a game that has ended. A game from before there were tasks gets them from its next summer."
+    </p>
+    <p>
+      "The close-up advises the side that would turn a mouse's thinnest patch most nearly straight up, where it grows best, and rings it in green. It leaves out any side where a tumble now would end in a crack."
+    </p>
+  </section>
 }
