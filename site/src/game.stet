@@ -74,11 +74,6 @@ fn saved_or_new(kept: Saved) -> Contest { kept.contest() else new_contest() }
 fn new_contest() -> Contest { Contest.begin(Glacier(u32(Random.below(u32.max_value())))) }
 
 fn save() {
-  if @season == :over {
-    total = @contest.ribbons()
-    @best.change(it => it.ribbons = max(it.ribbons, total))
-  }
-
   @saved.set(Saved { glacier: @contest.glacier, tasks: @contest.tasks })
 }
 
@@ -137,6 +132,13 @@ pub fn tend(tool: Tool, point: Point) {
   @contest.tend(tool, point)
   @forecast = Forecast(@glacier)
   save()
+}
+
+task keep_best {
+  run while @season == :over
+
+  total = @contest.ribbons()
+  @best.change(it => it.ribbons = max(it.ribbons, total))
 }
 
 task pass_time {

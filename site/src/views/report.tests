@@ -143,3 +143,10 @@ test "the last report shows a new best even if it can't be saved" {
   tab.set_storage_full(true)
   expect last_figures(play_on(tab)) == ["15 of 15", "Keeper of the Glacier", "15"]
 }
+
+test "a game that had ended counts toward the best when it's reopened" {
+  var glacier = glacier_with([mouse_at("Pip", 800, 820, support: 0)], hour: 9)
+  glacier.pass_hour()
+  tab = open_with_tasks(glacier, [Task { summer: 1, mouse: 0, goal: :fatten(0), ribbon: 3 }])
+  expect last_figures(tab) == ["1 of 15", "Ice Wanderer", "1"]
+}
