@@ -111,10 +111,13 @@ pub fn progress(task: Task, glacier: Glacier) -> Text {
   }
 }
 
-pub table help(goal: Goal) -> Str {
-  :round_off(_) => "Dust the advised side"
-  :fatten(_)    => "Water beside it"
-  :sit_still(_) => "Shade beside it"
+pub fn help(task: Task, herd: Herd) -> Str {
+  match task.goal {
+    :round_off(percent) if task.progress(herd) >= percent => "Dust to keep it so until winter"
+    :round_off(_) => "Dust the advised side"
+    :fatten(_) => "Water beside it"
+    :sit_still(_) => "Shade beside it"
+  }
 }
 
 pub table feat(goal: Goal) -> Str {

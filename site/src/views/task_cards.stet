@@ -27,7 +27,7 @@ view TaskCard(task: Task) {
     " "
     <span class="line">
       <span class="number">{words.progress(task, game.glacier)}</span>
-      if @standing == :open { " " <span class="muted">{words.help(task.goal)}</span> }
+      if @standing == :open { " " <span class="muted">{words.help(task, @herd)}</span> }
     </span>
     if @standing == :open {
       <progress aria-hidden="true" max={task.target()} value={task.progress(@herd)}></progress>

@@ -102,3 +102,10 @@ test "an older save keeps its herd, and gets tasks from its next summer" {
 test "an older save in its last summer isn't promised another" {
   expect cards(open_on(four_mice(4 * 576))) == ["Tasks begin with your next herd."]
 }
+
+test "a mouse that's round enough early on is told to stay so" {
+  tab = open_with_tasks(glacier_with([mouse_with("Pip", 800, round: 65)], hour: 11 * 24), [
+    Task { summer: 1, mouse: 0, goal: :round_off(59) },
+  ])
+  expect cards(tab) == ["Pip Round off to 59% 65 of 59% Dust to keep it so until winter"]
+}
