@@ -1,10 +1,10 @@
 .notebook { display: flex; flex-wrap: wrap; align-items: start; gap: 1rem }
 .census, .journal { max-height: calc(100dvh - 8.5rem); overflow: auto }
-.census { flex: 5 1 44rem; min-width: 0; margin: 0; border-radius: var(--radius); background: var(--panel) }
+.census { flex: 5 1 38.5rem; min-width: 0; margin: 0; border-radius: var(--radius); background: var(--panel) }
 .census :global(:is(th, td)) { background: var(--panel) }
 
 .journal {
-  flex: 1 1 14rem;
+  flex: 1 1 13rem;
   padding: 0.9rem 1.1rem;
   border-radius: var(--radius);
   background: #f4ecd8;

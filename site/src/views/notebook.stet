@@ -49,13 +49,13 @@ pub view Notebook() {
 
 view Census() {
   live columns = [
-    column("name", "Name", width: 96),
-    column("parent", "Parent", width: 96),
-    column("shape", "State", width: 96),
-    column("grams", "Grams", width: 104, numeric: true),
-    column("green", "% green", width: 104, numeric: true),
-    column("centimeters", "Trail, cm", width: 104, numeric: true),
-    column("ribbons", "Ribbons", width: 104, numeric: true),
+    column("name", "Name", width: 88),
+    column("parent", "Parent", width: 88),
+    column("shape", "State", width: 84),
+    column("grams", "Grams", width: 80, numeric: true),
+    column("green", "% green", width: 88, numeric: true),
+    column("centimeters", "Trail, cm", width: 92, numeric: true),
+    column("ribbons", "Ribbons", width: 88, numeric: true),
   ]
   live table = data_table.table(rows_of(game.contest), row => row.name, @columns, is_paged: false)
 

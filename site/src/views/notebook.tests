@@ -68,3 +68,12 @@ test "a ribbon is kept when its tab is left playing in the background" {
   first.hide()
   expect open_tab("/").is_visible("Ribbon for sitting still, summer 1")
 }
+
+test "on a laptop, the whole table fits beside the journal" {
+  tab = open_on(glacier_with([mouse_at("Dumpling", 500, 400)]))
+  tab.resize(1280, 800)
+  tab.click("Notebook")
+  (last, journal) =
+    (tab.bounding_box(css("thead th:last-child")), tab.bounding_box(css(".journal")))
+  expect last.x + last.width <= journal.x
+}
