@@ -26,7 +26,12 @@ fn Choice.is_in(self, glacier: Glacier) -> Bool {
 }
 
 var chosen: Choice? = none
-pub live watched_id = if @chosen is some(chosen) and chosen.is_in(game.glacier) { chosen.id } else { game.first_found }
+
+pub live watched_id = if @chosen is some(chosen) and chosen.is_in(game.glacier) {
+  chosen.id
+} else {
+  game.first_found
+}
 
 pub fn watch(id: Int) { @chosen = Choice { seed: game.glacier.seed, id } }
 

@@ -65,7 +65,9 @@ fn keep_painting(canvas: HTMLCanvasElement, size: Spot, paint: fn(Pen, Scene)) {
 
 pub fn show_glacier(canvas: HTMLCanvasElement) {
   await keep_painting(canvas, vec2(scene_width, scene_height), (pen, scene) => {
-    scene.paint_with_marks(pen, game.glacier, game.outlooks, @laid_out, keeper.watched_id, @tasked_ids, @name_size)
+    scene.paint_with_marks(
+      pen, game.glacier, game.outlooks, @laid_out, keeper.watched_id, @tasked_ids, @name_size,
+    )
     if keeper.pointer is some(place) { marks.paint_cursor(pen, keeper.tool, place) }
   })
 }

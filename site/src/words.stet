@@ -134,7 +134,9 @@ pub table title(ribbons: Int) -> Str {
 }
 
 expect [4, 5, 9].map(ribbons => title(ribbons)) == ["Ice Wanderer", "Moss Minder", "Moss Minder"]
-expect [10, 14, 15].map(ribbons => title(ribbons)) == ["Herd Warden", "Herd Warden", "Keeper of the Glacier"]
+
+expect [10, 14, 15].map(ribbons => title(ribbons))
+  == ["Herd Warden", "Herd Warden", "Keeper of the Glacier"]
 
 // Only a game that was saved before there were tasks has a summer without any.
 pub fn no_tasks(glacier: Glacier) -> Str {

@@ -69,11 +69,11 @@ pub fn paint_growth(pen: Pen, coat: Coat, light: Light, center: Spot) {
   }
 }
 
-pub table Tag | paper: Str  | lettering: Str {
-  plain       | "#f6fafe" | ink
-  tasked      | violet    | "white"
-  watched     | ink         | "white"
-  in_danger   | alarm       | "white"
+pub table Tag | paper: Str | lettering: Str {
+  plain       | "#f6fafe"  | ink
+  tasked      | violet     | "white"
+  watched     | ink        | "white"
+  in_danger   | alarm      | "white"
 }
 
 // A ring on the ice, round a mouse that has a task.

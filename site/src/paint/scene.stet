@@ -66,7 +66,9 @@ fn Scene.paint_ice(self, pen: Pen, glacier: Glacier) {
 }
 
 fn Scene.paint_figures(self, pen: Pen, glacier: Glacier, ids: [Int]) {
-  for id in ids { @figures[id].paint(pen, glacier.herd.mice[id], glacier.ice, @air) }
+  for id in ids {
+    @figures[id].paint(pen, glacier.herd.mice[id], glacier.ice, @air)
+  }
 }
 
 fn Scene.paint_overhead(self, pen: Pen, glacier: Glacier) {

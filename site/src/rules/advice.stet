@@ -30,18 +30,29 @@ spec fn is_safe(mouse: Mouse, side: Side, ice: Ice, herd: [Disc]) -> Bool {
   every crack in ice.cracks { not crack.has(mouse.landing_toward(side, ice, herd)) }
 }
 
+// Of the safe sides among the first few from north, this is the first that lifts the most, if any.
+spec fn is_best_of(count: Int, found: Side?, mouse: Mouse, ice: Ice, herd: [Disc]) -> Bool {
+  (if found is some(best) { Int(best) < count and is_safe(mouse, best, ice, herd) })
+    and every side: Side {
+      if Int(side) < count and is_safe(mouse, side, ice, herd) {
+        found is some(best)
+          and if Int(side) < Int(best) {
+            lift(mouse.coat, side) < lift(mouse.coat, best)
+          } else {
+            lift(mouse.coat, side) <= lift(mouse.coat, best)
+          }
+      }
+    }
+}
+
 // This is none if a tumble toward any side would end in a crack. `herd` has all who are on the ice.
 pub fn best_side(mouse: Mouse, ice: Ice, herd: [Disc]) -> Side? {
-  claim (result is none) == every side: Side { not is_safe(mouse, side, ice, herd) }
-  claim if result is some(best) {
-    is_safe(mouse, best, ice, herd) and every side: Side {
-      lead = lift(mouse.coat, best) - lift(mouse.coat, side)
-      if is_safe(mouse, side, ice, herd) { lead > 0 or (lead == 0 and Int(best) <= Int(side)) }
-    }
-  }
+  claim is_best_of(8, result, mouse, ice, herd)
 
   var best: Side? = none
-  for side in Side.all {
+  for tried, side in Side.all {
+    invariant is_best_of(tried, best, mouse, ice, herd)
+
     if ice.is_cracked_at(mouse.landing_toward(side, ice, herd)) { continue }
     if best is some(so_far) and lift(mouse.coat, so_far) >= lift(mouse.coat, side) { continue }
     best = side
@@ -52,15 +63,15 @@ pub fn best_side(mouse: Mouse, ice: Ice, herd: [Disc]) -> Side? {
 
 // Whatever tips it, a mouse that takes the advice stays on the ice, unless it grows wider first.
 pub proof fn advice_loses_no_mouse(mouse: Mouse, now: Conditions, ice: Ice, herd: [Disc]) {
-  claim if not mouse.is_lost and best_side(mouse, ice, herd) is some(best) {
-    after = after_an_hour(mouse, now, ice, herd)
-    if after.trail.last()?.side == best and after.coat.radius() == mouse.coat.radius() {
-      not after.is_lost
-    }
+  claim if best_side(mouse, ice, herd) returns some(best)
+      and after_an_hour(mouse, now, ice, herd) returns after
+      and after.trail.last()?.side == best
+      and after.coat.radius() == mouse.coat.radius() {
+    mouse.is_lost or not after.is_lost
   }
 }
 
-spec fn after_an_hour(before: Mouse, now: Conditions, ice: Ice, herd: [Disc]) -> Mouse {
+fn after_an_hour(before: Mouse, now: Conditions, ice: Ice, herd: [Disc]) -> Mouse {
   var mouse = before
   _ = mouse.pass_hour(now, ice, herd)
   mouse

@@ -66,6 +66,12 @@ spec fn after_an_hour(before: Glacier) -> Glacier {
   glacier
 }
 
+spec fn after_tending(before: Glacier, tool: Tool, point: Point) -> Glacier {
+  var glacier = before
+  glacier.tend(tool, point) catch _ {}
+  glacier
+}
+
 spec fn after_the_thaw(before: Glacier) -> Glacier {
   var glacier = before
   glacier.thaw()
@@ -87,7 +93,15 @@ pub fn Contest.pass_hour(edit self) {
   for edit task in @tasks { task.pass_hour(before, @glacier.herd) }
 }
 
-pub fn Contest.tend(edit self, tool: Tool, point: Point) { @glacier.tend(tool, point) }
+pub fn Contest.tend(edit self, tool: Tool, point: Point) {
+  claim if succeeds {
+    identical(@glacier, after_tending(old @glacier, tool, point))
+  } else {
+    identical(self, old self)
+  }
+
+  @glacier.tend(tool, point)
+}
 
 pub fn Contest.thaw(edit self) {
   claim identical(@glacier, after_the_thaw(old @glacier))

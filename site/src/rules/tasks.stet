@@ -42,11 +42,14 @@ spec fn rank_for(turn: Int, mouse: Mouse) -> Int {
   }
 }
 
-// Of the mice that are left, this is the first of the most deserving.
-spec fn is_next(herd: Herd, chosen: Int, given: [Task]) -> Bool {
-  is_free(herd, chosen, given) and every id, other in herd.mice {
-    lead = rank_for(given.size, other) - rank_for(given.size, herd.mice[chosen])
-    if is_free(herd, id, given) { lead > 0 or (lead == 0 and id >= chosen) }
+// Of the ids below `end` that are still free, this is the first of the most deserving, if any is.
+spec fn is_first_of(end: Int, herd: Herd, found: Size?, given: [Task]) -> Bool {
+  chosen = found else return every id in 0..end { not is_free(herd, id, given) }
+  chosen < end and is_free(herd, chosen, given) and every id in 0..end {
+    if is_free(herd, id, given) {
+      lead = rank_for(given.size, herd.mice[id]) - rank_for(given.size, herd.mice[chosen])
+      lead > 0 or (lead == 0 and id >= chosen)
+    }
   }
 }
 
@@ -60,7 +63,7 @@ spec fn is_goal_for(turn: Int, mouse: Mouse, goal: Goal) -> Bool {
 
 spec fn went_in_turn(given: [Task], herd: Herd, summer: Int) -> Bool {
   every turn, task in given {
-    is_next(herd, task.mouse, given[..turn])
+    is_first_of(herd.mice.size, herd, task.mouse, given[..turn])
       and is_goal_for(turn, herd.mice[task.mouse], task.goal)
       and task.summer == summer
       and task.ribbon is none
@@ -80,7 +83,9 @@ pub fn give_out(herd: Herd, summer: Summer) -> List<Task> {
   claim are_fairly_given(result, herd, summer)
 
   var given = List<Task>()
-  for kind in Kind.all {
+  for turn, kind in Kind.all {
+    invariant given.size == turn and went_in_turn(given, herd, summer)
+
     id = kind.choose(herd, given) else break
     given.push(Task { summer, mouse: id, goal: kind.goal_for(herd.mice[id].coat) })
   }
@@ -90,8 +95,13 @@ pub fn give_out(herd: Herd, summer: Summer) -> List<Task> {
 
 // Of the mice on the ice that have no task yet, the first with the lowest figure.
 fn Kind.choose(self, herd: Herd, given: [Task]) -> Size? {
+  proved require Int(self) == given.size
+  claim is_first_of(herd.mice.size, herd, result, given)
+
   var found: Size? = none
   for id, mouse in herd.mice {
+    invariant is_first_of(id, herd, found, given)
+
     if mouse.is_lost or given.any(task => task.mouse == id) { continue }
     if found is some(best) and @figure(herd.mice[best].coat) <= @figure(mouse.coat) { continue }
     found = id
