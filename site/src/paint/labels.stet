@@ -29,19 +29,24 @@ pub fn Label.moved_to(self, ball: Spot) -> Label {
   }
 }
 
-// A rectangle with round corners, which can be a circle too.
-data Area { center: Spot, half: Spot = vec2(0.0, 0.0), radius: F64 = 0.0 }
+// A circle, or one that's been stretched by `stretch` to each side.
+data Area { center: Spot, stretch: F64 = 0.0, radius: F64 = 0.0 }
 
 // The space between the two, which is negative if they overlap.
 fn Area.gap_to(self, other: Area) -> F64 {
-  across = max((@center.x - other.center.x).abs() - @half.x - other.half.x, 0.0)
-  down = max((@center.y - other.center.y).abs() - @half.y - other.half.y, 0.0)
+  across = max((@center.x - other.center.x).abs() - @stretch - other.stretch, 0.0)
+  down = @center.y - other.center.y
   (across * across + down * down).sqrt() - @radius - other.radius
 }
 
-fn Area.overlap_with(self, others: [Area]) -> F64 {
+// A large herd needs very many of these sums, so this one stops once it has reached a limit.
+fn Area.overlap_with(self, others: [Area], limit: F64) -> F64 {
   var overlap = 0.0
-  for other in others { overlap += max(-@gap_to(other), 0.0) }
+  for other in others {
+    if (@center.y - other.center.y).abs() >= @radius + other.radius { continue }
+    overlap += max(-@gap_to(other), 0.0)
+    if overlap >= limit { break }
+  }
 
   overlap
 }
@@ -54,7 +59,7 @@ fn pedestal_of(pose: Pose) -> Area {
 
 // The most room that a name can take, in letters of this size.
 fn room_for(name: Str, size: F64) -> Area {
-  Area { center: Spot.zero(), half: vec2(F64(name.size) * 0.33 * size, 0.0), radius: 0.7 * size }
+  Area { center: Spot.zero(), stretch: F64(name.size) * 0.33 * size, radius: 0.7 * size }
 }
 
 // How far a spot is from the nearest of these mice, or from its pedestal.
@@ -121,6 +126,8 @@ fn place_arrow(poses: [Pose], turn: Int, side: Side) -> Spot {
 // wished for. If there's none, it's the spot that they hide least.
 fn best_on_moss(poses: [Pose], turn: Int, margin: F64, wish: Spot) -> Spot {
   pose = poses[turn]
+  in_front =
+    poses[turn + 1..].filter(other => clearance(pose.center(), [other]) < pose.radius + margin)
   var spots: List<Spot> = [pose.center()]
   for share in [0.4, 0.8] {
     for twelfth in twelfths {
@@ -128,7 +135,7 @@ fn best_on_moss(poses: [Pose], turn: Int, margin: F64, wish: Spot) -> Spot {
     }
   }
 
-  spots.min_by(spot => (-min(clearance(spot, poses[turn + 1..]), margin), (spot - wish).length()))
+  spots.min_by(spot => (-min(clearance(spot, in_front), margin), (spot - wish).length()))
     else panic("a ball has a middle")
 }
 
@@ -136,16 +143,16 @@ fn bearing(twelfth: Int) -> Spot { brush.heading(F64(twelfth - 3) * tau / 12.0) 
 
 // The first place round a ball where its name covers nothing, or else where it covers least.
 fn place_name(room: Area, pose: Pose, taken: [Area], names: [Area]) -> Area {
-  corner = room.half + vec2(room.radius, room.radius)
+  corner = vec2(room.stretch + room.radius, room.radius)
   var best = room, least = F64.infinity()
   for gap in gaps {
     for twelfth in twelfths {
       way = bearing(twelfth)
       wish = pose.center() + way * (pose.radius + gap) + way.times(corner)
       name = Area { ..room, center: wish.max(corner).min(vec2(scene_width, scene_height) - corner) }
-      var covered = name.overlap_with(taken)
+      var covered = name.overlap_with(taken, least)
       if covered >= least { continue }
-      for bead in beads(pose.center(), name.center) { covered += bead.overlap_with(names) }
+      for bead in beads(pose.center(), name.center) { covered += bead.overlap_with(names, least) }
 
       if covered == 0.0 { return name }
       if covered < least { (best, least) = (name, covered) }
