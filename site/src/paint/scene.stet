@@ -104,7 +104,11 @@ pub fn Scene.paint_with_marks(
   moved = labels.filter_map(label => label.moved_to((try @figures.get(label.id)).pose.center()))
   for label in moved { marks.paint_tether(pen, label.name, label.pin, name_size) }
 
-  for label in moved {
+  // If names must overlap, those that matter go on top.
+  stacked = moved.sorted_by(
+    label => (label.id == watched_id, outlooks[label.id].is_doomed, tasked_ids.has(label.id))
+  )
+  for label in stacked {
     has_task = tasked_ids.has(label.id)
     tag: Tag = if outlooks[label.id].is_doomed {
       :in_danger
