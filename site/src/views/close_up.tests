@@ -96,6 +96,13 @@ test "the advice steers round a crack, and says when there's no way round" {
   expect trapped.count(css(".advised")) == 0
 }
 
+test "the advice allows for a neighbor that would stop the roll short of a crack" {
+  tab = open_on(
+    glacier_with([thin_toward(:west), mouse_at("Tuft", 900, 460)], ice: tip_to_the_east())
+  )
+  expect tab.texts(css(".advice")) == ["To round it off, tip it east."]
+}
+
 test "the close-up explains a gold number that isn't on the side that will topple" {
   tab = open_on(glacier_with([mouse_at("Pip", 800, 400, weak: :south, support: 9900)]))
   expect tab.has_text(css(".prospect"), "Will topple north ")
