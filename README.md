@@ -1,6 +1,6 @@
 # Mice Made of Moss
 
-Glacier mice are balls of moss that live loose on the ice. Each shades the patch under it into a pedestal, falls off, and turns a new side to the sun. In this page you tend six of them for five summers, which take about two minutes each. Keep them tumbling and they stay green, grow and split. Leave them alone and many grow lopsided, and the cracks take most of them.
+Glacier mice are balls of moss that live loose on the ice. Each shades the patch under it into a pedestal, falls off, and turns a new side to the sun. In this page you tend six of them for five summers, which take about two minutes each. Keep them tumbling and they stay green, grow and split. Leave them alone and many grow lopsided, and the cracks take most of them. Each summer sets three tasks, so there are 15 ribbons to win.
 
     stet run --watch    # serves the page, and prints its address
     stet prove          # proves the rules
@@ -11,7 +11,7 @@ It's written in Stet, whose pages are experimental. It has only been tried in Ch
 
 ## How to play
 
-Choose a tool, and click the ice. An arrow shows where each mouse will fall if you do nothing, and turns red if that leads to a crack within six days. You can pause at any time, and still use the tools.
+Choose a tool, and click the ice. An arrow shows where each mouse will fall if you do nothing, and turns red if that leads to a crack within six days. A line joins each name to its mouse, and in a crowd the arrow is on the mouse itself. You can pause at any time, and still use the tools.
 
 | Tool | Key | What it does |
 |-|-|-|
@@ -20,13 +20,13 @@ Choose a tool, and click the ice. An arrow shows where each mouse will fall if y
 | Water | 3 | Drag to bend the stream. It undercuts pedestals, and wet moss grows faster. A crack swallows it. |
 | Look | 4 | Picks a mouse for the close-up, and touches nothing. |
 
-The numbers round the close-up are the support that's left on each side of that mouse's pedestal. Pressing one uses your tool there, which suits a keyboard or a phone. P plays or pauses, H hurries, and N goes to the next mouse. To reach any other spot, Tab to the glacier, move the dotted ring with the arrow keys, and press Enter.
+The numbers round the close-up are the support that's left on each side of that mouse's pedestal. The gold one is the weakest now, which needn't be the one that gives way, and a green ring marks the advised side. Pressing one uses your tool there, which suits a keyboard or a phone. P plays or pauses, H hurries, and N goes to the next mouse. To reach any other spot, Tab to the glacier, move the dotted ring with the arrow keys, and press Enter.
 
-**Travels** is a map of every trail, which you can wind back and save as a picture. **Notebook** lists every mouse, split and loss. The browser keeps your game, which is saved each day, at each tumble, and when you pause or use a tool.
+**Travels** is a map of every trail, which you can wind back and save as a picture. **Notebook** lists every mouse, split, loss and ribbon. The browser keeps your game, which is saved each day, at each tumble or ribbon, and when you pause or use a tool.
 
 ## Tasks, ribbons and advice
 
-As each summer begins, three different mice on the ice get a task, in this order, while there are mice left. They're compared by the figures that the close-up shows, and a tie goes to the first in the herd's list.
+As each summer begins, three different mice on the ice get a task, in this order, while there are mice left. They're compared by the figures that the close-up shows, and a tie goes to the first in the herd's list. The tasks are shown under the tools, where pressing one watches its mouse, and those mice are marked in violet.
 
 | Task | Goes to | It's met | What helps |
 |-|-|-|-|
@@ -54,10 +54,14 @@ The rules are in site/src/rules. These are proved of the whole glacier that the 
 - **Any split records both pieces.** Each mouse after the founders has exactly one record, which names it and its parent, and never changes. The record has both weights, which add up to what the parent weighed, and the larger piece keeps the name. Only a ball of 220 g or more splits, in the hour that it lands. That it then does split, if there's room and a name, is only tested.
 - **Every mouse is inside the snowbank, and is lost exactly if it lies in a crack.** That includes a founder and a new piece, and a mouse is only lost by a tumble. A roll ends at the first millimeter of crack under the ball's middle. A winter's crack keeps 13 cm from the middle of each mouse on the ice, measured north and south or past its end, and no crack moves or closes. A crack's outline and that measure, and that a winter does open one, are only tested.
 - **"New herd" only leaves the old one after a yes.** The only other code that can make a herd is the one line that opens the save, and that it keeps a good save is only tested. This rests on Stet's model of a page, which is experimental. Another tab's save replaces the herd without asking.
+- **Each summer's tasks go to the right mice.** They go in order to different mice on the ice, each to the first of the least round, lightest or greenest that are left, with the targets above. There are three unless the mice run out. How roundness and greenness are worked out is only tested.
+- **A ribbon is given exactly when its task is met, and is never taken back or moved.** An hour of summer gives one exactly if the task is this summer's, has none yet, and is met by a mouse that ends the hour on the ice. A sitter's count goes up by one in an hour with no tumble and no shade over its middle, and otherwise back to 0. Nothing else changes a task, none is dropped or changes its mouse, and one with a ribbon never changes at all. That ribbons are saved, announced, shown and added up is only tested.
+- **Tasks and ribbons change nothing on the ice.** An hour, a tool and a thaw each leave just the glacier that they would with no tasks. The advice only reads the glacier.
+- **Advice never points where tumbling now would end in a crack.** It's the first of the safe sides that turn the thinnest patch highest, and there's none only if no side is safe. A mouse that then tumbles that way isn't lost, if it's no wider and its neighbors are as they were. How a tumble turns the patches, and that the close-up passes in the right neighbors, are only tested.
 
-A save is checked each time it's read. It's refused if it has no mice, two share a name, a split's record is missing, a mouse is in a crack without being lost, or any place, hour, weight or support is out of range. It's proved that play keeps a glacier within those checks. A save that passes them is believed, even if its story is made up, and that the page can play it is only tested.
+A save is checked each time it's read. It's refused if it has no mice, two share a name, a split's record is missing, a mouse is in a crack without being lost, any place, hour, weight or support is out of range, or a task names no mouse of the herd, shares its mouse with another that summer, or counts hours outside its summer. It's proved that play keeps a game within those checks. A save that passes them is believed, even if its story is made up, and that the page can play it is only tested.
 
-All the rest is only tested: what the tools do, the weather, the forecast, the end of the game, saving, and the figures and lists on the page. Tests read some pixels of the glacier, the close-up and the map, and the rest of the painting was checked by eye. The chimes are only tested to run, and nobody has listened to them.
+All the rest is only tested: what the tools do, the weather, the forecast, the end of the game, saving, the title and the best total, where names and arrows go, and the figures and lists on the page. Tests read some pixels of the glacier, the close-up and the map, and the rest of the painting was checked by eye. The chimes are only tested to run, and nobody has listened to them.
 
 ## Where the brief was silent
 
@@ -67,12 +71,18 @@ All the rest is only tested: what the tools do, the weather, the forecast, the e
 - A new piece may land on the far side of a crack from its parent.
 - Growing balls don't push each other apart, since only a tumble moves a ball. So neighbors can grow into each other.
 - The map shows today's stream, however far it's wound back.
+- Fattening is judged to the milligram, and its progress is shown rounded down. The weight to reach drops when a piece is shed.
+- A shade that's set and lifted again while the game is paused doesn't restart a sitter's count, since no hour was shaded.
+- Of patches that are equally thin, the advice goes by the first. It's for a tumble now, so it can change as the mouse grows or its neighbors move.
+- An older save that's in its last summer gets no tasks, and says that they begin with the next herd.
+- The titles are Ice Wanderer, Moss Minder, Herd Warden and Keeper of the Glacier.
+- A name goes in the nearest place that's clear of the herd. If a huge herd leaves none, names overlap, with the watched mouse's on top.
 - The sun never sets. The warm wind melts the side that it blows on, so the herd drifts into it together.
 - Nothing moves or grows in winter. It clears the dust and the shades, and opens a crack near the herd if there's room, but never under a mouse.
 - If two tabs are open, the one that saves takes over, and the other pauses and follows it. A save that can't be read gives way to a new herd.
 
 ## The code
 
-In site/src, rules/ has the simulation, with no vars or views, and rules/proofs/ its lemmas. paint/ draws it, and views/ has the markup. game.stet holds the glacier and its clock, keeper.stet the tool in hand, and picture.stet the frame loop.
+In site/src, rules/ has the simulation, with no vars or views, and rules/proofs/ its lemmas. paint/ draws it, and views/ has the markup. rules/contest.stet joins the glacier to its tasks, which the glacier knows nothing of. game.stet holds that and the clock, keeper.stet the tool in hand, and picture.stet the frame loop.
 
 The page uses Stet's look, icons, tabs, dialogs, toasts, tooltips and shortcuts, extra/data_table for the notebook, and extra/zoomable for the map. The glacier itself isn't in a zoomable, because a drag there bends the stream and a double click is two pinches of dust.
