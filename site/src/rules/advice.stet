@@ -51,6 +51,7 @@ pub fn best_side(mouse: Mouse, ice: Ice, herd: [Disc]) -> Side? {
 
   var best: Side? = none
   for tried, side in Side.all {
+    // `best` is the answer for the sides that have been tried so far.
     invariant is_best_of(tried, best, mouse, ice, herd)
 
     if ice.is_cracked_at(mouse.landing_toward(side, ice, herd)) { continue }

@@ -100,6 +100,7 @@ fn Kind.choose(self, herd: Herd, given: [Task]) -> Size? {
 
   var found: Size? = none
   for id, mouse in herd.mice {
+    // `found` is the answer for the mice before this one.
     invariant is_first_of(id, herd, found, given)
 
     if mouse.is_lost or given.any(task => task.mouse == id) { continue }
