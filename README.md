@@ -43,6 +43,19 @@ As each summer begins, three different mice on the ice get a task, in this order
 - A save from before there were tasks opens with its herd unchanged, and gets them from its next summer.
 - A reopened game watches the first mouse on the ice, if there is one.
 
+## Naming a piece
+
+The close-up of any mouse on the ice has a box, "Name its next piece". Type a name and press Enter, or the button beside it, at any time. The next piece that splits from that mouse is born with the name, which uses the choice up. Any other piece gets the first name on the glacier's list that's free.
+
+- Spaces at either end are dropped, and the rest is shown as it was typed. More than 12 characters are refused, with the reason, and any earlier choice stays.
+- A new choice replaces the old one, and an empty one clears it.
+- Each mouse has its own choice. It waits through winters, and lapses if the mouse is lost.
+- Choices are saved with the game. An older save has none, and nor does a new herd.
+- Typing in the box sets off none of the game's keys.
+- A chosen name goes only to the next piece of the mouse that it was chosen for. So the list passes over a name while it's waiting.
+- No two mice share a name. So a name is refused if a mouse has it, even a lost one, or if it's waiting for another mouse's piece.
+- Choosing names changes nothing but names. So a herd stops splitting at 76 mice, counting the lost, however many of the list's 76 names are left. If all that are left are waiting, the list starts again with a number, as in "Wren 2".
+
 ## The rules, and what's proved
 
 The rules are in site/src/rules. These are proved of the whole glacier that the page runs, however large its herd, for every call that returns. Only an hour of summer can change a mouse, so no tool and no winter gets round them.
@@ -67,7 +80,7 @@ All the rest is only tested: what the tools do, the weather, the forecast, the e
 
 - Of sides that are equally weak, a ball takes the first, going clockwise from north.
 - A ball stops at a neighbor or the snowbank. If one is right beside it, it falls and turns over where it is.
-- A ball of 220 g splits as it lands, if there's room beside it and one of the 76 names is free. The larger piece keeps the name.
+- A ball of 220 g splits as it lands, if there's room beside it and the herd has had fewer than 76 mice. The larger piece keeps the name.
 - A new piece may land on the far side of a crack from its parent.
 - Growing balls don't push each other apart, since only a tumble moves a ball. So neighbors can grow into each other.
 - The map shows today's stream, however far it's wound back.
@@ -77,6 +90,8 @@ All the rest is only tested: what the tools do, the weather, the forecast, the e
 - An older save that's in its last summer gets no tasks, and says that they begin with the next herd.
 - The titles are Ice Wanderer, Moss Minder, Herd Warden and Keeper of the Glacier.
 - A name goes in the nearest place that's clear of the herd. If a huge herd leaves none, names overlap, with the watched mouse's on top.
+- A character is what a reader would count as one, so a letter with its accents is one, and so is an emoji. "pip" and "Pip" are different names, but it doesn't matter how an accent was typed.
+- On a phone, crack warnings have a strip of their own under the glacier, with room for two, which is there even when it's empty.
 - The sun never sets. The warm wind melts the side that it blows on, so the herd drifts into it together.
 - Nothing moves or grows in winter. It clears the dust and the shades, and opens a crack near the herd if there's room, but never under a mouse.
 - If two tabs are open, the one that saves takes over, and the other pauses and follows it. A save that can't be read gives way to a new herd.
