@@ -103,6 +103,10 @@ pub fn Contest.tend(edit self, tool: Tool, point: Point) {
   @glacier.tend(tool, point)
 }
 
+pub fn Contest.name_next_piece(edit self, id: Size, typed: Str) {
+  @glacier.name_next_piece(id, typed)
+}
+
 pub fn Contest.thaw(edit self) {
   claim identical(@glacier, after_the_thaw(old @glacier))
   claim if old @glacier.season() == :winter {

@@ -41,8 +41,9 @@ pub type Glacier {
   // The page always has a mouse to show, and no weight can grow out of its range.
   claim not @herd.mice.is_empty() and has_likely_weights(@hour, @herd)
   claim every method { keeps_its_records(old @herd, @herd) }
-  // So the claims on `pass_hour` cover all that ever happens to a mouse.
-  claim every method except [pass_hour] { identical(@herd, old @herd) and @hour == old @hour }
+  // So the claims on those two cover all that ever happens to a mouse.
+  claim every method except [pass_hour, name_next_piece] { identical(@herd, old @herd) }
+  claim every method except [pass_hour] { @hour == old @hour }
 
 pub Glacier is Json
 
@@ -206,6 +207,8 @@ pub fn Glacier.tend(edit self, tool: Tool, point: Point) {
 
   if @season() == :summer { @ice.tend(tool, point) }
 }
+
+pub fn Glacier.name_next_piece(edit self, id: Size, typed: Str) { @herd.name_next_piece(id, typed) }
 
 // Begins the next summer, with one more crack than the last.
 pub fn Glacier.thaw(edit self) {

@@ -1,6 +1,7 @@
 // Every mouse that has ever lived on the glacier, and the record of their splits. A mouse's id is
 // its position in `mice`, from which nobody is ever removed.
 import json { Json }
+import unicode
 import ./calendar { Hour, is_in_game }
 import ./compass { Side }
 import ./field { Disc, Point, squared_gap }
@@ -10,7 +11,7 @@ import ./mouse {
   Mouse, crosses_no_crack, grew_in_good_light, grew_only_in_light, has_worn_on, keeps_its_past,
   lies_soundly, obeyed_its_pedestal, stopped_short,
 }
-import ./names
+import ./names { Name, Refusal }
 import ./weather { Weather }
 
 part proofs/herd
@@ -35,6 +36,15 @@ pub type Herd {
   claim every later in 0..@mice.size {
     every earlier in 0..later { @mice[earlier].name != @mice[later].name }
   }
+  // A name that's waiting for a piece is no mouse's yet, and isn't waiting for any other piece.
+  // allow(slow-guard): A herd can't outgrow the list of names.
+  claim every id, mouse in @mice {
+    if mouse.next_name is some(name) {
+      every other_id, other in @mice {
+        other.name != name and (other_id == id or other.next_name != name)
+      }
+    }
+  }
   // Each mouse after the founders has one split on record, which names it and an older mouse.
   claim @mice.size == @founder_count + @splits.size
   claim every i, split in @splits {
@@ -47,8 +57,9 @@ pub type Herd {
 
 pub Herd is Json
 
-// A founder whose name is already taken is left out.
+// A founder whose name is already taken is left out. None comes with a name for its next piece.
 pub fn Herd.new(founders: [Mouse]) -> Herd {
+  require founders.all(founder => founder.next_name is none)
   claim every mouse in result.mice { founders.has(mouse) }
   claim result.mice.is_empty() == founders.is_empty()
 
@@ -285,12 +296,36 @@ pub fn Herd.split_the_heavy(edit self, hour: Hour, ice: Ice, seed: u32) {
     if fall.hour != hour or @mice[id].is_lost { continue }
     if @mice[id].coat.weight() < splitting_weight { continue }
     (side, place) = @room_beside(id, fall.side, ice) else continue
-    name = names.in_order(seed).first_where(name => not @has_name(name)) else return
+    name = @mice[id].next_name else @first_free_name(seed) else return
     @split(id, side, name, hour, place)
   }
 }
 
 fn Herd.has_name(self, name: Str) -> Bool { @mice.any(mouse => mouse.name == name) }
+fn Herd.is_waiting(self, name: Str) -> Bool { @mice.any(mouse => mouse.next_name == name) }
+
+fn Herd.first_free_name(self, seed: u32) -> Text? {
+  names.in_order(seed).first_where(name => not @has_name(name) and not @is_waiting(name))
+}
+
+// Chooses the name of a mouse's next piece, or clears the choice if only spaces were typed. A lost
+// mouse has no next piece.
+pub fn Herd.name_next_piece(edit self, id: Size, typed: Str) {
+  require id < @mice.size
+
+  if @mice[id].is_lost { return }
+  text = unicode.trim(typed)
+  if text.is_empty() { return @mice[id].name_next_piece(none) }
+  name = Name.of(text) else fail Refusal.too_long
+  for other_id, other in @mice {
+    if names.are_alike(other.name, name) { fail Refusal.taken }
+    if other_id != id and other.next_name is some(waiting) and names.are_alike(waiting, name) {
+      fail Refusal.promised
+    }
+  }
+
+  @mice[id].name_next_piece(name)
+}
 
 // Where a piece can come to rest. It's thrown forward if it can be, and never near a crack.
 fn Herd.room_beside(self, id: Size, forward: Side, ice: Ice) -> (Side, Point)? {

@@ -203,3 +203,98 @@ test "a mouse beside the stream grows faster than one on dry ice" {
   )
   expect weights[0] > weights[1] > 120_000
 }
+
+fn Herd.all_names(self) -> List<Text> { @mice.map(mouse => mouse.name) }
+fn Herd.choices(self) -> List<Text> { @mice.map(mouse => mouse.next_name else "") }
+
+// Both have just landed, and are heavy enough to split.
+fn pip_and_tuft() -> Herd {
+  Herd([just_landed("Pip", middle), just_landed("Tuft", Point { x: 1200, y: 600 })])
+}
+
+fn Herd.split_all(edit self) { @split_the_heavy(5, Ice(Stream(200, 0.0)), 1) }
+
+test "a chosen name is used up by one piece, and the list doesn't lose its turn" {
+  order = names.in_order(1)
+  var herd = pip_and_tuft()
+  herd.name_next_piece(0, "  Björk ")
+  expect herd.choices() == ["Björk", ""]
+  herd.split_all()
+  expect herd.all_names() == ["Pip", "Tuft", "Björk", order[0]]
+  expect herd.choices() == ["", "", "", ""]
+}
+
+test "two mice that split in the same hour each give their own name" {
+  var herd = pip_and_tuft()
+  herd.name_next_piece(1, "Snorri")
+  herd.name_next_piece(0, "Mo")
+  herd.split_all()
+  expect herd.all_names() == ["Pip", "Tuft", "Mo", "Snorri"]
+  expect (herd.parent_of(2), herd.parent_of(3)) == (0, 1)
+}
+
+test "the list passes over a name that's waiting for another mouse's piece" {
+  order = names.in_order(1)
+  var herd = pip_and_tuft()
+  herd.name_next_piece(1, order[0])
+  herd.split_all()
+  expect herd.all_names() == ["Pip", "Tuft", order[1], order[0]]
+}
+
+test "a name has up to 12 characters, however many bytes they take" {
+  character = each("m", "ö", "o\u{308}", "苔", "👨\u{200d}👩\u{200d}👧")
+  var herd = pip_and_tuft()
+  herd.name_next_piece(0, "\u{a0} {character.repeat(12)}\u{3000}")
+  expect herd.name_next_piece(0, character.repeat(13)) fails Refusal.too_long
+  expect herd.choices() == [character.repeat(12), ""]
+}
+
+test "a name that's taken or waiting is refused, and the earlier choice stays" {
+  crack = Crack { middle: Point { x: 800, y: 650 }, half_length: 50, slant: 0 }
+  lost = after_an_hour(about_to_fall_south("Björk", 126), [crack]).mice[0]
+  var herd = Herd(pip_and_tuft().mice + [lost])
+  herd.name_next_piece(0, "Mo")
+  herd.name_next_piece(1, "Zoë")
+  for name in ["Pip", " Tuft", "Björk", "Bjo\u{308}rk"] {
+    expect herd.name_next_piece(0, name) fails Refusal.taken
+  }
+
+  for name in ["Zoë", "Zoe\u{308}"] { expect herd.name_next_piece(0, name) fails Refusal.promised }
+
+  herd.name_next_piece(2, "Ghost")
+  expect lost.is_lost and herd.choices() == ["Mo", "Zoë", ""]
+
+  // A mouse's own choice is no obstacle, and one that's been replaced is free again.
+  for name in ["Mo", "pip"] { herd.name_next_piece(0, name) }
+
+  herd.name_next_piece(1, "Mo")
+  expect herd.choices() == ["pip", "Mo", ""]
+}
+
+test "a choice lapses with its mouse, and its name is free again" {
+  order = names.in_order(1)
+  var ice = Ice(Stream(200, 0.0))
+  ice.open_crack(Crack { middle: Point { x: 800, y: 700 }, half_length: 150, slant: 0 })
+  var herd = Herd([about_to_fall_south("Pip", 240), heavy_mouse_at(1200, 300)])
+  herd.name_next_piece(0, order[0])
+  herd.pass_hour(5, weather.at(1, 5), ice)
+  herd.split_the_heavy(5, ice, 1)
+  expect herd.all_names() == ["Pip", "Mother", order[0]] and herd.parent_of(2) == 1
+  expect herd.choices() == ["", "", ""]
+}
+
+test "a saved herd is refused if a choice couldn't have been made" {
+  var herd = pip_and_tuft()
+  herd.name_next_piece(0, "Mo")
+  herd.name_next_piece(1, "Snorri")
+  saved = json.encode(herd)
+  (from, to) = each(
+    ("Snorri", "Mo"),
+    ("Snorri", "Pip"),
+    ("Snorri", ""),
+    ("Snorri", "Little Mosses"),
+    (`"is_lost":false`, `"is_lost":true`),
+  )
+  expect json.try_decode<Herd>(saved) == herd
+  expect json.try_decode<Herd>(saved.replace(from, to)) is none
+}

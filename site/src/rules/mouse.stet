@@ -8,6 +8,7 @@ import ./ice { Ice }
 import ./moss {
   Coat, Light, could_have_grown_in, faces, has_grown, is_shared_out, is_well_lit, patch_count,
 }
+import ./names { Name }
 import ./pedestal { Melt, Pedestal, load_of }
 import ./weather { Weather }
 
@@ -16,7 +17,8 @@ part proofs/mouse
 pub data Tumble { hour: Int, side: Side, to: Point }
 pub Tumble is Json
 
-// A mouse is wherever its trail ends, so it can't move except by a recorded tumble.
+// A mouse is wherever its trail ends, so it can't move except by a recorded tumble. `next_name` is
+// the name that the keeper has chosen for its next piece.
 pub type Mouse {
   pub readonly name: Text,
   pub readonly born: Int,
@@ -25,9 +27,11 @@ pub type Mouse {
   pub readonly pedestal: Pedestal,
   pub readonly trail: List<Tumble> = [],
   pub readonly is_lost: Bool = false,
+  pub readonly next_name: Name? = none,
 }
   claim is_in_game(@born) and @birthplace.is_on_bare_ice() and @pedestal.is_standing()
   claim every tumble in @trail { is_in_game(tumble.hour) and tumble.to.is_on_bare_ice() }
+  claim @next_name is none or not @is_lost
 
 pub Mouse is Json
 
@@ -210,6 +214,7 @@ pub fn Mouse.pass_hour(edit self, now: Conditions, ice: Ice, herd: [Disc]) -> Bo
   @trail.push(Tumble { hour: now.hour, side, to })
   @coat.tumble(side)
   @is_lost = ice.is_cracked_at(to)
+  if @is_lost { @next_name = none }
   true
 }
 
@@ -260,12 +265,19 @@ fn bumps(from: Point, ball: Disc, other: Disc) -> Bool {
     and ball.center.squared_distance(other.center) < from.squared_distance(other.center)
 }
 
-// Breaks a new mouse off one side of this one.
+pub fn Mouse.name_next_piece(edit self, name: Name?) {
+  proved require not @is_lost
+
+  @next_name = name
+}
+
+// Breaks a new mouse off one side of this one, which uses up any name that was chosen for it.
 pub fn Mouse.break_off(edit self, side: Side, name: Str, hour: Hour, place: Point) -> Mouse {
-  claim identical(self, Mouse { ..old self, coat: @coat })
+  claim identical(self, Mouse { ..old self, coat: @coat, next_name: none })
   claim identical(result, Mouse(name, hour, place, result.coat))
   claim @coat.weight() + result.coat.weight() == old @coat.weight()
   claim result.coat.weight() <= @coat.weight() and is_shared_out(old @coat, @coat, result.coat)
 
+  @next_name = none
   Mouse(name, hour, place, @coat.break_off(side))
 }

@@ -1,5 +1,17 @@
 // The names that mice are given.
 import random
+import unicode
+
+// A character is what a reader would count as one, such as a letter with its accents, or an emoji.
+pub const most_characters = 12
+
+// A name of the keeper's own.
+pub type Name = Text where 1 <= unicode.grapheme_count(it) <= most_characters
+
+pub type Refusal = too_long | taken | promised
+
+// An accented letter can be typed as one code or as two, which look just the same.
+pub fn are_alike(a: Str, b: Str) -> Bool { a == b or unicode.nfc(a) == unicode.nfc(b) }
 
 const all = """
   Pip Tuft Bramble Nettle Juniper Sorrel Thimble Burr Clover Fennel Mitten Pebble Sprig Teasel
