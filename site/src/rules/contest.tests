@@ -1,7 +1,9 @@
+import json
 import random
 import ../scenes { glacier_with, mouse_at, mouse_with }
 import ./compass { Side }
 import ./mouse { Mouse }
+import ./names
 import ./tasks { Goal }
 
 // The first mouse has this goal, and another sits far off so that the game goes on without it.
@@ -223,4 +225,89 @@ test "whole games give the ribbons that the model does, and play out as they wou
   expect won.any(task => task.goal is :round_off(_))
   expect won.any(task => task.goal is :fatten(_))
   expect won.any(task => task.goal is :sit_still(_))
+}
+
+// The game as it's saved, with every name and choice left out.
+fn without_names(contest: Contest) -> Text {
+  glacier = contest.glacier
+  json.fill(
+    "[?, ?, ?, ?, ?]",
+    glacier.hour,
+    glacier.ice,
+    glacier.herd.splits,
+    contest.tasks,
+    glacier.herd.mice.map(
+      mouse => (
+        mouse.born,
+        mouse.birthplace,
+        mouse.coat,
+        mouse.pedestal,
+        mouse.trail,
+        mouse.is_lost,
+      )
+    ),
+  )
+}
+
+// The ticket's rules for names, by mouse. It's told who has split, and who is lost.
+data Register { given: List<Text>, waiting: Map<Int, Text> = Map() }
+
+// Returns false if the name is refused.
+fn Register.choose(edit self, id: Int, typed: Str) -> Bool {
+  name = typed.trim()
+  if name.char_count() > 12 or @given.has(name) { return false }
+  if @waiting.any((other, waiting) => other != id and waiting == name) { return false }
+  if name == "" { _ = @waiting.swap_remove(id) } else { @waiting[id] = name }
+  true
+}
+
+fn Register.follow(edit self, glacier: Glacier) {
+  @waiting.retain((id, _) => not glacier.herd.mice[id].is_lost)
+  for split in glacier.herd.splits.filter(split => split.child.id >= @given.size) {
+    free = names.in_order(glacier.seed).filter(name => not (@given + @waiting.values()).has(name))
+    @given.push(@waiting.swap_remove(split.parent.id) else free[0])
+  }
+}
+
+test "whole games give the names that the model does, and play out as they would with none" {
+  set_time_limit(120s)
+  var pieces = List<Text>()
+  for seed in [u32(1), 2, 3] {
+    var named = Contest.begin(Glacier(seed)), plain = copy named, rng = random.new(seed)
+    var model = Register { given: named.glacier.herd.mice.map(mouse => mouse.name) }
+    wishes = names.in_order(seed)[4..14] + ["", "  ", " Björk ", "Mo", "Snorri", "Little Mosses"]
+    while plain.glacier.season() != :over {
+      id = rng.below(model.given.size)
+      if rng.chance(0.02) and not plain.glacier.herd.mice[id].is_lost {
+        typed = wishes[rng.below(wishes.size)]
+        if model.choose(id, typed) {
+          named.name_next_piece(id, typed)
+        } else {
+          expect named.name_next_piece(id, typed) fails _
+        }
+      }
+
+      chores = chores_for(plain, edit rng)
+      named.tend_for_an_hour(chores)
+      plain.tend_for_an_hour(chores)
+      model.follow(plain.glacier)
+      expect named.glacier.herd.mice.map(mouse => (mouse.name, mouse.next_name else ""))
+        == List.filled_by(model.given.size, i => (model.given[i], model.waiting.get(i) else ""))
+    }
+
+    expect without_names(named) == without_names(plain)
+    pieces.extend(model.given[6..])
+  }
+
+  // These games would show little if no piece had a name of the keeper's own.
+  expect pieces.has("Björk") or pieces.has("Mo") or pieces.has("Snorri")
+}
+
+fn Contest.tend_for_an_hour(edit self, chores: [(Tool, Point)]) {
+  @thaw()
+  for (tool, point) in chores {
+    @tend(tool, point) catch _ {}
+  }
+
+  @pass_hour()
 }

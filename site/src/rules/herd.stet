@@ -19,6 +19,9 @@ part proofs/herd
 // A mouse of this many milligrams breaks in two when it next lands, if there's room beside it.
 pub const splitting_weight = 220_000
 
+// There's a name on the list for each, but a herd stops here whatever its mice are called.
+pub const most_mice = 76
+
 // `weight` is what the piece weighed just after the split.
 pub data Piece { id: Size, weight: Int }
 pub Piece is Json
@@ -32,12 +35,12 @@ pub type Herd {
   pub readonly splits: List<Split> = [],
 }
   // No two mice share a name, even with one that's lost.
-  // allow(slow-guard): A herd can't outgrow the list of names.
+  // allow(slow-guard): A herd has at most 76 mice.
   claim every later in 0..@mice.size {
     every earlier in 0..later { @mice[earlier].name != @mice[later].name }
   }
   // A name that's waiting for a piece is no mouse's yet, and isn't waiting for any other piece.
-  // allow(slow-guard): A herd can't outgrow the list of names.
+  // allow(slow-guard): A herd has at most 76 mice.
   claim every id, mouse in @mice {
     if mouse.next_name is some(name) {
       every other_id, other in @mice {
@@ -296,7 +299,8 @@ pub fn Herd.split_the_heavy(edit self, hour: Hour, ice: Ice, seed: u32) {
     if fall.hour != hour or @mice[id].is_lost { continue }
     if @mice[id].coat.weight() < splitting_weight { continue }
     (side, place) = @room_beside(id, fall.side, ice) else continue
-    name = @mice[id].next_name else @first_free_name(seed) else return
+    if @mice.size >= most_mice { return }
+    name = @mice[id].next_name else @first_free_name(seed)
     @split(id, side, name, hour, place)
   }
 }
@@ -304,8 +308,18 @@ pub fn Herd.split_the_heavy(edit self, hour: Hour, ice: Ice, seed: u32) {
 fn Herd.has_name(self, name: Str) -> Bool { @mice.any(mouse => mouse.name == name) }
 fn Herd.is_waiting(self, name: Str) -> Bool { @mice.any(mouse => mouse.next_name == name) }
 
-fn Herd.first_free_name(self, seed: u32) -> Text? {
-  names.in_order(seed).first_where(name => not @has_name(name) and not @is_waiting(name))
+// Every name that's left may be waiting for another piece, and that mustn't stop a split. The list
+// then starts again with a number, and twice through it is more than a herd can use.
+fn Herd.first_free_name(self, seed: u32) -> Text {
+  var round = 1
+  loop {
+    for listed in names.in_order(seed) {
+      name = if round == 1 { listed } else { "{listed} {round}" }
+      if not @has_name(name) and not @is_waiting(name) { return name }
+    }
+
+    round += 1
+  }
 }
 
 // Chooses the name of a mouse's next piece, or clears the choice if only spaces were typed. A lost

@@ -298,3 +298,25 @@ test "a saved herd is refused if a choice couldn't have been made" {
   expect json.try_decode<Herd>(saved) == herd
   expect json.try_decode<Herd>(saved.replace(from, to)) is none
 }
+
+fn small_mouse(name: Str) -> Mouse { Mouse(name, 0, Point { x: 100, y: 100 }, Coat(100)) }
+
+test "chosen names don't let a herd grow past 76, though the list has names to spare" {
+  order = names.in_order(1).filter(name => name != "Pip" and name != "Tuft")
+  var herd = Herd(order[..72].map(small_mouse) + [small_mouse("Björk")] + pip_and_tuft().mice)
+  herd.name_next_piece(73, "Mo")
+  herd.name_next_piece(74, "Snorri")
+  herd.split_all()
+  expect herd.all_names()[73..] == ["Pip", "Tuft", "Mo"] and herd.choices()[74] == "Snorri"
+}
+
+test "a mouse still splits when every name that's left is waiting for another" {
+  (first, order) =
+    (names.in_order(1)[0], names.in_order(1).filter(name => name != "Pip" and name != "Tuft"))
+  var herd = Herd(order[..72].map(small_mouse) + pip_and_tuft().mice)
+  for id, name in [order[72], order[73], "{first} 2"] { herd.name_next_piece(id, name) }
+
+  herd.split_all()
+  expect herd.all_names()[74..] == names.in_order(1)[1..3].map(name => "{name} 2")
+  expect herd.choices()[..3] == [order[72], order[73], "{first} 2"]
+}
