@@ -66,6 +66,14 @@ tested claim @saved.has_failed
 tested claim @saved.has_failed
   or @saved.value.tasks.count(task => task.ribbon is not none) == @contest.ribbons()
 
+// And every name that's waiting for a piece.
+tested claim @saved.has_failed
+  or (@saved.value.glacier.map(kept => choices_on(kept)) else []) == choices_on(@glacier)
+
+fn choices_on(shown: Glacier) -> List<(Text, Text)> {
+  shown.herd.mice.filter_map(mouse => (mouse.name, try mouse.next_name))
+}
+
 fn travels_on(shown: Glacier) -> List<(Text, List<Tumble>)> {
   shown.herd.mice.map(mouse => (mouse.name, mouse.trail))
 }
@@ -131,6 +139,12 @@ fn leave_herd() {
 pub fn tend(tool: Tool, point: Point) {
   @contest.tend(tool, point)
   @forecast = Forecast(@glacier)
+  save()
+}
+
+// The forecast still holds, since a name changes nothing on the ice.
+pub fn name_next_piece(id: Size, typed: Str) {
+  @contest.name_next_piece(id, typed)
   save()
 }
 

@@ -7,6 +7,7 @@ import ./rules/herd { Herd }
 import ./rules/ice { Refusal, Tool }
 import ./rules/moss { grams }
 import ./rules/mouse { Mouse }
+import ./rules/names
 import ./rules/tasks { Goal, Task, days_to_sit }
 import ./rules/weather { Sky, Weather }
 
@@ -50,6 +51,14 @@ pub table refusal(reason: Refusal) -> Str {
   :over_crack => "That would drop straight into the crack."
   :no_dust    => "Your pouch is empty. You gather three pinches of dust a day."
   :no_shade   => "All three shades are out. Click one to lift it."
+}
+
+pub fn name_refusal(reason: names.Refusal) -> Text {
+  match reason {
+    :too_long => "A name can't have more than {names.most_characters} characters."
+    :taken => "A mouse in your notebook already has that name."
+    :promised => "That name is waiting for another mouse's piece."
+  }
 }
 
 pub fn centimeters(millimeters: F64) -> Int { (millimeters / 10.0).round().to_int_clamped() }

@@ -9,6 +9,7 @@ import ../rules/compass { Side }
 import ../rules/moss { grams }
 import ../rules/mouse { Mouse }
 import ../words
+import ./name_box { NameBox }
 
 pub view CloseUp() {
   live id = keeper.watched_id
@@ -49,7 +50,10 @@ pub view CloseUp() {
         <Icon name={icons.award}/>"Ribbon for {words.feat(task.goal)}, summer {task.summer}"
       </p>
     }
-    if not @mouse.is_lost { <Legend/> }
+    if not @mouse.is_lost {
+      <NameBox key={(game.glacier.seed, @id)} id={@id} chosen={@mouse.next_name}/>
+      <Legend/>
+    }
   </section>
 }
 
