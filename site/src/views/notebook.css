@@ -1,7 +1,10 @@
 .notebook { display: flex; flex-wrap: wrap; align-items: start; gap: 1rem }
 .census, .journal { max-height: calc(100dvh - 8.5rem); overflow: auto }
 .census { flex: 5 1 38.5rem; min-width: 0; margin: 0; border-radius: var(--radius); background: var(--panel) }
-.census :global(:is(th, td)) { background: var(--panel) }
+.census :global(:is(th, td)) { padding-inline: 0.25rem; background: var(--panel) }
+
+/* A name that's wider than its column goes on to another line. */
+.name { display: block; height: auto; text-align: left; text-wrap: wrap; overflow-wrap: anywhere }
 
 .journal {
   flex: 1 1 13rem;

@@ -49,20 +49,22 @@ pub view Notebook() {
 
 view Census() {
   live columns = [
-    column("name", "Name", width: 88),
-    column("parent", "Parent", width: 88),
-    column("shape", "State", width: 84),
-    column("grams", "Grams", width: 80, numeric: true),
-    column("green", "% green", width: 88, numeric: true),
-    column("centimeters", "Trail, cm", width: 92, numeric: true),
-    column("ribbons", "Ribbons", width: 88, numeric: true),
+    column("name", "Name", width: 104),
+    column("parent", "Parent", width: 104),
+    column("shape", "State", width: 72),
+    column("grams", "Grams", width: 76, numeric: true),
+    column("green", "% green", width: 86, numeric: true),
+    column("centimeters", "Trail, cm", width: 86, numeric: true),
+    column("ribbons", "Ribbons", width: 80, numeric: true),
   ]
   live table = data_table.table(rows_of(game.contest), row => row.name, @columns, is_paged: false)
 
   <data_table.Table table={@table} label="The herd" cards={false} class="census">
     view cell(row, field) {
       if field == "name" {
-        <button class="link" on.click={keeper.watch(row.id)}>{row.name}</button>
+        <button class="link name" on.click={keeper.watch(row.id)}>{row.name}</button>
+      } else if field == "parent" {
+        <span class="name">{row.parent}</span>
       } else {
         {@table.cell_text(row, field)}
       }

@@ -77,3 +77,39 @@ test "on a laptop, the whole table fits beside the journal" {
     (tab.bounding_box(css("thead th:last-child")), tab.bounding_box(css(".journal")))
   expect last.x + last.width <= journal.x
 }
+
+test "on a laptop, every heading is whole, even while it sorts the table" {
+  set_time_limit(120s)
+  tab = open_on(glacier_with([mouse_at("Dumpling", 500, 400)]))
+  tab.resize(1280, 800)
+  tab.click("Notebook")
+  headings = ["Name", "Parent", "State", "Grams", "% green", "Trail, cm", "Ribbons"]
+  expect headings.filter(heading => tab.overflows_horizontally(css("th span", text: heading))) == []
+  for heading in headings {
+    tab.click(css("th button", text: heading))
+    expect not tab.overflows_horizontally(css("th span", text: heading))
+  }
+}
+
+test "the widest names stay inside their columns, down to the last row of the largest herd" {
+  set_time_limit(120s)
+  var glacier = glacier_with(List.filled_by(75, id => {
+    (name, grams) = ("WWWWWWWWWW{id.zero_pad(2)}", if id == 74 { u16(240) } else { 20 })
+    mouse_at(name, 120 + id % 12 * 120, 60 + id / 12 * 110, support: 0, grams: grams)
+  }))
+
+  glacier.name_next_piece(74, "MMMMMMMMMMMM")
+  glacier.pass_hour()
+  tab = open_on(glacier)
+  tab.click("Notebook")
+  for _ in 0..2 {
+    tab.scroll_by(css(".census"), 0.0, 9000.0)
+    wait(1s)
+  }
+
+  table = tab.bounding_box(css(".census"))
+  for name in ["MMMMMMMMMMMM", "WWWWWWWWWW74"] {
+    cell = css("tr[aria-rowindex='77'] :is(td, th):has(.name)", text: name)
+    expect not tab.overflows_horizontally(cell) and tab.bounding_box(cell).overlaps(table)
+  }
+}
