@@ -29,6 +29,11 @@
 html, body { background: var(--night) }
 h1, h2 { font-family: var(--font-heading); font-weight: 500; letter-spacing: 0 }
 canvas { display: block; width: 100%; border-radius: var(--radius) }
+
+/* A name is shown as it was typed, with all of its spaces, and breaks if it can't fit a line. */
+.page { overflow-wrap: break-word }
+.page * { white-space-collapse: preserve }
+
 button[aria-pressed="true"] { box-shadow: inset 0 0 0 2px var(--moss); background: #a5cf4f22 }
 
 /* The page is as wide as it can be with the whole glacier, its tools and its tasks still in the window. */
@@ -58,7 +63,7 @@ h1 { margin: 0; font-size: 1.9rem; color: #e4f2c8 }
 .figures { display: flex; justify-content: space-around; gap: 0.5rem; margin: 0; text-align: center }
 .figures > div { display: flex; flex: 1; flex-direction: column-reverse; justify-content: start }
 .figures dt { margin: 0; color: var(--muted-foreground); font-size: 0.75rem; font-weight: 400 }
-.figures dd { margin: 0; font-size: 1.1rem; font-variant-numeric: tabular-nums; white-space: nowrap }
+.figures dd { margin: 0; font-size: 1.1rem; font-variant-numeric: tabular-nums; text-wrap: nowrap }
 
 @media (width < 56rem) {
   .page { grid-template-columns: minmax(0, 1fr); padding: 0.6rem }

@@ -64,15 +64,16 @@ fn write(
   size: Int,
   color: Str = ink,
   align: CanvasTextAlign = :left,
+  max_width: F64 = width,
 ) {
   pen.font = "italic {size}px Georgia, 'Liberation Serif', serif"
   pen.text_align = align
   pen.text_baseline = :middle
   pen.stroke_style = paper
   pen.line_width = 7
-  pen.stroke_text(text, at.x, at.y)
+  pen.stroke_text(text, at.x, at.y, max_width: max_width)
   pen.fill_style = color
-  pen.fill_text(text, at.x, at.y)
+  pen.fill_text(text, at.x, at.y, max_width: max_width)
 }
 
 fn paint_grid(pen: Pen) {
@@ -148,7 +149,10 @@ fn paint_traveler(pen: Pen, herd: Herd, id: Int, until: Int) {
 fn paint_name(pen: Pen, herd: Herd, id: Int, until: Int) {
   mouse = herd.mice[id]
   above = mouse.place_after(mouse.tumbles_before(until)).vector() - vec2(0.0, 38.0)
-  write(pen, mouse.name, above, 30, color: family_color(herd, id), align: :center)
+
+  // A long name is squeezed if it would run off the sheet, or into the key.
+  room = 2.0 * (min(above.x, F64(field.width) - above.x) + margin - 8.0)
+  write(pen, mouse.name, above, 30, color: family_color(herd, id), align: :center, max_width: room)
 }
 
 fn stroke_split(pen: Pen, color: Str) { brush.stroke_dashes(pen, color, 4.0, [0.1, 9.0]) }

@@ -1,5 +1,6 @@
 // Finds places for the names and the arrows, so that even in a crowd it's plain whose each is.
 import math { tau }
+import unicode
 import vectors { vec2 }
 import ../rules/compass { Side }
 import ../rules/forecast { Outlook }
@@ -57,9 +58,16 @@ fn pedestal_of(pose: Pose) -> Area {
   Area { center: pose.foot.mix(pose.center(), 0.25), radius: pose.radius * 0.7 }
 }
 
-// The most room that a name can take, in letters of this size.
+// The most room that a name can take, in letters of this size. An emoji counts as two letters.
 fn room_for(name: Str, size: F64) -> Area {
-  Area { center: Spot.zero(), stretch: F64(name.size) * 0.33 * size, radius: 0.7 * size }
+  letters = F64(unicode.display_width(name))
+  Area { center: Spot.zero(), stretch: letters * 0.33 * size, radius: 0.7 * size }
+}
+
+// A name of unusually wide letters has to be squeezed into this.
+pub fn width_for(name: Str, size: F64) -> F64 {
+  room = room_for(name, size)
+  2.0 * (room.stretch + room.radius)
 }
 
 // How far a spot is from the nearest of these mice, or from its pedestal.

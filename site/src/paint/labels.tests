@@ -64,3 +64,11 @@ test "the mice of real games can be told apart on every day" {
     for _ in 0..24 { glacier.pass_hour() }
   }
 }
+
+test "a name's room goes by how wide it looks, and not by its bytes" {
+  family = "👨\u{200d}👩\u{200d}👧"
+  expect width_for("Bjo\u{308}rk", 20.0) == width_for("Bjork", 20.0)
+  expect width_for(family, 20.0) == width_for("Mo", 20.0)
+  label = lay_out([mouse_at(family.repeat(12), 50, 400)], [falling(:east)], 38.0)[0]
+  expect width_for(family.repeat(12), 38.0) / 2.0 <= label.name.x < scene_width / 2.0
+}

@@ -7,6 +7,7 @@ import ../rules/ice { Tool, dust_radius, shade_radius }
 import ../rules/moss { Coat, Light }
 import ./brush { Pen, Spot, depth_scale, spot_of }
 import ./fur
+import ./labels
 
 const ink = "#17354f"
 const alarm = "#d6361c"
@@ -97,11 +98,12 @@ pub fn paint_name(pen: Pen, name: Str, middle: Spot, tag: Tag, has_task: Bool, s
   pen.font = "600 {size}px system-ui, sans-serif"
   pen.text_align = :center
   pen.text_baseline = :middle
-  width = pen.measure_text(name).width + size * 0.8
+  padding = size * 0.8
+  width = min(pen.measure_text(name).width + padding, labels.width_for(name, size))
   pen.begin_path()
   pen.round_rect(middle.x - width / 2.0, middle.y - size * 0.7, width, size * 1.4, size)
   if has_task { brush.stroke(pen, violet, size * 0.4) }
   brush.fill(pen, tag.paper)
   pen.fill_style = tag.lettering
-  pen.fill_text(name, middle.x, middle.y + size * 0.04)
+  pen.fill_text(name, middle.x, middle.y + size * 0.04, max_width: width - padding)
 }

@@ -1,7 +1,11 @@
 import json
 import test_tabs { BrowserTab, css, open_tab, wait }
+import vectors { vec2 }
+import ../paint/brush
+import ../paint/labels
+import ../rules/forecast { Forecast }
 import ../rules/mouse { Mouse }
-import ../scenes { glacier_with, mouse_at, open_on, play_for, saved_glacier }
+import ../scenes { color_on_ice, glacier_with, mouse_at, open_on, play_for, saved_glacier }
 
 with test_tabs
 
@@ -199,4 +203,47 @@ test "an older save has no choices, and nor does a new herd" {
   tab.click("Leave them")
   expect news(tab) == [] and tab.value(box) == ""
   expect saved_glacier(tab).herd.mice.all(mouse => mouse.next_name is none)
+}
+
+test "spaces inside a name are shown as they were typed" {
+  tab = open_with([mouse_at("A B", 500, 400), mouse_at("A   B", 900, 400)])
+  buttons = tab.bounding_boxes(css(".roll button"))
+  expect buttons[1].width > buttons[0].width + 5.0
+}
+
+test "the widest names fit a phone, in summer and in the report" {
+  set_time_limit(120s)
+  mice = List.filled_by(3, i => mouse_at("WWWWWWWWWWW{i}", 400 + 400 * i, 400))
+  tab = open_on(glacier_with(mice, hour: 575))
+  tab.resize(360, 740)
+  choose(tab, "WWWWWWWWWWWW")
+  tab.click("Play")
+  wait(1s)
+  expect not tab.overflows_horizontally(css(".report"))
+  tab.click("Begin summer 2")
+  expect tab.count(css(".task")) == 3 and not tab.overflows_horizontally(css("html"))
+}
+
+test "a chosen name is painted on the glacier and on the map" {
+  set_time_limit(120s)
+  (typed, is_long) = each(("I", false), ("MMMMMMMMMMMM", true))
+  tab = open_with([heavy("Pip", 800)])
+  choose(tab, typed)
+  play_for(tab, 250ms)
+  watch(tab, typed)
+  wait(1s)
+
+  // Only the long name reaches so far to the west. Its tag is navy, and its ink on the map green.
+  glacier = saved_glacier(tab)
+  label = labels.lay_out(glacier.herd.mice, Forecast(glacier).outlooks(glacier), 20.0)[1]
+  tip = brush.point_under(label.name - vec2(89.0, 0.0))
+  expect label.id == 1 and (color_on_ice(tab, tip.x, tip.y).r < 60) == is_long
+  place = glacier.herd.mice[1].place()
+  tab.click("Travels")
+  scale = tab.bounding_box(css("#map")).width / 1926.0
+  row = List.filled_by(
+    12,
+    i => tab.color_at(css("#map"), F64(place.x - 20 - 2 * i) * scale, F64(place.y + 2) * scale),
+  )
+  expect row.any(color => color.b < 150) == is_long
 }

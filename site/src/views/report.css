@@ -32,7 +32,7 @@
 h2 { margin: 0 0 0.3rem; font-size: 1.9rem }
 p { margin: 0; color: var(--muted-foreground) }
 .totals dd { font-size: 1.9rem; line-height: 1.2 }
-.honors dd { color: var(--moss); font-family: var(--font-heading) }
+.honors dd { color: var(--moss); font-family: var(--font-heading); text-wrap: wrap; overflow-wrap: anywhere }
 .ribbons dd { color: var(--ribbon); font: 1.3rem / 1.2 var(--font-heading); white-space: normal }
 .ribbons > :nth-child(2) { flex: 1.8 }
 .outcomes { margin: 0; padding: 0; border-top: 1px solid var(--edge); list-style: none; font-size: 0.85rem }
