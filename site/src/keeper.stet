@@ -58,9 +58,9 @@ pub fn use_tool_beside(mouse: Mouse, side: Side) {
   use_tool(mouse.place().toward(side, steps))
 }
 
-// Balls and parasols stand above the ice, so a click on one means it, and not the ice behind it.
-pub fn click(point: Point, clicked_ball: Int?) {
-  if (clicked_ball else game.glacier.herd.nearest(point, noticing_distance)) is some(id) {
+// Balls, names and parasols are above the ice, so a click on one means it, and not the ice behind.
+pub fn click(point: Point, clicked_mouse: Int?) {
+  if (clicked_mouse else game.glacier.herd.nearest(point, noticing_distance)) is some(id) {
     watch(id)
   }
 

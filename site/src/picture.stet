@@ -33,7 +33,11 @@ fn hour_of_the_sun() -> F64 {
   F64(game.glacier.hour) + game.hour_fraction
 }
 
-pub fn ball_at(spot: Spot) -> Int? { (try @scene).ball_at(spot) }
+// The mouse whose ball or name is at a spot.
+pub fn mouse_at(spot: Spot) -> Int? {
+  if (try @scene).ball_at(spot) is some(id) { return id }
+  labels.name_at(spot, @laid_out, game.glacier.herd.mice, @name_size)
+}
 
 // A phone shrinks the whole picture, so its names need larger letters.
 fn name_size_for_window() -> F64 {

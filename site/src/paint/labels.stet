@@ -113,6 +113,16 @@ pub fn lay_out(mice: [Mouse], outlooks: [Outlook], name_size: F64) -> List<Label
   labels
 }
 
+// The id of the mouse whose name is at a spot. If several overlap there, it's the nearest.
+pub fn name_at(spot: Spot, labels: [Label], mice: [Mouse], name_size: F64) -> Int? {
+  labels
+    .filter(label => {
+      name = Area { ..room_for(mice[label.id].name, name_size), center: label.name }
+      name.gap_to(Area { center: spot }) <= 0.0
+    })
+    .min_by(label => (label.name - spot).length())?.id
+}
+
 // These stand for a line, which mustn't seem to lead to a name that it only passes under.
 fn beads(from: Spot, to: Spot) -> List<Area> {
   [0.2, 0.4, 0.6, 0.8].map(share => Area { center: from.mix(to, share), radius: 4.0 })

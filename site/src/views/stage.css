@@ -56,8 +56,21 @@ canvas:focus-visible + .keys { display: block }
 
 .welcome p { flex: 1 1 18rem; margin: 0; font: 1.05rem / 1.3 var(--font-heading) }
 
-/* A phone's sky has room for one warning. The red names show the rest. */
+/* A phone's sky is too low for warnings, whichever way it's held. They have a strip under the ice,
+   which keeps its height when it's empty, so that nothing moves as they come and go. */
+@media (width < 56rem), (height < 30rem) {
+  .warnings {
+    position: static;
+    display: grid;
+    grid-template: 1.8rem 1.8rem / minmax(0, auto);
+    margin-top: 0.4rem;
+  }
+
+  .warnings > * { height: auto; padding: 0 0.5rem; line-height: 1; text-wrap: wrap }
+  .warnings > button { grid-column: 1 }
+  .warnings > span { grid-area: 1 / 2 / 3; align-content: center; width: 3.2rem; text-align: center }
+}
+
 @media (width < 40rem) {
-  .warnings > :not(:first-child) { display: none }
   .welcome { position: static; margin-top: 0.6rem }
 }

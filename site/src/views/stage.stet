@@ -81,7 +81,7 @@ view Field() {
     aria-label="The glacier, with {game.glacier.herd.count_on_ice().with_noun("mouse", "mice")} on it"
     class.holds-tool={keeper.tool is not none}
     class.holds-water={keeper.tool == :water}
-    on.click={keeper.click(point_of(event), picture.ball_at(spot_of(event)))}
+    on.click={keeper.click(point_of(event), picture.mouse_at(spot_of(event)))}
     on.pointerdown={if event.button == 0 { keeper.press(point_of(event)) }}
     on.pointermove={keeper.point_at(point_of(event))}
     on.pointerup={keeper.let_go()}

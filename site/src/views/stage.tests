@@ -1,8 +1,11 @@
-import test_tabs { TestColor, css }
+import test_tabs { TestColor, css, wait }
+import ../paint/brush
+import ../paint/labels
+import ../rules/forecast { Forecast }
 import ../rules/tasks { Task }
 import ../scenes {
   click_ice, color_on_ice, glacier_with, is_ice, is_moss, mouse_at, open_on, open_with_tasks,
-  play_for, saved_glacier,
+  play_for, point_at_ice, saved_glacier,
 }
 
 with test_tabs
@@ -55,4 +58,37 @@ test "only a mouse with a task this summer has a violet ring" {
   ])
   expect [500, 800, 1100].map(x => is_violet(color_on_ice(tab, x - 66, 400)))
     == [false, true, false]
+}
+
+test "on a phone, two warnings move nothing, and leave the north edge to be seen and pressed" {
+  set_time_limit(120s)
+  (width, height, name_size) = each((390, 800, 38.0), (932, 430, 20.0))
+  tab = open_on(glacier_with([
+    mouse_at("Pip", 720, 805, support: 9000),
+    mouse_at("Tuft", 880, 805, support: 9000),
+    mouse_at("Little Mossy", 650, 50, grams: 215),
+    mouse_at("Burr", 950, 50, grams: 215),
+  ]))
+  tab.resize(width, height)
+  wait(1s)
+  point_at_ice(tab, 720, 858)
+  before = tab.bounding_boxes(css("#glacier, .toolbar"))
+  expect tab.count(css(".warnings button")) == 0
+  for x in [720, 880] { click_ice(tab, x, 858) }
+
+  warnings = tab.bounding_boxes(css(".warnings button"))
+  expect warnings.size == 2
+    and warnings.all(box => box.height > 0.0 and not box.overlaps(before[0]))
+  expect tab.bounding_boxes(css("#glacier, .toolbar")) == before
+
+  tab.press("4")
+  glacier = saved_glacier(tab)
+  north = labels.lay_out(glacier.herd.mice, Forecast(glacier).outlooks(glacier), name_size)[..2]
+  for spots in [north.map(label => label.ball), north.map(label => label.name)] {
+    for i, name in ["Little Mossy", "Burr"] {
+      place = brush.point_under(spots[i])
+      click_ice(tab, place.x, place.y)
+      expect tab.texts(css(".roll [aria-pressed=true]")) == [name]
+    }
+  }
 }
