@@ -79,3 +79,11 @@ test "the guide explains the tasks, the ribbons and the advice" {
     expect tab.has_text(css(".guide"), fact)
   }
 }
+
+test "the guide explains how to name a piece" {
+  tab = open_tab("/")
+  tab.click("Field guide")
+  for fact in ["Name its next piece", "12 characters", "an empty one clears it", "lapses"] {
+    expect tab.has_text(css(".guide"), fact)
+  }
+}

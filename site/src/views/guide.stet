@@ -7,6 +7,7 @@ import ../game
 import ../rules/herd { splitting_weight }
 import ../rules/ice { Tool }
 import ../rules/moss { grams }
+import ../rules/names { most_characters }
 import ../rules/contest { most_ribbons }
 import ../rules/tasks { days_to_sit, milligrams_to_gain, points_to_gain, round_enough }
 import ../words
@@ -51,6 +52,7 @@ view Guide(on.close) {
           "Use a tool by clicking the ice, or a number round the close-up. You can pause, and take your time."
         </p>
       </section>
+      <NamingChapter/>
       <TaskChapters/>
       <section>
         <h3>"Keys"</h3>
@@ -59,6 +61,21 @@ view Guide(on.close) {
       </section>
     </div>
   </dialog.Dialog>
+}
+
+view NamingChapter() {
+  <section>
+    <h3>"Naming a piece"</h3>
+    <p>
+      "In any mouse's close-up, type up to {most_characters} characters in “Name its next piece”, and press Enter. When that mouse next splits, the new piece is born with the name. Other pieces are named for you."
+    </p>
+    <p>
+      "Each mouse has its own choice. A new one replaces it, and an empty one clears it. It waits through winters, and lapses if the mouse is lost."
+    </p>
+    <p>
+      "No two mice can share a name, even with one that's lost or still to be born. Names change nothing on the ice."
+    </p>
+  </section>
 }
 
 view TaskChapters() {
