@@ -95,7 +95,12 @@ fn cracked_ice() -> Ice {
 
 // The stream runs straight down x = 200, a crack is at (800, 900), and the first wind is from the
 // north.
-pub fn glacier_with(mice: [Mouse], hour: Int = 0, ice: Ice = cracked_ice(), seed: u32 = 8) -> Glacier {
+pub fn glacier_with(
+  mice: [Mouse],
+  hour: Int = 0,
+  ice: Ice = cracked_ice(),
+  seed: u32 = 8,
+) -> Glacier {
   fields = json.fill(
     `{"seed": ?, "summer": ?, "hour": ?, "herd": ?, "ice": ?}`,
     seed,

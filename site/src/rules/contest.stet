@@ -78,6 +78,12 @@ spec fn after_the_thaw(before: Glacier) -> Glacier {
   glacier
 }
 
+spec fn after_naming(before: Glacier, id: Size, typed: Str) -> Glacier {
+  var glacier = before
+  glacier.name_next_piece(id, typed) catch _ {}
+  glacier
+}
+
 pub fn Contest.pass_hour(edit self) {
   claim identical(@glacier, after_an_hour(old @glacier))
   claim @tasks.size == old @tasks.size
@@ -104,6 +110,8 @@ pub fn Contest.tend(edit self, tool: Tool, point: Point) {
 }
 
 pub fn Contest.name_next_piece(edit self, id: Size, typed: Str) {
+  claim identical(@glacier, after_naming(old @glacier, id, typed))
+
   @glacier.name_next_piece(id, typed)
 }
 

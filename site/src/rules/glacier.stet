@@ -7,8 +7,8 @@ import ./compass { Side, side_count }
 import ./crack { Crack }
 import ./field { Point }
 import ./herd {
-  Herd, all_had_their_turn, has_likely_weights, has_only_split, is_sound, keeps_its_records,
-  none_collided,
+  Herd, all_had_their_turn, gave_chosen_names, has_chosen, must_refuse, took_no_others_name,
+  has_likely_weights, has_only_split, is_sound, keeps_its_records, none_collided,
 }
 import ./ice { Ice, Tool }
 import ./moss { Coat, Light, Milligrams, could_have_grown_in, patch_count }
@@ -184,6 +184,8 @@ pub fn Glacier.pass_hour(edit self) {
     every id, before in old @herd.mice { before.is_lost or has_worn_on(before, @herd.mice[id]) }
   }
 
+  claim gave_chosen_names(old @herd, @herd) and took_no_others_name(old @herd, @herd)
+
   // A roll ends at the first crack that it meets.
   claim every id, before in old @herd.mice {
     crosses_no_crack(before.place(), @herd.mice[id].place(), @ice.cracks)
@@ -208,7 +210,13 @@ pub fn Glacier.tend(edit self, tool: Tool, point: Point) {
   if @season() == :summer { @ice.tend(tool, point) }
 }
 
-pub fn Glacier.name_next_piece(edit self, id: Size, typed: Str) { @herd.name_next_piece(id, typed) }
+pub fn Glacier.name_next_piece(edit self, id: Size, typed: Str) {
+  claim identical(self, Glacier { ..old self, herd: @herd })
+  claim fails == must_refuse(old @herd, id, typed)
+  claim if fails { identical(self, old self) } else { has_chosen(old @herd, @herd, id, typed) }
+
+  @herd.name_next_piece(id, typed)
+}
 
 // Begins the next summer, with one more crack than the last.
 pub fn Glacier.thaw(edit self) {

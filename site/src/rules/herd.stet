@@ -8,8 +8,8 @@ import ./field { Disc, Point, squared_gap }
 import ./ice { Ice }
 import ./moss { could_have_grown_in, has_grown, is_shared_out, patch_count }
 import ./mouse {
-  Mouse, crosses_no_crack, grew_in_good_light, grew_only_in_light, has_worn_on, keeps_its_past,
-  lies_soundly, obeyed_its_pedestal, stopped_short,
+  Mouse, crosses_no_crack, differ_only_in_names, grew_in_good_light, grew_only_in_light,
+  has_worn_on, keeps_its_past, lies_soundly, obeyed_its_pedestal, stopped_short,
 }
 import ./names { Name, Refusal }
 import ./weather { Weather }
@@ -217,6 +217,11 @@ pub fn Herd.pass_hour(edit self, hour: Hour, weather: Weather, ice: Ice) {
     }
   }
 
+  // A choice waits, unless its mouse is lost.
+  claim every id, before in old @mice {
+    @mice[id].next_name == if @mice[id].is_lost { none } else { before.next_name }
+  }
+
   // No mouse sits out an hour.
   claim every id, before in old @mice { before.is_lost or has_worn_on(before, @mice[id]) }
 
@@ -278,9 +283,41 @@ pub spec fn has_only_split(before: Herd, after: Herd, hour: Int) -> Bool {
   }
 }
 
+// A new piece has the name that was chosen for it, if any, and no choice of its own. A choice is
+// used up by its mouse's split, lapses with its loss, and otherwise waits.
+pub spec fn gave_chosen_names(before: Herd, after: Herd) -> Bool {
+  if not keeps_its_records(before, after) { return false }
+  (first, end) = (before.splits.size, after.splits.size)
+  are_named = every i in first..end {
+    piece = after.mice[after.splits[i].child.id]
+    before.mice.get(after.splits[i].parent.id) is some(whole)
+      and piece.next_name is none
+      and (whole.next_name is none or whole.next_name == piece.name)
+  }
+
+  are_named and every id, was in before.mice {
+    has_split = any i in first..end { after.splits[i].parent.id == id }
+    now = after.mice[id]
+    now.next_name == if has_split or now.is_lost { none } else { was.next_name }
+  }
+}
+
+// No piece is born with a name that was chosen for another mouse's, unless that mouse is lost.
+pub spec fn took_no_others_name(before: Herd, after: Herd) -> Bool {
+  keeps_its_records(before, after) and every i in before.splits.size..after.splits.size {
+    split = after.splits[i]
+    every id, was in before.mice {
+      was.next_name != after.mice[split.child.id].name
+        or id == split.parent.id
+        or after.mice[id].is_lost
+    }
+  }
+}
+
 // Splits each heavy mouse that landed in this hour.
 pub fn Herd.split_the_heavy(edit self, hour: Hour, ice: Ice, seed: u32) {
   claim has_only_split(old self, self, hour)
+  claim gave_chosen_names(old self, self) and took_no_others_name(old self, self)
   claim if has_likely_weights(hour + 1, old self) { has_likely_weights(hour + 1, self) }
   claim if is_sound(old self, ice) { is_sound(self, ice) }
 
@@ -292,7 +329,7 @@ pub fn Herd.split_the_heavy(edit self, hour: Hour, ice: Ice, seed: u32) {
   }
 
   for id in 0..@mice.size {
-    invariant has_only_split(old self, self, hour)
+    invariant has_only_split(old self, self, hour) and gave_chosen_names(old self, self)
     invariant every i in old @splits.size..@splits.size { @splits[i].parent.id < id }
 
     fall = @mice[id].trail.last() else continue
@@ -311,6 +348,8 @@ fn Herd.is_waiting(self, name: Str) -> Bool { @mice.any(mouse => mouse.next_name
 // Every name that's left may be waiting for another piece, and that mustn't stop a split. The list
 // then starts again with a number, and twice through it is more than a herd can use.
 fn Herd.first_free_name(self, seed: u32) -> Text {
+  claim every mouse in @mice { mouse.name != result and mouse.next_name != result }
+
   var round = 1
   loop {
     for listed in names.in_order(seed) {
@@ -322,10 +361,48 @@ fn Herd.first_free_name(self, seed: u32) -> Text {
   }
 }
 
+// They're the same herd, but for names and choices.
+pub spec fn are_same_but_for_names(a: Herd, b: Herd) -> Bool {
+  (a.founder_count, a.mice.size) == (b.founder_count, b.mice.size)
+    and identical(a.splits, b.splits)
+    and every id, mouse in a.mice { differ_only_in_names(mouse, b.mice[id]) }
+}
+
+// This mouse now has the choice that was typed, unless it's lost, and nothing else has changed.
+pub spec fn has_chosen(before: Herd, after: Herd, id: Int, typed: Str) -> Bool {
+  are_same_but_for_names(before, after) and every other_id, was in before.mice {
+    now = after.mice[other_id]
+    now.name == was.name
+      and if other_id != id or was.is_lost {
+        now.next_name == was.next_name
+      } else if unicode.trim(typed) == "" {
+        now.next_name is none
+      } else {
+        now.next_name is some(name) and name == unicode.trim(typed)
+      }
+  }
+}
+
+// A name is refused if it's too long, if a mouse has it, or if it's waiting for another's piece.
+pub spec fn must_refuse(herd: Herd, id: Int, typed: Str) -> Bool {
+  name = unicode.trim(typed)
+  is_in_use = any other_id, other in herd.mice {
+    names.are_alike(other.name, name)
+      or (other_id != id and other.next_name is some(waiting) and names.are_alike(waiting, name))
+  }
+
+  herd.mice.get(id) is some(mouse)
+    and not mouse.is_lost
+    and name != ""
+    and (is_in_use or not (1 <= unicode.grapheme_count(name) <= 12))
+}
+
 // Chooses the name of a mouse's next piece, or clears the choice if only spaces were typed. A lost
 // mouse has no next piece.
 pub fn Herd.name_next_piece(edit self, id: Size, typed: Str) {
   require id < @mice.size
+  claim fails == must_refuse(old self, id, typed)
+  claim if fails { identical(self, old self) } else { has_chosen(old self, self, id, typed) }
 
   if @mice[id].is_lost { return }
   text = unicode.trim(typed)
@@ -361,6 +438,7 @@ fn Herd.room_beside(self, id: Size, forward: Side, ice: Ice) -> (Side, Point)? {
 
 fn Herd.split(edit self, id: Size, side: Side, name: Str, hour: Hour, place: Point) {
   proved require id < @mice.size and not @mice[id].is_lost and not @has_name(name)
+  proved require every other, mouse in @mice { other == id or mouse.next_name != name }
   claim keeps_its_records(old self, self)
 
   // The record has both pieces at their true weights, which add up to the whole.

@@ -94,6 +94,11 @@ pub spec fn keeps_its_past(before: Mouse, after: Mouse) -> Bool {
     and if before.is_lost { identical(after, before) }
 }
 
+// They're the same mouse, but for what it and its next piece are called.
+pub spec fn differ_only_in_names(a: Mouse, b: Mouse) -> Bool {
+  identical(b, Mouse { ..a, name: b.name, next_name: b.next_name })
+}
+
 // The first rule: only patches that face the light get heavier or greener.
 pub spec fn grew_only_in_light(before: Mouse, after: Mouse, light: Light) -> Bool {
   every i in 0..patch_count {
@@ -198,6 +203,7 @@ pub fn Mouse.pass_hour(edit self, now: Conditions, ice: Ice, herd: [Disc]) -> Bo
   claim if could_have_grown_in(now.hour, old @coat) { could_have_grown_in(now.hour + 1, @coat) }
   claim obeyed_its_pedestal(old self, self, now.melt, now.hour)
   claim result == (@trail != old @trail)
+  claim @next_name == if @is_lost { none } else { old @next_name }
   claim every other in herd { stopped_short(old @place(), @place(), @coat.radius(), other) }
 
   // No mouse rolls off the field, and none is lost unless it has tumbled into a crack.
