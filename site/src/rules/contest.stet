@@ -3,8 +3,11 @@
 import ./calendar { summer_count }
 import ./field { Point }
 import ./glacier { Glacier }
+import ./herd
 import ./ice { Tool }
 import ./tasks { Task, are_fairly_given, fits, was_judged }
+
+part proofs/contest
 
 pub const most_ribbons = 3 * summer_count
 

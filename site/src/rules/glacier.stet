@@ -21,6 +21,8 @@ import ./pedestal { Pedestal }
 import ./stream { Stream }
 import ./weather { Weather }
 
+part proofs/glacier
+
 const founder_places = [(560, 470), (790, 390), (1010, 500), (640, 730), (830, 620), (1030, 770)]
 const first_crack_count = 3
 
@@ -102,22 +104,36 @@ fn Glacier.open_crack(edit self, edit rng: Rng) {
   claim identical(self, Glacier { ..old self, ice: @ice })
   claim cracks_spare_the_herd(old @ice, @ice, @herd)
 
-  places = @herd.mice.filter(mouse => not mouse.is_lost).map(mouse => mouse.place())
+  @ice.open_crack(crack_near(places_of(@herd.mice), @ice, @hour, edit rng) else return)
+}
+
+fn places_of(mice: [Mouse]) -> List<Point> {
+  claim every mouse in mice { mouse.is_lost or result.has(mouse.place()) }
+
+  mice.filter_map(mouse => if mouse.is_lost { none } else { mouse.place() })
+}
+
+spec fn is_fair(crack: Crack, places: [Point], hour: Int) -> Bool {
+  crack.fits_the_field()
+    and crack.opened == hour
+    and every place in places { not crack.is_within(130, place) }
+}
+
+fn crack_near(places: [Point], ice: Ice, hour: Hour, edit rng: Rng) -> Crack? {
+  claim if result is some(crack) { is_fair(crack, places, hour) }
+
   var choices = List<Crack>()
   for _ in 0..200 {
-    invariant every choice in choices {
-      choice.fits_the_field() and choice.opened == @hour and is_clear_of(choice, @herd)
-    }
+    invariant every choice in choices { is_fair(choice, places, hour) }
 
-    crack = Crack { ..Crack.anywhere(edit rng), opened: @hour }
+    crack = Crack { ..Crack.anywhere(edit rng), opened: hour }
     is_under_herd = places.any(place => crack.is_within(crack_clearance, place))
-    if not is_under_herd and not @ice.cracks.any(other => other.crowds(crack)) {
+    if not is_under_herd and not ice.cracks.any(other => other.crowds(crack)) {
       choices.push(crack)
     }
   }
 
-  nearest = choices.min_by(crack => places.sum(place => place.squared_distance(crack.middle)))
-  @ice.open_crack(nearest else return)
+  choices.min_by(crack => places.sum(place => place.squared_distance(crack.middle)))
 }
 
 // A game is `over` after its last summer, or as soon as the whole herd is lost.

@@ -15,6 +15,7 @@ import ./names { Name, Refusal }
 import ./weather { Weather }
 
 part proofs/herd
+part proofs/names
 
 // A mouse of this many milligrams breaks in two when it next lands, if there's room beside it.
 pub const splitting_weight = 220_000
@@ -334,12 +335,17 @@ pub fn Herd.split_the_heavy(edit self, hour: Hour, ice: Ice, seed: u32) {
 
     fall = @mice[id].trail.last() else continue
     if fall.hour != hour or @mice[id].is_lost { continue }
-    if @mice[id].coat.weight() < splitting_weight { continue }
+    if @mice[id].coat.weight() < splitting_weight or @mice.size >= most_mice { continue }
     (side, place) = @room_beside(id, fall.side, ice) else continue
-    if @mice.size >= most_mice { return }
-    name = @mice[id].next_name else @first_free_name(seed)
-    @split(id, side, name, hour, place)
+    @split_and_name(id, side, hour, place, seed)
   }
+}
+
+fn Herd.split_and_name(edit self, id: Size, side: Side, hour: Hour, place: Point, seed: u32) {
+  require id < @mice.size and not @mice[id].is_lost
+
+  name = @mice[id].next_name else @first_free_name(seed)
+  @split(id, side, name, hour, place)
 }
 
 fn Herd.has_name(self, name: Str) -> Bool { @mice.any(mouse => mouse.name == name) }
