@@ -22,7 +22,6 @@ proof fn giving_ignores_names(one: [Task], other: [Task], a: herd.Herd, b: herd.
   claim one == other
 
   prove every turn in 0..=min(one.size, other.size) { one[..turn] == other[..turn] }
-  prove one.size == other.size
 }
 
 // They're the same game, with the same tasks and ribbons, but for names and choices.
