@@ -333,17 +333,15 @@ pub fn Herd.split_the_heavy(edit self, hour: Hour, ice: Ice, seed: u32) {
     invariant has_only_split(old self, self, hour) and gave_chosen_names(old self, self)
     invariant every i in old @splits.size..@splits.size { @splits[i].parent.id < id }
 
-    fall = @mice[id].trail.last() else continue
-    if fall.hour != hour or @mice[id].is_lost { continue }
-    if @mice[id].coat.weight() < splitting_weight or @mice.size >= most_mice { continue }
-    (side, place) = @room_beside(id, fall.side, ice) else continue
-    @split_and_name(id, side, hour, place, seed)
+    @split_if_heavy(id, hour, ice, seed)
   }
 }
 
-fn Herd.split_and_name(edit self, id: Size, side: Side, hour: Hour, place: Point, seed: u32) {
-  require id < @mice.size and not @mice[id].is_lost
-
+fn Herd.split_if_heavy(edit self, id: Size, hour: Hour, ice: Ice, seed: u32) {
+  fall = @mice[id].trail.last() else return
+  if fall.hour != hour or @mice[id].is_lost { return }
+  if @mice[id].coat.weight() < splitting_weight or @mice.size >= most_mice { return }
+  (side, place) = @room_beside(id, fall.side, ice) else return
   name = @mice[id].next_name else @first_free_name(seed)
   @split(id, side, name, hour, place)
 }

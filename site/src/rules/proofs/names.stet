@@ -82,12 +82,27 @@ proof fn first_splits_ignore_names(n: Int, a: Herd, b: Herd, hour: Hour, ice: Ic
 
   if n == 0 { return }
   first_splits_ignore_names(n - 1, a, b, hour, ice, seed)
-  room_ignores_names(
-    Herd.split_the_heavy.given(a, hour, ice, seed).after(n - 1).self,
-    Herd.split_the_heavy.given(b, hour, ice, seed).after(n - 1).self,
-    n - 1,
-    ice,
-  )
+  one = Herd.split_the_heavy.given(a, hour, ice, seed).after(n - 1).self
+  other = Herd.split_the_heavy.given(b, hour, ice, seed).after(n - 1).self
+  a_split_ignores_names(one, other, n - 1, hour, ice, seed)
+}
+
+fn after_a_split(before: Herd, id: Size, hour: Hour, ice: Ice, seed: u32) -> Herd {
+  var herd = before
+  herd.split_if_heavy(id, hour, ice, seed)
+  herd
+}
+
+proof fn a_split_ignores_names(a: Herd, b: Herd, id: Size, hour: Hour, ice: Ice, seed: u32) {
+  require are_same_but_for_names(a, b) and id < a.mice.size
+  claim if after_a_split(a, id, hour, ice, seed) returns one
+      and after_a_split(b, id, hour, ice, seed) returns other {
+    are_same_but_for_names(one, other)
+  }
+
+  prove differ_only_in_names(a.mice[id], b.mice[id])
+
+  room_ignores_names(a, b, id, ice)
 }
 
 proof fn room_ignores_names(a: Herd, b: Herd, id: Size, ice: Ice) {
