@@ -13,7 +13,7 @@ import ./tally
 import ./words
 
 // It has some of all that a save can hold: a trail, a loss, a split, dust, a shade, each kind
-// of task and a ribbon.
+// of task, a ribbon and a chosen name.
 fn eventful_save() -> Text {
   lost = after_tumbles(mouse_at("Pip", 800, 740), [(3, :south), (40, :south)])
   var glacier =
@@ -21,6 +21,7 @@ fn eventful_save() -> Text {
   glacier.tend(:dust, Point { x: 500, y: 580 })
   glacier.tend(:shade, Point { x: 1200, y: 400 })
   glacier.pass_hour()
+  glacier.name_next_piece(1, "Björk")
   tasks: List<Task> = [
     Task { summer: 4, mouse: 0, goal: :round_off(60), ribbon: 2303 },
     Task { summer: 5, mouse: 1, goal: :fatten(230_000) },
