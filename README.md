@@ -11,7 +11,7 @@ It's written in Stet, whose pages are experimental. It has only been tried in Ch
 
 ## How to play
 
-Choose a tool, and click the ice. An arrow shows where each mouse will fall if you do nothing, and turns red if that leads to a crack within six days. A line joins each name to its mouse, and in a crowd the arrow is on the mouse itself. You can pause at any time, and still use the tools.
+Choose a tool, and click the ice. An arrow shows where each mouse will fall if you do nothing, and turns red if that leads to a crack within six days. A line joins each name to its mouse, and in a crowd the arrow is on the mouse itself. Clicking a mouse or its name picks it for the close-up. You can pause at any time, and still use the tools.
 
 | Tool | Key | What it does |
 |-|-|-|
@@ -22,7 +22,7 @@ Choose a tool, and click the ice. An arrow shows where each mouse will fall if y
 
 The numbers round the close-up are the support that's left on each side of that mouse's pedestal. The gold one is the weakest now, which needn't be the one that gives way, and a green ring marks the advised side. Pressing one uses your tool there, which suits a keyboard or a phone. P plays or pauses, H hurries, and N goes to the next mouse. To reach any other spot, Tab to the glacier, move the dotted ring with the arrow keys, and press Enter.
 
-**Travels** is a map of every trail, which you can wind back and save as a picture. **Notebook** lists every mouse, split, loss and ribbon. The browser keeps your game, which is saved each day, at each tumble or ribbon, and when you pause or use a tool.
+**Travels** is a map of every trail, which you can wind back and save as a picture. **Notebook** lists every mouse, split, loss and ribbon. The browser keeps your game, which is saved each day, at each tumble or ribbon, and when you pause, use a tool or choose a name.
 
 ## Tasks, ribbons and advice
 
@@ -58,21 +58,24 @@ The close-up of any mouse on the ice has a box, "Name its next piece". Type a na
 
 ## The rules, and what's proved
 
-The rules are in site/src/rules. These are proved of the whole glacier that the page runs, however large its herd, for every call that returns. Only an hour of summer can change a mouse, so no tool and no winter gets round them.
+The rules are in site/src/rules. These are proved of the whole glacier that the page runs, however large its herd, for every call that returns. Only an hour of summer can change a mouse, apart from the name that's chosen for its next piece, so no tool and no winter gets round them.
 
 - **Only patches that face the light can grow.** No patch gets heavier or greener unless its ball is out of the shade and the sun is above that patch's own horizon. That goes for both pieces of a split, weighed together. A ball is in the shade when its middle is under one. Out of the shade, a patch that's within 60° of the sun does grow. Where the sun is, how fast moss grows, and how a tumble turns the patches are only tested.
 - **A ball topples toward its least supported side, and only when its pedestal can't hold it.** In each hour of summer, every ball on the ice tumbles exactly if the melt leaves some side with less support than it needs. It then goes toward the first of its weakest sides, and starts again on flat ice. Otherwise it doesn't move or turn, and every side has less support than before. How much each side melts, how much a ball needs, and how far it rolls are only tested.
 - **No ball rolls into another.** If two that were on the ice end an hour there overlapping, and not just because they grew or split, they're no closer than they began it. How wide a ball is, and that a new piece lands clear of its neighbors, are only tested.
 - **Every ball keeps its name, and its trail.** No mouse is renamed or dropped from the herd, and no two share a name. A trail only ever gains a tumble at its end, and a lost mouse never changes. That the map draws the trails is only tested.
-- **Any split records both pieces.** Each mouse after the founders has exactly one record, which names it and its parent, and never changes. The record has both weights, which add up to what the parent weighed, and the larger piece keeps the name. Only a ball of 220 g or more splits, in the hour that it lands. That it then does split, if there's room and a name, is only tested.
+- **Any split records both pieces.** Each mouse after the founders has exactly one record, which names it and its parent, and never changes. The record has both weights, which add up to what the parent weighed, and the larger piece keeps the name. Only a ball of 220 g or more splits, in the hour that it lands. That it then does split, if there's room and the herd is under 76, is only tested.
 - **Every mouse is inside the snowbank, and is lost exactly if it lies in a crack.** That includes a founder and a new piece, and a mouse is only lost by a tumble. A roll ends at the first millimeter of crack under the ball's middle. A winter's crack keeps 13 cm from the middle of each mouse on the ice, measured north and south or past its end, and no crack moves or closes. A crack's outline and that measure, and that a winter does open one, are only tested.
 - **"New herd" only leaves the old one after a yes.** The only other code that can make a herd is the one line that opens the save, and that it keeps a good save is only tested. This rests on Stet's model of a page, which is experimental. Another tab's save replaces the herd without asking.
 - **Each summer's tasks go to the right mice.** They go in order to different mice on the ice, each to the first of the least round, lightest or greenest that are left, with the targets above. There are three unless the mice run out. How roundness and greenness are worked out is only tested.
 - **A ribbon is given exactly when its task is met, and is never taken back or moved.** An hour of summer gives one exactly if the task is this summer's, has none yet, and is met by a mouse that ends the hour on the ice. A sitter's count goes up by one in an hour with no tumble and no shade over its middle, and otherwise back to 0. Nothing else changes a task, none is dropped or changes its mouse, and one with a ribbon never changes at all. That ribbons are saved, announced, shown and added up is only tested.
 - **Tasks and ribbons change nothing on the ice.** An hour, a tool and a thaw each leave just the glacier that they would with no tasks. The advice only reads the glacier.
 - **Advice never points where tumbling now would end in a crack.** It's the first of the safe sides that turn the thinnest patch highest, and there's none only if no side is safe. A mouse that then tumbles that way isn't lost, if it's no wider and its neighbors are as they were. How a tumble turns the patches, and that the close-up passes in the right neighbors, are only tested.
+- **A chosen name goes only to the next piece of the mouse that it was chosen for.** That piece is born with it, and with no choice of its own. A choice ends with its mouse's split or loss, and otherwise waits until the keeper changes it. No other piece is born with that name while it waits, though one that has lapsed is free again. Which name the list gives is only tested.
+- **A name is refused exactly if it's too long, taken or waiting for another piece,** and then nothing changes. Otherwise it becomes that mouse's choice, without the spaces at its ends, or clears the choice if it's empty. Trimming, counting characters and comparing accents are left to Stet's Unicode library. That the box passes on the right mouse and text, and that choices are saved and shown, is only tested.
+- **Choosing names changes nothing but names.** Two games that differ only in names and choices still differ in nothing else after a choice in one, or after the same tool, an hour or a thaw in both. So they have the same tumbles, splits, losses, cracks, tasks and ribbons.
 
-A save is checked each time it's read. It's refused if it has no mice, two share a name, a split's record is missing, a mouse is in a crack without being lost, any place, hour, weight or support is out of range, or a task names no mouse of the herd, shares its mouse with another that summer, or counts hours outside its summer. It's proved that play keeps a game within those checks. A save that passes them is believed, even if its story is made up, and that the page can play it is only tested.
+A save is checked each time it's read. It's refused if it has no mice, two share a name, a chosen name is empty, too long, in use or a lost mouse's, a split's record is missing, a mouse is in a crack without being lost, any place, hour, weight or support is out of range, or a task names no mouse of the herd, shares its mouse with another that summer, or counts hours outside its summer. It's proved that play keeps a game within those checks. A save that passes them is believed, even if its story is made up, and that the page can play it is only tested.
 
 All the rest is only tested: what the tools do, the weather, the forecast, the end of the game, saving, the title and the best total, where names and arrows go, and the figures and lists on the page. Tests read some pixels of the glacier, the close-up and the map, and the rest of the painting was checked by eye. The chimes are only tested to run, and nobody has listened to them.
 
@@ -91,13 +94,15 @@ All the rest is only tested: what the tools do, the weather, the forecast, the e
 - The titles are Ice Wanderer, Moss Minder, Herd Warden and Keeper of the Glacier.
 - A name goes in the nearest place that's clear of the herd. If a huge herd leaves none, names overlap, with the watched mouse's on top.
 - A character is what a reader would count as one, so a letter with its accents is one, and so is an emoji. "pip" and "Pip" are different names, but it doesn't matter how an accent was typed.
-- On a phone, crack warnings have a strip of their own under the glacier, with room for two, which is there even when it's empty.
+- A name of unusually wide letters is squeezed on the glacier and at the map's edge, and wraps in the notebook.
+- The box stays when the game is over or the herd is full, though no piece will come.
+- On a phone or in a narrow window, crack warnings have a strip of their own under the glacier, with room for two, which is there even when it's empty.
 - The sun never sets. The warm wind melts the side that it blows on, so the herd drifts into it together.
 - Nothing moves or grows in winter. It clears the dust and the shades, and opens a crack near the herd if there's room, but never under a mouse.
 - If two tabs are open, the one that saves takes over, and the other pauses and follows it. A save that can't be read gives way to a new herd.
 
 ## The code
 
-In site/src, rules/ has the simulation, with no vars or views, and rules/proofs/ its lemmas. paint/ draws it, and views/ has the markup. rules/contest.stet joins the glacier to its tasks, which the glacier knows nothing of. game.stet holds that and the clock, keeper.stet the tool in hand, and picture.stet the frame loop.
+In site/src, rules/ has the simulation, with no vars or views, and rules/proofs/ its lemmas, and the proof that names change nothing else. paint/ draws it, and views/ has the markup. rules/contest.stet joins the glacier to its tasks, which the glacier knows nothing of. game.stet holds that and the clock, keeper.stet the tool in hand, and picture.stet the frame loop.
 
 The page uses Stet's look, icons, tabs, dialogs, toasts, tooltips and shortcuts, extra/data_table for the notebook, and extra/zoomable for the map. The glacier itself isn't in a zoomable, because a drag there bends the stream and a double click is two pinches of dust.
