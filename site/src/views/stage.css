@@ -59,16 +59,20 @@ canvas:focus-visible + .keys { display: block }
 /* A phone's sky is too low for warnings, whichever way it's held. They have a strip under the ice,
    which keeps its height when it's empty, so that nothing moves as they come and go. */
 @media (width < 56rem), (height < 30rem) {
-  .warnings {
-    position: static;
-    display: grid;
-    grid-template: 1.8rem 1.8rem / minmax(0, auto);
-    margin-top: 0.4rem;
+  .warnings { position: static; flex-wrap: nowrap; height: 2.4rem; margin-top: 0.3rem }
+
+  .warnings > * {
+    gap: 0.25rem;
+    height: auto;
+    padding: 0 0.4rem;
+    border-radius: var(--radius);
+    font-size: 0.75rem;
+    line-height: 1;
+    text-wrap: wrap;
   }
 
-  .warnings > * { height: auto; padding: 0 0.5rem; line-height: 1; text-wrap: wrap }
-  .warnings > button { grid-column: 1 }
-  .warnings > span { grid-area: 1 / 2 / 3; align-content: center; width: 3.2rem; text-align: center }
+  .warnings > button { flex: 0 1 auto; min-width: 0; overflow-wrap: anywhere }
+  .warnings > span { flex: none; align-content: center; width: 2.8rem; text-align: center }
 }
 
 @media (width < 40rem) {
