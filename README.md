@@ -58,26 +58,39 @@ The close-up of any mouse on the ice has a box, "Name its next piece". Type a na
 
 ## The rules, and what's proved
 
-The rules are in site/src/rules. These are proved of the whole glacier that the page runs, however large its herd, for every call that returns. Only an hour of summer can change a mouse, apart from the name that's chosen for its next piece, so no tool and no winter gets round them.
+The rules are in site/src/rules. These are proved for any game, however large its herd, apart from what's marked as only tested. The proofs don't show that a step always finishes, or that the page passes on the right click and shows the right answer.
 
-- **Only patches that face the light can grow.** No patch gets heavier or greener unless its ball is out of the shade and the sun is above that patch's own horizon. That goes for both pieces of a split, weighed together. A ball is in the shade when its middle is under one. Out of the shade, a patch that's within 60° of the sun does grow. Where the sun is, how fast moss grows, and how a tumble turns the patches are only tested.
-- **A ball topples toward its least supported side, and only when its pedestal can't hold it.** In each hour of summer, every ball on the ice tumbles exactly if the melt leaves some side with less support than it needs. It then goes toward the first of its weakest sides, and starts again on flat ice. Otherwise it doesn't move or turn, and every side has less support than before. How much each side melts, how much a ball needs, and how far it rolls are only tested.
-- **No ball rolls into another.** If two that were on the ice end an hour there overlapping, and not just because they grew or split, they're no closer than they began it. How wide a ball is, and that a new piece lands clear of its neighbors, are only tested.
-- **Every ball keeps its name, and its trail.** No mouse is renamed or dropped from the herd, and no two share a name. A trail only ever gains a tumble at its end, and a lost mouse never changes. That the map draws the trails is only tested.
-- **Any split records both pieces.** Each mouse after the founders has exactly one record, which names it and its parent, and never changes. The record has both weights, which add up to what the parent weighed, and the larger piece keeps the name. Only a ball of 220 g or more splits, in the hour that it lands. That it then does split, if there's room and the herd is under 76, is only tested.
-- **Every mouse is inside the snowbank, and is lost exactly if it lies in a crack.** That includes a founder and a new piece, and a mouse is only lost by a tumble. A roll ends at the first millimeter of crack under the ball's middle. A winter's crack keeps 13 cm from the middle of each mouse on the ice, measured north and south or past its end, and no crack moves or closes. A crack's outline and that measure, and that a winter does open one, are only tested.
-- **"New herd" only leaves the old one after a yes.** The only other code that can make a herd is the one line that opens the save, and that it keeps a good save is only tested. This rests on Stet's model of a page, which is experimental. Another tab's save replaces the herd without asking.
-- **Each summer's tasks go to the right mice.** They go in order to different mice on the ice, each to the first of the least round, lightest or greenest that are left, with the targets above. There are three unless the mice run out. How roundness and greenness are worked out is only tested.
-- **A ribbon is given exactly when its task is met, and is never taken back or moved.** An hour of summer gives one exactly if the task is this summer's, has none yet, and is met by a mouse that ends the hour on the ice. A sitter's count goes up by one in an hour with no tumble and no shade over its middle, and otherwise back to 0. Nothing else changes a task, none is dropped or changes its mouse, and one with a ribbon never changes at all. That ribbons are saved, announced, shown and added up is only tested.
-- **Tasks and ribbons change nothing on the ice.** An hour, a tool and a thaw each leave just the glacier that they would with no tasks. The advice only reads the glacier.
-- **Advice never points where tumbling now would end in a crack.** It's the first of the safe sides that turn the thinnest patch highest, and there's none only if no side is safe. A mouse that then tumbles that way isn't lost, if it's no wider and its neighbors are as they were. How a tumble turns the patches, and that the close-up passes in the right neighbors, are only tested.
-- **A chosen name goes only to the next piece of the mouse that it was chosen for.** That piece is born with it, and with no choice of its own. A choice ends with its mouse's split or loss, and otherwise waits until the keeper changes it. No other piece is born with that name while it waits, though one that has lapsed is free again. Which name the list gives is only tested.
-- **A name is refused exactly if it's too long, taken or waiting for another piece,** and then nothing changes. Otherwise it becomes that mouse's choice, without the spaces at its ends, or clears the choice if it's empty. Trimming, counting characters and comparing accents are left to Stet's Unicode library. That the box passes on the right mouse and text, and that choices are saved and shown, is only tested.
-- **Choosing names changes nothing but names.** Two games that differ only in names and choices still differ in nothing else after a choice in one, or after the same tool, an hour or a thaw in both. So they have the same tumbles, splits, losses, cracks, tasks and ribbons.
+**The mice**
 
-A save is checked each time it's read. It's refused if it has no mice, two share a name, a chosen name is empty, too long, in use or a lost mouse's, a split's record is missing, a mouse is in a crack without being lost, any place, hour, weight or support is out of range, or a task names no mouse of the herd, shares its mouse with another that summer, or counts hours outside its summer. It's proved that play keeps a game within those checks. A save that passes them is believed, even if its story is made up, and that the page can play it is only tested.
+- **Only an hour of summer changes a mouse.** No tool and no winter does, and choosing a name changes only that choice.
+- **Only patches that face the light can grow.** A patch gets heavier or greener only if the sun is above its own horizon, and no shade is over its ball's middle. A split adds no moss. Out of the shade, a patch that's within 60° of the sun does grow. Where the sun is, and how fast moss grows, are only tested.
+- **A ball topples toward its least supported side, and only when its pedestal can't hold it.** It tumbles in the hour that any side has too little support left, and starts again on flat ice. Until then it doesn't move or turn, and every side loses support each hour. How much melts, how much support a ball needs, and how far it rolls are only tested.
+- **No roll ends inside another ball.** Neighbors can grow into each other, but a roll never leaves them overlapping and closer than they were. That a ball can't pass through a neighbor on its way, and that a new piece lands clear of the others, are only tested.
+- **Every ball keeps its name, and its trail.** No mouse is renamed or dropped from the herd, and no two share a name. A trail only gains tumbles at its end, and a lost mouse never changes.
+- **Any split records both pieces.** Each mouse after the founders has one record, which never changes. It gives the parent, the piece and their weights, which add up to the whole. The larger keeps the name. Only a ball of 220 g or more splits, in the hour that it lands. That it does split then, if there's room and the herd is under 76, is only tested.
+- **Every mouse is inside the snowbank, and is lost exactly if it lies in a crack.** Only a tumble loses a mouse, and no roll passes over a crack. Cracks never move or close, and a winter's new one keeps 13 cm from the middle of each mouse on the ice. A crack's outline, how that distance is measured, and that a winter does open one are only tested.
 
-All the rest is only tested: what the tools do, the weather, the forecast, the end of the game, saving, the title and the best total, where names and arrows go, and the figures and lists on the page. Tests read some pixels of the glacier, the close-up and the map, and the rest of the painting was checked by eye. The chimes are only tested to run, and nobody has listened to them.
+**Tasks, ribbons and advice**
+
+- **Each summer's tasks go to the right mice,** with the targets in the table above. There are three, for different mice on the ice, unless the mice run out.
+- **A ribbon is given exactly when its task is met, and is never taken back or moved.** A mouse that's lost in that hour gets none. A sitter's count goes up by one each hour, or back to 0 after a tumble or a shade over its middle. No task is dropped, or passed to another mouse.
+- **Tasks, ribbons and advice change nothing on the ice.** An hour, a thaw, and a tool that isn't refused each leave the glacier just as they would with no tasks. That a task never gets a tool refused is only tested.
+- **Advice never points where tumbling now would end in a crack,** and there's advice whenever some side is safe. It can stop being safe once the mouse grows or a neighbor moves. That it's the best side for rounding off is only tested.
+
+**Names**
+
+- **A chosen name goes only to the next piece of the mouse that it was chosen for.** It waits until that mouse splits or is lost, or you change it. The piece is born with that name, and no choice of its own. Which name any other piece gets is only tested.
+- **A name is refused exactly if it's too long, taken or waiting for another piece,** and then nothing changes. Otherwise it becomes the mouse's choice, without the spaces at its ends, or clears the choice if it's empty. What counts as one character or as the same name, and that you're told of a refusal and why, are only tested.
+- **Choosing names changes nothing but names.** The same glacier, tended the same way, has the same tumbles, splits, losses, cracks, tasks and ribbons, whatever names are chosen.
+
+**Keeping your herd**
+
+- **"New herd" only leaves the old one after a yes.** This rests on Stet's model of a page, which is experimental. That no other control replaces the herd, and that a good save is reopened, are only tested. Another tab's save replaces the herd without asking, and a save that's refused gives way to a new herd without a word.
+- **Play never makes a game that a save's checks would refuse.** A save is checked each time it's read. It's refused if it has no mice, two share a name, a chosen name couldn't have been chosen, a split has no record, a mouse is in a crack but not lost, a figure is out of range, or a task doesn't fit its herd or its summer. One that passes is believed, even if its story is made up. That the page can play it is only tested.
+
+Several rules rest on how wide, round and green a ball is, and on how a tumble turns its patches. Those are only tested.
+
+So is all the rest: what the tools do, the weather, the forecast, the end of the game, saving, the ribbon total, the title and the best total, the map, where names and arrows go, and the figures and lists on the page. Tests read some pixels of the glacier, the close-up and the map, and the rest of the painting was checked by eye. The chimes are only tested to run, and nobody has listened to them.
 
 ## Where the brief was silent
 
