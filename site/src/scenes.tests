@@ -2,9 +2,13 @@
 import json
 import test_tabs { BrowserTab, TestColor, css, open_blank_tab, wait }
 import vectors { Vec3 }
+import ./paint/brush { Spot }
+import ./paint/labels { Label }
 import ./rules/compass { Direction, Side }
+import ./rules/contest { Contest }
 import ./rules/crack { Crack }
 import ./rules/field { Point }
+import ./rules/forecast { Forecast }
 import ./rules/glacier { Glacier }
 import ./rules/herd { Herd }
 import ./rules/ice { Ice }
@@ -112,15 +116,34 @@ pub fn glacier_with(
   json.decode<Glacier>(fields)
 }
 
-// This is a save as the page wrote them before there were tasks.
-pub fn open_on(glacier: Glacier) -> BrowserTab { open_save(json.fill(`{"glacier": ?}`, glacier)) }
+// A whole game, left alone until an hour.
+pub fn untended(seed: u32, hour: Int) -> Contest {
+  var contest = Contest.begin(Glacier(seed))
+  for _ in 0..hour {
+    contest.thaw()
+    contest.pass_hour()
+  }
 
-pub fn open_with_tasks(glacier: Glacier, tasks: List<Task>) -> BrowserTab {
-  open_save(json.fill(`{"glacier": ?, "tasks": ?}`, glacier, tasks))
+  contest
 }
 
-fn open_save(saved: Str) -> BrowserTab {
+// This is a save as the page wrote them before there were tasks.
+pub fn open_on(glacier: Glacier) -> BrowserTab { open_save(open_blank_tab(), json.fill(`{"glacier": ?}`, glacier)) }
+
+pub fn open_with_tasks(glacier: Glacier, tasks: List<Task>) -> BrowserTab {
+  open_save(open_blank_tab(), json.fill(`{"glacier": ?, "tasks": ?}`, glacier, tasks))
+}
+
+pub fn open_game(contest: Contest) -> BrowserTab { open_with_tasks(contest.glacier, contest.tasks) }
+
+pub fn open_on_phone(contest: Contest, width: Int, height: Int) -> BrowserTab {
   tab = open_blank_tab()
+  tab.add_touch_screen()
+  tab.resize(width, height)
+  open_save(tab, json.fill(`{"glacier": ?, "tasks": ?}`, contest.glacier, contest.tasks))
+}
+
+fn open_save(tab: BrowserTab, saved: Str) -> BrowserTab {
   tab.store(:local, "moss", saved)
   tab.visit("/")
   tab.set_frame_rate(4)
@@ -160,6 +183,38 @@ pub fn click_ice(tab: BrowserTab, x: Int, y: Int) {
   tab.pointer_up()
   wait(500ms)
 }
+
+// Where a mouse's name and ball are in the scene. A window under 600 wide has letters of size 38.
+pub fn label_of(glacier: Glacier, name: Str, size: F64 = 20.0) -> Label {
+  labels
+    .lay_out(glacier.herd.mice, Forecast(glacier).outlooks(glacier), size)
+    .first_where(label => glacier.herd.mice[label.id].name == name)
+    else panic("no such mouse is on the ice")
+}
+
+pub fn pixel_at(tab: BrowserTab, spot: Spot) -> Spot {
+  spot * (tab.bounding_box(css("#glacier")).width / 1600.0)
+}
+
+pub fn point_at_spot(tab: BrowserTab, spot: Spot) {
+  pixel = pixel_at(tab, spot)
+  tab.point_at(css("#glacier"), pixel.x, pixel.y)
+}
+
+pub fn click_spot(tab: BrowserTab, spot: Spot) {
+  point_at_spot(tab, spot)
+  tab.pointer_down()
+  tab.pointer_up()
+}
+
+pub fn tap_spot(tab: BrowserTab, spot: Spot) {
+  pixel = pixel_at(tab, spot)
+  tab.finger_down(css("#glacier"), pixel.x, pixel.y)
+  tab.finger_up()
+}
+
+pub fn watch(tab: BrowserTab, name: Str) { tab.click(css(".roll button", text: name)) }
+pub fn watched(tab: BrowserTab) -> Text { tab.texts(css(".roll [aria-pressed=true]")).join(", ") }
 
 pub fn color_on_ice(tab: BrowserTab, x: Int, y: Int) -> TestColor {
   (across, down) = pixel_of(tab, x, y)

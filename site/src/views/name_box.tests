@@ -5,7 +5,7 @@ import ../paint/brush
 import ../paint/labels
 import ../rules/forecast { Forecast }
 import ../rules/mouse { Mouse }
-import ../scenes { color_on_ice, glacier_with, mouse_at, open_on, play_for, saved_glacier }
+import ../scenes { color_on_ice, glacier_with, mouse_at, open_on, play_for, saved_glacier, watch }
 
 with test_tabs
 
@@ -24,7 +24,6 @@ fn choose(tab: BrowserTab, name: Str) {
   tab.press_in(box, "enter")
 }
 
-fn watch(tab: BrowserTab, name: Str) { tab.click(css(".roll button", text: name)) }
 fn news(tab: BrowserTab) -> List<Text> { tab.texts(css(".name-box p")) }
 
 fn pieces(tab: BrowserTab) -> List<Text> {
