@@ -1,10 +1,13 @@
 // A tool changes the ice only when it's aimed there.
-import test_tabs { css, wait }
+import test_tabs { BrowserTab, css, wait }
 import vectors { vec2 }
+import ./paint/brush { Spot }
 import ./rules/contest { Contest }
+import ./rules/tasks { Task }
 import ./scenes {
-  click_ice, click_spot, glacier_with, label_of, mouse_at, open_game, open_on_phone, pick_tool,
-  saved_glacier, tap_spot, untended, watch, watched,
+  click_ice, click_spot, glacier_with, label_of, mouse_at, open_game, open_on, open_on_phone,
+  pick_tool, open_with_tasks, pixel_at, point_at_spot, saved_glacier, tap_spot, untended, watch,
+  watched,
 }
 
 with test_tabs
@@ -39,4 +42,66 @@ test "on a phone, a tap on a name over the north snowbank only watches its mouse
   wait(1s)
   tap_spot(tab, vec2(300.0, name.y))
   expect tab.is_visible("That's off the bare ice.")
+}
+
+// Steps across the picture, up to the violet border of a name that has a task.
+fn find_border(tab: BrowserTab, from: Spot, step: Spot) -> Spot {
+  scale = pixel_at(tab, vec2(1.0, 0.0)).x
+  for count in 0..200 {
+    spot = from + step * F64(count)
+    color = tab.color_at(css("#glacier"), spot.x * scale, spot.y * scale)
+    if color.b > 180 and color.r > 110 and color.g < 100 { return spot + step }
+  }
+
+  panic("no name is painted there")
+}
+
+// This goes by the pixels, and not by where the layout meant the name to be.
+test "no tool reaches the ice through any part of a name, even as its mouse rolls" {
+  set_time_limit(120s)
+  (name, is_rolling) = each(("iiiiiiiiiiii", false), ("WWWWWW", true))
+  tab = open_with_tasks(
+    glacier_with([mouse_at("Pip", 300, 900), mouse_at(name, 800, 400, support: 0)]),
+    [Task { summer: 1, mouse: 1, goal: :round_off(70) }],
+  )
+  if is_rolling {
+    tab.press("p")
+    while saved_glacier(tab).hour == 0 { wait(250ms) }
+
+    tab.press("p")
+  }
+
+  before = saved_glacier(tab)
+  top = find_border(tab, vec2(800.0, 280.0), vec2(0.0, 1.0))
+  middle = top + vec2(0.0, 16.0)
+  west = find_border(tab, middle - vec2(120.0, 0.0), vec2(1.0, 0.0))
+  for key in ["3", "2", "1"] {
+    tab.press(key)
+    for spot in [top, middle, west, middle * 2.0 - west] {
+      tab.press("n")
+      click_spot(tab, spot)
+      expect watched(tab) == name and saved_glacier(tab).ice == before.ice
+    }
+  }
+
+  click_spot(tab, west - vec2(10.0, 0.0))
+  expect tab.is_visible("Dust 9 left")
+}
+
+test "a drag bends the stream across a name only if it began on the ice" {
+  set_time_limit(120s)
+  glacier = glacier_with([mouse_at("Pip", 500, 500)])
+  tab = open_on(glacier)
+  pick_tool(tab, "Water")
+  name = label_of(glacier, "Pip").name
+  for (from, to) in [(name, name + vec2(200.0, 0.0)), (name - vec2(200.0, 0.0), name)] {
+    expect saved_glacier(tab).ice == glacier.ice
+    point_at_spot(tab, from)
+    tab.pointer_down()
+    point_at_spot(tab, to)
+    tab.pointer_up()
+  }
+
+  behind = brush.point_under(name)
+  expect (saved_glacier(tab).ice.stream.point_at(behind.y).x - behind.x).abs() <= 10
 }
