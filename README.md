@@ -11,7 +11,7 @@ It's written in Stet, whose pages are experimental. It has only been tried in Ch
 
 ## How to play
 
-Choose a tool, and click the ice. An arrow shows where each mouse will fall if you do nothing, and turns red if that leads to a crack within six days. A line joins each name to its mouse, and in a crowd the arrow is on the mouse itself. Clicking a mouse or its name picks it for the close-up. You can pause at any time, and still use the tools.
+Choose a tool, and click the ice. An arrow shows where each mouse will fall if you do nothing, and turns red if that leads to a crack within six days. A line joins each name to its mouse, and in a crowd the arrow is on the mouse itself. Clicking a name picks its mouse for the close-up, and does nothing else, whatever you hold. Clicking a ball picks it and uses the tool too, which is how you reach its north side. You can pause at any time, and still use the tools.
 
 | Tool | Key | What it does |
 |-|-|-|

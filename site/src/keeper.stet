@@ -58,7 +58,7 @@ pub fn use_tool_beside(mouse: Mouse, side: Side) {
   use_tool(mouse.place().toward(side, steps))
 }
 
-// Balls, names and parasols are above the ice, so a click on one means it, and not the ice behind.
+// Balls and parasols are above the ice, so a click on one means it, and not the ice behind.
 pub fn click(point: Point, clicked_mouse: Int?) {
   if (clicked_mouse else game.glacier.herd.nearest(point, noticing_distance)) is some(id) {
     watch(id)
@@ -71,6 +71,11 @@ pub fn click(point: Point, clicked_mouse: Int?) {
 pub fn press(point: Point) {
   @is_dragging_water = @tool == :water
   point_at(point)
+}
+
+// The ring shows where a tool would go, so there's none on a name, unless a drag is passing it.
+pub fn point_at_name(point: Point) {
+  if @is_dragging_water { point_at(point) } else { point_away() }
 }
 
 pub fn point_at(point: Point) {

@@ -4,11 +4,12 @@ import vectors { vec2 }
 import ./game
 import ./keeper
 import ./paint/brush { Pen, Spot, scene_height, scene_width }
-import ./paint/labels
+import ./paint/labels { Plate }
 import ./paint/marks
 import ./paint/scene { Scene, close_up_span }
 
 var scene: Scene? = none
+var plates = List<Plate>()
 var name_size = name_size_for_window()
 live laid_out = labels.lay_out(game.glacier.herd.mice, game.outlooks, @name_size)
 live tasked_ids = game.contest.current_tasks().map(task => Int(task.mouse))
@@ -33,11 +34,9 @@ fn hour_of_the_sun() -> F64 {
   F64(game.glacier.hour) + game.hour_fraction
 }
 
-// The mouse whose ball or name is at a spot.
-pub fn mouse_at(spot: Spot) -> Int? {
-  if (try @scene).ball_at(spot) is some(id) { return id }
-  labels.name_at(spot, @laid_out, game.glacier.herd.mice, @name_size)
-}
+// These give the mouse whose name or ball is showing at a spot.
+pub fn name_at(spot: Spot) -> Int? { labels.name_at(spot, @plates) }
+pub fn ball_at(spot: Spot) -> Int? { (try @scene).ball_at(spot) }
 
 // A phone shrinks the whole picture, so its names need larger letters.
 fn name_size_for_window() -> F64 {
@@ -69,7 +68,7 @@ fn keep_painting(canvas: HTMLCanvasElement, size: Spot, paint: fn(Pen, Scene)) {
 
 pub fn show_glacier(canvas: HTMLCanvasElement) {
   await keep_painting(canvas, vec2(scene_width, scene_height), (pen, scene) => {
-    scene.paint_with_marks(
+    @plates = scene.paint_with_marks(
       pen, game.glacier, game.outlooks, @laid_out, keeper.watched_id, @tasked_ids, @name_size,
     )
     if keeper.pointer is some(place) { marks.paint_cursor(pen, keeper.tool, place) }

@@ -113,14 +113,16 @@ pub fn lay_out(mice: [Mouse], outlooks: [Outlook], name_size: F64) -> List<Label
   labels
 }
 
-// The id of the mouse whose name is at a spot. If several overlap there, it's the nearest.
-pub fn name_at(spot: Spot, labels: [Label], mice: [Mouse], name_size: F64) -> Int? {
-  labels
-    .filter(label => {
-      name = Area { ..room_for(mice[label.id].name, name_size), center: label.name }
-      name.gap_to(Area { center: spot }) <= 0.0
-    })
-    .min_by(label => (label.name - spot).length())?.id
+// A name as it was painted, with room for a border.
+pub data Plate { id: Int, middle: Spot, size: Spot }
+
+// The id of the mouse whose name is at a spot. If several overlap there, it's the one on top.
+pub fn name_at(spot: Spot, plates: [Plate]) -> Int? {
+  plates.last_where(plate => {
+    stretch = max(plate.size.x - plate.size.y, 0.0) / 2.0
+    name = Area { center: plate.middle, stretch, radius: plate.size.y / 2.0 }
+    name.gap_to(Area { center: spot }) <= 0.0
+  })?.id
 }
 
 // These stand for a line, which mustn't seem to lead to a name that it only passes under.

@@ -94,16 +94,18 @@ pub fn paint_tether(pen: Pen, name: Spot, pin: Spot, size: F64) {
   }
 }
 
-pub fn paint_name(pen: Pen, name: Str, middle: Spot, tag: Tag, has_task: Bool, size: F64) {
+// Returns the size of what a press can hit.
+pub fn paint_name(pen: Pen, name: Str, middle: Spot, tag: Tag, has_task: Bool, size: F64) -> Spot {
   pen.font = "600 {size}px system-ui, sans-serif"
   pen.text_align = :center
   pen.text_baseline = :middle
-  padding = size * 0.8
+  (padding, border) = (size * 0.8, size * 0.4)
   width = min(pen.measure_text(name).width + padding, labels.width_for(name, size))
   pen.begin_path()
   pen.round_rect(middle.x - width / 2.0, middle.y - size * 0.7, width, size * 1.4, size)
-  if has_task { brush.stroke(pen, violet, size * 0.4) }
+  if has_task { brush.stroke(pen, violet, border) }
   brush.fill(pen, tag.paper)
   pen.fill_style = tag.lettering
   pen.fill_text(name, middle.x, middle.y + size * 0.04, max_width: width - padding)
+  vec2(width + border, size * 1.4 + border)
 }

@@ -8,7 +8,7 @@ import ./backdrop
 import ./brush { Pen, Spot }
 import ./figure { Figure }
 import ./ground
-import ./labels { Label }
+import ./labels { Label, Plate }
 import ./marks { Tag }
 import ./props
 import ./sky { Air }
@@ -77,6 +77,7 @@ fn Scene.paint_overhead(self, pen: Pen, glacier: Glacier) {
   sky.paint_weather(pen, @air)
 }
 
+// Returns the names that it painted, from the bottom to the top.
 pub fn Scene.paint_with_marks(
   self,
   pen: Pen,
@@ -86,7 +87,7 @@ pub fn Scene.paint_with_marks(
   watched_id: Int,
   tasked_ids: [Int],
   name_size: F64,
-) {
+) -> List<Plate> {
   // What's marked on the ice goes under the mice.
   @paint_ice(pen, glacier)
   for outlook in outlooks { marks.paint_way(pen, outlook) }
@@ -108,6 +109,7 @@ pub fn Scene.paint_with_marks(
   stacked = moved.sorted_by(
     label => (label.id == watched_id, outlooks[label.id].is_doomed, tasked_ids.has(label.id))
   )
+  var plates = List<Plate>()
   for label in stacked {
     has_task = tasked_ids.has(label.id)
     tag: Tag = if outlooks[label.id].is_doomed {
@@ -120,9 +122,13 @@ pub fn Scene.paint_with_marks(
       :plain
     }
 
-    marks.paint_name(pen, glacier.herd.mice[label.id].name, label.name, tag, has_task, name_size)
+    name = glacier.herd.mice[label.id].name
+    size = marks.paint_name(pen, name, label.name, tag, has_task, name_size)
+    plates.push(Plate { id: label.id, middle: label.name, size })
     if label.arrow is some(middle) { marks.paint_arrow(pen, middle, outlooks[label.id]) }
   }
+
+  plates
 }
 
 // The same scene through a magnifying glass, on a square canvas.

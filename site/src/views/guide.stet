@@ -49,7 +49,7 @@ view Guide(on.close) {
         <h3>"How to tend them"</h3>
         for tool in Tool.all { <p>{words.advice(tool)}</p> }
         <p>
-          "Use a tool by clicking the ice, or a number round the close-up. You can pause, and take your time."
+          "Use a tool by clicking the ice, or a number round the close-up. Clicking a name only watches its mouse. You can pause, and take your time."
         </p>
       </section>
       <NamingChapter/>

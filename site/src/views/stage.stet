@@ -71,6 +71,27 @@ view Warnings() {
 }
 
 view Field() {
+  // A name can move, so this is the one that the latest press began on.
+  var pressed_name: Int? = none
+
+  fn press(event: PointerEvent) {
+    @pressed_name = picture.name_at(spot_of(event))
+    if event.button == 0 and @pressed_name is none { keeper.press(point_of(event)) }
+  }
+
+  fn move(event: PointerEvent) {
+    if picture.name_at(spot_of(event)) is none {
+      keeper.point_at(point_of(event))
+    } else {
+      keeper.point_at_name(point_of(event))
+    }
+  }
+
+  fn click(event: PointerEvent) {
+    if (@pressed_name else picture.name_at(spot_of(event))) is some(id) { return keeper.watch(id) }
+    keeper.click(point_of(event), picture.ball_at(spot_of(event)))
+  }
+
   <canvas
     id="glacier"
     width={scene_width}
@@ -81,9 +102,9 @@ view Field() {
     aria-label="The glacier, with {game.glacier.herd.count_on_ice().with_noun("mouse", "mice")} on it"
     class.holds-tool={keeper.tool is not none}
     class.holds-water={keeper.tool == :water}
-    on.click={keeper.click(point_of(event), picture.mouse_at(spot_of(event)))}
-    on.pointerdown={if event.button == 0 { keeper.press(point_of(event)) }}
-    on.pointermove={keeper.point_at(point_of(event))}
+    on.click={click(event)}
+    on.pointerdown={press(event)}
+    on.pointermove={move(event)}
     on.pointerup={keeper.let_go()}
     on.pointercancel={keeper.let_go()}
     on.pointerleave={keeper.point_away()}
