@@ -105,3 +105,13 @@ test "a drag bends the stream across a name only if it began on the ice" {
   behind = brush.point_under(name)
   expect (saved_glacier(tab).ice.stream.point_at(behind.y).x - behind.x).abs() <= 10
 }
+
+test "with Water in hand, a double click on a report's button leaves the stream alone" {
+  set_time_limit(120s)
+  game = untended(21, 576)
+  tab = open_game(game)
+  pick_tool(tab, "Water")
+  tab.double_click("Begin summer 2")
+  expect saved_glacier(tab).summer == 2
+  expect saved_glacier(tab).ice.stream.course == game.glacier.ice.stream.course
+}
