@@ -1,8 +1,9 @@
 // A tool changes the ice only when it's aimed there.
-import test_tabs { BrowserTab, css, wait }
+import test_tabs { BrowserTab, css, open_tab, wait }
 import vectors { vec2 }
 import ./paint/brush { Spot }
 import ./rules/contest { Contest }
+import ./rules/glacier { Glacier }
 import ./rules/tasks { Task }
 import ./scenes {
   click_ice, click_spot, glacier_with, label_of, mouse_at, open_game, open_on, open_on_phone,
@@ -114,4 +115,69 @@ test "with Water in hand, a double click on a report's button leaves the stream 
   tab.double_click("Begin summer 2")
   expect saved_glacier(tab).summer == 2
   expect saved_glacier(tab).ice.stream.course == game.glacier.ice.stream.course
+}
+
+// All that a tool can change. A thaw changes none of it on ice that nobody has tended.
+fn tending_of(glacier: Glacier) -> (List<Int>, Int, Int) {
+  (glacier.ice.stream.course.map(x => Int(x)), glacier.ice.dust.size, glacier.ice.shades.size)
+}
+
+// The second tap lands on the glacier, where the button was, and slides a little as fingers do.
+fn double_tap(tab: BrowserTab, button: Str) {
+  (box, ice) = (tab.bounding_box(button), tab.bounding_box(css("#glacier")))
+  (x, y) = (box.x + box.width / 2.0 - ice.x, box.y + box.height / 2.0 - ice.y)
+  tab.tap(button)
+  tab.finger_down(css("#glacier"), x, y)
+  tab.finger_move(css("#glacier"), x + 5.0, y)
+  tab.finger_up()
+}
+
+test "no button that lies over the glacier lets a second press through to it" {
+  set_time_limit(120s)
+  (key, is_finger) = each(("1", false), ("2", true), ("3", false), ("3", true))
+  game = Contest.begin(glacier_with([mouse_at("Pip", 500, 400)], hour: 575))
+  tab = open_game(game)
+  tab.press(key)
+  for (opener, button) in [
+    ("Play", "Begin summer 2"), ("New herd", "Stay"),
+    ("New herd", "Leave them"),
+  ] {
+    tab.click(opener)
+    wait(1s)
+    if is_finger { double_tap(tab, button) } else { tab.double_click(button) }
+    now = saved_glacier(tab)
+    as_found = if now.seed == game.glacier.seed { game.glacier } else { Glacier(now.seed) }
+    expect not tab.is_visible(button) and tending_of(now) == tending_of(as_found)
+    wait(1s)
+  }
+}
+
+test "nor does the button that welcomes a newcomer" {
+  set_time_limit(120s)
+  tab = open_tab("/")
+  tab.set_frame_rate(4)
+  tab.press("3")
+  tab.double_click("Begin the summer")
+  tab.click("Pause")
+  expect tending_of(saved_glacier(tab)) == tending_of(Glacier(saved_glacier(tab).seed))
+}
+
+test "nor does a name that rolls away between the two presses" {
+  set_time_limit(120s)
+  glacier = glacier_with([mouse_at("Pip", 800, 400, weak: :east, support: 0)])
+  tab = open_on(glacier)
+  tab.press("p")
+  while saved_glacier(tab).hour == 0 { wait(250ms) }
+
+  tab.press("p")
+  name = label_of(saved_glacier(tab), "Pip").name - vec2(80.0, 0.0)
+  for _ in 0..4 {
+    click_spot(tab, name)
+    wait(250ms)
+  }
+
+  expect tab.is_visible("Dust 10 left")
+  wait(1s)
+  click_spot(tab, name)
+  expect tab.is_visible("Dust 9 left")
 }
