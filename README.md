@@ -11,7 +11,7 @@ It's written in Stet, whose pages are experimental. It has only been tried in Ch
 
 ## How to play
 
-Choose a tool, and click the ice. An arrow shows where each mouse will fall if you do nothing, and turns red if that leads to a crack within six days. A line joins each name to its mouse, and in a crowd the arrow is on the mouse itself. Clicking a name picks its mouse for the close-up, and does nothing else, whatever you hold. Clicking a ball picks it and uses the tool too, which is how you reach its north side. You can pause at any time, and still use the tools.
+Choose a tool, and click the ice. An arrow shows where each mouse will fall if you do nothing, and turns red if that leads to a crack within six days. A line joins each name to its mouse, and in a crowd the arrow is on the mouse itself. Clicking a name picks its mouse for the close-up, and does nothing else, whatever you hold. Clicking a ball picks it and uses the tool too, which is how you reach its north side. A double click on a name or a button never reaches the ice behind it. You can pause at any time, and still use the tools.
 
 | Tool | Key | What it does |
 |-|-|-|
@@ -116,6 +116,6 @@ So is all the rest: what the tools do, the weather, the forecast, the end of the
 
 ## The code
 
-In site/src, rules/ has the simulation, with no vars or views, and rules/proofs/ its lemmas, and the proof that names change nothing else. paint/ draws it, and views/ has the markup. rules/contest.stet joins the glacier to its tasks, which the glacier knows nothing of. game.stet holds that and the clock, keeper.stet the tool in hand, and picture.stet the frame loop.
+In site/src, rules/ has the simulation, with no vars or views, and rules/proofs/ its lemmas, and the proof that names change nothing else. paint/ draws it, and views/ has the markup. rules/contest.stet joins the glacier to its tasks, which the glacier knows nothing of. game.stet holds that and the clock, keeper.stet the tool in hand, presses.stet what a press is meant for, and picture.stet the frame loop.
 
 The page uses Stet's look, icons, tabs, dialogs, toasts, tooltips and shortcuts, extra/data_table for the notebook, and extra/zoomable for the map. The glacier itself isn't in a zoomable, because a drag there bends the stream and a double click is two pinches of dust.

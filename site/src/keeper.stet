@@ -16,7 +16,6 @@ const noticing_distance = 170.0
 // With no tool in hand, the keeper only looks.
 pub var tool: Tool? = :dust
 pub var pointer: Point? = none
-var is_dragging_water = false
 
 // An id only means something in the herd of one seed, and the herd can be replaced.
 data Choice { seed: u32, id: Int }
@@ -43,12 +42,9 @@ pub fn watch_next() {
   }
 }
 
-pub fn pick_up(picked: Tool?) {
-  @tool = picked
-  @is_dragging_water = false
-}
+pub fn pick_up(picked: Tool?) { @tool = picked }
 
-fn use_tool(point: Point) {
+pub fn use_tool(point: Point) {
   game.tend(@tool else return, point) catch refusal { toasts.show(words.refusal(refusal)) }
 }
 
@@ -68,20 +64,7 @@ pub fn click(point: Point, clicked_mouse: Int?) {
   use_tool(if @tool == :shade { parasol else point } else { point })
 }
 
-pub fn press(point: Point) {
-  @is_dragging_water = @tool == :water
-  point_at(point)
-}
-
-// The ring shows where a tool would go, so there's none on a name, unless a drag is passing it.
-pub fn point_at_name(point: Point) {
-  if @is_dragging_water { point_at(point) } else { point_away() }
-}
-
-pub fn point_at(point: Point) {
-  @pointer = point
-  if @is_dragging_water { use_tool(point) }
-}
+pub fn point_at(point: Point) { @pointer = point }
 
 // Moves the pointer 2 cm, for the arrow keys. It starts from the watched mouse.
 pub fn nudge_pointer(side: Side) {
@@ -91,5 +74,4 @@ pub fn nudge_pointer(side: Side) {
 
 pub fn click_at_pointer() { click(@pointer else return, none) }
 
-pub fn let_go() { @is_dragging_water = false }
 pub fn point_away() { @pointer = none }

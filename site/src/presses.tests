@@ -1,14 +1,12 @@
 // A tool changes the ice only when it's aimed there.
 import test_tabs { BrowserTab, css, open_tab, wait }
-import vectors { vec2 }
-import ./paint/brush { Spot }
 import ./rules/contest { Contest }
 import ./rules/glacier { Glacier }
 import ./rules/tasks { Task }
 import ./scenes {
   click_ice, click_spot, glacier_with, label_of, mouse_at, open_game, open_on, open_on_phone,
-  pick_tool, open_with_tasks, pixel_at, point_at_spot, saved_glacier, tap_spot, untended, watch,
-  watched,
+  pick_tool, open_with_tasks, pixel_at, point_at_ice, point_at_spot, saved_glacier, tap_spot,
+  untended, watch, watched,
 }
 
 with test_tabs
@@ -180,4 +178,23 @@ test "nor does a name that rolls away between the two presses" {
   wait(1s)
   click_spot(tab, name)
   expect tab.is_visible("Dust 9 left")
+}
+
+test "Water that was held back still follows the whole press" {
+  set_time_limit(120s)
+  var glacier = glacier_with([mouse_at("Pip", 1200, 400)])
+  tab = open_on(glacier)
+  pick_tool(tab, "Water")
+
+  // A click bends the stream as it goes down and as it comes up.
+  click_ice(tab, 400, 600)
+  for _ in 0..2 { glacier.tend(:water, Point { x: 400, y: 600 }) }
+
+  point_at_ice(tab, 700, 200)
+  tab.pointer_down()
+  for x in [706, 800] { point_at_ice(tab, x, 200) }
+  for x in [700, 706, 800] { glacier.tend(:water, Point { x, y: 200 }) }
+
+  course = saved_glacier(tab).ice.stream.course
+  for row, x in glacier.ice.stream.course { expect (course[row] - x).abs() <= 2 }
 }

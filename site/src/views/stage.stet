@@ -1,18 +1,14 @@
 // The picture of the glacier.
 import browser
 import icons { Icon }
-import vectors { vec2 }
 import ../game
 import ../keeper
-import ../paint/brush { Spot, scene_height, scene_width }
+import ../paint/brush { scene_height, scene_width }
 import ../picture
-import ../rules/field { Point }
+import ../presses
 import ../rules/forecast
 import ../words
 import ./report { Report }
-
-fn spot_of(event: PointerEvent) -> Spot { vec2(event.x, event.y) * (scene_width / event.width) }
-fn point_of(event: PointerEvent) -> Point { brush.point_under(spot_of(event)) }
 
 fn press_key(event: KeyEvent) {
   if event.alt or event.ctrl or event.meta { return }
@@ -71,27 +67,6 @@ view Warnings() {
 }
 
 view Field() {
-  // A name can move, so this is the one that the latest press began on.
-  var pressed_name: Int? = none
-
-  fn press(event: PointerEvent) {
-    @pressed_name = picture.name_at(spot_of(event))
-    if event.button == 0 and @pressed_name is none { keeper.press(point_of(event)) }
-  }
-
-  fn move(event: PointerEvent) {
-    if picture.name_at(spot_of(event)) is none {
-      keeper.point_at(point_of(event))
-    } else {
-      keeper.point_at_name(point_of(event))
-    }
-  }
-
-  fn click(event: PointerEvent) {
-    if (@pressed_name else picture.name_at(spot_of(event))) is some(id) { return keeper.watch(id) }
-    keeper.click(point_of(event), picture.ball_at(spot_of(event)))
-  }
-
   <canvas
     id="glacier"
     width={scene_width}
@@ -102,11 +77,11 @@ view Field() {
     aria-label="The glacier, with {game.glacier.herd.count_on_ice().with_noun("mouse", "mice")} on it"
     class.holds-tool={keeper.tool is not none}
     class.holds-water={keeper.tool == :water}
-    on.click={click(event)}
-    on.pointerdown={press(event)}
-    on.pointermove={move(event)}
-    on.pointerup={keeper.let_go()}
-    on.pointercancel={keeper.let_go()}
+    on.click={presses.click(event)}
+    on.pointerdown={presses.begin(event)}
+    on.pointermove={presses.follow(event)}
+    on.pointerup={presses.let_go()}
+    on.pointercancel={presses.let_go()}
     on.pointerleave={keeper.point_away()}
     on.keydown={press_key(event)}
     on.blur={keeper.point_away()}
