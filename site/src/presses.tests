@@ -198,3 +198,46 @@ test "Water that was held back still follows the whole press" {
   course = saved_glacier(tab).ice.stream.course
   for row, x in glacier.ice.stream.course { expect (course[row] - x).abs() <= 2 }
 }
+
+// Slides a finger from a place in the window, whatever is there.
+fn swipe(tab: BrowserTab, from: Spot, by: Spot) {
+  page = tab.bounding_box(css("html"))
+  start = from - vec2(page.x, page.y)
+  tab.finger_down(css("html"), start.x, start.y)
+  tab.finger_move(css("html"), start.x + by.x, start.y + by.y)
+  tab.finger_up()
+}
+
+// A test's own tap would scroll to its target, as nobody's finger can.
+fn swipe_to(tab: BrowserTab, target: Str, window: Spot) {
+  for _ in 0..12 {
+    box = tab.bounding_box(target)
+    if box.y >= 0.0 and box.y + box.height <= window.y { return }
+    swipe(tab, window / 2.0, vec2(0.0, if box.y < 0.0 { 170.0 } else { -170.0 }))
+  }
+
+  panic("swipes don't lead to {target}")
+}
+
+test "with Water in hand, a phone can swipe to Play, Pause and Dust, and still bend the stream" {
+  set_time_limit(180s)
+  (width, height) = each((844, 390), (667, 375), (390, 800))
+  (game, window) = (untended(21, 1968), vec2(F64(width), F64(height)))
+  tab = open_on_phone(game, width, height)
+  pick_tool(tab, "Water")
+  ice = tab.bounding_box(css("#glacier"))
+  tab.scroll_by(css("html"), 0.0, ice.y + (ice.height - window.y) / 2.0)
+  swipe(tab, window / 2.0, vec2(0.0, -100.0))
+  expect saved_glacier(tab).ice.stream == game.glacier.ice.stream
+  for button in ["Play", "Pause", "Dust 10 left", "Water"] {
+    swipe_to(tab, button, window)
+    tab.tap(button)
+  }
+
+  expect saved_glacier(tab).ice.stream == game.glacier.ice.stream
+  (from, to) = (pixel_at(tab, vec2(1250.0, 900.0)), pixel_at(tab, vec2(1000.0, 920.0)))
+  tab.finger_down(css("#glacier"), from.x, from.y)
+  tab.finger_move(css("#glacier"), to.x, to.y)
+  tab.finger_up()
+  expect (saved_glacier(tab).ice.stream.point_at(1000).x - 1000).abs() <= 5
+}
