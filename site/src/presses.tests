@@ -241,3 +241,34 @@ test "with Water in hand, a phone can swipe to Play, Pause and Dust, and still b
   tab.finger_up()
   expect (saved_glacier(tab).ice.stream.point_at(1000).x - 1000).abs() <= 5
 }
+
+test "with any tool, a swipe up or down scrolls from anywhere, and a pinch changes nothing" {
+  set_time_limit(180s)
+  key = each("3", "1", "2")
+  game = Contest.begin(glacier_with([mouse_at("Pip", 800, 500)]))
+  tab = open_on_phone(game, 844, 390)
+  tab.press(key)
+  tab.scroll_by(css("html"), 0.0, 200.0)
+  label = label_of(game.glacier, "Pip")
+
+  // These are a name, a ball, the stream, and the snowbank at the edge of the screen.
+  for spot in [label.name, label.ball, vec2(200.0, 500.0), vec2(1595.0, 500.0)] {
+    for by in [vec2(0.0, -40.0), vec2(-30.0, 40.0), vec2(-120.0, -150.0), vec2(0.0, 150.0)] {
+      ice = tab.bounding_box(css("#glacier"))
+      swipe(tab, vec2(ice.x, ice.y) + pixel_at(tab, spot), by)
+      expect (tab.bounding_box(css("#glacier")).y - ice.y) * by.y > 0.0
+    }
+  }
+
+  for finger in [1, 2] {
+    tab.finger_down(css("#glacier"), 200.0 * F64(finger), 250.0, finger: finger)
+  }
+
+  for finger in [2, 1] {
+    tab.finger_move(css("#glacier"), 500.0 * F64(finger) - 450.0, 250.0, finger: finger)
+  }
+
+  for finger in [1, 2] { tab.finger_up(finger: finger) }
+
+  expect saved_glacier(tab).ice == game.glacier.ice
+}
