@@ -17,8 +17,10 @@ Choose a tool, and click the ice. An arrow shows where each mouse will fall if y
 |-|-|-|
 | Dust | 1 | Melts the ice faster, which tips a mouse toward it. You carry ten pinches, and gather three a day. |
 | Shade | 2 | Slows the melt, which props up that side, but moss under it can't grow. You have three. Click one to lift it. |
-| Water | 3 | Drag to bend the stream. It undercuts pedestals, and wet moss grows faster. A crack swallows it. |
+| Water | 3 | Click or drag to bend the stream. It undercuts pedestals, and wet moss grows faster. A crack swallows it. |
 | Look | 4 | Picks a mouse for the close-up, and touches nothing. |
+
+On a touch screen, a swipe up or down always scrolls the page, and two fingers zoom it, whatever you hold. To bend the stream, tap, or set off sideways. After that your finger can lead it any way.
 
 The numbers round the close-up are the support that's left on each side of that mouse's pedestal. The gold one is the weakest now, which needn't be the one that gives way, and a green ring marks the advised side. Pressing one uses your tool there, which suits a keyboard or a phone. P plays or pauses, H hurries, and N goes to the next mouse. To reach any other spot, Tab to the glacier, move the dotted ring with the arrow keys, and press Enter.
 

@@ -1,4 +1,5 @@
 // Works out what a press on the glacier is meant for, so that a tool only acts where it's aimed.
+import browser
 import vectors { vec2 }
 import ./keeper
 import ./paint/brush { Spot, scene_width }
@@ -9,13 +10,16 @@ import ./rules/field { Point }
 const wobble = 8.0
 const double_press_milliseconds = 500.0
 
+// By this many pixels, a browser has decided whether a finger is scrolling.
+const swipe_length = 16.0
+
 // `start` is in the window's pixels, and `name` is the mouse whose name the press is meant for.
 data Press { start: Spot, time: F64, name: Int? }
 
 var latest: Press? = none
 
-// A press may be the second half of a double click on a button that has just gone, whose click the
-// page will drop. So Water is held back until there has been a click or a drag.
+// A press may be the start of a swipe, or the second half of a double click on a button that has
+// just gone, whose click the page will drop. So Water is held back until a click or a drag.
 type Grip = loose | waiting | dragging
 
 var grip = Grip.loose
@@ -28,6 +32,16 @@ fn Press.travel(self, event: PointerEvent) -> Spot { vec2(event.client_x, event.
 
 fn Press.is_repeated_by(self, event: PointerEvent) -> Bool {
   event.time_stamp - @time < double_press_milliseconds and @travel(event).length() < wobble
+}
+
+// A finger or a pen that sets off up or down is scrolling the page.
+fn Press.is_dragged_by(self, event: PointerEvent) -> Bool {
+  travel = @travel(event).abs()
+  if event.touch or event.pen {
+    travel.x > max(travel.y, swipe_length)
+  } else {
+    travel.length() >= wobble
+  }
 }
 
 pub fn begin(event: PointerEvent) {
@@ -53,7 +67,7 @@ pub fn begin(event: PointerEvent) {
 pub fn follow(event: PointerEvent) {
   if keeper.tool != :water { let_go() }
   if @grip != :loose { @held_back.push(point_of(event)) }
-  if @grip == :waiting and @latest is some(latest) and latest.travel(event).length() >= wobble {
+  if @grip == :waiting and @latest is some(latest) and latest.is_dragged_by(event) {
     @grip = :dragging
   }
 
@@ -65,6 +79,12 @@ pub fn follow(event: PointerEvent) {
 }
 
 pub fn let_go() { @grip = :loose }
+
+// Two fingers zoom the page, wherever the second one lands.
+task let_go_for_a_pinch {
+  window.on_pointerdown(event => if not event.is_primary { let_go() })
+  await sleep(forever)
+}
 
 pub fn click(event: PointerEvent) {
   if (@latest?.name else picture.name_at(spot_of(event))) is some(id) { return keeper.watch(id) }

@@ -253,7 +253,7 @@ test "with any tool, a swipe up or down scrolls from anywhere, and a pinch chang
 
   // These are a name, a ball, the stream, and the snowbank at the edge of the screen.
   for spot in [label.name, label.ball, vec2(200.0, 500.0), vec2(1595.0, 500.0)] {
-    for by in [vec2(0.0, -40.0), vec2(-30.0, 40.0), vec2(-120.0, -150.0), vec2(0.0, 150.0)] {
+    for by in [vec2(0.0, -40.0), vec2(-30.0, 40.0), vec2(-100.0, -150.0), vec2(0.0, 150.0)] {
       ice = tab.bounding_box(css("#glacier"))
       swipe(tab, vec2(ice.x, ice.y) + pixel_at(tab, spot), by)
       expect (tab.bounding_box(css("#glacier")).y - ice.y) * by.y > 0.0

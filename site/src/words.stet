@@ -39,7 +39,7 @@ pub fn advice(tool: Tool?) -> Str {
       "Dark dust melts the ice. Click beside a mouse to sprinkle some, and tip it that way, sooner."
     some(:shade) => "Shaded ice melts slowly, so a shade props up that side of a mouse. But shaded moss can't grow."
     some(:water) =>
-      "Drag to bend the stream. Mice topple toward the water, and grow faster beside it."
+      "Drag sideways to bend the stream. Mice topple toward the water, and grow faster beside it."
     none => "Click a mouse to see it up close, without touching the ice."
   }
 }

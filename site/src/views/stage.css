@@ -1,7 +1,7 @@
 .holds-tool { cursor: crosshair }
 
-/* With any other tool, a finger that slides over the glacier scrolls the page. */
-.holds-water { cursor: grab; touch-action: none }
+/* The glacier can fill a phone's screen, so it only keeps a sideways slide for the stream. */
+.holds-water { cursor: grab; touch-action: pan-y pinch-zoom }
 
 .stage { position: relative; display: grid; grid-template-columns: minmax(0, 1fr) }
 canvas { grid-area: 1 / 1 }
