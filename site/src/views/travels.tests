@@ -1,6 +1,6 @@
 import json
 import test_tabs { BrowserTab, TestColor, css, wait }
-import ../scenes { after_tumbles, glacier_with, mouse_at, open_on }
+import ../scenes { after_tumbles, glacier_with, mouse_at, open_game, open_on, untended }
 
 with test_tabs
 
@@ -152,4 +152,18 @@ test "a map that's wound back to a day is the one that the keeper had on that da
   tab.type("Days shown", "{day}")
   is_same = saved_map(tab) == original
   expect is_same
+}
+
+test "in seed 37, Sorrel's mark is clear of Whin's name" {
+  set_time_limit(120s)
+  contest = untended(37, 2880)
+  sorrel =
+    contest.glacier.herd.mice.first_where(mouse => mouse.name == "Sorrel") else panic("it's there")
+  tab = open_game(contest)
+  tab.click("Travels")
+  place = sorrel.place().vector()
+  for (x, y) in [(0.0, 0.0), (-9.0, 0.0), (9.0, 0.0), (0.0, -9.0), (-6.0, 8.0), (6.0, 8.0)] {
+    expect color_on_map(tab, place.x + x, place.y + y)
+      == TestColor { r: 156, g: 61, b: 120, a: 255 }
+  }
 }
