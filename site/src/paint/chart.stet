@@ -6,15 +6,18 @@ import ../rules/crack { Crack }
 import ../rules/field
 import ../rules/glacier { Glacier }
 import ../rules/herd { Herd }
+import ../rules/mouse { Mouse }
 import ../rules/stream { row_gap }
 import ../words
 import ./brush { Pen, Spot }
+import ./map_names { Box, Name }
 import ./marks
 
 // The sheet has the shape of the scene. The field is on its left, and the key on its right.
 pub const width = 1926.0
 pub const height = 1280.0
 const margin = 40.0
+const name_size = 30
 
 const paper = "#f4ecd8"
 const ink = "#4a3f30"
@@ -50,11 +53,19 @@ pub fn paint(pen: Pen, glacier: Glacier, until: Int, watched_id: Int) {
 
   for id in shown { paint_traveler(pen, glacier.herd, id, until) }
 
-  for id in shown { paint_name(pen, glacier.herd, id, until) }
+  names = shown.map(id => measure_name(pen, glacier.herd.mice[id], until))
+  for i, box in map_names.lay_out(names) {
+    paint_name(pen, glacier.herd, shown[i], box else names[i].above_its_mark())
+  }
 
   pen.translate(F64(field.width) + 32.0, 0)
   paint_key(pen, glacier.herd, until)
   pen.restore()
+}
+
+fn choose_font(pen: Pen, size: Int) {
+  pen.font = "italic {size}px Georgia, 'Liberation Serif', serif"
+  pen.text_baseline = :middle
 }
 
 fn write(
@@ -66,9 +77,8 @@ fn write(
   align: CanvasTextAlign = :left,
   max_width: F64 = width,
 ) {
-  pen.font = "italic {size}px Georgia, 'Liberation Serif', serif"
+  choose_font(pen, size)
   pen.text_align = align
-  pen.text_baseline = :middle
   pen.stroke_style = paper
   pen.line_width = 7
   pen.stroke_text(text, at.x, at.y, max_width: max_width)
@@ -146,13 +156,21 @@ fn paint_traveler(pen: Pen, herd: Herd, id: Int, until: Int) {
   }
 }
 
-fn paint_name(pen: Pen, herd: Herd, id: Int, until: Int) {
-  mouse = herd.mice[id]
-  above = mouse.place_after(mouse.tumbles_before(until)).vector() - vec2(0.0, 38.0)
+fn measure_name(pen: Pen, mouse: Mouse, until: Int) -> Name {
+  choose_font(pen, name_size)
+  Name {
+    mark: mouse.place_after(mouse.tumbles_before(until)),
+    half_width: (pen.measure_text(mouse.name).width / 2.0).ceil().to_int_clamped(),
+    half_height: 17,
+  }
+}
+
+fn paint_name(pen: Pen, herd: Herd, id: Int, box: Box) {
+  (mouse, above) = (herd.mice[id], box.middle.vector())
 
   // A long name is squeezed if it would run off the sheet, or into the key.
   room = 2.0 * (min(above.x, F64(field.width) - above.x) + margin - 8.0)
-  write(pen, mouse.name, above, 30, color: family_color(herd, id), align: :center, max_width: room)
+  write(pen, mouse.name, above, name_size, color: family_color(herd, id), align: :center, max_width: room)
 }
 
 fn stroke_split(pen: Pen, color: Str) { brush.stroke_dashes(pen, color, 4.0, [0.1, 9.0]) }

@@ -1,0 +1,58 @@
+import random
+import ../rules/herd { Herd }
+import ../scenes { untended }
+
+// Every name has a place, and no two things are in one.
+fn expect_readable(names: [Name]) {
+  boxes = lay_out(names).filter_map(box => box)
+  expect boxes.size == names.size
+  marks = names.map(name => Box { middle: name.mark, half_width: 21, half_height: 21 })
+  for id, box in boxes {
+    for other in boxes[..id] + marks {
+      across = (box.middle.x - other.middle.x).abs() - box.half_width - other.half_width
+      down = (box.middle.y - other.middle.y).abs() - box.half_height - other.half_height
+      expect across >= 0 or down >= 0
+    }
+  }
+}
+
+fn names_before(hour: Int, herd: Herd) -> List<Name> {
+  herd.mice.filter(mouse => mouse.born < hour).map(mouse => Name {
+    mark: mouse.place_after(mouse.tumbles_before(hour)),
+    half_width: 8 + 8 * mouse.name.size,
+    half_height: 18,
+  })
+}
+
+test "the names of real games can be read on every day" {
+  set_time_limit(120s)
+  (seed, count) = each((1, 10), (37, 16))
+  herd = untended(u32(seed), 2880).glacier.herd
+  expect herd.mice.size == count
+  for day in 1..=120 { expect_readable(names_before(day * 24, herd)) }
+}
+
+test "32 names have room, whatever their sizes and however close their mice are" (seed: u32) {
+  set_time_limit(120s)
+  var rng = random.new(seed)
+  (spread, widest) = (1 << rng.below(11), 30 << rng.below(4))
+  (x, y) = (rng.between(0, 1600), rng.between(0, 1200))
+  expect_readable(List.filled_by(32, _ => Name {
+    mark: Point {
+      x: (x + rng.between(-spread, spread)).clamp(50, 1550),
+      y: (y + rng.between(-spread, spread)).clamp(50, 1150),
+    },
+    half_width: rng.between(widest / 2, widest),
+    half_height: if rng.chance(0.2) { 48 } else { 18 },
+  }))
+}
+
+test "32 of the largest names have room, in a corner or with their marks in the way everywhere" {
+  (across, down) = each((0, 0), (490, 130), (400, 160), (260, 80))
+  half_height = each(18, 48)
+  expect_readable(List.filled_by(32, i => Name {
+    mark: Point { x: 50 + i % 4 * across, y: 50 + i / 4 * down },
+    half_width: 240,
+    half_height,
+  }))
+}
