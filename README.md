@@ -26,6 +26,8 @@ The numbers round the close-up are the support that's left on each side of that 
 
 **Travels** is a map of every trail, which you can wind back and save as a picture. **Notebook** lists every mouse, split, loss and ribbon. The browser keeps your game, which is saved each day, at each tumble or ribbon, and when you pause, use a tool or choose a name.
 
+On the map, no name covers another, or the mark where a trail ends, on any day or in the saved picture. A name stands just above its mark, or else a line joins the two. There's always room for 32 mice, counting the lost, though if very wide names crowd the sheet, they're all squeezed. Beyond 32 it works the same way for as long as there's room, which with ordinary names is all the way to 76. A name that finds none is written just above its mark, over whatever is there.
+
 ## Tasks, ribbons and advice
 
 As each summer begins, three different mice on the ice get a task, in this order, while there are mice left. They're compared by the figures that the close-up shows, and a tie goes to the first in the herd's list. The tasks are shown under the tools, where pressing one watches its mouse, and those mice are marked in violet.
@@ -85,6 +87,10 @@ The rules are in site/src/rules. These are proved for any game, however large it
 - **A name is refused exactly if it's too long, taken or waiting for another piece,** and then nothing changes. Otherwise it becomes the mouse's choice, without the spaces at its ends, or clears the choice if it's empty. What counts as one character or as the same name, and that you're told of a refusal and why, are only tested.
 - **Choosing names changes nothing but names.** The same glacier, tended the same way, has the same tumbles, splits, losses, cracks, tasks and ribbons, whatever names are chosen.
 
+**The map**
+
+- **A name that's given a place on the map is on the sheet, and covers no mark and no other such name.** That 32 names always find a place, and that the page measures them and paints them there, with their lines, are only tested.
+
 **Keeping your herd**
 
 - **"New herd" only leaves the old one after a yes.** This rests on Stet's model of a page, which is experimental. That no other control replaces the herd, and that a good save is reopened, are only tested. Another tab's save replaces the herd without asking, and a save that's refused gives way to a new herd without a word.
@@ -92,7 +98,7 @@ The rules are in site/src/rules. These are proved for any game, however large it
 
 Several rules rest on how wide, round and green a ball is, and on how a tumble turns its patches. Those are only tested.
 
-So is all the rest: what the tools do, the weather, the forecast, the end of the game, saving, the ribbon total, the title and the best total, the map, where names and arrows go, and the figures and lists on the page. Tests read some pixels of the glacier, the close-up and the map, and the rest of the painting was checked by eye. The chimes are only tested to run, and nobody has listened to them.
+So is all the rest: what the tools do, the weather, the forecast, the end of the game, saving, the ribbon total, the title and the best total, the rest of the map, where names and arrows go on the glacier, what a press is meant for, and the figures and lists on the page. Tests read some pixels of the glacier, the close-up and the map, and the rest of the painting was checked by eye. The chimes are only tested to run, and nobody has listened to them.
 
 ## Where the brief was silent
 
@@ -109,7 +115,7 @@ So is all the rest: what the tools do, the weather, the forecast, the end of the
 - The titles are Ice Wanderer, Moss Minder, Herd Warden and Keeper of the Glacier.
 - A name goes in the nearest place that's clear of the herd. If a huge herd leaves none, names overlap, with the watched mouse's on top.
 - A character is what a reader would count as one, so a letter with its accents is one, and so is an emoji. "pip" and "Pip" are different names, but it doesn't matter how an accent was typed.
-- A name of unusually wide letters is squeezed on the glacier and at the map's edge, and wraps in the notebook.
+- A name of unusually wide letters is squeezed on the glacier and the map, and wraps in the notebook.
 - The box stays when the game is over or the herd is full, though no piece will come.
 - On a phone or in a narrow window, crack warnings have a strip of their own under the glacier, with room for two, which is there even when it's empty.
 - The sun never sets. The warm wind melts the side that it blows on, so the herd drifts into it together.

@@ -3,7 +3,7 @@ import browser
 import vectors { vec2 }
 import ../rules/calendar { hours_per_summer }
 import ../rules/crack { Crack }
-import ../rules/field
+import ../rules/field { Point }
 import ../rules/glacier { Glacier }
 import ../rules/herd { Herd }
 import ../rules/mouse { Mouse }
@@ -18,6 +18,7 @@ pub const width = 1926.0
 pub const height = 1280.0
 const margin = 40.0
 const name_size = 30
+const name_padding = 8.0
 
 const paper = "#f4ecd8"
 const ink = "#4a3f30"
@@ -40,9 +41,8 @@ pub fn paint(pen: Pen, glacier: Glacier, until: Int, watched_id: Int) {
   brush.stroke(pen, "#b5d3d8", 12.0)
 
   // A thaw takes no time, so its crack has the hour at which the summer before it ended.
-  for crack in glacier.ice.cracks {
-    if crack.opened < max(until, 1) or until == glacier.hour { paint_crack(pen, crack) }
-  }
+  cracks = glacier.ice.cracks.filter(crack => crack.opened < max(until, 1) or until == glacier.hour)
+  for crack in cracks { paint_crack(pen, crack) }
 
   shown = List
     .filled_by(glacier.herd.mice.size, id => id)
@@ -51,11 +51,25 @@ pub fn paint(pen: Pen, glacier: Glacier, until: Int, watched_id: Int) {
     paint_trail(pen, glacier.herd, id, until, if id == watched_id { 9.0 } else { 4.0 })
   }
 
+  names = shown.map(id => measure_name(pen, glacier.herd.mice[id], until))
+  boxes = map_names.lay_out(names, notes: cracks.filter_map(room_for_note))
+
+  // Crosses can be close together, so the paper is cleared for all of them before any is drawn.
+  for i, id in shown {
+    if has_fallen(glacier.herd.mice[id], until) {
+      brush.trace_circle(pen, names[i].mark.vector(), 20.0)
+      brush.fill(pen, paper)
+    }
+  }
+
+  for i, name in names {
+    if boxes[i] is some(box) and not box.is_just_above(name.mark) { paint_line(pen, name.mark, box) }
+  }
+
   for id in shown { paint_traveler(pen, glacier.herd, id, until) }
 
-  names = shown.map(id => measure_name(pen, glacier.herd.mice[id], until))
-  for i, box in map_names.lay_out(names) {
-    paint_name(pen, glacier.herd, shown[i], box else names[i].above_its_mark())
+  for i, id in shown {
+    paint_name(pen, glacier.herd, id, boxes[i] else names[i].above_its_mark())
   }
 
   pen.translate(F64(field.width) + 32.0, 0)
@@ -114,6 +128,10 @@ fn paint_crack(pen: Pen, crack: Crack) {
   }
 }
 
+fn room_for_note(crack: Crack) -> Box? {
+  if crack.opened > 0 { Box { middle: crack.middle, half_width: 80, half_height: 10 } } else { none }
+}
+
 fn family_color(herd: Herd, id: Int) -> Text {
   family_colors[herd.founder_of(id) % family_colors.size]
 }
@@ -143,34 +161,44 @@ fn paint_trail(pen: Pen, herd: Herd, id: Int, until: Int, thickness: F64) {
   }
 }
 
+fn has_fallen(mouse: Mouse, until: Int) -> Bool {
+  mouse.is_lost and mouse.tumbles_before(until) == mouse.trail.size
+}
+
 fn paint_traveler(pen: Pen, herd: Herd, id: Int, until: Int) {
   (mouse, color) = (herd.mice[id], family_color(herd, id))
-  tumbles = mouse.tumbles_before(until)
-  spot = mouse.place_after(tumbles).vector()
-  if mouse.is_lost and tumbles == mouse.trail.size {
-    brush.trace_circle(pen, spot, 20.0)
-    brush.fill(pen, paper)
-    marks.paint_cross(pen, spot, color)
-  } else {
-    paint_burr(pen, spot, color)
-  }
+  spot = mouse.place_after(mouse.tumbles_before(until)).vector()
+  if has_fallen(mouse, until) { marks.paint_cross(pen, spot, color) } else { paint_burr(pen, spot, color) }
 }
 
+// The largest room is enough for 12 emoji, or for four accents on a letter.
 fn measure_name(pen: Pen, mouse: Mouse, until: Int) -> Name {
   choose_font(pen, name_size)
+  letters = pen.measure_text(mouse.name)
+  reach = max(letters.actual_bounding_box_ascent, letters.actual_bounding_box_descent) + 2.0
   Name {
     mark: mouse.place_after(mouse.tumbles_before(until)),
-    half_width: (pen.measure_text(mouse.name).width / 2.0).ceil().to_int_clamped(),
-    half_height: 17,
+    half_width: (letters.width / 2.0 + name_padding).ceil().to_int_clamped(0, 240),
+    half_height: reach.ceil().to_int_clamped(map_names.least_half_height, 48),
   }
 }
 
-fn paint_name(pen: Pen, herd: Herd, id: Int, box: Box) {
-  (mouse, above) = (herd.mice[id], box.middle.vector())
+fn paint_line(pen: Pen, mark: Point, box: Box) {
+  brush.trace_line(pen, [mark.vector(), box.end_of_line_from(mark).vector()])
+  brush.stroke(pen, paper, 6.0)
+  brush.stroke(pen, ink, 2.0)
+}
 
-  // A long name is squeezed if it would run off the sheet, or into the key.
-  room = 2.0 * (min(above.x, F64(field.width) - above.x) + margin - 8.0)
-  write(pen, mouse.name, above, name_size, color: family_color(herd, id), align: :center, max_width: room)
+// Nothing is painted outside the box, so a name is squeezed into it, and a tower of accents cut off.
+fn paint_name(pen: Pen, herd: Herd, id: Int, box: Box) {
+  (middle, half) = (box.middle.vector(), vec2(F64(box.half_width), F64(box.half_height)))
+  pen.save()
+  pen.begin_path()
+  pen.rect(middle.x - half.x, middle.y - half.y, 2.0 * half.x, 2.0 * half.y)
+  pen.clip()
+  (color, room) = (family_color(herd, id), 2.0 * (half.x - name_padding))
+  write(pen, herd.mice[id].name, middle, name_size, color: color, align: :center, max_width: room)
+  pen.restore()
 }
 
 fn stroke_split(pen: Pen, color: Str) { brush.stroke_dashes(pen, color, 4.0, [0.1, 9.0]) }

@@ -56,3 +56,20 @@ test "32 of the largest names have room, in a corner or with their marks in the 
     half_height,
   }))
 }
+
+fn name_at(x: Int, y: Int) -> Name {
+  Name { mark: Point { x, y }, half_width: 40, half_height: 18 }
+}
+
+test "a name stays just above its mark unless something is in the way" {
+  names = [name_at(200, 600), name_at(800, 600), name_at(800, 550), name_at(1400, 600)]
+  note = Box { middle: Point { x: 1400, y: 560 }, half_width: 80, half_height: 10 }
+  boxes = lay_out(names, notes: [note]).filter_map(box => box)
+  expect List.filled_by(4, id => boxes[id].is_just_above(names[id].mark))
+    == [true, false, true, false]
+  expect boxes[0].middle == Point { x: 200, y: 561 } and not boxes[3].overlaps(note)
+}
+
+test "the largest herd has room for ordinary names, even if all fell at one spot" {
+  expect_readable(List.filled(76, name_at(50, 50)))
+}

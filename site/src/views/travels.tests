@@ -1,5 +1,6 @@
 import json
 import test_tabs { BrowserTab, TestColor, css, wait }
+import ../paint/brush
 import ../scenes { after_tumbles, glacier_with, mouse_at, open_game, open_on, untended }
 
 with test_tabs
@@ -166,4 +167,22 @@ test "in seed 37, Sorrel's mark is clear of Whin's name" {
     expect color_on_map(tab, place.x + x, place.y + y)
       == TestColor { r: 156, g: 61, b: 120, a: 255 }
   }
+}
+
+test "in seed 1, Dill's name and Rowan's each have a line to the spot where they fell" {
+  set_time_limit(120s)
+  contest = untended(1, 2880)
+  fallen = contest.glacier.herd.mice.filter(mouse => mouse.name is "Dill" | "Rowan")
+  expect fallen[0].place().distance(fallen[1].place()) < 5.0
+  tab = open_game(contest)
+  tab.click("Travels")
+
+  // Going round the spot crosses each line once. Only their ink is dark in all three colors.
+  is_inked = List.filled_by(120, i => {
+    spot = fallen[0].place().vector() + brush.heading(F64(i) * 0.05236) * 30.0
+    color = color_on_map(tab, spot.x, spot.y)
+    color.r < 150 and color.g < 140 and 40 < color.b < color.g < color.r
+  })
+
+  expect List.filled_by(120, i => is_inked[i] and not is_inked[(i + 1) % 120]).count(it => it) == 2
 }
