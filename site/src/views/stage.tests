@@ -1,11 +1,13 @@
+import json
 import test_tabs { TestColor, css, wait }
 import ../paint/brush
 import ../paint/labels
 import ../rules/forecast { Forecast }
+import ../rules/glacier { Glacier }
 import ../rules/tasks { Task }
 import ../scenes {
   click_ice, color_on_ice, glacier_with, is_ice, is_moss, mouse_at, open_on, open_with_tasks,
-  play_for, point_at_ice, saved_glacier,
+  click_spot, label_of, untended, watch, watched, play_for, point_at_ice, saved_glacier,
 }
 
 with test_tabs
@@ -91,4 +93,26 @@ test "on a phone, two warnings move nothing, and leave the north edge to be seen
       expect tab.texts(css(".roll [aria-pressed=true]")) == [name]
     }
   }
+}
+
+test "in seed 21, the warnings leave Plover and its name to be seen and pressed" {
+  set_time_limit(180s)
+  ivy = each("Ivy", "Little Mossy")
+  contest = untended(21, 1968)
+  glacier = json.decode<Glacier>(json.encode(contest.glacier).replace(`"Ivy"`, "\"{ivy}\""))
+  tab = open_with_tasks(glacier, contest.tasks)
+  tab.press("4")
+  for (width, height) in [(900, 700), (960, 1000), (1024, 768), (1366, 650), (1280, 800)] {
+    tab.resize(width, height)
+    watch(tab, "Gorse")
+    click_spot(tab, label_of(glacier, "Plover").name)
+    expect watched(tab) == "Plover"
+    ice = tab.bounding_box(css("#glacier"))
+    expect not tab.bounding_boxes(css(".warnings > *")).any(box => box.overlaps(ice))
+    tab.click(css(".warnings button", showing: ivy))
+    expect watched(tab) == ivy
+  }
+
+  boxes = tab.bounding_boxes(css("#glacier, .toolbar, .task"))
+  expect boxes.size == 5 and boxes.all(box => box.y >= 0.0 and box.y + box.height <= 800.0)
 }
