@@ -116,3 +116,32 @@ test "in seed 21, the warnings leave Plover and its name to be seen and pressed"
   boxes = tab.bounding_boxes(css("#glacier, .toolbar, .task"))
   expect boxes.size == 5 and boxes.all(box => box.y >= 0.0 and box.y + box.height <= 800.0)
 }
+
+// A name can go anywhere in the picture, so no part of that is safe to cover.
+test "at any size, warnings lie over nothing, and move nothing as they come" {
+  set_time_limit(180s)
+  doomed = glacier_with([
+    mouse_at("Little Mossy", 740, 810, support: 4000),
+    mouse_at("WWWWWWWWWWWW", 860, 810, support: 4000),
+    mouse_at("Burr", 800, 1000, weak: :north, support: 6000),
+  ])
+  calm = glacier_with([mouse_at("Pip", 500, 400)])
+  tab = open_on(calm)
+  others = css("#glacier, [role=tab], .page > header, .toolbar, .tasks, aside")
+  for (width, height) in [
+    (320, 640), (667, 375), (895, 700), (896, 700), (932, 430), (959, 700), (960, 479), (960, 480),
+    (1100, 900), (1280, 800), (2000, 500), (1920, 1080),
+  ] {
+    tab.resize(width, height)
+    tab.store(:local, "moss", json.fill(`{"glacier": ?}`, calm))
+    expect tab.count(css(".warnings > *")) == 0
+    before = tab.bounding_boxes(css("#glacier, .toolbar"))
+    tab.store(:local, "moss", json.fill(`{"glacier": ?}`, doomed))
+    expect tab.bounding_boxes(css("#glacier, .toolbar")) == before
+
+    (warnings, rest) =
+      (tab.bounding_boxes(css(".warnings, .warnings > *")), tab.bounding_boxes(others))
+    expect warnings.size == 4 and not warnings.any(box => rest.any(other => box.overlaps(other)))
+    expect not tab.overflows_horizontally(css(".warnings, .warnings > *"))
+  }
+}
