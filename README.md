@@ -117,7 +117,7 @@ So is all the rest: what the tools do, the weather, the forecast, the end of the
 - A character is what a reader would count as one, so a letter with its accents is one, and so is an emoji. "pip" and "Pip" are different names, but it doesn't matter how an accent was typed.
 - A name of unusually wide letters is squeezed on the glacier and the map, and wraps in the notebook.
 - The box stays when the game is over or the herd is full, though no piece will come.
-- On a phone or in a narrow window, crack warnings have a strip of their own under the glacier, with room for two, which is there even when it's empty.
+- Crack warnings never lie over the glacier. They have a strip of their own, with room for two, which is there even when it's empty. It's beside the tabs, or under the glacier on a phone or in a narrow window.
 - The sun never sets. The warm wind melts the side that it blows on, so the herd drifts into it together.
 - Nothing moves or grows in winter. It clears the dust and the shades, and opens a crack near the herd if there's room, but never under a mouse.
 - If two tabs are open, the one that saves takes over, and the other pauses and follows it. A save that can't be read gives way to a new herd.

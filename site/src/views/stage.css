@@ -20,24 +20,36 @@ canvas { grid-area: 1 / 1 }
 
 canvas:focus-visible + .keys { display: block }
 
-.warnings {
-  position: absolute;
-  inset: 0.6rem 0.6rem auto;
-  display: flex;
-  flex-wrap: wrap;
-  justify-content: center;
-  gap: 0.3rem;
-}
+/* A name can go anywhere in the picture, so warnings have a strip under it. That keeps its height
+   when it's empty, so that nothing moves as they come and go. */
+.warnings { display: flex; justify-content: center; gap: 0.3rem; height: 2.4rem; margin-top: 0.3rem }
 
 .warnings > * {
+  gap: 0.25rem;
+  height: auto;
   min-height: 0;
-  padding: 0.25rem 0.75rem;
+  padding: 0 0.4rem;
+  overflow: hidden;
   border: 0;
-  border-radius: 1rem;
+  border-radius: var(--radius);
   background: #b92c15;
   color: white;
-  font-size: 0.85rem;
+  font-size: 0.75rem;
   font-variant-numeric: tabular-nums;
+  line-height: 1;
+  text-wrap: balance;
+}
+
+.warnings > button { flex: 0 1 auto; min-width: 0; overflow-wrap: anywhere }
+.warnings > span { flex: none; align-content: center; width: 3.75em; text-align: center }
+
+/* A larger window has room for them beside the tabs, where they cost the glacier no height. */
+@media (width >= 56rem) and (height >= 30rem) {
+  .warnings { position: absolute; inset: auto 0 calc(100% + 0.7rem) 13.5rem; justify-content: end; margin: 0 }
+}
+
+@media (width >= 75rem) and (height >= 47rem) {
+  .warnings > * { font-size: 0.85rem }
 }
 
 .welcome {
@@ -55,25 +67,6 @@ canvas:focus-visible + .keys { display: block }
 }
 
 .welcome p { flex: 1 1 18rem; margin: 0; font: 1.05rem / 1.3 var(--font-heading) }
-
-/* A phone's sky is too low for warnings, whichever way it's held. They have a strip under the ice,
-   which keeps its height when it's empty, so that nothing moves as they come and go. */
-@media (width < 56rem), (height < 30rem) {
-  .warnings { position: static; flex-wrap: nowrap; height: 2.4rem; margin-top: 0.3rem }
-
-  .warnings > * {
-    gap: 0.25rem;
-    height: auto;
-    padding: 0 0.4rem;
-    border-radius: var(--radius);
-    font-size: 0.75rem;
-    line-height: 1;
-    text-wrap: wrap;
-  }
-
-  .warnings > button { flex: 0 1 auto; min-width: 0; overflow-wrap: anywhere }
-  .warnings > span { flex: none; align-content: center; width: 2.8rem; text-align: center }
-}
 
 @media (width < 40rem) {
   .welcome { position: static; margin-top: 0.6rem }

@@ -24,7 +24,7 @@ fn press_key(event: KeyEvent) {
   event.prevent_default()
 }
 
-// More than this would cover the field.
+// Their strip has no room for more.
 const most_warnings = 2
 
 pub view Stage(on.see_map) {

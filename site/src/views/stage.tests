@@ -130,7 +130,7 @@ test "at any size, warnings lie over nothing, and move nothing as they come" {
   others = css("#glacier, [role=tab], .page > header, .toolbar, .tasks, aside")
   for (width, height) in [
     (320, 640), (667, 375), (895, 700), (896, 700), (932, 430), (959, 700), (960, 479), (960, 480),
-    (1100, 900), (1280, 800), (2000, 500), (1920, 1080),
+    (1100, 900), (1200, 752), (1280, 800), (2000, 500), (1920, 1080),
   ] {
     tab.resize(width, height)
     tab.store(:local, "moss", json.fill(`{"glacier": ?}`, calm))
