@@ -4,8 +4,13 @@ import vectors { vec2 }
 import ../paint/brush
 import ../paint/labels
 import ../rules/forecast { Forecast }
+import ../rules/glacier { Glacier }
 import ../rules/mouse { Mouse }
-import ../scenes { color_on_ice, glacier_with, mouse_at, open_on, play_for, saved_glacier, watch }
+import ../rules/tasks { Task }
+import ../scenes {
+  color_on_ice, glacier_with, mouse_at, open_game, open_on, open_with_tasks, play_for,
+  saved_glacier, untended, watch,
+}
 
 with test_tabs
 
@@ -245,4 +250,52 @@ test "a chosen name is painted on the glacier and on the map" {
     i => tab.color_at(css("#map"), F64(place.x - 20 - 2 * i) * scale, F64(place.y + 2) * scale),
   )
   expect row.any(color => color.b < 150) == is_long
+}
+
+test "a name that hides something is refused with the reason, and the earlier choice stays" {
+  set_time_limit(120s)
+  tab = open_game(untended(21, 0))
+  watch(tab, "Dumpling")
+  choose(tab, "Mo")
+  unseen = "A name can't have an invisible character, other than a space."
+  for (typed, reason) in [
+    ("Plover\u{200b}", unseen),
+    ("Plover\u{200d}", unseen),
+    ("\u{200b}", unseen),
+    ("\u{202e}Mo", unseen),
+    ("a" + "\u{301}".repeat(5), "A letter can't have more than 4 accents."),
+  ] {
+    choose(tab, typed)
+    expect news(tab) == [reason, "Its next piece will be Mo."]
+  }
+
+  for typed in [
+    "Little Mossy",
+    "Nguyễn",
+    "טחב",
+    "a" + "\u{301}".repeat(4),
+    "\u{2744}\u{fe0f}",
+    "\u{1f469}\u{200d}\u{1f33e}",
+  ] {
+    choose(tab, typed)
+    expect news(tab) == ["Its next piece will be {typed}."]
+  }
+}
+
+test "a save that already has such names opens unchanged, before its piece is born and after" {
+  set_time_limit(120s)
+  var glacier = glacier_with([heavy("Plover", 400), heavy("Tuft", 1100, support: 3300)])
+  glacier.name_next_piece(0, "First")
+  glacier.name_next_piece(1, "Second")
+  glacier.pass_hour()
+  older = json.decode<Glacier>(
+    json.encode(glacier).replace("First", "Plover\u{200b}").replace("Second", "\u{200b}")
+  )
+  tab = open_with_tasks(older, [Task { summer: 1, mouse: 0, goal: :fatten(1000), ribbon: 0 }])
+  expect tab.count(css(".roll button")) == 3 and tab.is_visible("Ribbon for fattening, summer 1")
+  play_for(tab, 3s)
+  tab.reload()
+  expect tab.count(css(".roll button")) == 4 and tab.is_visible("Ribbon for fattening, summer 1")
+  expect saved_glacier(tab).herd.mice.map(mouse => mouse.name)
+    == ["Plover", "Tuft", "Plover\u{200b}", "\u{200b}"]
 }
