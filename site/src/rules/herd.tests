@@ -1,4 +1,5 @@
 import json
+import unicode
 import ./crack { Crack }
 import ./moss { Coat }
 import ./pedestal { Pedestal }
@@ -319,4 +320,84 @@ test "a mouse still splits when every name that's left is waiting for another" {
   herd.split_all()
   expect herd.all_names()[74..] == names.in_order(1)[1..3].map(name => "{name} 2")
   expect herd.choices()[..3] == [order[72], order[73], "{first} 2"]
+}
+
+fn characters_with(property: Str) -> List<Char> {
+  ranges = unicode.property_ranges(property) else panic("Unicode has no {property}")
+  var found = List<Char>()
+  for i in 0..ranges.size by 2 {
+    for code in ranges[i]..=ranges[i + 1] {
+      found.push(Char.of(code) else panic("it's a character"))
+    }
+  }
+
+  found
+}
+
+// Whether a name can be chosen. If not, the choice from before has to stay.
+fn Herd.accepts(take self, name: Str) -> Bool {
+  @name_next_piece(0, "Mo")
+  @name_next_piece(0, name) catch _ {
+    expect @choices()[0] == "Mo"
+    return false
+  }
+
+  expect @choices()[0] == unicode.trim(name)
+  true
+}
+
+test "no character that draws nothing gets into a name, wherever it's put" {
+  set_time_limit(120s)
+  herd = pip_and_tuft()
+
+  // Chromium was seen to draw nothing for these, though Unicode doesn't call them ignorable.
+  blanks = "\u{2800}\u{fb37}\u{fff9}\u{fffa}\u{fffb}\u{fffc}".chars.list()
+  unseen =
+    ["Default_Ignorable_Code_Point", "Cc", "Zl", "Zp"].flat_map(kind => characters_with(kind))
+  for c in unseen + blanks {
+    expect not herd.accepts("Wr{c}en") and not herd.accepts("❄\u{fe0f}{c}m")
+    if not c.is_space() {
+      expect ["{c}", "{c}Wren", "Wren{c}", "Wren 2{c}", "{c}🌾"].filter(name => herd.accepts(name))
+        == []
+    }
+  }
+
+  for c in characters_with("Zs") { expect herd.accepts("Wr{c}en") }
+}
+
+test "an emoji's unseen parts are only allowed where they make the emoji" {
+  herd = pip_and_tuft()
+  wales = "🏴\u{e0067}\u{e0062}\u{e0077}\u{e006c}\u{e0073}\u{e007f}"
+  for emoji in [
+    "❄\u{fe0f}", "❄\u{fe0e}", "7\u{fe0f}\u{20e3}", "🇮🇸", wales, "👩🏽\u{200d}🌾",
+    "🏳\u{fe0f}\u{200d}🌈", "⛹🏽\u{200d}♀\u{fe0f}", "👨\u{200d}👩\u{200d}👧",
+  ] {
+    expect herd.accepts(emoji) and herd.accepts("Mo{emoji}{emoji}!")
+    for extra in [
+      "\u{200d}",
+      "\u{200d}m",
+      "\u{fe0f}\u{fe0f}",
+      "\u{200d}\u{200d}🌾",
+      "\u{e0067}\u{e007f}",
+    ] {
+      expect not herd.accepts(emoji + extra)
+    }
+  }
+
+  expect not herd.accepts("m\u{200d}🌾") and not herd.accepts("m\u{fe0f}\u{20e3}")
+  expect not herd.accepts("🏴\u{e0068}\u{e0069}\u{e007f}")
+}
+
+test "each letter can have four accents, however they're typed" {
+  herd = pip_and_tuft()
+  (letter, built_in) = each(("a", 0), ("á", 1), ("ễ", 2), ("ט", 0))
+  for accent in ["\u{301}", "\u{323}", "\u{5b8}", "\u{20dd}"] {
+    for count in [0, 1, 2, 3, 4, 5, 300] {
+      written = letter + accent.repeat(count)
+      expect herd.accepts("M{written}{written}o") == (built_in + count <= 4)
+    }
+  }
+
+  // A vowel sign stands beside its letter, and this Burmese one has three of those and two accents.
+  expect herd.accepts("လျှော့") and not herd.accepts("a" + "\u{903}".repeat(5))
 }
