@@ -52,6 +52,8 @@ As each summer begins, three different mice on the ice get a task, in this order
 The close-up of any mouse on the ice has a box, "Name its next piece". Type a name and press Enter, or the button beside it, at any time. The next piece that splits from that mouse is born with the name, which uses the choice up. Any other piece gets the first name on the glacier's list that's free.
 
 - Spaces at either end are dropped, and the rest is shown as it was typed. More than 12 characters are refused, with the reason, and any earlier choice stays.
+- So is a name with a character that draws nothing, other than a space or a part of an emoji, and one with more than four accents on a letter. A save that already has such a name opens with it, and if it's waiting, the piece still gets it.
+- Letters from different alphabets that only look alike are allowed, so "Plover" with a Cyrillic "о" can still pass for Plover. So can a name that differs only in its kind of space, or in how its emoji are joined or styled.
 - A new choice replaces the old one, and an empty one clears it.
 - Each mouse has its own choice. It waits through winters, and lapses if the mouse is lost.
 - Choices are saved with the game. An older save has none, and nor does a new herd.
@@ -84,7 +86,7 @@ The rules are in site/src/rules. These are proved for any game, however large it
 **Names**
 
 - **A chosen name goes only to the next piece of the mouse that it was chosen for.** It waits until that mouse splits or is lost, or you change it. The piece is born with that name, and no choice of its own. Which name any other piece gets is only tested.
-- **A name is refused exactly if it's too long, taken or waiting for another piece,** and then nothing changes. Otherwise it becomes the mouse's choice, without the spaces at its ends, or clears the choice if it's empty. What counts as one character or as the same name, and that you're told of a refusal and why, are only tested.
+- **A name is refused exactly if it's too long, taken, waiting for another piece, or found to have an invisible character or too many accents,** and then nothing changes. Otherwise it becomes the mouse's choice, without the spaces at its ends, or clears the choice if it's empty. Finding those characters and accents, what counts as one character or as the same name, and that you're told of a refusal and why, are only tested.
 - **Choosing names changes nothing but names.** The same glacier, tended the same way, has the same tumbles, splits, losses, cracks, tasks and ribbons, whatever names are chosen.
 
 **The map**
@@ -94,7 +96,7 @@ The rules are in site/src/rules. These are proved for any game, however large it
 **Keeping your herd**
 
 - **"New herd" only leaves the old one after a yes.** This rests on Stet's model of a page, which is experimental. That no other control replaces the herd, and that a good save is reopened, are only tested. Another tab's save replaces the herd without asking, and a save that's refused gives way to a new herd without a word.
-- **Play never makes a game that a save's checks would refuse.** A save is checked each time it's read. It's refused if it has no mice, two share a name, a chosen name couldn't have been chosen, a split has no record, a mouse is in a crack but not lost, a figure is out of range, or a task doesn't fit its herd or its summer. One that passes is believed, even if its story is made up. That the page can play it is only tested.
+- **Play never makes a game that a save's checks would refuse.** A save is checked each time it's read. It's refused if it has no mice, two share a name, a waiting name is empty, too long or in use, a split has no record, a mouse is in a crack but not lost, a figure is out of range, or a task doesn't fit its herd or its summer. One that passes is believed, even if its story is made up. That the page can play it is only tested.
 
 Several rules rest on how wide, round and green a ball is, and on how a tumble turns its patches. Those are only tested.
 
@@ -115,6 +117,7 @@ So is all the rest: what the tools do, the weather, the forecast, the end of the
 - The titles are Ice Wanderer, Moss Minder, Herd Warden and Keeper of the Glacier.
 - A name goes in the nearest place that's clear of the herd. If a huge herd leaves none, names overlap, with the watched mouse's on top.
 - A character is what a reader would count as one, so a letter with its accents is one, and so is an emoji. "pip" and "Pip" are different names, but it doesn't matter how an accent was typed.
+- Invisible characters include a tab inside a name, the joiners that Persian and some Indian alphabets use, and codes that Unicode 17 hasn't assigned, apart from those kept for emoji. An accent that's built into a letter counts toward its four, and vowel signs that stand beside a letter have four of their own.
 - A name of unusually wide letters is squeezed on the glacier and the map, and wraps in the notebook.
 - The box stays when the game is over or the herd is full, though no piece will come.
 - Crack warnings never lie over the glacier. They have a strip of their own, with room for two, which is there even when it's empty. It's beside the tabs, or under the glacier on a phone or in a narrow window.

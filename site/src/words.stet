@@ -55,6 +55,8 @@ pub table refusal(reason: Refusal) -> Str {
 
 pub fn name_refusal(reason: names.Refusal) -> Text {
   match reason {
+    :invisible => "A name can't have an invisible character, other than a space."
+    :too_many_accents => "A letter can't have more than {names.most_accents} accents."
     :too_long => "A name can't have more than {names.most_characters} characters."
     :taken => "A mouse in your notebook already has that name."
     :promised => "That name is waiting for another mouse's piece."

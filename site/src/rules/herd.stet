@@ -387,7 +387,8 @@ pub spec fn has_chosen(before: Herd, after: Herd, id: Int, typed: Str) -> Bool {
   }
 }
 
-// A name is refused if it's too long, if a mouse has it, or if it's waiting for another's piece.
+// A name is refused if it has a flaw, if it's too long, if a mouse has it, or if it's waiting for
+// another's piece.
 pub spec fn must_refuse(herd: Herd, id: Int, typed: Str) -> Bool {
   name = unicode.trim(typed)
   is_in_use = any other_id, other in herd.mice {
@@ -397,8 +398,8 @@ pub spec fn must_refuse(herd: Herd, id: Int, typed: Str) -> Bool {
 
   herd.mice.get(id) is some(mouse)
     and not mouse.is_lost
-    and name != ""
-    and (is_in_use or not (1 <= unicode.grapheme_count(name) <= 12))
+    and (names.flaw_in(typed) is not none
+      or (name != "" and (is_in_use or not (1 <= unicode.grapheme_count(name) <= 12))))
 }
 
 // Chooses the name of a mouse's next piece, or clears the choice if only spaces were typed. A lost
@@ -409,6 +410,7 @@ pub fn Herd.name_next_piece(edit self, id: Size, typed: Str) {
   claim if fails { identical(self, old self) } else { has_chosen(old self, self, id, typed) }
 
   if @mice[id].is_lost { return }
+  if names.flaw_in(typed) is some(flaw) { fail flaw }
   text = unicode.trim(typed)
   if text.is_empty() { return @mice[id].name_next_piece(none) }
   name = Name.of(text) else fail Refusal.too_long

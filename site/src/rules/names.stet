@@ -5,10 +5,93 @@ import unicode
 // A character is what a reader would count as one, such as a letter with its accents, or an emoji.
 pub const most_characters = 12
 
-// A name of the keeper's own.
+pub const most_accents = 4
+
+// A name of the keeper's own. One in a save may have a flaw, so `flaw_in` is only for new choices.
 pub type Name = Text where 1 <= unicode.grapheme_count(it) <= most_characters
 
-pub type Refusal = too_long | taken | promised
+pub type Refusal = invisible | too_many_accents | too_long | taken | promised
+
+// What would keep a name from being read for what it is.
+pub fn flaw_in(typed: Str) -> Refusal? {
+  // unicode.trim would also drop a U+FEFF, which is invisible but isn't a space.
+  name = unicode.trim_where(typed, c => c.is_space())
+  if has_invisible_character(name) { return :invisible }
+  if has_too_many_accents(name) { return :too_many_accents }
+  none
+}
+
+fn ranges_of(property: Str) -> List<Int> {
+  unicode.property_ranges(property) else panic("Unicode has this property")
+}
+
+const pictographs = ranges_of("Extended_Pictographic")
+
+// These few count as formatting, but are drawn, as the Arabic number sign is.
+const drawn_formats = ranges_of("Prepended_Concatenation_Mark")
+
+fn is_among(c: Char, ranges: [Int]) -> Bool {
+  ranges.chunks(2).any(range => range[0] <= Int(c) <= range[1])
+}
+
+fn draws_nothing(c: Char) -> Bool {
+  // These are a blank Braille cell, a stand-in for an object, a Khitan filler and a null notehead.
+  is_blank = c is '\u{2800}' | '\u{fffc}' | '\u{16fe4}' | '\u{1d159}'
+  is_blank or unicode.is_default_ignorable(c) or match unicode.category(c) {
+    :control | :line_separator | :paragraph_separator => true
+    :format => not is_among(c, drawn_formats)
+    :unassigned => not is_among(c, pictographs)
+    else => false
+  }
+}
+
+// The flags of England, Scotland and Wales are a black flag and then a code in invisible letters.
+const coded_flags: List<Text> = [
+  "🏴\u{e0067}\u{e0062}\u{e0065}\u{e006e}\u{e0067}\u{e007f}",
+  "🏴\u{e0067}\u{e0062}\u{e0073}\u{e0063}\u{e0074}\u{e007f}",
+  "🏴\u{e0067}\u{e0062}\u{e0077}\u{e006c}\u{e0073}\u{e007f}",
+]
+
+fn has_invisible_character(name: Str) -> Bool {
+  for character in unicode.graphemes(name) {
+    if coded_flags.has(character) { continue }
+    codes = character.chars.list()
+    for at, c in codes {
+      if draws_nothing(c) and not is_part_of_emoji(codes, at) { return true }
+    }
+  }
+
+  false
+}
+
+// `codes` are those of one character, in which Unicode only lets a picture follow a joiner if
+// another comes before it. A selector says how the picture or the keycap before it is drawn.
+fn is_part_of_emoji(codes: [Char], at: Size) -> Bool {
+  if at == 0 { return false }
+  (before, after) = (codes[at - 1], codes.get(at + 1))
+  match codes[at] {
+    '\u{200d}' => after is some(next) and is_among(next, pictographs)
+    '\u{fe0e}' | '\u{fe0f}' =>
+      is_among(before, pictographs) or (before is '0'..='9' | '#' | '*' and after == '\u{20e3}')
+    else => false
+  }
+}
+
+// Some alphabets also put vowel signs beside a letter, which are counted apart from its accents.
+fn has_too_many_accents(name: Str) -> Bool {
+  var accents = 0, signs = 0
+  for c in unicode.nfd(name).chars {
+    match unicode.mark_category(c) {
+      none => (accents, signs) = (0, 0)
+      some(:spacing_mark) => signs += 1
+      else => accents += 1
+    }
+
+    if max(accents, signs) > most_accents { return true }
+  }
+
+  false
+}
 
 // An accented letter can be typed as one code or as two, which look just the same.
 pub fn are_alike(a: Str, b: Str) -> Bool { a == b or unicode.nfc(a) == unicode.nfc(b) }

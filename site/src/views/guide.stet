@@ -7,7 +7,7 @@ import ../game
 import ../rules/herd { splitting_weight }
 import ../rules/ice { Tool }
 import ../rules/moss { grams }
-import ../rules/names { most_characters }
+import ../rules/names { most_accents, most_characters }
 import ../rules/contest { most_ribbons }
 import ../rules/tasks { days_to_sit, milligrams_to_gain, points_to_gain, round_enough }
 import ../words
@@ -73,7 +73,7 @@ view NamingChapter() {
       "Each mouse has its own choice. A new one replaces it, and an empty one clears it. It waits through winters, and lapses if the mouse is lost."
     </p>
     <p>
-      "No two mice can share a name, even with one that's lost or still to be born. Names change nothing on the ice."
+      "No two mice can share a name, even with one that's lost or still to be born. A name can't have invisible characters, or more than {most_accents} accents on a letter. Names change nothing on the ice."
     </p>
   </section>
 }
