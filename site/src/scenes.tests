@@ -128,7 +128,9 @@ pub fn untended(seed: u32, hour: Int) -> Contest {
 }
 
 // This is a save as the page wrote them before there were tasks.
-pub fn open_on(glacier: Glacier) -> BrowserTab { open_save(open_blank_tab(), json.fill(`{"glacier": ?}`, glacier)) }
+pub fn open_on(glacier: Glacier) -> BrowserTab {
+  open_save(open_blank_tab(), json.fill(`{"glacier": ?}`, glacier))
+}
 
 pub fn open_with_tasks(glacier: Glacier, tasks: List<Task>) -> BrowserTab {
   open_save(open_blank_tab(), json.fill(`{"glacier": ?, "tasks": ?}`, glacier, tasks))
@@ -186,9 +188,8 @@ pub fn click_ice(tab: BrowserTab, x: Int, y: Int) {
 
 // Where a mouse's name and ball are in the scene. A window under 600 wide has letters of size 38.
 pub fn label_of(glacier: Glacier, name: Str, size: F64 = 20.0) -> Label {
-  labels
-    .lay_out(glacier.herd.mice, Forecast(glacier).outlooks(glacier), size)
-    .first_where(label => glacier.herd.mice[label.id].name == name)
+  labels.lay_out(glacier.herd.mice, Forecast(glacier).outlooks(glacier), size)
+      .first_where(label => glacier.herd.mice[label.id].name == name)
     else panic("no such mouse is on the ice")
 }
 

@@ -63,7 +63,9 @@ pub fn paint(pen: Pen, glacier: Glacier, until: Int, watched_id: Int) {
   }
 
   for i, name in names {
-    if boxes[i] is some(box) and not box.is_just_above(name.mark) { paint_line(pen, name.mark, box) }
+    if boxes[i] is some(box) and not box.is_just_above(name.mark) {
+      paint_line(pen, name.mark, box)
+    }
   }
 
   for id in shown { paint_traveler(pen, glacier.herd, id, until) }
@@ -129,7 +131,11 @@ fn paint_crack(pen: Pen, crack: Crack) {
 }
 
 fn room_for_note(crack: Crack) -> Box? {
-  if crack.opened > 0 { Box { middle: crack.middle, half_width: 80, half_height: 10 } } else { none }
+  if crack.opened > 0 {
+    Box { middle: crack.middle, half_width: 80, half_height: 10 }
+  } else {
+    none
+  }
 }
 
 fn family_color(herd: Herd, id: Int) -> Text {
@@ -168,7 +174,11 @@ fn has_fallen(mouse: Mouse, until: Int) -> Bool {
 fn paint_traveler(pen: Pen, herd: Herd, id: Int, until: Int) {
   (mouse, color) = (herd.mice[id], family_color(herd, id))
   spot = mouse.place_after(mouse.tumbles_before(until)).vector()
-  if has_fallen(mouse, until) { marks.paint_cross(pen, spot, color) } else { paint_burr(pen, spot, color) }
+  if has_fallen(mouse, until) {
+    marks.paint_cross(pen, spot, color)
+  } else {
+    paint_burr(pen, spot, color)
+  }
 }
 
 // The largest room is enough for 12 emoji, or for four accents on a letter.
@@ -189,7 +199,8 @@ fn paint_line(pen: Pen, mark: Point, box: Box) {
   brush.stroke(pen, ink, 2.0)
 }
 
-// Nothing is painted outside the box, so a name is squeezed into it, and a tower of accents cut off.
+// Nothing is painted outside the box, so a name is squeezed into it, and a tower of accents cut
+// off.
 fn paint_name(pen: Pen, herd: Herd, id: Int, box: Box) {
   (middle, half) = (box.middle.vector(), vec2(F64(box.half_width), F64(box.half_height)))
   pen.save()

@@ -84,7 +84,9 @@ view Journal() {
     }
     <ol>
       for entry in @entries {
-        <li class={entry.kind.name}><small>{words.date(entry.hour)}</small> " " {entry.text}</li>
+        <li class={entry.kind.name}>
+          <small>{words.date(entry.hour)}</small> " " <span>{entry.text}</span>
+        </li>
       }
     </ol>
   </section>

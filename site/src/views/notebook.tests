@@ -1,6 +1,10 @@
+import json
 import test_tabs { css, open_tab, wait }
+import ../rules/glacier { Glacier }
 import ../rules/tasks { Task }
-import ../scenes { glacier_with, mouse_at, open_on, open_with_tasks, play_for, saved_glacier }
+import ../scenes {
+  glacier_with, mouse_at, open_on, open_with_tasks, play_for, saved_glacier, untended,
+}
 
 with test_tabs
 
@@ -112,4 +116,32 @@ test "the widest names stay inside their columns, down to the last row of the la
     cell = css("tr[aria-rowindex='77'] :is(td, th):has(.name)", text: name)
     expect not tab.overflows_horizontally(cell) and tab.bounding_box(cell).overlaps(table)
   }
+}
+
+test "every entry in the journal begins under its date, and keeps the spaces in a name" {
+  set_time_limit(120s)
+  contest = untended(21, 1968)
+  var widths = List<F64>()
+  for name in ["Nook", "Mo Mo", "Mo  Mo"] {
+    glacier = json.decode<Glacier>(json.encode(contest.glacier).replace("Nook", name))
+    tab = open_with_tasks(glacier, contest.tasks)
+    tab.click("Notebook")
+    expect ["split", "loss", "ribbon"].all(kind => tab.count(css(".journal .{kind}")) > 0)
+
+    // One that wraps has a box from the margin, wherever it began, so this gives each a single
+    // line.
+    tab.resize(800, 800)
+    (dates, entries) =
+      (tab.bounding_boxes(css(".journal small")), tab.bounding_boxes(css(".journal span")))
+    expect entries.all(box => box.height < 25.0)
+    expect entries.map(box => box.x) == dates.map(box => box.x)
+    widths.push(
+      tab.bounding_box(
+        css(".journal span", text: "{name.replace("  ", " ")} fell into a crack.")
+      ).width
+    )
+    tab.close()
+  }
+
+  expect widths[2] > widths[1] + 2.0
 }
