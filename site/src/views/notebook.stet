@@ -85,7 +85,7 @@ view Journal() {
     <ol>
       for entry in @entries {
         <li class={entry.kind.name}>
-          <small>{words.date(entry.hour)}</small> " " <span>{entry.text}</span>
+          <small>"{words.date(entry.hour)} "</small><span>{entry.text}</span>
         </li>
       }
     </ol>
