@@ -5,7 +5,7 @@ import ./rules/glacier { Glacier }
 import ./rules/tasks { Task }
 import ./scenes {
   click_ice, click_spot, glacier_with, label_of, mouse_at, open_game, open_on, open_on_phone,
-  pick_tool, open_with_tasks, pixel_at, point_at_ice, point_at_spot, saved_glacier, tap_spot,
+  open_with_tasks, pick_tool, pixel_at, point_at_ice, point_at_spot, saved_glacier, tap_spot,
   untended, watch, watched,
 }
 
@@ -271,4 +271,23 @@ test "with any tool, a swipe up or down scrolls from anywhere, and a pinch chang
   for finger in [1, 2] { tab.finger_up(finger: finger) }
 
   expect saved_glacier(tab).ice == game.glacier.ice
+}
+
+test "a finger bends the stream by a tap, or any way once it has set off sideways" {
+  set_time_limit(120s)
+  tab = open_on_phone(Contest.begin(glacier_with([mouse_at("Pip", 1200, 400)])), 390, 800)
+  pick_tool(tab, "Water")
+  tap_spot(tab, brush.spot_of(Point { x: 500, y: 200 }))
+  expect (saved_glacier(tab).ice.stream.point_at(200).x - 500).abs() <= 5
+
+  way = [(200, 480), (400, 480), (400, 1120)].map(((x, y)) => pixel_at(tab, brush.spot_of(Point {
+    x,
+    y,
+  })))
+
+  tab.finger_down(css("#glacier"), way[0].x, way[0].y)
+  for stop in way[1..] { tab.finger_move(css("#glacier"), stop.x, stop.y) }
+
+  tab.finger_up()
+  expect [480, 800, 1120].all(y => (saved_glacier(tab).ice.stream.point_at(y).x - 400).abs() <= 5)
 }

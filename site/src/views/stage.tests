@@ -5,10 +5,7 @@ import ../paint/labels
 import ../rules/forecast { Forecast }
 import ../rules/glacier { Glacier }
 import ../rules/tasks { Task }
-import ../scenes {
-  click_ice, color_on_ice, glacier_with, is_ice, is_moss, mouse_at, open_on, open_with_tasks,
-  click_spot, label_of, untended, watch, watched, play_for, point_at_ice, saved_glacier,
-}
+import ../scenes { click_ice, click_spot, color_on_ice, glacier_with, is_ice, is_moss, label_of, mouse_at, open_on, open_with_tasks, play_for, point_at_ice, saved_glacier, untended, watch, watched }
 
 with test_tabs
 
