@@ -4,6 +4,8 @@ import ../rules/field { Point }
 // How far the mark at the end of a trail reaches from its middle.
 const mark_reach = 21
 
+const ring_width = 80
+
 // This is room for letters without accents.
 pub const least_half_height = 18
 
@@ -53,10 +55,10 @@ pub fn Box.end_of_line_from(self, mark: Point) -> Point {
 
 fn Box.is_crossed_by(self, from: Point, to: Point) -> Bool {
   (across, down) = (to.x - from.x, to.y - from.y)
-  off_line = across * (@middle.y - from.y) - down * (@middle.x - from.x)
   (from.x + to.x - 2 * @middle.x).abs() < across.abs() + 2 * @half_width
     and (from.y + to.y - 2 * @middle.y).abs() < down.abs() + 2 * @half_height
-    and off_line.abs() < @half_width * down.abs() + @half_height * across.abs()
+    and (across * (@middle.y - from.y) - down * (@middle.x - from.x)).abs()
+      < @half_width * down.abs() + @half_height * across.abs()
 }
 
 spec fn stays_out_of(box: Box, west: Int, north: Int, east: Int, south: Int) -> Bool {
@@ -139,48 +141,52 @@ fn Box.is_free(self, boxes: [Box?], names: [Name]) -> Bool {
     and not boxes.any(placed => placed is some(other) and @overlaps(other))
 }
 
-// The free place with the shortest and plainest line. It only looks farther off if it has to.
+// A free place with a short and plain line. It searches outward in rings, and gives up on a plainer
+// line one ring after the first that had room.
 fn find_place(name: Name, boxes: [Box?], names: [Name], notes: [Box]) -> Box? {
   claim if result is some(box) { box.is_free(boxes, names) }
 
   room_for_line = Box { middle: name.mark, half_width: 40, half_height: 40 }
-  var best: Box? = none, least = F64.infinity()
-  for reach in [80.0, 200.0, 500.0, F64.infinity()] {
+  var best: Box? = none, least = Int.max_value()
+  for inner in 0..field.width + field.depth by ring_width {
     invariant if best is some(box) { box.is_free(boxes, names) }
 
+    (outer, had_room) = (inner + ring_width, best is not none)
     for y in north_edge + name.half_height..=south_edge - name.half_height by 12 {
       invariant if best is some(box) { box.is_free(boxes, names) }
 
-      if F64((y - name.mark.y).abs() - name.half_height) > min(reach, least) { continue }
+      if (y - name.mark.y).abs() - name.half_height > outer { continue }
       for x in west_edge + name.half_width..=east_edge - name.half_width by 20 {
         invariant if best is some(box) { box.is_free(boxes, names) }
 
+        if (x - name.mark.x).abs() - name.half_width > outer { continue }
         box = name.centered_on(Point { x, y })
-        length = box.end_of_line_from(name.mark).distance(name.mark)
-        if length >= min(reach, least) or box.overlaps(room_for_line) { continue }
+        length = box.end_of_line_from(name.mark).distance(name.mark).to_int_clamped()
+        if not (inner <= length < min(outer, least)) or box.overlaps(room_for_line) { continue }
         if not box.is_free(boxes, names) { continue }
-        cost = length + tangle(box, name, boxes, names, notes)
+        cost = length + tangle(box, name, boxes, names, notes, least - length)
         if cost < least { (best, least) = (box, cost) }
       }
     }
 
-    if least <= reach { break }
+    if had_room or least <= outer { break }
   }
 
   best
 }
 
-// How much longer a line may be, to keep lines from under other names, and off other marks.
-fn tangle(box: Box, name: Name, boxes: [Box?], names: [Name], notes: [Box]) -> F64 {
-  end = box.end_of_line_from(name.mark)
-  var cost =
-    100.0 * F64(notes.count(note => note.overlaps(box) or note.is_crossed_by(name.mark, end)))
+// How much longer a line may be, to keep lines from under other names, and off marks and notes. A
+// large herd needs very many of these sums, so this one stops once it has reached a limit.
+fn tangle(box: Box, name: Name, boxes: [Box?], names: [Name], notes: [Box], limit: Int) -> Int {
+  (own_mark, end) = (name.mark_box(), box.end_of_line_from(name.mark))
+  var cost = 100 * notes.count(note => note.overlaps(box) or note.is_crossed_by(name.mark, end))
   for id, other in names {
+    if cost >= limit { break }
     mark = other.mark_box()
-    if not mark.overlaps(name.mark_box()) and mark.is_crossed_by(name.mark, end) { cost += 100.0 }
+    if not mark.overlaps(own_mark) and mark.is_crossed_by(name.mark, end) { cost += 100 }
     placed = boxes[id] else continue
-    if placed.is_crossed_by(name.mark, end) { cost += 300.0 }
-    if box.is_crossed_by(other.mark, placed.end_of_line_from(other.mark)) { cost += 300.0 }
+    if placed.is_crossed_by(name.mark, end) { cost += 300 }
+    if box.is_crossed_by(other.mark, placed.end_of_line_from(other.mark)) { cost += 300 }
   }
 
   cost
