@@ -74,7 +74,7 @@ The rules are in site/src/rules. These are proved for any game, however large it
 - **No roll ends inside another ball.** Neighbors can grow into each other, but a roll never leaves them overlapping and closer than they were. That a ball can't pass through a neighbor on its way, and that a new piece lands clear of the others, are only tested.
 - **Every ball keeps its name, and its trail.** No mouse is renamed or dropped from the herd, and no two share a name. A trail only gains tumbles at its end, and a lost mouse never changes.
 - **Any split records both pieces.** Each mouse after the founders has one record, which never changes. It gives the parent, the piece and their weights, which add up to the whole. The larger keeps the name. Only a ball of 220 g or more splits, in the hour that it lands. That it does split then, if there's room and the herd is under 76, is only tested.
-- **Every mouse is inside the snowbank, and is lost exactly if it lies in a crack.** Only a tumble loses a mouse, and no roll passes over a crack. Cracks never move or close, and a winter's new one keeps 13 cm from the middle of each mouse on the ice. A crack's outline, how that distance is measured, and that a winter does open one are only tested.
+- **Every mouse is inside the snowbank, and is lost exactly if it lies in a crack.** Only a tumble loses a mouse, and no roll passes over a crack. Cracks never move or close, and a winter's new one keeps 13 cm from the middle of each mouse on the ice. That's measured due north and south, or past its ends, so on a slant it can be as near as about 10 cm. A crack's outline, how that distance is measured, and that a winter does open one are only tested.
 
 **Tasks, ribbons and advice**
 
@@ -91,7 +91,7 @@ The rules are in site/src/rules. These are proved for any game, however large it
 
 **The map**
 
-- **A name that's given a place on the map is on the sheet, and covers no mark and no other such name.** That 32 names always find a place, and that the page measures them and paints them there, with their lines, are only tested.
+- **A name that's given a place on the map is on the sheet, and covers no mark and no other such name.** That 32 names always find a place, that it's large enough, and that the page measures them and paints them there, with their lines, are only tested.
 
 **Keeping your herd**
 

@@ -2,12 +2,13 @@ import random
 import ../rules/herd { Herd }
 import ../scenes { untended }
 
-// Every name has a place, and no two things are in one.
+// Every name has a place that it can be read in, and no two things are in one.
 fn expect_readable(names: [Name]) {
   boxes = lay_out(names).filter_map(box => box)
   expect boxes.size == names.size
   marks = names.map(name => Box { middle: name.mark, half_width: 21, half_height: 21 })
   for id, box in boxes {
+    expect box.half_width >= min(names[id].half_width, 110) and box.half_height >= 18
     for other in boxes[..id] + marks {
       across = (box.middle.x - other.middle.x).abs() - box.half_width - other.half_width
       down = (box.middle.y - other.middle.y).abs() - box.half_height - other.half_height
