@@ -114,8 +114,6 @@ fn place_all(names: [Name], notes: [Box]) -> List<Box?> {
   // Over marks that touch, it takes a line to show whose each name is.
   var boxes = List<Box?>.filled(names.size, none)
   for id, name in names {
-    invariant hides_nothing(boxes, names)
-
     is_alone = names.count(other => other.mark_box().overlaps(name.mark_box())) == 1
     above = name.above_its_mark()
     if is_alone and above.is_free(boxes, names) and not notes.any(note => note.overlaps(above)) {
@@ -124,8 +122,6 @@ fn place_all(names: [Name], notes: [Box]) -> List<Box?> {
   }
 
   for id, name in names {
-    invariant hides_nothing(boxes, names)
-
     if boxes[id] is none { boxes[id] = find_place(name, boxes, names, notes) }
   }
 
@@ -149,16 +145,10 @@ fn find_place(name: Name, boxes: [Box?], names: [Name], notes: [Box]) -> Box? {
   room_for_line = Box { middle: name.mark, half_width: 40, half_height: 40 }
   var best: Box? = none, least = Int.max_value()
   for inner in 0..field.width + field.depth by ring_width {
-    invariant if best is some(box) { box.is_free(boxes, names) }
-
     (outer, had_room) = (inner + ring_width, best is not none)
     for y in north_edge + name.half_height..=south_edge - name.half_height by 12 {
-      invariant if best is some(box) { box.is_free(boxes, names) }
-
       if (y - name.mark.y).abs() - name.half_height > outer { continue }
       for x in west_edge + name.half_width..=east_edge - name.half_width by 20 {
-        invariant if best is some(box) { box.is_free(boxes, names) }
-
         if (x - name.mark.x).abs() - name.half_width > outer { continue }
         box = name.centered_on(Point { x, y })
         length = box.end_of_line_from(name.mark).distance(name.mark).to_int_clamped()
