@@ -7,7 +7,10 @@ import ../rules/forecast { Forecast }
 import ../rules/glacier { Glacier }
 import ../rules/mouse { Mouse }
 import ../rules/tasks { Task }
-import ../scenes { color_on_ice, glacier_with, mouse_at, open_game, open_on, open_with_tasks, play_for, saved_glacier, untended, watch }
+import ../scenes {
+  color_on_ice, glacier_with, mouse_at, open_game, open_on, open_with_tasks, play_for,
+  saved_glacier, untended, watch,
+}
 
 with test_tabs
 

@@ -5,7 +5,10 @@ import ../paint/labels
 import ../rules/forecast { Forecast }
 import ../rules/glacier { Glacier }
 import ../rules/tasks { Task }
-import ../scenes { click_ice, click_spot, color_on_ice, glacier_with, is_ice, is_moss, label_of, mouse_at, open_on, open_with_tasks, play_for, point_at_ice, saved_glacier, untended, watch, watched }
+import ../scenes {
+  click_ice, click_spot, color_on_ice, glacier_with, is_ice, is_moss, label_of, mouse_at, open_on,
+  open_with_tasks, play_for, point_at_ice, saved_glacier, untended, watch, watched,
+}
 
 with test_tabs
 
