@@ -1,5 +1,6 @@
 import test_tabs { css, open_tab }
-import ./scenes { glacier_with, mouse_at, open_on }
+import ./helpers/samples { glacier_with, mouse_at }
+import ./helpers/saving { open_oldest_save }
 
 with test_tabs
 
@@ -22,7 +23,7 @@ test "the keys pick a tool, start the clock, and go round the mice that aren't l
     mouse_at("Burr", 900, 400),
   ])
   glacier.pass_hour()
-  tab = open_on(glacier)
+  tab = open_oldest_save(glacier)
   for key in ["3", "n", "p"] { tab.press(key) }
 
   expect tab.texts(css(":is(.tools, .roll) [aria-pressed=true], .play"))
@@ -32,7 +33,7 @@ test "the keys pick a tool, start the clock, and go round the mice that aren't l
 }
 
 test "each tool has its key, and H hurries" {
-  tab = open_on(glacier_with([mouse_at("Pip", 500, 400)]))
+  tab = open_oldest_save(glacier_with([mouse_at("Pip", 500, 400)]))
   for (key, tool) in [("4", "Look"), ("3", "Water"), ("2", "Shade 3 left"), ("1", "Dust 10 left")] {
     tab.press(key)
     expect tab.texts(css(".tools [aria-pressed=true]")) == [tool]
@@ -53,7 +54,7 @@ test "every screen fits a phone" {
 
 test "the page survives random use" {
   set_time_limit(120s)
-  tab = open_on(
+  tab = open_oldest_save(
     glacier_with(
       [
         mouse_at("Pip", 800, 820, support: 3000),

@@ -1,16 +1,15 @@
 import json
 import test_tabs { BrowserTab, css, open_blank_tab, open_tab, wait }
+import ./helpers/driving { click_ice, color_on_ice, is_ice, is_moss, play_for }
+import ./helpers/samples { after_tumbles, glacier_with, mouse_at }
+import ./helpers/saving { oldest_save_of, open_oldest_save, saved_glacier, store_save }
 import ./rules/mouse { Mouse }
-import ./scenes {
-  after_tumbles, click_ice, color_on_ice, glacier_with, is_ice, is_moss, mouse_at, open_on,
-  play_for, saved_glacier,
-}
 
 with test_tabs
 
 test "time passes only while the game is played, and four times as fast in a hurry" {
   set_time_limit(120s)
-  tab = open_on(glacier_with([mouse_at("Pip", 800, 400)]))
+  tab = open_oldest_save(glacier_with([mouse_at("Pip", 800, 400)]))
   wait(5s)
   expect tab.texts(css("#date, #weather")) == ["Summer 1, day 1", "Clear, with a warm north wind"]
   play_for(tab, 6s)
@@ -21,14 +20,14 @@ test "time passes only while the game is played, and four times as fast in a hur
 }
 
 test "a mouse is drawn where it lies, before and after it tumbles" {
-  tab = open_on(glacier_with([mouse_at("Pip", 800, 400, weak: :east, support: 2700)]))
+  tab = open_oldest_save(glacier_with([mouse_at("Pip", 800, 400, weak: :east, support: 2700)]))
   expect is_moss(color_on_ice(tab, 790, 350)) and is_ice(color_on_ice(tab, 890, 350))
   play_for(tab, 1s)
   expect is_ice(color_on_ice(tab, 790, 350)) and is_moss(color_on_ice(tab, 890, 350))
 }
 
 test "a mouse that falls into a crack sinks out of sight" {
-  tab = open_on(glacier_with([
+  tab = open_oldest_save(glacier_with([
     mouse_at("Pip", 800, 820, support: 2700),
     mouse_at("Tuft", 400, 400),
   ]))
@@ -38,7 +37,7 @@ test "a mouse that falls into a crack sinks out of sight" {
 }
 
 test "a reload in the middle of a day loses nothing, and waits to be played" {
-  tab = open_on(glacier_with([mouse_at("Pip", 800, 400)], hour: 48))
+  tab = open_oldest_save(glacier_with([mouse_at("Pip", 800, 400)], hour: 48))
   tab.click("Play")
   wait(2250ms)
   tab.reload()
@@ -47,7 +46,7 @@ test "a reload in the middle of a day loses nothing, and waits to be played" {
 }
 
 test "when two tabs play at once, one stops and follows the other" {
-  first = open_on(glacier_with([mouse_at("Pip", 800, 400)], hour: 12))
+  first = open_oldest_save(glacier_with([mouse_at("Pip", 800, 400)], hour: 12))
   second = open_tab("/")
   second.set_frame_rate(4)
   first.click("Hurry")
@@ -60,7 +59,7 @@ test "when two tabs play at once, one stops and follows the other" {
 
 test "two tabs that take turns with the tools each keep the other's work" {
   set_time_limit(120s)
-  first = open_on(glacier_with([mouse_at("Pip", 800, 400)]))
+  first = open_oldest_save(glacier_with([mouse_at("Pip", 800, 400)]))
   second = open_tab("/")
   second.set_frame_rate(4)
   click_ice(first, 720, 400)
@@ -71,7 +70,7 @@ test "two tabs that take turns with the tools each keep the other's work" {
 
 test "a split is kept when its tab is left playing in the background" {
   set_time_limit(120s)
-  first = open_on(glacier_with([mouse_at("Mother", 500, 400, support: 0, grams: 240)]))
+  first = open_oldest_save(glacier_with([mouse_at("Mother", 500, 400, support: 0, grams: 240)]))
   first.click("Play")
   wait(1s)
   expect first.is_visible("2 mice on the ice")
@@ -81,7 +80,7 @@ test "a split is kept when its tab is left playing in the background" {
 
 test "a long gap between frames doesn't rush the herd on" {
   set_time_limit(120s)
-  tab = open_on(glacier_with([mouse_at("Pip", 800, 400)]))
+  tab = open_oldest_save(glacier_with([mouse_at("Pip", 800, 400)]))
   tab.set_frame_rate(1)
   play_for(tab, 5s)
 
@@ -90,7 +89,9 @@ test "a long gap between frames doesn't rush the herd on" {
 }
 
 test "a new herd can replace a larger one while its youngest is watched" {
-  tab = open_on(glacier_with(List.filled_by(7, i => mouse_at("Pip {i}", 400 + 150 * i, 400))))
+  tab = open_oldest_save(
+    glacier_with(List.filled_by(7, i => mouse_at("Pip {i}", 400 + 150 * i, 400)))
+  )
   tab.click("Pip 6")
   tab.click("New herd")
   tab.click("Leave them")
@@ -100,12 +101,12 @@ test "a new herd can replace a larger one while its youngest is watched" {
 
 // Another tab saves this as a herd of its own.
 fn save_as_new_herd(tab: BrowserTab, other: Glacier) {
-  tab.store(:local, "moss", json.fill(`{"glacier": ?}`, other).replace(`"seed":8`, `"seed":9`))
+  store_save(tab, oldest_save_of(other).replace(`"seed":8`, `"seed":9`))
   wait(1s)
 }
 
 test "the close-up doesn't jump to a new herd's first piece" {
-  tab = open_on(glacier_with([mouse_at("Pip", 500, 400), mouse_at("Tuft", 900, 400)]))
+  tab = open_oldest_save(glacier_with([mouse_at("Pip", 500, 400), mouse_at("Tuft", 900, 400)]))
   tab.click("Tuft")
   save_as_new_herd(tab, glacier_with([mouse_at("Mother", 500, 400, support: 0, grams: 240)]))
   play_for(tab, 250ms)
@@ -116,7 +117,7 @@ test "a new herd looks as it would in a new tab, whatever was chosen for the old
   set_time_limit(120s)
   screen = each("Glacier", "Travels", "Notebook")
   herd = [mouse_at("Pip", 500, 400), mouse_at("Tuft", 900, 400)]
-  tab = open_on(glacier_with(herd, hour: 72))
+  tab = open_oldest_save(glacier_with(herd, hour: 72))
   tab.click("Tuft")
   tab.click(screen)
   if screen == "Travels" { tab.type("Days shown", "1") }
@@ -128,7 +129,7 @@ test "a new herd looks as it would in a new tab, whatever was chosen for the old
 }
 
 test "a split is announced once" {
-  tab = open_on(glacier_with([mouse_at("Mother", 500, 400, support: 0, grams: 240)]))
+  tab = open_oldest_save(glacier_with([mouse_at("Mother", 500, 400, support: 0, grams: 240)]))
   play_for(tab, 250ms)
   news = "Mother split into Mother (156 g) and {saved_glacier(tab).herd.mice[1].name} (84 g)."
   expect tab.is_visible(news)
@@ -140,7 +141,7 @@ test "a split is announced once" {
 
 test "a damaged save gives way to a new herd" {
   tab = open_blank_tab()
-  tab.store(:local, "moss", `{"glacier": {"seed": 8}}`)
+  store_save(tab, `{"glacier": {"seed": 8}}`)
   tab.visit("/")
   expect tab.name_of(css("#glacier")) == "The glacier, with 6 mice on it"
 }
@@ -153,14 +154,14 @@ test "a save that no game could have written gives way to a new herd" {
     (json.encode(real.herd), `{"mice": [], "founder_count": 0, "splits": []}`),
   )
   tab = open_blank_tab()
-  tab.store(:local, "moss", json.fill(`{"glacier": ?}`, real).replace(from, to))
+  store_save(tab, oldest_save_of(real).replace(from, to))
   tab.visit("/")
   expect tab.name_of(css("#glacier")) == "The glacier, with 6 mice on it"
 }
 
 test "the forecast and the summers' bars keep up with the days" {
   set_time_limit(120s)
-  tab = open_on(glacier_with([mouse_at("Pip", 1200, 400)], hour: 576))
+  tab = open_oldest_save(glacier_with([mouse_at("Pip", 1200, 400)], hour: 576))
   tab.click("Hurry")
   play_for(tab, 8s)
   expect tab.has_text(css(".prospect"), "Will topple")
@@ -174,7 +175,7 @@ fn long_lost_founder() -> Mouse { after_tumbles(mouse_at("Pip", 800, 820), [(3, 
 test "an older save opens unchanged, and watches the first mouse that's on the ice" {
   mice = [long_lost_founder(), mouse_at("Tuft", 500, 400), mouse_at("Burr", 900, 400)]
   older = glacier_with(mice, hour: 2 * 576 + 10 * 24)
-  tab = open_on(older)
+  tab = open_oldest_save(older)
   expect tab.texts(css("#date, .tasks, .close-up h2"))
     == ["Summer 3, day 11", "Tasks begin next summer.", "Tuft round"]
 
@@ -184,7 +185,7 @@ test "an older save opens unchanged, and watches the first mouse that's on the i
 }
 
 test "another tab's herd is watched from its first mouse on the ice, or else its first" {
-  tab = open_on(glacier_with([long_lost_founder()], hour: 48))
+  tab = open_oldest_save(glacier_with([long_lost_founder()], hour: 48))
   expect tab.texts(css(".close-up h2")) == ["Pip round"]
   save_as_new_herd(tab, glacier_with([long_lost_founder(), mouse_at("Tuft", 500, 400)], hour: 48))
   expect tab.texts(css(".close-up h2")) == ["Tuft round"]

@@ -1,4 +1,4 @@
-import ./scenes { after_tumbles, glacier_with, mouse_at }
+import ./helpers/samples { after_tumbles, glacier_with, mouse_at }
 
 test "a split keeps the weights of its day, and a loss is dated by the last tumble" {
   lost = after_tumbles(mouse_at("Pip", 800, 740), [(3, :south), (40, :south)])

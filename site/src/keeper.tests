@@ -1,15 +1,14 @@
 import test_tabs { css, wait }
+import ./helpers/driving { click_ice, color_on_ice, is_ice, pick_tool, play_for, point_at_ice }
+import ./helpers/samples { glacier_with, mouse_at }
+import ./helpers/saving { open_oldest_save, saved_glacier }
 import ./rules/field { Point }
 import ./rules/ice { Tool }
-import ./scenes {
-  click_ice, color_on_ice, glacier_with, is_ice, mouse_at, open_on, pick_tool, play_for,
-  point_at_ice, saved_glacier,
-}
 
 with test_tabs
 
 test "dust lands where it's clicked, and the mouse falls toward it" {
-  tab = open_on(glacier_with([mouse_at("Pip", 800, 400)]))
+  tab = open_oldest_save(glacier_with([mouse_at("Pip", 800, 400)]))
   click_ice(tab, 720, 400)
   expect tab.is_visible("Dust 9 left") and color_on_ice(tab, 720, 400).b < 170
   expect saved_glacier(tab).ice.dust[0].center.distance(Point { x: 720, y: 400 }) < 4.0
@@ -19,7 +18,7 @@ test "dust lands where it's clicked, and the mouse falls toward it" {
 }
 
 test "dust that's aimed at a crack or the snow stays in the pouch" {
-  tab = open_on(glacier_with([mouse_at("Pip", 800, 400)]))
+  tab = open_oldest_save(glacier_with([mouse_at("Pip", 800, 400)]))
   click_ice(tab, 800, 910)
   expect tab.is_visible("That would drop straight into the crack.")
   click_ice(tab, 20, 600)
@@ -27,7 +26,7 @@ test "dust that's aimed at a crack or the snow stays in the pouch" {
 }
 
 test "a fourth shade is refused until one is lifted" {
-  tab = open_on(glacier_with([mouse_at("Pip", 800, 400)]))
+  tab = open_oldest_save(glacier_with([mouse_at("Pip", 800, 400)]))
   pick_tool(tab, "Shade")
   for x in [400, 700, 1000, 1300] { click_ice(tab, x, 650) }
 
@@ -38,7 +37,7 @@ test "a fourth shade is refused until one is lifted" {
 }
 
 test "the stream follows a drag, and stays put once it's let go" {
-  tab = open_on(glacier_with([mouse_at("Pip", 800, 400)]))
+  tab = open_oldest_save(glacier_with([mouse_at("Pip", 800, 400)]))
   pick_tool(tab, "Water")
   point_at_ice(tab, 200, 600)
   tab.pointer_down()
@@ -51,7 +50,7 @@ test "the stream follows a drag, and stays put once it's let go" {
 }
 
 test "an interrupted touch lets go of the stream" {
-  tab = open_on(glacier_with([mouse_at("Pip", 800, 400)]))
+  tab = open_oldest_save(glacier_with([mouse_at("Pip", 800, 400)]))
   pick_tool(tab, "Water")
   tab.finger_down(css("#glacier"), 200.0, 300.0)
   tab.cancel_touch()
@@ -62,14 +61,14 @@ test "an interrupted touch lets go of the stream" {
 
 test "looking changes nothing" {
   glacier = glacier_with([mouse_at("Pip", 800, 400)])
-  tab = open_on(glacier)
+  tab = open_oldest_save(glacier)
   pick_tool(tab, "Look")
   click_ice(tab, 720, 400)
   expect saved_glacier(tab) == glacier
 }
 
 test "a click on a parasol's canopy lifts it" {
-  tab = open_on(glacier_with([mouse_at("Pip", 800, 400)]))
+  tab = open_oldest_save(glacier_with([mouse_at("Pip", 800, 400)]))
   pick_tool(tab, "Shade")
   click_ice(tab, 500, 650)
   click_ice(tab, 500, 500)
@@ -77,7 +76,7 @@ test "a click on a parasol's canopy lifts it" {
 }
 
 test "a click on a ball picks it, though another mouse stands on the ice behind" {
-  tab = open_on(glacier_with([mouse_at("Pip", 800, 400), mouse_at("Tuft", 800, 500)]))
+  tab = open_oldest_save(glacier_with([mouse_at("Pip", 800, 400), mouse_at("Tuft", 800, 500)]))
   pick_tool(tab, "Look")
   click_ice(tab, 800, 410)
   expect tab.texts(css(".close-up h2")) == ["Tuft round"]
@@ -86,7 +85,7 @@ test "a click on a ball picks it, though another mouse stands on the ice behind"
 test "a shade that the herd has left behind can be lifted from the keyboard" {
   var glacier = glacier_with([mouse_at("Pip", 800, 400)])
   glacier.tend(:shade, Point { x: 1100, y: 400 })
-  tab = open_on(glacier)
+  tab = open_oldest_save(glacier)
   tab.press("2")
   for _ in 0..12 { tab.press_in(css("#glacier"), "right") }
 
@@ -99,7 +98,7 @@ test "the keys use any tool far from the herd, whichever way that lies" {
   set_time_limit(120s)
   (in_hand, key) = each((Tool.dust, "1"), (Tool.shade, "2"), (Tool.water, "3"))
   var glacier = glacier_with([mouse_at("Pip", 800, 400)])
-  tab = open_on(glacier)
+  tab = open_oldest_save(glacier)
   tab.press(key)
   for (arrow, x, y) in [("left", 560, 400), ("down", 560, 640), ("right", 800, 640)] {
     for _ in 0..12 { tab.press_in(css("#glacier"), arrow) }
@@ -112,7 +111,7 @@ test "the keys use any tool far from the herd, whichever way that lies" {
 }
 
 test "the keys stop the ring at the edge of the field" {
-  tab = open_on(glacier_with([mouse_at("Pip", 800, 100)]))
+  tab = open_oldest_save(glacier_with([mouse_at("Pip", 800, 100)]))
   for _ in 0..8 { tab.press_in(css("#glacier"), "up") }
 
   for _ in 0..4 { tab.press("down") }

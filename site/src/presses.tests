@@ -1,13 +1,16 @@
 // A tool changes the ice only when it's aimed there.
 import test_tabs { BrowserTab, css, open_tab, wait }
+import ./helpers/driving {
+  click_ice, click_spot, label_of, pick_tool, pixel_at, point_at_ice, point_at_spot, tap_spot,
+  watch, watched,
+}
+import ./helpers/samples { glacier_with, mouse_at, untended }
+import ./helpers/saving {
+  open_game, open_oldest_save, open_on_phone, open_with_tasks, saved_glacier,
+}
 import ./rules/contest { Contest }
 import ./rules/glacier { Glacier }
 import ./rules/tasks { Task }
-import ./scenes {
-  click_ice, click_spot, glacier_with, label_of, mouse_at, open_game, open_on, open_on_phone,
-  open_with_tasks, pick_tool, pixel_at, point_at_ice, point_at_spot, saved_glacier, tap_spot,
-  untended, watch, watched,
-}
 
 with test_tabs
 
@@ -90,7 +93,7 @@ test "no tool reaches the ice through any part of a name, even as its mouse roll
 test "a drag bends the stream across a name only if it began on the ice" {
   set_time_limit(120s)
   glacier = glacier_with([mouse_at("Pip", 500, 500)])
-  tab = open_on(glacier)
+  tab = open_oldest_save(glacier)
   pick_tool(tab, "Water")
   name = label_of(glacier, "Pip").name
   for (from, to) in [(name, name + vec2(200.0, 0.0)), (name - vec2(200.0, 0.0), name)] {
@@ -163,7 +166,7 @@ test "nor does the button that welcomes a newcomer" {
 test "nor does a name that rolls away between the two presses" {
   set_time_limit(120s)
   glacier = glacier_with([mouse_at("Pip", 800, 400, weak: :east, support: 0)])
-  tab = open_on(glacier)
+  tab = open_oldest_save(glacier)
   tab.press("p")
   while saved_glacier(tab).hour == 0 { wait(250ms) }
 
@@ -183,7 +186,7 @@ test "nor does a name that rolls away between the two presses" {
 test "Water that was held back still follows the whole press" {
   set_time_limit(120s)
   var glacier = glacier_with([mouse_at("Pip", 1200, 400)])
-  tab = open_on(glacier)
+  tab = open_oldest_save(glacier)
   pick_tool(tab, "Water")
 
   // A click bends the stream as it goes down and as it comes up.

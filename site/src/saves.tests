@@ -2,13 +2,14 @@
 // be a game that it can play and show.
 import json
 import ./game { Saved }
+import ./helpers/samples { after_tumbles, glacier_with, mouse_at }
+import ./helpers/saving { save_of }
 import ./journal
 import ./rules/compass { Side }
 import ./rules/contest { Contest }
 import ./rules/field { Point }
 import ./rules/forecast { Forecast }
 import ./rules/tasks { Task }
-import ./scenes { after_tumbles, glacier_with, mouse_at }
 import ./tally
 import ./words
 
@@ -27,7 +28,7 @@ fn eventful_save() -> Text {
     Task { summer: 5, mouse: 1, goal: :fatten(230_000) },
     Task { summer: 5, mouse: 2, goal: :sit_still(1) },
   ]
-  json.fill(`{"glacier": ?, "tasks": ?}`, glacier, tasks)
+  save_of(glacier, tasks)
 }
 
 // A save with one of its numbers cut out.

@@ -1,7 +1,7 @@
+import ./helpers/samples { after_tumbles, mouse_at }
 import ./rules/field { Point }
 import ./rules/moss { Coat, Green, Milligrams }
 import ./rules/mouse { Mouse }
-import ./scenes { after_tumbles, mouse_at }
 
 fn with_one_patch(name: Str, weight: Milligrams, green: Green) -> Mouse {
   var coat = Coat(10_000)

@@ -1,6 +1,6 @@
 import random
+import ../helpers/samples { untended }
 import ../rules/herd { Herd }
-import ../scenes { untended }
 
 // Every name has a place that it can be read in, and no two things are in one.
 fn expect_readable(names: [Name]) {

@@ -1,4 +1,4 @@
-import ../scenes { cracks_all_round, thin_toward, tip_to_the_east }
+import ../helpers/samples { cracks_all_round, thin_toward, tip_to_the_east }
 import ./field { Point }
 import ./glacier { Glacier }
 import ./stream { Stream }

@@ -1,6 +1,6 @@
 import json
 import random
-import ../scenes { glacier_with, mouse_at, mouse_with }
+import ../helpers/samples { glacier_with, mouse_at, mouse_with }
 import ./compass { Side }
 import ./mouse { Mouse }
 import ./names

@@ -1,4 +1,4 @@
-import ../scenes { after_tumbles, mouse_at, mouse_with }
+import ../helpers/samples { after_tumbles, mouse_at, mouse_with }
 
 fn lost(name: Str) -> Mouse {
   after_tumbles(mouse_at(name, 800, 820, grams: 100), [(3, :south)])

@@ -1,11 +1,10 @@
 import test_tabs { css, wait }
+import ../helpers/driving { click_ice, is_moss, pick_tool, play_for }
+import ../helpers/samples { cracks_all_round, glacier_with, mouse_at, thin_toward, tip_to_the_east }
+import ../helpers/saving { open_oldest_save, saved_glacier }
 import ../rules/field { Point }
 import ../rules/moss { Coat }
 import ../rules/pedestal { Pedestal }
-import ../scenes {
-  click_ice, cracks_all_round, thin_toward, tip_to_the_east, glacier_with, is_moss, mouse_at,
-  open_on, pick_tool, play_for, saved_glacier,
-}
 
 with test_tabs
 
@@ -13,7 +12,7 @@ fn support_button(side: Side) -> Text { css(".support[aria-label^='Tend the {sid
 
 test "the ring shows each side's support, and marks the weakest" {
   // The mouse needs 2,630, so 6,315 is halfway down from 10,000.
-  tab = open_on(glacier_with([mouse_at("Pip", 800, 400, weak: :west, support: 6315)]))
+  tab = open_oldest_save(glacier_with([mouse_at("Pip", 800, 400, weak: :west, support: 6315)]))
   expect tab.texts(css(".support")) == ["100", "100", "100", "100", "100", "100", "50", "100"]
   expect tab.name_of(css(".weakest")) == "Tend the west side, 50% supported"
   expect tab.bounding_box(css(".weakest")).x < tab.bounding_box(support_button(:north)).x
@@ -21,7 +20,7 @@ test "the ring shows each side's support, and marks the weakest" {
 }
 
 test "the ring uses each tool on its own side, from the keyboard" {
-  tab = open_on(glacier_with([mouse_at("Pip", 500, 400)]))
+  tab = open_oldest_save(glacier_with([mouse_at("Pip", 500, 400)]))
   expect tab.has_text(css(".prospect"), "Will topple north ")
   pick_tool(tab, "Shade")
   tab.press_in(support_button(:north), "enter")
@@ -37,7 +36,7 @@ test "the ring uses each tool on its own side, from the keyboard" {
 }
 
 test "a click near a mouse, or on its name, shows its figures" {
-  tab = open_on(glacier_with([
+  tab = open_oldest_save(glacier_with([
     mouse_at("Pip", 500, 400, grams: 90),
     mouse_at("Tuft", 1000, 400, support: 0),
   ]))
@@ -52,7 +51,7 @@ test "a click near a mouse, or on its name, shows its figures" {
 }
 
 test "both pieces of a split know each other" {
-  tab = open_on(glacier_with([mouse_at("Mother", 500, 400, support: 0, grams: 240)]))
+  tab = open_oldest_save(glacier_with([mouse_at("Mother", 500, 400, support: 0, grams: 240)]))
   play_for(tab, 250ms)
   child = saved_glacier(tab).herd.mice[1].name
   expect tab.texts(css(".roll :is(h2, button)")) == ["2 mice on the ice", "Mother", child]
@@ -62,7 +61,10 @@ test "both pieces of a split know each other" {
 }
 
 test "a mouse that's lost while it's watched leaves the list, and can't be tended" {
-  tab = open_on(glacier_with([mouse_at("Pip", 800, 820, support: 0), mouse_at("Tuft", 400, 400)]))
+  tab = open_oldest_save(glacier_with([
+    mouse_at("Pip", 800, 820, support: 0),
+    mouse_at("Tuft", 400, 400),
+  ]))
   play_for(tab, 250ms)
   expect tab.is_visible("Fell into a crack. Summer 1, day 1.") and tab.count(css(".support")) == 0
   expect tab.count(css(".advice, .legend")) == 0
@@ -74,37 +76,37 @@ test "a mouse's shape and its greenness are told apart" {
   coat.patches[0].weight = 4000
   for i in 0..3 { coat.patches[i].green = 0 }
 
-  tab = open_on(glacier_with([Mouse("Lumpy", 0, Point { x: 500, y: 400 }, coat)]))
+  tab = open_oldest_save(glacier_with([Mouse("Lumpy", 0, Point { x: 500, y: 400 }, coat)]))
   expect tab.texts(css(".close-up :is(h2, dd)"))
     == ["Lumpy lopsided", "40%", "75%", "114 g", "0", "0 cm"]
 }
 
 test "the advice is named, and marked on the ring" {
-  tab = open_on(glacier_with([thin_toward(:west)]))
+  tab = open_oldest_save(glacier_with([thin_toward(:west)]))
   expect tab.texts(css(".advice")) == ["To round it off, tip it east."]
   expect tab.name_of(css(".advised")) == "Tend the east side, 100% supported"
 }
 
 test "the advice steers round a crack, and says when there's no way round" {
-  tab = open_on(glacier_with([thin_toward(:west)], ice: tip_to_the_east()))
+  tab = open_oldest_save(glacier_with([thin_toward(:west)], ice: tip_to_the_east()))
   expect tab.texts(css(".advice")) == ["To round it off, tip it northeast."]
   expect tab.name_of(css(".advised")) == "Tend the northeast side, 100% supported"
   tab.close()
 
-  trapped = open_on(glacier_with([thin_toward(:west)], ice: cracks_all_round()))
+  trapped = open_oldest_save(glacier_with([thin_toward(:west)], ice: cracks_all_round()))
   expect trapped.texts(css(".advice")) == ["No advice: a tumble any way would end in a crack."]
   expect trapped.count(css(".advised")) == 0
 }
 
 test "the advice allows for a neighbor that would stop the roll short of a crack" {
-  tab = open_on(
+  tab = open_oldest_save(
     glacier_with([thin_toward(:west), mouse_at("Tuft", 900, 460)], ice: tip_to_the_east())
   )
   expect tab.texts(css(".advice")) == ["To round it off, tip it east."]
 }
 
 test "the close-up explains a gold number that isn't on the side that will topple" {
-  tab = open_on(glacier_with([mouse_at("Pip", 800, 400, weak: :south, support: 9900)]))
+  tab = open_oldest_save(glacier_with([mouse_at("Pip", 800, 400, weak: :south, support: 9900)]))
   expect tab.has_text(css(".prospect"), "Will topple north ")
   expect tab.name_of(css(".weakest")) == "Tend the south side, 98% supported"
   expect tab.texts(css(".legend li")) == [
@@ -122,7 +124,7 @@ test "a neighbor hides the watched mouse if it's in front, and not if it's behin
   // From in front, it takes a tall pedestal to reach the middle of the lens.
   pedestal = Pedestal { supports: [if y > 400 { 3000 } else { 10_000 }; 8] }
   neighbor = Mouse("Brown", 0, Point { x: 800, y }, brown, pedestal)
-  tab = open_on(glacier_with([mouse_at("Pip", 800, 400), neighbor]))
+  tab = open_oldest_save(glacier_with([mouse_at("Pip", 800, 400), neighbor]))
   middle = tab.bounding_box(css("#lens")).width / 2.0
   for across in [-12.0, 0.0, 12.0] {
     color = tab.color_at(css("#lens"), middle + across, middle + 5.0)

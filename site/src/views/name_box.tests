@@ -1,23 +1,24 @@
 import json
 import test_tabs { BrowserTab, css, open_tab, wait }
 import vectors { vec2 }
+import ../helpers/driving { color_on_ice, play_for, watch }
+import ../helpers/samples { glacier_with, mouse_at, untended }
+import ../helpers/saving {
+  oldest_save_of, open_game, open_oldest_save, open_with_tasks, saved_glacier, store_save,
+}
 import ../paint/brush
 import ../paint/labels
 import ../rules/forecast { Forecast }
 import ../rules/glacier { Glacier }
 import ../rules/mouse { Mouse }
 import ../rules/tasks { Task }
-import ../scenes {
-  color_on_ice, glacier_with, mouse_at, open_game, open_on, open_with_tasks, play_for,
-  saved_glacier, untended, watch,
-}
 
 with test_tabs
 
 const box = "Name its next piece"
 
 // This glacier's list begins with Wren.
-fn open_with(mice: [Mouse]) -> BrowserTab { open_on(glacier_with(mice, seed: 163)) }
+fn open_with(mice: [Mouse]) -> BrowserTab { open_oldest_save(glacier_with(mice, seed: 163)) }
 
 // It's heavy enough to split, and lands in the first hour unless it has more support.
 fn heavy(name: Str, x: Int, support: Int = 0) -> Mouse {
@@ -119,7 +120,7 @@ test "a choice waits through a winter, a reload and a landing with no room" {
     hour: 575,
   )
   glacier.pass_hour()
-  tab = open_on(glacier)
+  tab = open_oldest_save(glacier)
   choose(tab, "Mo")
   tab.reload()
   tab.set_frame_rate(4)
@@ -196,9 +197,9 @@ test "an older save has no choices, and nor does a new herd" {
   set_time_limit(120s)
   tab = open_with([mouse_at("Pip", 500, 400)])
   choose(tab, "Mo")
-  older = json.fill(`{"glacier": ?}`, saved_glacier(tab)).replace(`,"next_name":"Mo"`, "")
+  older = oldest_save_of(saved_glacier(tab)).replace(`,"next_name":"Mo"`, "")
   expect not older.contains("next_name")
-  tab.store(:local, "moss", older)
+  store_save(tab, older)
   tab.reload()
   expect tab.texts(css(".close-up h2")) == ["Pip round"] and news(tab) == []
 
@@ -218,7 +219,7 @@ test "spaces inside a name are shown as they were typed" {
 test "the widest names fit a phone, in summer and in the report" {
   set_time_limit(120s)
   mice = List.filled_by(3, i => mouse_at("WWWWWWWWWWW{i}", 400 + 400 * i, 400))
-  tab = open_on(glacier_with(mice, hour: 575))
+  tab = open_oldest_save(glacier_with(mice, hour: 575))
   tab.resize(360, 740)
   choose(tab, "WWWWWWWWWWWW")
   tab.click("Play")

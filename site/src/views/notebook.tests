@@ -1,15 +1,15 @@
 import json
 import test_tabs { css, open_tab, wait }
+import ../helpers/driving { play_for }
+import ../helpers/samples { glacier_with, mouse_at, untended }
+import ../helpers/saving { open_oldest_save, open_with_tasks, saved_glacier }
 import ../rules/glacier { Glacier }
 import ../rules/tasks { Task }
-import ../scenes {
-  glacier_with, mouse_at, open_on, open_with_tasks, play_for, saved_glacier, untended,
-}
 
 with test_tabs
 
 test "a split and a loss are announced, and everyone stays in the notebook after a reload" {
-  tab = open_on(glacier_with([
+  tab = open_oldest_save(glacier_with([
     mouse_at("Mother", 500, 400, support: 0, grams: 240),
     mouse_at("Pip", 800, 820, support: 2700),
   ]))
@@ -32,7 +32,7 @@ test "a split and a loss are announced, and everyone stays in the notebook after
 }
 
 test "an empty journal says what will go in it" {
-  tab = open_on(glacier_with([mouse_at("Pip", 500, 400)]))
+  tab = open_oldest_save(glacier_with([mouse_at("Pip", 500, 400)]))
   tab.click("Notebook")
   expect tab.has_text(css(".journal"), "When a mouse of 220 g lands, it splits")
 }
@@ -74,7 +74,7 @@ test "a ribbon is kept when its tab is left playing in the background" {
 }
 
 test "on a laptop, the whole table fits beside the journal" {
-  tab = open_on(glacier_with([mouse_at("Dumpling", 500, 400)]))
+  tab = open_oldest_save(glacier_with([mouse_at("Dumpling", 500, 400)]))
   tab.resize(1280, 800)
   tab.click("Notebook")
   (last, journal) =
@@ -84,7 +84,7 @@ test "on a laptop, the whole table fits beside the journal" {
 
 test "on a laptop, every heading is whole, even while it sorts the table" {
   set_time_limit(120s)
-  tab = open_on(glacier_with([mouse_at("Dumpling", 500, 400)]))
+  tab = open_oldest_save(glacier_with([mouse_at("Dumpling", 500, 400)]))
   tab.resize(1280, 800)
   tab.click("Notebook")
   headings = ["Name", "Parent", "State", "Grams", "% green", "Trail, cm", "Ribbons"]
@@ -104,7 +104,7 @@ test "the widest names stay inside their columns, down to the last row of the la
 
   glacier.name_next_piece(74, "MMMMMMMMMMMM")
   glacier.pass_hour()
-  tab = open_on(glacier)
+  tab = open_oldest_save(glacier)
   tab.click("Notebook")
   for _ in 0..2 {
     tab.scroll_by(css(".census"), 0.0, 9000.0)

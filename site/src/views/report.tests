@@ -1,14 +1,15 @@
 import test_tabs { BrowserTab, css, wait }
+import ../helpers/samples { glacier_with, mouse_at, mouse_with }
+import ../helpers/saving { open_oldest_save, open_with_tasks, saved_glacier }
 import ../rules/field { Point }
 import ../rules/glacier { Glacier }
 import ../rules/moss { Coat }
 import ../rules/mouse { Mouse }
 import ../rules/tasks { Task }
-import ../scenes { glacier_with, mouse_at, mouse_with, open_on, open_with_tasks, saved_glacier }
 
 with test_tabs
 
-fn play_out(glacier: Glacier) -> BrowserTab { play_on(open_on(glacier)) }
+fn play_out(glacier: Glacier) -> BrowserTab { play_on(open_oldest_save(glacier)) }
 
 fn play_on(tab: BrowserTab) -> BrowserTab {
   tab.click("Hurry")

@@ -1,14 +1,18 @@
 import json
 import test_tabs { TestColor, css, wait }
+import ../helpers/driving {
+  click_ice, click_spot, color_on_ice, is_ice, is_moss, label_of, play_for, point_at_ice, watch,
+  watched,
+}
+import ../helpers/samples { glacier_with, mouse_at, untended }
+import ../helpers/saving {
+  oldest_save_of, open_oldest_save, open_with_tasks, saved_glacier, store_save,
+}
 import ../paint/brush
 import ../paint/labels
 import ../rules/forecast { Forecast }
 import ../rules/glacier { Glacier }
 import ../rules/tasks { Task }
-import ../scenes {
-  click_ice, click_spot, color_on_ice, glacier_with, is_ice, is_moss, label_of, mouse_at, open_on,
-  open_with_tasks, play_for, point_at_ice, saved_glacier, untended, watch, watched,
-}
 
 with test_tabs
 
@@ -16,7 +20,7 @@ fn is_red(color: TestColor) -> Bool { color.r > 180 and color.b < 80 }
 fn is_navy(color: TestColor) -> Bool { color.r < 80 and color.b > 120 }
 
 test "a mouse that's bound for a crack gets a warning and a red arrow, until dust turns it" {
-  tab = open_on(glacier_with([mouse_at("Pip", 800, 805, support: 6400)]))
+  tab = open_oldest_save(glacier_with([mouse_at("Pip", 800, 805, support: 6400)]))
   expect tab.texts(css(".warnings > *")) == ["Pip will roll into a crack in 3 days"]
   expect is_red(color_on_ice(tab, 800, 874)) and is_ice(color_on_ice(tab, 876, 805))
   click_ice(tab, 900, 805)
@@ -25,7 +29,7 @@ test "a mouse that's bound for a crack gets a warning and a red arrow, until dus
 }
 
 test "the soonest dangers are named, and one that's ignored comes true on the hour" {
-  tab = open_on(glacier_with([
+  tab = open_oldest_save(glacier_with([
     mouse_at("Pip", 740, 810, support: 4000),
     mouse_at("Tuft", 860, 810, support: 2900),
     mouse_at("Burr", 800, 1000, weak: :north, support: 3400),
@@ -41,7 +45,7 @@ test "the soonest dangers are named, and one that's ignored comes true on the ho
 }
 
 test "an arrow that would lie on a neighbor is on its own mouse" {
-  tab = open_on(glacier_with([
+  tab = open_oldest_save(glacier_with([
     mouse_at("Pip", 700, 400, weak: :east, support: 4000),
     mouse_at("Tuft", 800, 440),
   ]))
@@ -65,7 +69,7 @@ test "only a mouse with a task this summer has a violet ring" {
 test "on a phone, two warnings move nothing, and leave the north edge to be seen and pressed" {
   set_time_limit(120s)
   (width, height, name_size) = each((390, 800, 38.0), (932, 430, 20.0))
-  tab = open_on(glacier_with([
+  tab = open_oldest_save(glacier_with([
     mouse_at("Pip", 720, 805, support: 9000),
     mouse_at("Tuft", 880, 805, support: 9000),
     mouse_at("Little Mossy", 650, 50, grams: 215),
@@ -126,17 +130,17 @@ test "at any size, warnings lie over nothing, and move nothing as they come" {
     mouse_at("Burr", 800, 1000, weak: :north, support: 6000),
   ])
   calm = glacier_with([mouse_at("Pip", 500, 400)])
-  tab = open_on(calm)
+  tab = open_oldest_save(calm)
   others = css("#glacier, [role=tab], .page > header, .toolbar, .tasks, aside")
   for (width, height) in [
     (320, 640), (667, 375), (895, 700), (896, 700), (932, 430), (959, 700), (960, 479), (960, 480),
     (1100, 900), (1200, 752), (1280, 800), (2000, 500), (1920, 1080),
   ] {
     tab.resize(width, height)
-    tab.store(:local, "moss", json.fill(`{"glacier": ?}`, calm))
+    store_save(tab, oldest_save_of(calm))
     expect tab.count(css(".warnings > *")) == 0
     before = tab.bounding_boxes(css("#glacier, .toolbar"))
-    tab.store(:local, "moss", json.fill(`{"glacier": ?}`, doomed))
+    store_save(tab, oldest_save_of(doomed))
     expect tab.bounding_boxes(css("#glacier, .toolbar")) == before
 
     (warnings, rest) =

@@ -1,8 +1,8 @@
 import test_tabs { BrowserTab, css, open_tab, wait }
+import ../helpers/driving { play_for }
+import ../helpers/samples { glacier_with, mouse_at, mouse_with }
+import ../helpers/saving { open_oldest_save, open_with_tasks, saved_glacier }
 import ../rules/glacier { Glacier }
-import ../scenes {
-  glacier_with, mouse_at, mouse_with, open_on, open_with_tasks, play_for, saved_glacier,
-}
 
 with test_tabs
 
@@ -91,7 +91,7 @@ test "a reload in the middle of a day keeps a sitter's count, and another tab sh
 test "an older save keeps its herd, and gets tasks from its next summer" {
   set_time_limit(120s)
   glacier = four_mice(3 * 576 - 1)
-  tab = open_on(glacier)
+  tab = open_oldest_save(glacier)
   expect cards(tab) == ["Tasks begin next summer."] and saved_glacier(tab) == glacier
   tab.click("Play")
   wait(1s)
@@ -100,7 +100,7 @@ test "an older save keeps its herd, and gets tasks from its next summer" {
 }
 
 test "an older save in its last summer isn't promised another" {
-  expect cards(open_on(four_mice(4 * 576))) == ["Tasks begin with your next herd."]
+  expect cards(open_oldest_save(four_mice(4 * 576))) == ["Tasks begin with your next herd."]
 }
 
 test "a mouse that's round enough early on is told to stay so" {

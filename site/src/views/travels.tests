@@ -1,7 +1,7 @@
-import json
 import test_tabs { BrowserTab, TestColor, css, wait }
+import ../helpers/samples { after_tumbles, glacier_with, mouse_at, untended }
+import ../helpers/saving { oldest_save_of, open_game, open_oldest_save, store_save }
 import ../paint/brush
-import ../scenes { after_tumbles, glacier_with, mouse_at, open_game, open_on, untended }
 
 with test_tabs
 
@@ -12,7 +12,7 @@ fn open_map() -> BrowserTab {
     mouse_at("Tuft", 1050, 450, support: 0),
   ])
   glacier.pass_hour()
-  tab = open_on(glacier)
+  tab = open_oldest_save(glacier)
   tab.click("Travels")
   tab
 }
@@ -40,7 +40,7 @@ test "the map has each mouse's trail in its family's color, and can be wound bac
 
 test "a trail turns at each tumble, and winds back a day at a time" {
   pip = after_tumbles(mouse_at("Pip", 550, 450), [(10, :east), (30, :south), (50, :east)])
-  tab = open_on(glacier_with([pip], hour: 72))
+  tab = open_oldest_save(glacier_with([pip], hour: 72))
   tab.click("Travels")
   legs = [(590.0, 450.0), (630.0, 490.0), (670.0, 530.0)]
   expect legs.map(((x, y)) => ink_at(tab, x, y)) == [:green, :green, :green]
@@ -53,7 +53,7 @@ test "a winter's crack isn't on the map of the summer before" {
   var glacier = glacier_with([mouse_at("Pip", 550, 450)], hour: 575)
   glacier.pass_hour()
   glacier.thaw()
-  tab = open_on(glacier)
+  tab = open_oldest_save(glacier)
   tab.click("Travels")
 
   // This is beside its label. A crack is hatched in gray, and the paper and its grid are cream.
@@ -75,7 +75,7 @@ test "the map can be saved as a picture" {
 }
 
 test "turning to the map stops the clock" {
-  tab = open_on(glacier_with([mouse_at("Pip", 550, 450)]))
+  tab = open_oldest_save(glacier_with([mouse_at("Pip", 550, 450)]))
   tab.click("Play")
   tab.click("Travels")
   expect tab.is_visible("Play")
@@ -86,7 +86,7 @@ test "a piece has its parent's color, and isn't on the map before it split off" 
     glacier_with([mouse_at("Pip", 550, 450), mouse_at("Mother", 1050, 450, support: 0, grams: 240)])
   glacier.pass_hour()
   place = glacier.herd.mice[2].place().vector()
-  tab = open_on(glacier)
+  tab = open_oldest_save(glacier)
   tab.click("Travels")
   expect ink_at(tab, place.x, place.y) == :orange
   tab.type("Days shown", "0")
@@ -96,7 +96,7 @@ test "a piece has its parent's color, and isn't on the map before it split off" 
 test "a lost mouse has no cross until the day that it fell" {
   var glacier = glacier_with([mouse_at("Pip", 800, 820, support: 0), mouse_at("Tuft", 400, 400)])
   glacier.pass_hour()
-  tab = open_on(glacier)
+  tab = open_oldest_save(glacier)
   tab.click("Travels")
 
   // A burr is solid, but a cross has bare paper between its arms.
@@ -112,7 +112,7 @@ test "a winter's crack isn't on the map of the last day before it" {
     glacier.thaw()
   }
 
-  tab = open_on(glacier)
+  tab = open_oldest_save(glacier)
   tab.click("Travels")
   tab.type("Days shown", "24")
   crack = glacier.ice.cracks[1]
@@ -146,10 +146,10 @@ test "a map that's wound back to a day is the one that the keeper had on that da
   }
 
   expect glacier.herd.splits.size == 1 and glacier.herd.mice[1].is_lost
-  tab = open_on(on_that_day)
+  tab = open_oldest_save(on_that_day)
   tab.click("Travels")
   original = saved_map(tab)
-  tab.store(:local, "moss", json.fill(`{"glacier": ?}`, glacier))
+  store_save(tab, oldest_save_of(glacier))
   tab.type("Days shown", "{day}")
   is_same = saved_map(tab) == original
   expect is_same
