@@ -3,7 +3,7 @@ import json
 import vectors { Vec3 }
 import ../rules/compass { Direction, Side }
 import ../rules/contest { Contest }
-import ../rules/crack { Crack }
+import ../rules/crack { Crack, HalfLength }
 import ../rules/field { Point }
 import ../rules/glacier { Glacier }
 import ../rules/herd { Herd }
@@ -23,9 +23,14 @@ pub fn mouse_at(
   support: Int = 10_000,
   grams: u16 = 126,
 ) -> Mouse {
+  Mouse(name, 0, Point { x, y }, Coat(Int(grams) * 1000 / 12), worn_pedestal(weak, support))
+}
+
+// The other sides are whole. With no support on this one, a mouse falls that way in its next hour.
+pub fn worn_pedestal(weak: Side, support: Int) -> Pedestal {
   var pedestal = Pedestal {}
   pedestal.supports[Int(weak)] = support
-  Mouse(name, 0, Point { x, y }, Coat(Int(grams) * 1000 / 12), pedestal)
+  pedestal
 }
 
 // A mouse at y = 400 with just these figures. Its first patch is the thinnest, and its second the
@@ -57,26 +62,9 @@ pub fn thin_toward(side: Side) -> Mouse {
   Mouse("Pip", 0, Point { x: 800, y: 400 }, coat)
 }
 
-// This crack's tip is in the way of a roll east from (800, 400), and of no other.
-pub fn tip_to_the_east() -> Ice {
-  var ice = Ice(Stream(200, 0.0))
-  ice.open_crack(Crack { middle: Point { x: 960, y: 400 }, half_length: 100, slant: 0 })
-  ice
-}
-
-// Every roll from (800, 400) ends in one of these.
-pub fn cracks_all_round() -> Ice {
-  var ice = Ice(Stream(200, 0.0))
-  for (x, y) in [(800, 340), (800, 450), (960, 400), (640, 400)] {
-    ice.open_crack(Crack { middle: Point { x, y }, half_length: 110, slant: 0 })
-  }
-
-  ice
-}
-
 // The same mouse, after it has tumbled once in each of these hours, toward these sides.
 pub fn after_tumbles(take mouse: Mouse, tumbles: [(Int, Side)]) -> Mouse {
-  ice = cracked_ice()
+  ice = crack_to_the_south()
   for (hour, side) in tumbles {
     var now = mouse.conditions(hour, weather.at(8, hour), ice, [])
     now.melt[Int(side)] = 9000
@@ -86,18 +74,36 @@ pub fn after_tumbles(take mouse: Mouse, tumbles: [(Int, Side)]) -> Mouse {
   mouse
 }
 
-fn cracked_ice() -> Ice {
-  var ice = Ice(Stream(200, 0.0))
-  ice.open_crack(Crack { middle: Point { x: 800, y: 900 }, half_length: 150, slant: 0 })
+// Its stream runs straight down x = 200.
+pub fn bare_ice() -> Ice { Ice(Stream(200, 0.0)) }
+
+// It runs from west to east, and this is its middle.
+pub fn crack_at(x: Int, y: Int, half_length: HalfLength) -> Crack {
+  Crack { middle: Point { x, y }, half_length, slant: 0 }
+}
+
+pub fn ice_with(cracks: [Crack]) -> Ice {
+  var ice = bare_ice()
+  for crack in cracks { ice.open_crack(crack) }
+
   ice
 }
 
-// The stream runs straight down x = 200, a crack is at (800, 900), and the first wind is from the
-// north.
+fn crack_to_the_south() -> Ice { ice_with([crack_at(800, 900, 150)]) }
+
+// This crack's tip is in the way of a roll east from (800, 400), and of no other.
+pub fn tip_to_the_east() -> Ice { ice_with([crack_at(960, 400, 100)]) }
+
+// Every roll from (800, 400) ends in one of these.
+pub fn cracks_all_round() -> Ice {
+  ice_with([(800, 340), (800, 450), (960, 400), (640, 400)].map(((x, y)) => crack_at(x, y, 110)))
+}
+
+// Unless it's told otherwise, a crack is at (800, 900), and the first wind is from the north.
 pub fn glacier_with(
   mice: [Mouse],
   hour: Int = 0,
-  ice: Ice = cracked_ice(),
+  ice: Ice = crack_to_the_south(),
   seed: u32 = 8,
 ) -> Glacier {
   fields = json.fill(

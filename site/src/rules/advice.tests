@@ -1,12 +1,9 @@
-import ../helpers/samples { cracks_all_round, thin_toward, tip_to_the_east }
+import ../helpers/samples { bare_ice, cracks_all_round, thin_toward, tip_to_the_east }
 import ./field { Point }
 import ./glacier { Glacier }
-import ./stream { Stream }
-
-fn open_ice() -> Ice { Ice(Stream(200, 0.0)) }
 
 test "a thin patch on the horizon is turned up by a tumble away from it" (side: Side) {
-  expect best_side(thin_toward(side), open_ice(), []) == side.turned(4)
+  expect best_side(thin_toward(side), bare_ice(), []) == side.turned(4)
 }
 
 test "with a crack in the way of the best side, the first of the next best is advised" {
@@ -42,7 +39,7 @@ test "in real games, no other tumble that a mouse survives turns its thinnest pa
           else panic("it has one")
         highest = survivors.max_by(after => after.coat.patches[i].facing.z)
         expect best_side(mouse, glacier.ice, discs) == highest?.trail.last()?.side
-        if best_side(mouse, glacier.ice, discs) != best_side(mouse, open_ice(), discs) {
+        if best_side(mouse, glacier.ice, discs) != best_side(mouse, bare_ice(), discs) {
           spared += 1
         }
       }

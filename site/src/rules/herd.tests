@@ -1,28 +1,20 @@
 import json
 import unicode
+import ../helpers/samples { bare_ice, crack_at, ice_with, mouse_at, worn_pedestal }
 import ./crack { Crack }
 import ./moss { Coat }
-import ./pedestal { Pedestal }
-import ./stream { Stream }
 
 const middle = Point { x: 800, y: 600 }
 
-fn about_to_fall_south(name: Str, grams: u16) -> Mouse {
-  pedestal = Pedestal { supports: [9000, 9000, 9000, 9000, 0, 9000, 9000, 9000] }
-  Mouse(name, 0, middle, Coat(Int(grams) * 1000 / 12), pedestal)
-}
-
 fn after_an_hour(mouse: Mouse, cracks: [Crack] = []) -> Herd {
-  var herd = Herd([mouse]), ice = Ice(Stream(200, 0.0))
-  for crack in cracks { ice.open_crack(crack) }
-
-  herd.pass_hour(5, weather.at(1, 5), ice)
-  herd.split_the_heavy(5, ice, 1)
+  var herd = Herd([mouse])
+  herd.pass_hour(5, weather.at(1, 5), ice_with(cracks))
+  herd.split_the_heavy(5, ice_with(cracks), 1)
   herd
 }
 
 test "a heavy mouse splits as it lands, and the larger piece keeps the name" {
-  herd = after_an_hour(about_to_fall_south("Old Mother", 240))
+  herd = after_an_hour(mouse_at("Old Mother", 800, 600, support: 0, grams: 240))
   expect herd.mice.map(mouse => mouse.name) == ["Old Mother", names.in_order(1)[0]]
   expect herd.splits.map(
     split => (split.hour, split.parent.weight / 1000, split.child.weight / 1000)
@@ -31,45 +23,42 @@ test "a heavy mouse splits as it lands, and the larger piece keeps the name" {
   expect not herd.mice[0].disc().overlaps(herd.mice[1].disc())
 }
 
-// It weighs 240 g, and is about to fall south.
-fn heavy_mouse_at(x: Int, y: Int) -> Mouse {
-  Mouse("Mother", 0, Point { x, y }, Coat(20_000), about_to_fall_south("", 0).pedestal)
-}
-
 // The ball lands 10 cm to the south, and a piece would go 84 mm south and west of that.
 test "a piece that would land on the snowbank goes to another side" {
-  expect after_an_hour(heavy_mouse_at(800, 600)).mice[1].place() == Point { x: 716, y: 784 }
-  expect after_an_hour(heavy_mouse_at(100, 600)).mice[1].place() == Point { x: 184, y: 784 }
-  expect after_an_hour(heavy_mouse_at(800, 1000)).mice[1].place() == Point { x: 680, y: 1100 }
+  (x, y, place) = each(
+    (800, 600, Point { x: 716, y: 784 }),
+    (100, 600, Point { x: 184, y: 784 }),
+    (800, 1000, Point { x: 680, y: 1100 }),
+  )
+  expect after_an_hour(mouse_at("Mother", x, y, support: 0, grams: 240)).mice[1].place() == place
 }
 
 test "a piece that would land in a crack, or on its lip, goes to another side" {
   y = each(784, 830)  // The second has its north lip at 809.
-  crack = Crack { middle: Point { x: 716, y }, half_length: 50, slant: 0 }
-  expect after_an_hour(heavy_mouse_at(800, 600), [crack]).mice[1].place()
-    == Point { x: 884, y: 784 }
+  mother = mouse_at("Mother", 800, 600, support: 0, grams: 240)
+  expect after_an_hour(mother, [crack_at(716, y, 50)]).mice[1].place() == Point { x: 884, y: 784 }
 }
 
 test "a piece is as brown as the moss that it came from" {
   var coat = Coat(20_000)
   for edit patch in coat.patches { patch.green = 600 }
 
-  herd = after_an_hour(Mouse("Mother", 0, middle, coat, about_to_fall_south("", 0).pedestal))
+  herd = after_an_hour(Mouse("Mother", 0, middle, coat, worn_pedestal(:south, 0)))
   greens = herd.mice.map(mouse => mouse.coat.patches.map(patch => patch.green))
   expect greens[1] == greens[0] and greens[1].min() == 591
 }
 
 test "a light mouse lands whole, and a heavy one stays whole until it falls" {
-  expect after_an_hour(about_to_fall_south("Pip", 219)).mice.size == 1
-  expect after_an_hour(Mouse("Pip", 0, middle, Coat(30_000))).mice.size == 1
+  expect after_an_hour(mouse_at("Pip", 800, 600, support: 0, grams: 219)).mice.size == 1
+  expect after_an_hour(mouse_at("Pip", 800, 600, grams: 360)).mice.size == 1
 }
 
 test "a mouse splits from 220 g exactly" {
   (weight, count) = each((219_999, 1), (220_000, 2))
-  var coat = Coat(18_000), ice = Ice(Stream(200, 0.0))
+  var coat = Coat(18_000), ice = bare_ice()
   coat.patches[0].weight += weight - 216_000
   ice.toggle_shade(middle)  // So it doesn't grow.
-  var herd = Herd([Mouse("Mother", 0, middle, coat, about_to_fall_south("", 0).pedestal)])
+  var herd = Herd([Mouse("Mother", 0, middle, coat, worn_pedestal(:south, 0))])
   herd.pass_hour(5, weather.at(1, 5), ice)
   herd.split_the_heavy(5, ice, 1)
   expect herd.mice.size == count
@@ -77,15 +66,14 @@ test "a mouse splits from 220 g exactly" {
 
 // It weighs 240 g, and has landed here in hour 5.
 fn just_landed(name: Str, place: Point) -> Mouse {
-  model = heavy_mouse_at(place.x, place.y - 100)
-  var herd = Herd([Mouse(name, 0, model.place(), model.coat, model.pedestal)])
-  herd.pass_hour(5, weather.at(1, 5), Ice(Stream(200, 0.0)))
+  var herd = Herd([mouse_at(name, place.x, place.y - 100, support: 0, grams: 240)])
+  herd.pass_hour(5, weather.at(1, 5), bare_ice())
   herd.mice[0]
 }
 
 fn after_splitting(mice: [Mouse]) -> Herd {
   var herd = Herd(mice)
-  herd.split_the_heavy(5, Ice(Stream(200, 0.0)), 1)
+  herd.split_the_heavy(5, bare_ice(), 1)
   herd
 }
 
@@ -104,9 +92,11 @@ test "a mouse that's hemmed in stays whole, and doesn't hold up the next" {
   expect herd.splits.map(split => herd.mice[split.parent.id].name) == ["Aunt"]
 }
 
+fn small_mouse(name: Str) -> Mouse { Mouse(name, 0, Point { x: 100, y: 100 }, Coat(100)) }
+
 test "the last name goes to the first to split, and then nobody can" {
   order = names.in_order(1)
-  var mice = order[..73].map(name => Mouse(name, 0, Point { x: 100, y: 100 }, Coat(100)))
+  var mice = order[..73].map(small_mouse)
   mice.extend([just_landed(order[73], middle), just_landed(order[74], Point { x: 1200, y: 600 })])
   herd = after_splitting(mice)
   expect herd.mice.map(mouse => mouse.name) == order
@@ -114,7 +104,7 @@ test "the last name goes to the first to split, and then nobody can" {
 }
 
 test "a piece of a piece descends from the same founder" {
-  var herd = Herd([about_to_fall("Pip", 300, :west), about_to_fall("Mother", 800, :east)])
+  var herd = Herd([mouse_at("Pip", 300, 600), mouse_at("Mother", 800, 600)])
   herd.split(1, :east, "Daughter", 5, Point { x: 950, y: 600 })
   herd.split(2, :east, "Granddaughter", 9, Point { x: 1100, y: 600 })
   expect [0, 1, 2, 3].map(id => herd.founder_of(id)) == [0, 1, 1, 1]
@@ -122,7 +112,7 @@ test "a piece of a piece descends from the same founder" {
 }
 
 test "a piece splits in its turn, once it's heavy enough and lands" {
-  var herd = after_splitting([just_landed("Mother", middle)]), ice = Ice(Stream(200, 0.0))
+  var herd = after_splitting([just_landed("Mother", middle)]), ice = bare_ice()
   for hour in 6..calendar.last_hour {
     herd.pass_hour(hour, weather.at(1, hour), ice)
     herd.split_the_heavy(hour, ice, 1)
@@ -132,66 +122,59 @@ test "a piece splits in its turn, once it's heavy enough and lands" {
 }
 
 test "the nearest mouse is one that's on the ice, and within reach" {
-  crack = Crack { middle: Point { x: 800, y: 650 }, half_length: 50, slant: 0 }
-  lost = after_an_hour(about_to_fall_south("Lost", 126), [crack]).mice[0]
-  herd = Herd([lost, about_to_fall("Far", 950, :east), about_to_fall("Near", 700, :east)])
+  crack = crack_at(800, 650, 50)
+  lost = after_an_hour(mouse_at("Lost", 800, 600, support: 0), [crack]).mice[0]
+  herd = Herd([lost, mouse_at("Far", 950, 600), mouse_at("Near", 700, 600)])
   expect lost.is_lost and (herd.nearest(middle, 170.0), herd.nearest(middle, 99.0)) == (2, none)
 }
 
 test "a piece passes over a name that's in use" {
   order = names.in_order(1)
-  expect after_an_hour(about_to_fall_south(order[0], 240)).mice[1].name == order[1]
+  expect after_an_hour(mouse_at(order[0], 800, 600, support: 0, grams: 240)).mice[1].name
+    == order[1]
 }
 
 test "a mouse that falls into a crack stays on record, and doesn't split" {
-  crack = Crack { middle: Point { x: 800, y: 700 }, half_length: 150, slant: 0 }
-  herd = after_an_hour(about_to_fall_south("Pip", 240), [crack])
+  crack = crack_at(800, 700, 150)
+  herd = after_an_hour(mouse_at("Pip", 800, 600, support: 0, grams: 240), [crack])
   expect herd.mice.map(mouse => (mouse.name, mouse.is_lost)) == [("Pip", true)]
   expect herd.count_on_ice() == 0
 }
 
-// They're about to fall south, in rows of twelve that are too far apart to meet.
-fn crowd(count: Int, grams: u16) -> List<Mouse> {
-  given_names = names.in_order(1)
-  List.filled_by(count, id => {
-    model = about_to_fall_south("", grams)
-    place = Point { x: 120 + id % 12 * 120, y: 60 + id / 12 * 170 }
-    Mouse(given_names[id], 0, place, model.coat, model.pedestal)
-  })
-}
-
 test "every mouse of the largest herd has its hour" {
-  var herd = Herd(crowd(76, 126))
-  herd.pass_hour(5, weather.at(1, 5), Ice(Stream(200, 0.0)))
+  // They're about to fall south, in rows of twelve that are too far apart to meet.
+  order = names.in_order(1)
+  var herd = Herd(
+    List.filled_by(
+      76,
+      id => mouse_at(order[id], 120 + id % 12 * 120, 60 + id / 12 * 170, support: 0),
+    )
+  )
+  herd.pass_hour(5, weather.at(1, 5), bare_ice())
   expect herd.mice.count(mouse => mouse.trail.map(fall => fall.side) == [:south]) == 76
-}
-
-// It's 50 mm in radius, and would roll 80 mm.
-fn about_to_fall(name: Str, x: Int, side: Side) -> Mouse {
-  var pedestal = Pedestal {}
-  pedestal.supports[Int(side)] = 0
-  Mouse(name, 0, Point { x, y: 600 }, Coat(10_500), pedestal)
 }
 
 fn xs_after_an_hour(mice: [Mouse]) -> List<Int> {
   var herd = Herd(mice)
-  herd.pass_hour(5, weather.at(1, 5), Ice(Stream(200, 0.0)))
+  herd.pass_hour(5, weather.at(1, 5), bare_ice())
   herd.mice.map(mouse => mouse.place().x)
 }
 
 test "a mouse stops at a neighbor that has just rolled into its way" {
-  expect xs_after_an_hour([about_to_fall("Pip", 700, :east), about_to_fall("Tuft", 900, :west)])
-    == [780, 880]
+  pip = mouse_at("Pip", 700, 600, weak: :east, support: 0)
+  tuft = mouse_at("Tuft", 900, 600, weak: :west, support: 0)
+  expect xs_after_an_hour([pip, tuft]) == [780, 880]
 }
 
 test "a mouse rolls on through the place that a neighbor has just left" {
-  (leader, follower) = (about_to_fall("Pip", 800, :east), about_to_fall("Tuft", 700, :east))
+  leader = mouse_at("Pip", 800, 600, weak: :east, support: 0)
+  follower = mouse_at("Tuft", 700, 600, weak: :east, support: 0)
   expect xs_after_an_hour([leader, follower]) == [880, 780]
   expect xs_after_an_hour([follower, leader]) == [700, 880]
 }
 
 test "a saved herd is refused if two mice share a name, or a split is missing" {
-  herd = after_an_hour(about_to_fall_south("Old Mother", 240))
+  herd = after_an_hour(mouse_at("Old Mother", 800, 600, support: 0, grams: 240))
   saved = json.encode(herd)
   expect json.try_decode<Herd>(saved) == herd
   expect json.try_decode<Herd>(saved.replace("Old Mother", herd.mice[1].name)) is none
@@ -199,9 +182,8 @@ test "a saved herd is refused if two mice share a name, or a split is missing" {
 }
 
 test "a mouse beside the stream grows faster than one on dry ice" {
-  weights = [240, 800].map(
-    x => after_an_hour(Mouse("Pip", 0, Point { x, y: 600 }, Coat(10_000))).mice[0].coat.weight()
-  )
+  weights =
+    [240, 800].map(x => after_an_hour(mouse_at("Pip", x, 600, grams: 120)).mice[0].coat.weight())
   expect weights[0] > weights[1] > 120_000
 }
 
@@ -213,7 +195,7 @@ fn pip_and_tuft() -> Herd {
   Herd([just_landed("Pip", middle), just_landed("Tuft", Point { x: 1200, y: 600 })])
 }
 
-fn Herd.split_all(edit self) { @split_the_heavy(5, Ice(Stream(200, 0.0)), 1) }
+fn Herd.split_all(edit self) { @split_the_heavy(5, bare_ice(), 1) }
 
 test "a chosen name is used up by one piece, and the list doesn't lose its turn" {
   order = names.in_order(1)
@@ -251,8 +233,8 @@ test "a name has up to 12 characters, however many bytes they take" {
 }
 
 test "a name that's taken or waiting is refused, and the earlier choice stays" {
-  crack = Crack { middle: Point { x: 800, y: 650 }, half_length: 50, slant: 0 }
-  lost = after_an_hour(about_to_fall_south("Björk", 126), [crack]).mice[0]
+  crack = crack_at(800, 650, 50)
+  lost = after_an_hour(mouse_at("Björk", 800, 600, support: 0), [crack]).mice[0]
   var herd = Herd(pip_and_tuft().mice + [lost])
   herd.name_next_piece(0, "Mo")
   herd.name_next_piece(1, "Zoë")
@@ -274,9 +256,11 @@ test "a name that's taken or waiting is refused, and the earlier choice stays" {
 
 test "a choice lapses with its mouse, and its name is free again" {
   order = names.in_order(1)
-  var ice = Ice(Stream(200, 0.0))
-  ice.open_crack(Crack { middle: Point { x: 800, y: 700 }, half_length: 150, slant: 0 })
-  var herd = Herd([about_to_fall_south("Pip", 240), heavy_mouse_at(1200, 300)])
+  ice = ice_with([crack_at(800, 700, 150)])
+  var herd = Herd([
+    mouse_at("Pip", 800, 600, support: 0, grams: 240),
+    mouse_at("Mother", 1200, 300, support: 0, grams: 240),
+  ])
   herd.name_next_piece(0, order[0])
   herd.pass_hour(5, weather.at(1, 5), ice)
   herd.split_the_heavy(5, ice, 1)
@@ -299,8 +283,6 @@ test "a saved herd is refused if a choice couldn't have been made" {
   expect json.try_decode<Herd>(saved) == herd
   expect json.try_decode<Herd>(saved.replace(from, to)) is none
 }
-
-fn small_mouse(name: Str) -> Mouse { Mouse(name, 0, Point { x: 100, y: 100 }, Coat(100)) }
 
 test "chosen names don't let a herd grow past 76, though the list has names to spare" {
   order = names.in_order(1).filter(name => name != "Pip" and name != "Tuft")

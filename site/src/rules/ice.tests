@@ -1,10 +1,9 @@
+import ../helpers/samples { bare_ice, crack_at, ice_with }
 import ./compass { Direction }
 
 const middle = Point { x: 800, y: 600 }
 const ball = Disc { center: middle, radius: 50 }
 const noon = Weather { sun: Direction { x: 0, y: 0, z: 10_000 }, sky: :clear, wind: :north }
-
-fn bare_ice() -> Ice { Ice(Stream(200, 0.0)) }
 
 fn fastest(melt: Melt) -> Side? { Side.all.max_by(side => melt[Int(side)]) }
 
@@ -48,7 +47,7 @@ test "water adds up to 100 to the melt, and less away from its channel" {
 test "a new crack swallows the stream, and so does an old one that it's led into" {
   var ice = bare_ice()
   below = Point { x: 200, y: 1100 }
-  ice.open_crack(Crack { middle: Point { x: 200, y: 400 }, half_length: 100, slant: 0 })
+  ice.open_crack(crack_at(200, 400, 100))
   expect not ice.is_wet_at(below, :clear)
   ice.guide_water(Point { x: 450, y: 400 })
   expect ice.is_wet_at(below, :clear)
@@ -113,8 +112,7 @@ test "dust lasts four days, or two in drizzle" {
 }
 
 test "nothing can be put on the snow or over a crack" {
-  var ice = bare_ice()
-  ice.open_crack(Crack { middle, half_length: 100, slant: 0 })
+  var ice = ice_with([crack_at(800, 600, 100)])
   expect ice.sprinkle(middle) fails Refusal.over_crack
   expect ice.toggle_shade(Point { x: 10, y: 600 }) fails Refusal.on_snow
 }

@@ -3,9 +3,7 @@ import test_tabs { BrowserTab, css, open_tab, wait }
 import vectors { vec2 }
 import ../helpers/driving { color_on_ice, play_for, watch }
 import ../helpers/samples { glacier_with, mouse_at, untended }
-import ../helpers/saving {
-  oldest_save_of, open_game, open_oldest_save, open_with_tasks, saved_glacier, store_save,
-}
+import ../helpers/saving { oldest_save_of, open_game, open_oldest_save, open_with_tasks, saved_glacier, store_save }
 import ../paint/brush
 import ../paint/labels
 import ../rules/forecast { Forecast }

@@ -1,13 +1,8 @@
 import json
 import test_tabs { TestColor, css, wait }
-import ../helpers/driving {
-  click_ice, click_spot, color_on_ice, is_ice, is_moss, label_of, play_for, point_at_ice, watch,
-  watched,
-}
+import ../helpers/driving { click_ice, click_spot, color_on_ice, is_ice, is_moss, label_of, play_for, point_at_ice, watch, watched }
 import ../helpers/samples { glacier_with, mouse_at, untended }
-import ../helpers/saving {
-  oldest_save_of, open_oldest_save, open_with_tasks, saved_glacier, store_save,
-}
+import ../helpers/saving { oldest_save_of, open_oldest_save, open_with_tasks, saved_glacier, store_save }
 import ../paint/brush
 import ../paint/labels
 import ../rules/forecast { Forecast }
