@@ -1,4 +1,5 @@
 import test_tabs { css, open_tab }
+import ./helpers/driving { watched }
 import ./helpers/samples { glacier_with, mouse_at }
 import ./helpers/saving { open_oldest_save }
 
@@ -29,7 +30,7 @@ test "the keys pick a tool, start the clock, and go round the mice that aren't l
   expect tab.texts(css(":is(.tools, .roll) [aria-pressed=true], .play"))
     == ["Pause", "Water", "Burr"]
   tab.press("n")
-  expect tab.texts(css(".roll [aria-pressed=true]")) == ["Pip"]
+  expect watched(tab) == "Pip"
 }
 
 test "each tool has its key, and H hurries" {

@@ -1,6 +1,8 @@
 import json
 import test_tabs { BrowserTab, css, open_blank_tab, open_tab, wait }
-import ./helpers/driving { click_ice, color_on_ice, is_ice, is_moss, play_for }
+import ./helpers/driving {
+  click_spot, color_at_spot, is_ice, is_moss, on_ice, open_slow_tab, play_for,
+}
 import ./helpers/samples { after_tumbles, glacier_with, mouse_at }
 import ./helpers/saving { oldest_save_of, open_oldest_save, saved_glacier, store_save }
 import ./rules/mouse { Mouse }
@@ -21,9 +23,11 @@ test "time passes only while the game is played, and four times as fast in a hur
 
 test "a mouse is drawn where it lies, before and after it tumbles" {
   tab = open_oldest_save(glacier_with([mouse_at("Pip", 800, 400, weak: :east, support: 2700)]))
-  expect is_moss(color_on_ice(tab, 790, 350)) and is_ice(color_on_ice(tab, 890, 350))
+  expect is_moss(color_at_spot(tab, on_ice(790, 350)))
+    and is_ice(color_at_spot(tab, on_ice(890, 350)))
   play_for(tab, 1s)
-  expect is_ice(color_on_ice(tab, 790, 350)) and is_moss(color_on_ice(tab, 890, 350))
+  expect is_ice(color_at_spot(tab, on_ice(790, 350)))
+    and is_moss(color_at_spot(tab, on_ice(890, 350)))
 }
 
 test "a mouse that falls into a crack sinks out of sight" {
@@ -33,7 +37,8 @@ test "a mouse that falls into a crack sinks out of sight" {
   ]))
   play_for(tab, 1s)
   expect tab.name_of(css("#glacier")) == "The glacier, with 1 mouse on it"
-  expect is_ice(color_on_ice(tab, 800, 840)) and color_on_ice(tab, 800, 920).r < 60
+  expect is_ice(color_at_spot(tab, on_ice(800, 840)))
+    and color_at_spot(tab, on_ice(800, 920)).r < 60
 }
 
 test "a reload in the middle of a day loses nothing, and waits to be played" {
@@ -47,8 +52,7 @@ test "a reload in the middle of a day loses nothing, and waits to be played" {
 
 test "when two tabs play at once, one stops and follows the other" {
   first = open_oldest_save(glacier_with([mouse_at("Pip", 800, 400)], hour: 12))
-  second = open_tab("/")
-  second.set_frame_rate(4)
+  second = open_slow_tab()
   first.click("Hurry")
   first.click("Play")
   second.click("Play")
@@ -60,11 +64,10 @@ test "when two tabs play at once, one stops and follows the other" {
 test "two tabs that take turns with the tools each keep the other's work" {
   set_time_limit(120s)
   first = open_oldest_save(glacier_with([mouse_at("Pip", 800, 400)]))
-  second = open_tab("/")
-  second.set_frame_rate(4)
-  click_ice(first, 720, 400)
+  second = open_slow_tab()
+  click_spot(first, on_ice(720, 400))
   expect second.has_text(css(".prospect"), "Will topple west ")
-  click_ice(second, 1200, 600)
+  click_spot(second, on_ice(1200, 600))
   expect first.is_visible("Dust 8 left") and saved_glacier(first).ice.dust.size == 2
 }
 
@@ -180,7 +183,7 @@ test "an older save opens unchanged, and watches the first mouse that's on the i
     == ["Summer 3, day 11", "Tasks begin next summer.", "Tuft round"]
 
   // A tool makes the page write its game back.
-  click_ice(tab, 1300, 700)
+  click_spot(tab, on_ice(1300, 700))
   expect saved_glacier(tab).ice.dust.size == 1 and saved_glacier(tab).herd == older.herd
 }
 

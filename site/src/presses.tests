@@ -1,8 +1,13 @@
 // A tool changes the ice only when it's aimed there.
 import test_tabs { BrowserTab, css, open_tab, wait }
-import ./helpers/driving { click_ice, click_spot, label_of, pick_tool, pixel_at, point_at_ice, point_at_spot, tap_spot, watch, watched }
+import ./helpers/driving {
+  click_quickly, click_spot, color_at_spot, is_violet, label_of, on_ice, open_slow_tab, pick_tool,
+  pixel_at, point_at_spot, tap_spot, watch, watched,
+}
 import ./helpers/samples { glacier_with, mouse_at, untended }
-import ./helpers/saving { open_game, open_oldest_save, open_on_phone, open_with_tasks, saved_glacier }
+import ./helpers/saving {
+  open_game, open_oldest_save, open_on_phone, open_with_tasks, saved_glacier,
+}
 import ./rules/contest { Contest }
 import ./rules/glacier { Glacier }
 import ./rules/tasks { Task }
@@ -16,7 +21,7 @@ test "a click on a name only watches its mouse, and one on a ball uses the tool 
   for tool in ["Dust", "Shade", "Water"] {
     watch(tab, "Fennel")
     pick_tool(tab, tool)
-    click_ice(tab, 1007, 581)
+    click_spot(tab, on_ice(1007, 581))
     expect watched(tab) == "Dumpling"
     expect tab.texts(css(".tools .left")) == ["10 left", "3 left"]
     expect saved_glacier(tab).ice == game.glacier.ice and tab.count(css(".warnings > *")) == 0
@@ -43,11 +48,9 @@ test "on a phone, a tap on a name over the north snowbank only watches its mouse
 
 // Steps across the picture, up to the violet border of a name that has a task.
 fn find_border(tab: BrowserTab, from: Spot, step: Spot) -> Spot {
-  scale = pixel_at(tab, vec2(1.0, 0.0)).x
   for count in 0..200 {
     spot = from + step * F64(count)
-    color = tab.color_at(css("#glacier"), spot.x * scale, spot.y * scale)
-    if color.b > 180 and color.r > 110 and color.g < 100 { return spot + step }
+    if is_violet(color_at_spot(tab, spot)) { return spot + step }
   }
 
   panic("no name is painted there")
@@ -76,12 +79,12 @@ test "no tool reaches the ice through any part of a name, even as its mouse roll
     tab.press(key)
     for spot in [top, middle, west, middle * 2.0 - west] {
       tab.press("n")
-      click_spot(tab, spot)
+      click_quickly(tab, spot)
       expect watched(tab) == name and saved_glacier(tab).ice == before.ice
     }
   }
 
-  click_spot(tab, west - vec2(10.0, 0.0))
+  click_quickly(tab, west - vec2(10.0, 0.0))
   expect tab.is_visible("Dust 9 left")
 }
 
@@ -150,8 +153,7 @@ test "no button that lies over the glacier lets a second press through to it" {
 
 test "nor does the button that welcomes a newcomer" {
   set_time_limit(120s)
-  tab = open_tab("/")
-  tab.set_frame_rate(4)
+  tab = open_slow_tab()
   tab.press("3")
   tab.double_click("Begin the summer")
   tab.click("Pause")
@@ -168,13 +170,13 @@ test "nor does a name that rolls away between the two presses" {
   tab.press("p")
   name = label_of(saved_glacier(tab), "Pip").name - vec2(80.0, 0.0)
   for _ in 0..4 {
-    click_spot(tab, name)
+    click_quickly(tab, name)
     wait(250ms)
   }
 
   expect tab.is_visible("Dust 10 left")
   wait(1s)
-  click_spot(tab, name)
+  click_quickly(tab, name)
   expect tab.is_visible("Dust 9 left")
 }
 
@@ -185,12 +187,12 @@ test "Water that was held back still follows the whole press" {
   pick_tool(tab, "Water")
 
   // A click bends the stream as it goes down and as it comes up.
-  click_ice(tab, 400, 600)
+  click_spot(tab, on_ice(400, 600))
   for _ in 0..2 { glacier.tend(:water, Point { x: 400, y: 600 }) }
 
-  point_at_ice(tab, 700, 200)
+  point_at_spot(tab, on_ice(700, 200))
   tab.pointer_down()
-  for x in [706, 800] { point_at_ice(tab, x, 200) }
+  for x in [706, 800] { point_at_spot(tab, on_ice(x, 200)) }
   for x in [700, 706, 800] { glacier.tend(:water, Point { x, y: 200 }) }
 
   course = saved_glacier(tab).ice.stream.course
@@ -275,14 +277,10 @@ test "a finger bends the stream by a tap, or any way once it has set off sideway
   set_time_limit(120s)
   tab = open_on_phone(Contest.begin(glacier_with([mouse_at("Pip", 1200, 400)])), 390, 800)
   pick_tool(tab, "Water")
-  tap_spot(tab, brush.spot_of(Point { x: 500, y: 200 }))
+  tap_spot(tab, on_ice(500, 200))
   expect (saved_glacier(tab).ice.stream.point_at(200).x - 500).abs() <= 5
 
-  way = [(200, 480), (400, 480), (400, 1120)].map(((x, y)) => pixel_at(tab, brush.spot_of(Point {
-    x,
-    y,
-  })))
-
+  way = [(200, 480), (400, 480), (400, 1120)].map(((x, y)) => pixel_at(tab, on_ice(x, y)))
   tab.finger_down(css("#glacier"), way[0].x, way[0].y)
   for stop in way[1..] { tab.finger_move(css("#glacier"), stop.x, stop.y) }
 

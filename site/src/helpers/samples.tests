@@ -127,3 +127,8 @@ pub fn untended(seed: u32, hour: Int) -> Contest {
 
   contest
 }
+
+// The same glacier with another name in place of one, even if no keeper could choose it.
+pub fn renamed(glacier: Glacier, from: Str, to: Str) -> Glacier {
+  json.decode<Glacier>(json.encode(glacier).replace(json.encode(from), json.encode(to)))
+}

@@ -1,5 +1,5 @@
 import test_tabs { css, wait }
-import ../helpers/driving { click_ice, is_moss, pick_tool, play_for }
+import ../helpers/driving { click_spot, is_moss, on_ice, pick_tool, play_for, support_button }
 import ../helpers/samples { cracks_all_round, glacier_with, mouse_at, thin_toward, tip_to_the_east }
 import ../helpers/saving { open_oldest_save, saved_glacier }
 import ../rules/field { Point }
@@ -7,8 +7,6 @@ import ../rules/moss { Coat }
 import ../rules/pedestal { Pedestal }
 
 with test_tabs
-
-fn support_button(side: Side) -> Text { css(".support[aria-label^='Tend the {side.name} ']") }
 
 test "the ring shows each side's support, and marks the weakest" {
   // The mouse needs 2,630, so 6,315 is halfway down from 10,000.
@@ -42,7 +40,7 @@ test "a click near a mouse, or on its name, shows its figures" {
   ]))
   play_for(tab, 250ms)
   pick_tool(tab, "Look")
-  click_ice(tab, 1000, 440)
+  click_spot(tab, on_ice(1000, 440))
   expect tab.texts(css(".close-up :is(h2, dd)"))
     == ["Tuft round", "99%", "99%", "126 g", "1", "8 cm"]
   expect is_moss(tab.color_at(css("#lens"), 100.0, 150.0))

@@ -1,13 +1,10 @@
-import json
 import test_tabs { BrowserTab, css, open_tab, wait }
 import vectors { vec2 }
-import ../helpers/driving { color_on_ice, play_for, watch }
-import ../helpers/samples { glacier_with, mouse_at, untended }
-import ../helpers/saving { oldest_save_of, open_game, open_oldest_save, open_with_tasks, saved_glacier, store_save }
-import ../paint/brush
-import ../paint/labels
-import ../rules/forecast { Forecast }
-import ../rules/glacier { Glacier }
+import ../helpers/driving { color_at_spot, color_on_map, label_of, open_slow_tab, play_for, watch }
+import ../helpers/samples { glacier_with, mouse_at, renamed, untended }
+import ../helpers/saving {
+  oldest_save_of, open_game, open_oldest_save, open_with_tasks, saved_glacier, store_save,
+}
 import ../rules/mouse { Mouse }
 import ../rules/tasks { Task }
 
@@ -180,8 +177,7 @@ test "a name can be typed while the hours pass, and a split doesn't wipe it" {
 test "two tabs can't give two pieces the same name" {
   set_time_limit(120s)
   first = open_with([mouse_at("Pip", 500, 400), mouse_at("Tuft", 900, 400)])
-  second = open_tab("/")
-  second.set_frame_rate(4)
+  second = open_slow_tab()
   watch(second, "Tuft")
   for tab in [first, second] { tab.type(box, "Mo") }
   for tab in [first, second] { tab.click("Choose") }
@@ -238,16 +234,11 @@ test "a chosen name is painted on the glacier and on the map" {
 
   // Only the long name reaches so far to the west. Its tag is navy, and its ink on the map green.
   glacier = saved_glacier(tab)
-  label = labels.lay_out(glacier.herd.mice, Forecast(glacier).outlooks(glacier), 20.0)[1]
-  tip = brush.point_under(label.name - vec2(89.0, 0.0))
-  expect label.id == 1 and (color_on_ice(tab, tip.x, tip.y).r < 60) == is_long
+  label = label_of(glacier, typed)
+  expect label.id == 1 and (color_at_spot(tab, label.name - vec2(89.0, 0.0)).r < 60) == is_long
   place = glacier.herd.mice[1].place()
   tab.click("Travels")
-  scale = tab.bounding_box(css("#map")).width / 1926.0
-  row = List.filled_by(
-    12,
-    i => tab.color_at(css("#map"), F64(place.x - 20 - 2 * i) * scale, F64(place.y + 2) * scale),
-  )
+  row = List.filled_by(12, i => color_on_map(tab, F64(place.x - 60 - 2 * i), F64(place.y - 38)))
   expect row.any(color => color.b < 150) == is_long
 }
 
@@ -287,9 +278,7 @@ test "a save that already has such names opens unchanged, before its piece is bo
   glacier.name_next_piece(0, "First")
   glacier.name_next_piece(1, "Second")
   glacier.pass_hour()
-  older = json.decode<Glacier>(
-    json.encode(glacier).replace("First", "Plover\u{200b}").replace("Second", "\u{200b}")
-  )
+  older = renamed(renamed(glacier, "First", "Plover\u{200b}"), "Second", "\u{200b}")
   tab = open_with_tasks(older, [Task { summer: 1, mouse: 0, goal: :fatten(1000), ribbon: 0 }])
   expect tab.count(css(".roll button")) == 3 and tab.is_visible("Ribbon for fattening, summer 1")
   play_for(tab, 3s)

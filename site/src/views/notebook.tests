@@ -1,9 +1,7 @@
-import json
 import test_tabs { css, open_tab, wait }
 import ../helpers/driving { play_for }
-import ../helpers/samples { glacier_with, mouse_at, untended }
+import ../helpers/samples { glacier_with, mouse_at, renamed, untended }
 import ../helpers/saving { open_oldest_save, open_with_tasks, saved_glacier }
-import ../rules/glacier { Glacier }
 import ../rules/tasks { Task }
 
 with test_tabs
@@ -123,7 +121,7 @@ test "every entry in the journal begins under its date, and keeps the spaces in 
   contest = untended(21, 1968)
   var widths = List<F64>()
   for name in ["Nook", "Mo Mo", "Mo  Mo"] {
-    glacier = json.decode<Glacier>(json.encode(contest.glacier).replace("Nook", name))
+    glacier = renamed(contest.glacier, "Nook", name)
     tab = open_with_tasks(glacier, contest.tasks)
     tab.click("Notebook")
     expect ["split", "loss", "ribbon"].all(kind => tab.count(css(".journal .{kind}")) > 0)

@@ -1,4 +1,5 @@
 import test_tabs { BrowserTab, css, wait }
+import ../helpers/driving { support_button }
 import ../helpers/samples { glacier_with, mouse_at, mouse_with }
 import ../helpers/saving { open_oldest_save, open_with_tasks, saved_glacier }
 import ../rules/field { Point }
@@ -126,7 +127,7 @@ test "the best total rises only when a game ends, and outlasts a new herd" {
   seven.close()
 
   nine = open_on_the_brink(9, 4 * 576 + 9)
-  nine.click(css(".support[aria-label^='Tend the north ']"))  // This saves the game.
+  nine.click(support_button(:north))  // This saves the game.
   leave_herd(nine)
   nine.close()
   expect last_figures(play_on(open_on_the_brink(2, 9))) == ["2 of 15", "Ice Wanderer", "7"]

@@ -1,12 +1,12 @@
-import json
 import test_tabs { TestColor, css, wait }
-import ../helpers/driving { click_ice, click_spot, color_on_ice, is_ice, is_moss, label_of, play_for, point_at_ice, watch, watched }
-import ../helpers/samples { glacier_with, mouse_at, untended }
-import ../helpers/saving { oldest_save_of, open_oldest_save, open_with_tasks, saved_glacier, store_save }
-import ../paint/brush
-import ../paint/labels
-import ../rules/forecast { Forecast }
-import ../rules/glacier { Glacier }
+import ../helpers/driving {
+  click_spot, color_at_spot, is_ice, is_moss, is_violet, label_of, on_ice, play_for, point_at_spot,
+  watch, watched,
+}
+import ../helpers/samples { glacier_with, mouse_at, renamed, untended }
+import ../helpers/saving {
+  oldest_save_of, open_oldest_save, open_with_tasks, saved_glacier, store_save,
+}
 import ../rules/tasks { Task }
 
 with test_tabs
@@ -17,10 +17,12 @@ fn is_navy(color: TestColor) -> Bool { color.r < 80 and color.b > 120 }
 test "a mouse that's bound for a crack gets a warning and a red arrow, until dust turns it" {
   tab = open_oldest_save(glacier_with([mouse_at("Pip", 800, 805, support: 6400)]))
   expect tab.texts(css(".warnings > *")) == ["Pip will roll into a crack in 3 days"]
-  expect is_red(color_on_ice(tab, 800, 874)) and is_ice(color_on_ice(tab, 876, 805))
-  click_ice(tab, 900, 805)
+  expect is_red(color_at_spot(tab, on_ice(800, 874)))
+    and is_ice(color_at_spot(tab, on_ice(876, 805)))
+  click_spot(tab, on_ice(900, 805))
   expect tab.texts(css(".warnings > *")).is_empty()
-  expect not is_red(color_on_ice(tab, 800, 874)) and is_navy(color_on_ice(tab, 876, 805))
+  expect not is_red(color_at_spot(tab, on_ice(800, 874)))
+    and is_navy(color_at_spot(tab, on_ice(876, 805)))
 }
 
 test "the soonest dangers are named, and one that's ignored comes true on the hour" {
@@ -46,10 +48,9 @@ test "an arrow that would lie on a neighbor is on its own mouse" {
   ]))
 
   // On flat ice, a ball's middle shows over the place that's 4 or 5 cm north of it.
-  expect is_navy(color_on_ice(tab, 702, 353)) and is_moss(color_on_ice(tab, 776, 400))
+  expect is_navy(color_at_spot(tab, on_ice(702, 353)))
+    and is_moss(color_at_spot(tab, on_ice(776, 400)))
 }
-
-fn is_violet(color: TestColor) -> Bool { color.b > 180 and color.r > 110 and color.g < 100 }
 
 test "only a mouse with a task this summer has a violet ring" {
   mice = [mouse_at("Pip", 500, 400), mouse_at("Tuft", 800, 400), mouse_at("Burr", 1100, 400)]
@@ -57,7 +58,7 @@ test "only a mouse with a task this summer has a violet ring" {
     Task { summer: 1, mouse: 0, goal: :round_off(70) },
     Task { summer: 2, mouse: 1, goal: :round_off(70) },
   ])
-  expect [500, 800, 1100].map(x => is_violet(color_on_ice(tab, x - 66, 400)))
+  expect [500, 800, 1100].map(x => is_violet(color_at_spot(tab, on_ice(x - 66, 400))))
     == [false, true, false]
 }
 
@@ -72,10 +73,10 @@ test "on a phone, two warnings move nothing, and leave the north edge to be seen
   ]))
   tab.resize(width, height)
   wait(1s)
-  point_at_ice(tab, 720, 858)
+  point_at_spot(tab, on_ice(720, 858))
   before = tab.bounding_boxes(css("#glacier, .toolbar"))
   expect tab.count(css(".warnings button")) == 0
-  for x in [720, 880] { click_ice(tab, x, 858) }
+  for x in [720, 880] { click_spot(tab, on_ice(x, 858)) }
 
   warnings = tab.bounding_boxes(css(".warnings button"))
   expect warnings.size == 2
@@ -84,12 +85,12 @@ test "on a phone, two warnings move nothing, and leave the north edge to be seen
 
   tab.press("4")
   glacier = saved_glacier(tab)
-  north = labels.lay_out(glacier.herd.mice, Forecast(glacier).outlooks(glacier), name_size)[..2]
+  names = ["Little Mossy", "Burr"]
+  north = names.map(name => label_of(glacier, name, size: name_size))
   for spots in [north.map(label => label.ball), north.map(label => label.name)] {
-    for i, name in ["Little Mossy", "Burr"] {
-      place = brush.point_under(spots[i])
-      click_ice(tab, place.x, place.y)
-      expect tab.texts(css(".roll [aria-pressed=true]")) == [name]
+    for i, name in names {
+      click_spot(tab, spots[i])
+      expect watched(tab) == name
     }
   }
 }
@@ -98,7 +99,7 @@ test "in seed 21, the warnings leave Plover and its name to be seen and pressed"
   set_time_limit(180s)
   ivy = each("Ivy", "Little Mossy")
   contest = untended(21, 1968)
-  glacier = json.decode<Glacier>(json.encode(contest.glacier).replace(`"Ivy"`, "\"{ivy}\""))
+  glacier = renamed(contest.glacier, "Ivy", ivy)
   tab = open_with_tasks(glacier, contest.tasks)
   tab.press("4")
   for (width, height) in [(900, 700), (960, 1000), (1024, 768), (1366, 650), (1280, 800)] {

@@ -1,5 +1,5 @@
 import test_tabs { BrowserTab, css, open_tab, wait }
-import ../helpers/driving { play_for }
+import ../helpers/driving { open_slow_tab, play_for }
 import ../helpers/samples { glacier_with, mouse_at, mouse_with }
 import ../helpers/saving { open_oldest_save, open_with_tasks, saved_glacier }
 import ../rules/glacier { Glacier }
@@ -79,8 +79,7 @@ test "a reload in the middle of a day keeps a sitter's count, and another tab sh
   tab = open_with_tasks(glacier_with([mouse_at("Pip", 800, 400)], hour: 576 + 120), [
     Task { summer: 2, mouse: 0, goal: :sit_still(89) },
   ])
-  other = open_tab("/")
-  other.set_frame_rate(4)
+  other = open_slow_tab()
   tab.click("Play")
   wait(2250ms)
   tab.reload()

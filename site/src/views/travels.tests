@@ -1,4 +1,5 @@
 import test_tabs { BrowserTab, TestColor, css, wait }
+import ../helpers/driving { color_on_map }
 import ../helpers/samples { after_tumbles, glacier_with, mouse_at, untended }
 import ../helpers/saving { oldest_save_of, open_game, open_oldest_save, store_save }
 import ../paint/brush
@@ -18,11 +19,6 @@ fn open_map() -> BrowserTab {
 }
 
 type Ink = blank | green | orange
-
-fn color_on_map(tab: BrowserTab, x: F64, y: F64) -> TestColor {
-  scale = tab.bounding_box(css("#map")).width / 1926.0
-  tab.color_at(css("#map"), (40.0 + x) * scale, (40.0 + y) * scale)
-}
 
 fn ink_at(tab: BrowserTab, x: F64, y: F64) -> Ink {
   color = color_on_map(tab, x, y)
