@@ -1,9 +1,9 @@
 import test_tabs { css, wait }
 import ./helpers/driving {
-  click_spot, color_at_spot, is_ice, on_ice, pick_tool, play_for, point_at_spot,
+  click_spot, color_at_spot, is_ice, on_ice, pick_tool, play_for, point_at_spot, watched,
 }
-import ./helpers/samples { glacier_with, mouse_at }
-import ./helpers/saving { open_oldest_save, saved_glacier }
+import ./helpers/samples { glacier_with, mouse_at, untended }
+import ./helpers/saving { open_game, open_oldest_save, saved_glacier }
 import ./rules/field { Point }
 import ./rules/ice { Tool }
 
@@ -121,4 +121,30 @@ test "the keys stop the ring at the edge of the field" {
 
   tab.press("enter")
   expect saved_glacier(tab).ice.dust.map(dust => dust.center) == [Point { x: 800, y: 80 }]
+}
+
+test "Space uses the tool as Enter does, and Ctrl+Enter doesn't" {
+  set_time_limit(120s)
+  contest = untended(21, 0)
+  tab = open_game(contest)
+  tab.press_in(css("#glacier"), "left")
+  tab.press("ctrl+enter")
+  expect tab.is_visible("Dust 10 left") and saved_glacier(tab) == contest.glacier
+  tab.press("space")
+  expect watched(tab) == "Plover"
+    and contest.glacier.herd.mice[0].place() == Point { x: 536, y: 486 }
+  expect saved_glacier(tab).ice.dust.map(dust => dust.center) == [Point { x: 516, y: 486 }]
+  expect tab.is_visible("Dust 9 left") and tab.is_visible("Play")
+}
+
+test "an eleventh pinch is refused while the game is paused" {
+  set_time_limit(120s)
+  tab = open_game(untended(21, 0))
+  empty = "Your pouch is empty. You gather three pinches of dust a day."
+  for pinch in 0..11 {
+    expect not tab.is_visible(empty)
+    click_spot(tab, on_ice(200 + 100 * pinch, 1120))
+  }
+
+  expect saved_glacier(tab).ice.dust.size == 10 and tab.is_visible(empty) and tab.is_visible("Play")
 }

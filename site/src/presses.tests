@@ -32,6 +32,22 @@ test "a click on a name only watches its mouse, and one on a ball uses the tool 
   expect watched(tab) == "Zinnia" and tab.is_visible("Dust 9 left")
 }
 
+test "a right click changes nothing on the ice, with any tool" {
+  set_time_limit(120s)
+  game = untended(21, 0)
+  tab = open_game(game)
+  for tool in ["Dust", "Shade", "Water"] {
+    pick_tool(tab, tool)
+    tab.right_click(css("#glacier"))
+    wait(1s)
+    expect saved_glacier(tab) == game.glacier
+  }
+
+  // No name is in the way there, since the left button does reach the ice.
+  tab.click(css("#glacier"))
+  expect saved_glacier(tab).ice.stream != game.glacier.ice.stream
+}
+
 test "on a phone, a tap on a name over the north snowbank only watches its mouse" {
   set_time_limit(120s)
   glacier = glacier_with([mouse_at("Pip", 500, 400), mouse_at("Tuft", 900, 50)])

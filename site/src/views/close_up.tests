@@ -1,7 +1,11 @@
 import test_tabs { css, wait }
-import ../helpers/driving { click_spot, is_moss, on_ice, pick_tool, play_for, support_button }
-import ../helpers/samples { cracks_all_round, glacier_with, mouse_at, thin_toward, tip_to_the_east }
-import ../helpers/saving { open_oldest_save, saved_glacier }
+import ../helpers/driving {
+  click_spot, is_moss, on_ice, pick_tool, play_for, support_button, watch,
+}
+import ../helpers/samples {
+  cracks_all_round, glacier_with, mouse_at, thin_toward, tip_to_the_east, untended,
+}
+import ../helpers/saving { open_game, open_oldest_save, saved_glacier }
 import ../rules/field { Point }
 import ../rules/moss { Coat }
 import ../rules/pedestal { Pedestal }
@@ -128,4 +132,21 @@ test "a neighbor hides the watched mouse if it's in front, and not if it's behin
     color = tab.color_at(css("#lens"), middle + across, middle + 5.0)
     expect (color.g > color.r) == is_green
   }
+}
+
+test "all eight numbers are disabled with Look in hand, and in winter" {
+  set_time_limit(120s)
+  (hour, tool, disabled) = each((0, "Look", 8), (576, "Dust", 8), (0, "Dust", 0))
+  tab = open_game(untended(21, hour))
+  pick_tool(tab, tool)
+  expect Side.all.count(side => tab.is_disabled(support_button(side))) == disabled
+}
+
+test "the advice can point at a side where dust is refused" {
+  set_time_limit(120s)
+  tab = open_game(untended(16, 1056))
+  watch(tab, "Olive")
+  expect tab.texts(css(".advice")) == ["To round it off, tip it north."]
+  tab.click(css(".advised"))
+  expect tab.is_visible("That's off the bare ice.") and tab.is_visible("Dust 10 left")
 }

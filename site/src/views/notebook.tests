@@ -1,7 +1,7 @@
 import test_tabs { css, open_tab, wait }
 import ../helpers/driving { play_for }
 import ../helpers/samples { glacier_with, mouse_at, renamed, untended }
-import ../helpers/saving { open_oldest_save, open_with_tasks, saved_glacier }
+import ../helpers/saving { open_game, open_oldest_save, open_with_tasks, saved_glacier }
 import ../rules/tasks { Task }
 
 with test_tabs
@@ -142,4 +142,16 @@ test "every entry in the journal begins under its date, and keeps the spaces in 
   }
 
   expect widths[2] > widths[1] + 2.0
+}
+
+test "one press on Grams puts the lightest mouse first" {
+  set_time_limit(120s)
+  tab = open_game(untended(21, 1968))
+  tab.click("Notebook")
+  tab.click(css("th button", text: "Grams"))
+  expect tab.texts(css("tbody button")) == [
+    "Ivy", "Gorse", "Dumpling", "Alder", "Willow", "Zinnia", "Gannet", "Fennel", "Nook", "Plover",
+  ]
+  grams = tab.texts(css("tbody tr:has(button) > :nth-child(4)"))
+  expect (grams[0], grams[1], grams[9]) == ("84", "115", "203")
 }

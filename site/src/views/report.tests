@@ -1,11 +1,11 @@
-import test_tabs { BrowserTab, css, wait }
+import test_tabs { BrowserTab, becomes_true, css, wait }
 import ../helpers/driving { support_button }
-import ../helpers/samples { glacier_with, mouse_at, mouse_with }
-import ../helpers/saving { open_oldest_save, open_with_tasks, saved_glacier }
+import ../helpers/samples { glacier_with, mouse_at, mouse_with, untended }
+import ../helpers/saving { open_game, open_oldest_save, open_with_tasks, saved_glacier }
 import ../rules/field { Point }
 import ../rules/glacier { Glacier }
 import ../rules/moss { Coat }
-import ../rules/mouse { Mouse }
+import ../rules/mouse { Mouse, Tumble }
 import ../rules/tasks { Task }
 
 with test_tabs
@@ -151,4 +151,26 @@ test "a game that had ended counts toward the best when it's reopened" {
   glacier.pass_hour()
   tab = open_with_tasks(glacier, [Task { summer: 1, mouse: 0, goal: :fatten(0), ribbon: 3 }])
   expect last_figures(tab) == ["1 of 15", "Ice Wanderer", "1"]
+}
+
+test "seed 21, left untended, ends after 2,704 hours with the ice empty" {
+  set_time_limit(120s)
+  tab = play_on(open_game(untended(21, 2703)))
+  glacier = saved_glacier(tab)
+  expect (glacier.season(), glacier.hour, glacier.ice.cracks.size) == (:over, 2704, 7)
+  expect tab.is_visible("The ice is empty")
+  expect last_figures(tab)[..2] == ["1 of 15", "Ice Wanderer"]
+  expect tab.texts(css(".totals dt")) == ["On the ice", "Tumbles", "Born", "Lost"]
+  expect tab.texts(css(".totals dd")) == ["0", "173", "4", "10"]
+}
+
+test "a summer begins playing at once, so a mouse can fall with no warning in its first hours" {
+  set_time_limit(120s)
+  tab = open_game(untended(16, 576))
+  expect tab.is_visible("Summer 1 is over") and not tab.has_text(css(".stage"), "will roll")
+  tab.click("Begin summer 2")
+  expect becomes_true(2s, () => tab.is_visible("Plover fell into a crack."))
+  plover = saved_glacier(tab).herd.mice.first_where(mouse => mouse.name == "Plover")
+  expect plover?.trail.last()
+    == Tumble { hour: 577, side: :southeast, to: Point { x: 1051, y: 313 } }
 }

@@ -1,7 +1,7 @@
 import test_tabs { BrowserTab, css, open_tab, wait }
-import ../helpers/driving { open_slow_tab, play_for }
-import ../helpers/samples { glacier_with, mouse_at, mouse_with }
-import ../helpers/saving { open_oldest_save, open_with_tasks, saved_glacier }
+import ../helpers/driving { click_spot, on_ice, open_slow_tab, pick_tool, play_for }
+import ../helpers/samples { glacier_with, mouse_at, mouse_with, untended }
+import ../helpers/saving { open_game, open_oldest_save, open_with_tasks, saved_glacier }
 import ../rules/glacier { Glacier }
 
 with test_tabs
@@ -107,4 +107,23 @@ test "a mouse that's round enough early on is told to stay so" {
     Task { summer: 1, mouse: 0, goal: :round_off(59) },
   ])
   expect cards(tab) == ["Pip Round off to 59% 65 of 59% Dust to keep it so until winter"]
+}
+
+test "a shade over a sitter restarts its count only if it's still there as an hour passes" {
+  set_time_limit(120s)
+  (clicks, hours) = each((2, 13), (1, 0))
+  contest = untended(21, 1968)
+  willow =
+    contest.glacier.herd.mice.first_where(mouse => mouse.name == "Willow") else panic("it's there")
+  tab = open_game(contest)
+  expect cards(tab)[2] == "Willow Sit still for 11 days 12 of 264 hours Shade beside it"
+  pick_tool(tab, "Shade")
+  for count in 1..=clicks {
+    click_spot(tab, on_ice(willow.place().x - 20, willow.place().y))
+    expect saved_glacier(tab).ice.shades.size == count % 2
+  }
+
+  play_for(tab, 250ms)
+  expect saved_glacier(tab).hour == 1969
+  expect cards(tab)[2] == "Willow Sit still for 11 days {hours} of 264 hours Shade beside it"
 }
