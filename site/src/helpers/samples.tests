@@ -74,6 +74,24 @@ pub fn after_tumbles(take mouse: Mouse, tumbles: [(Int, Side)]) -> Mouse {
   mouse
 }
 
+// It takes up a name and a place in the herd, but next to no room.
+pub fn tiny_mouse(name: Str) -> Mouse { Mouse(name, 0, Point { x: 100, y: 100 }, Coat(100)) }
+
+// It weighs 240 g, and has landed here in hour 5, so it's due to split.
+pub fn just_landed(name: Str, x: Int, y: Int) -> Mouse {
+  var herd = Herd([mouse_at(name, x, y - 100, support: 0, grams: 240)])
+  herd.pass_hour(5, weather.at(1, 5), bare_ice())
+  herd.mice[0]
+}
+
+// This is hour 5 of seed 1, with its splits.
+pub fn herd_after_an_hour(mice: [Mouse], ice: Ice = bare_ice()) -> Herd {
+  var herd = Herd(mice)
+  herd.pass_hour(5, weather.at(1, 5), ice)
+  herd.split_the_heavy(5, ice, 1)
+  herd
+}
+
 // Its stream runs straight down x = 200.
 pub fn bare_ice() -> Ice { Ice(Stream(200, 0.0)) }
 
