@@ -1,6 +1,8 @@
 import json
 import test_tabs { BrowserTab, css, open_blank_tab, open_tab, wait }
-import ./helpers/driving { click_spot, color_at_spot, is_ice, is_moss, on_ice, open_slow_tab, play_for }
+import ./helpers/driving {
+  click_spot, color_at_spot, is_ice, is_moss, on_ice, open_slow_tab, play_for,
+}
 import ./helpers/samples { after_tumbles, glacier_with, mouse_at }
 import ./helpers/saving { oldest_save_of, open_oldest_save, saved_glacier, store_save }
 import ./rules/mouse { Mouse }

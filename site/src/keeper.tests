@@ -1,5 +1,7 @@
 import test_tabs { css, wait }
-import ./helpers/driving { click_spot, color_at_spot, is_ice, on_ice, pick_tool, play_for, point_at_spot, watched }
+import ./helpers/driving {
+  click_spot, color_at_spot, is_ice, on_ice, pick_tool, play_for, point_at_spot, watched,
+}
 import ./helpers/samples { glacier_with, mouse_at, untended }
 import ./helpers/saving { open_game, open_oldest_save, saved_glacier }
 import ./rules/field { Point }

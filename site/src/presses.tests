@@ -1,8 +1,13 @@
 // A tool changes the ice only when it's aimed there.
 import test_tabs { BrowserTab, css, open_tab, wait }
-import ./helpers/driving { click_quickly, click_spot, color_at_spot, is_violet, label_of, on_ice, open_slow_tab, pick_tool, pixel_at, point_at_spot, tap_spot, watch, watched }
+import ./helpers/driving {
+  click_quickly, click_spot, color_at_spot, is_violet, label_of, on_ice, open_slow_tab, pick_tool,
+  pixel_at, point_at_spot, tap_spot, watch, watched,
+}
 import ./helpers/samples { glacier_with, mouse_at, untended }
-import ./helpers/saving { open_game, open_oldest_save, open_on_phone, open_with_tasks, saved_glacier }
+import ./helpers/saving {
+  open_game, open_oldest_save, open_on_phone, open_with_tasks, saved_glacier,
+}
 import ./rules/contest { Contest }
 import ./rules/glacier { Glacier }
 import ./rules/tasks { Task }

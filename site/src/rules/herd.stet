@@ -12,7 +12,7 @@ import ./mouse {
   Mouse, crosses_no_crack, differ_only_in_names, grew_in_good_light, grew_only_in_light,
   has_worn_on, keeps_its_past, lies_soundly, obeyed_its_pedestal, stopped_short,
 }
-import ./names { Name, Refusal }
+import ./names
 import ./weather { Weather }
 
 part herd/turns, herd/splits, herd/choices

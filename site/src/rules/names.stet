@@ -1,6 +1,7 @@
-// The names that mice are given.
+// The rules for names: which ones the keeper may choose, and which one a new piece gets.
 import random
 import unicode
+import ./mouse { Mouse }
 
 // A character is what a reader would count as one, such as a letter with its accents, or an emoji.
 pub const most_characters = 12
@@ -11,6 +12,70 @@ pub const most_accents = 4
 pub type Name = Text where 1 <= unicode.grapheme_count(it) <= most_characters
 
 pub type Refusal = invisible | too_many_accents | too_long | taken | promised
+
+// What the keeper has chosen for the next piece of the mouse with this id, by typing this. It's
+// none if that's only spaces, and fails with a Refusal if the name isn't allowed.
+pub fn choice_for(id: Size, typed: Str, mice: [Mouse]) -> Name? {
+  if flaw_in(typed) is some(flaw) { fail flaw }
+  text = unicode.trim(typed)
+  if text.is_empty() { return none }
+  name = Name.of(text) else fail Refusal.too_long
+  for other_id, other in mice {
+    if are_alike(other.name, name) { fail Refusal.taken }
+    if other_id != id and other.next_name is some(waiting) and are_alike(waiting, name) {
+      fail Refusal.promised
+    }
+  }
+
+  name
+}
+
+// An accented letter can be typed as one code or as two, which look just the same.
+pub fn are_alike(a: Str, b: Str) -> Bool { a == b or unicode.nfc(a) == unicode.nfc(b) }
+
+// The name of the piece that's splitting from the mouse with this id.
+pub fn for_piece_of(id: Size, mice: [Mouse], seed: u32) -> Text {
+  mice[id].next_name else first_free(mice, seed)
+}
+
+// Every name that's left may be waiting for another piece, and that mustn't stop a split. The list
+// then starts again with a number, and twice through it is more than a herd can use.
+fn first_free(mice: [Mouse], seed: u32) -> Text {
+  claim every mouse in mice { mouse.name != result and mouse.next_name != result }
+
+  var round = 1
+  loop {
+    for listed in in_order(seed) {
+      name = if round == 1 { listed } else { "{listed} {round}" }
+
+      // The list has no accents, so this compares by == where a typed name needs `are_alike`. The
+      // two differ only for a name that has the Kelvin sign, U+212A, in place of a K.
+      if not mice.any(mouse => mouse.name == name or mouse.next_name == name) { return name }
+    }
+
+    round += 1
+  }
+}
+
+const all = """
+  Pip Tuft Bramble Nettle Juniper Sorrel Thimble Burr Clover Fennel Mitten Pebble Sprig Teasel
+  Willow Yarrow Acorn Bobbin Crumb Dumpling Ember Fern Gorse Hazel Ivy Juno Kelp Lichen Mallow
+  Nutmeg Olive Parsley Quill Rowan Sedge Tansy Umber Velvet Wren Zinnia Alder Birch Cress Dill
+  Eider Flax Ginger Heather Iris Jasper Kale Linnet Myrtle Nib Otter Puffin Quince Rue Sage Thrift
+  Vetch Whin Basil Catkin Dunlin Elm Frond Gannet Hob Inkcap Knot Loam Midge Nook Orris Plover
+  """
+
+// Each glacier gives them out in an order of its own.
+pub fn in_order(seed: u32) -> List<Text> {
+  var names = List<Text>()
+  for word in all.words() { names.push(word) }
+
+  var rng = random.new(seed)
+  rng.shuffle(edit names)
+  names
+}
+
+expect Set.of(in_order(1)).size == 76
 
 // What would keep a name from being read for what it is.
 pub fn flaw_in(typed: Str) -> Refusal? {
@@ -92,26 +157,3 @@ fn has_too_many_accents(name: Str) -> Bool {
 
   false
 }
-
-// An accented letter can be typed as one code or as two, which look just the same.
-pub fn are_alike(a: Str, b: Str) -> Bool { a == b or unicode.nfc(a) == unicode.nfc(b) }
-
-const all = """
-  Pip Tuft Bramble Nettle Juniper Sorrel Thimble Burr Clover Fennel Mitten Pebble Sprig Teasel
-  Willow Yarrow Acorn Bobbin Crumb Dumpling Ember Fern Gorse Hazel Ivy Juno Kelp Lichen Mallow
-  Nutmeg Olive Parsley Quill Rowan Sedge Tansy Umber Velvet Wren Zinnia Alder Birch Cress Dill
-  Eider Flax Ginger Heather Iris Jasper Kale Linnet Myrtle Nib Otter Puffin Quince Rue Sage Thrift
-  Vetch Whin Basil Catkin Dunlin Elm Frond Gannet Hob Inkcap Knot Loam Midge Nook Orris Plover
-  """
-
-// Each glacier gives them out in an order of its own.
-pub fn in_order(seed: u32) -> List<Text> {
-  var names = List<Text>()
-  for word in all.words() { names.push(word) }
-
-  var rng = random.new(seed)
-  rng.shuffle(edit names)
-  names
-}
-
-expect Set.of(in_order(1)).size == 76

@@ -1,6 +1,10 @@
 import test_tabs { css, wait }
-import ../helpers/driving { click_spot, is_moss, on_ice, pick_tool, play_for, support_button, watch }
-import ../helpers/samples { cracks_all_round, glacier_with, mouse_at, thin_toward, tip_to_the_east, untended }
+import ../helpers/driving {
+  click_spot, is_moss, on_ice, pick_tool, play_for, support_button, watch,
+}
+import ../helpers/samples {
+  cracks_all_round, glacier_with, mouse_at, thin_toward, tip_to_the_east, untended,
+}
 import ../helpers/saving { open_game, open_oldest_save, saved_glacier }
 import ../rules/field { Point }
 import ../rules/moss { Coat }

@@ -2,7 +2,9 @@ import test_tabs { BrowserTab, css, open_tab, wait }
 import vectors { vec2 }
 import ../helpers/driving { color_at_spot, color_on_map, label_of, open_slow_tab, play_for, watch }
 import ../helpers/samples { glacier_with, mouse_at, renamed, untended }
-import ../helpers/saving { oldest_save_of, open_game, open_oldest_save, open_with_tasks, saved_glacier, store_save }
+import ../helpers/saving {
+  oldest_save_of, open_game, open_oldest_save, open_with_tasks, saved_glacier, store_save,
+}
 import ../rules/mouse { Mouse }
 import ../rules/tasks { Task }
 

@@ -1,7 +1,12 @@
 import test_tabs { TestColor, css, wait }
-import ../helpers/driving { click_spot, color_at_spot, is_ice, is_moss, is_violet, label_of, on_ice, play_for, point_at_spot, watch, watched }
+import ../helpers/driving {
+  click_spot, color_at_spot, is_ice, is_moss, is_violet, label_of, on_ice, play_for, point_at_spot,
+  watch, watched,
+}
 import ../helpers/samples { glacier_with, mouse_at, renamed, untended }
-import ../helpers/saving { oldest_save_of, open_oldest_save, open_with_tasks, saved_glacier, store_save }
+import ../helpers/saving {
+  oldest_save_of, open_oldest_save, open_with_tasks, saved_glacier, store_save,
+}
 import ../rules/tasks { Task }
 
 with test_tabs

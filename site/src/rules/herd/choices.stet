@@ -1,4 +1,5 @@
-// The names that the keeper has chosen for the herd's next pieces.
+// How a herd keeps the keeper's choices of names. Which names are allowed, and which one a piece
+// gets, is decided in rules/names.stet.
 part of herd
 
 // Chooses the name of a mouse's next piece, or clears the choice if only spaces were typed. A lost
@@ -9,37 +10,8 @@ pub fn Herd.name_next_piece(edit self, id: Size, typed: Str) {
   claim if fails { identical(self, old self) } else { has_chosen(old self, self, id, typed) }
 
   if @mice[id].is_lost { return }
-  if names.flaw_in(typed) is some(flaw) { fail flaw }
-  text = unicode.trim(typed)
-  if text.is_empty() { return @mice[id].name_next_piece(none) }
-  name = Name.of(text) else fail Refusal.too_long
-  for other_id, other in @mice {
-    if names.are_alike(other.name, name) { fail Refusal.taken }
-    if other_id != id and other.next_name is some(waiting) and names.are_alike(waiting, name) {
-      fail Refusal.promised
-    }
-  }
-
-  @mice[id].name_next_piece(name)
-}
-
-fn Herd.has_name(self, name: Str) -> Bool { @mice.any(mouse => mouse.name == name) }
-fn Herd.is_waiting(self, name: Str) -> Bool { @mice.any(mouse => mouse.next_name == name) }
-
-// Every name that's left may be waiting for another piece, and that mustn't stop a split. The list
-// then starts again with a number, and twice through it is more than a herd can use.
-fn Herd.first_free_name(self, seed: u32) -> Text {
-  claim every mouse in @mice { mouse.name != result and mouse.next_name != result }
-
-  var round = 1
-  loop {
-    for listed in names.in_order(seed) {
-      name = if round == 1 { listed } else { "{listed} {round}" }
-      if not @has_name(name) and not @is_waiting(name) { return name }
-    }
-
-    round += 1
-  }
+  choice = names.choice_for(id, typed, @mice)
+  @mice[id].name_next_piece(choice)
 }
 
 // They're the same herd, but for names and choices.

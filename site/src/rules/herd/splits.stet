@@ -34,7 +34,7 @@ fn Herd.split_if_heavy(edit self, id: Size, hour: Hour, ice: Ice, seed: u32) {
   if fall.hour != hour or @mice[id].is_lost { return }
   if @mice[id].coat.weight() < splitting_weight or @mice.size >= most_mice { return }
   (side, place) = @room_beside(id, fall.side, ice) else return
-  name = @mice[id].next_name else @first_free_name(seed)
+  name = names.for_piece_of(id, @mice, seed)
   @split(id, side, name, hour, place)
 }
 
@@ -57,8 +57,11 @@ fn Herd.room_beside(self, id: Size, forward: Side, ice: Ice) -> (Side, Point)? {
 }
 
 fn Herd.split(edit self, id: Size, side: Side, name: Str, hour: Hour, place: Point) {
-  proved require id < @mice.size and not @mice[id].is_lost and not @has_name(name)
-  proved require every other, mouse in @mice { other == id or mouse.next_name != name }
+  proved require id < @mice.size and not @mice[id].is_lost
+  proved require every other, mouse in @mice {
+    mouse.name != name and (other == id or mouse.next_name != name)
+  }
+
   claim keeps_its_records(old self, self)
 
   // The record has both pieces at their true weights, which add up to the whole.
