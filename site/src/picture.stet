@@ -4,15 +4,18 @@ import vectors { vec2 }
 import ./game
 import ./keeper
 import ./paint/brush { Pen, Spot, scene_height, scene_width }
-import ./paint/labels { Plate }
+import ./paint/labels
 import ./paint/marks
 import ./paint/scene { Scene, close_up_span }
+import ./paint/tags { Tag }
 
 var scene: Scene? = none
-var plates = List<Plate>()
 var name_size = name_size_for_window()
 live laid_out = labels.lay_out(game.glacier.herd.mice, game.outlooks, @name_size)
 live tasked_ids = game.contest.current_tasks().map(task => Int(task.mouse))
+
+// A press goes by the names as they were last painted.
+var painted_tags = List<Tag>()
 
 task follow_game {
   var last_frame = await Window.next_frame()
@@ -35,7 +38,7 @@ fn hour_of_the_sun() -> F64 {
 }
 
 // These give the mouse whose name or ball is showing at a spot.
-pub fn name_at(spot: Spot) -> Int? { labels.name_at(spot, @plates) }
+pub fn name_at(spot: Spot) -> Int? { tags.name_at(spot, @painted_tags) }
 pub fn ball_at(spot: Spot) -> Int? { (try @scene).ball_at(spot) }
 
 // A phone shrinks the whole picture, so its names need larger letters.
@@ -68,9 +71,17 @@ fn keep_painting(canvas: HTMLCanvasElement, size: Spot, paint: fn(Pen, Scene)) {
 
 pub fn show_glacier(canvas: HTMLCanvasElement) {
   await keep_painting(canvas, vec2(scene_width, scene_height), (pen, scene) => {
-    @plates = scene.paint_with_marks(
-      pen, game.glacier, game.outlooks, @laid_out, keeper.watched_id, @tasked_ids, @name_size,
+    scene.paint_with_marks(pen, game.glacier, game.outlooks, @tasked_ids)
+    @painted_tags = tags.measure(
+      pen,
+      scene.carry(@laid_out),
+      game.glacier.herd.mice,
+      game.outlooks,
+      keeper.watched_id,
+      @tasked_ids,
+      @name_size,
     )
+    tags.paint(pen, @painted_tags, game.outlooks, @name_size)
     if keeper.pointer is some(place) { marks.paint_cursor(pen, keeper.tool, place) }
   })
 }

@@ -1,12 +1,13 @@
 // Finds places for the names and the arrows, so that even in a crowd it's plain whose each is.
 import math { tau }
-import unicode
 import vectors { vec2 }
 import ../rules/compass { Side }
 import ../rules/forecast { Outlook }
 import ../rules/mouse { Mouse }
+import ./area { Area }
 import ./brush { Spot, scene_height, scene_width }
 import ./figure { Pose, resting_pose }
+import ./plate
 
 // An arrow reaches this far from its middle.
 const arrow_reach = 18.0
@@ -30,44 +31,10 @@ pub fn Label.moved_to(self, ball: Spot) -> Label {
   }
 }
 
-// A circle, or one that's been stretched by `stretch` to each side.
-data Area { center: Spot, stretch: F64 = 0.0, radius: F64 = 0.0 }
-
-// The space between the two, which is negative if they overlap.
-fn Area.gap_to(self, other: Area) -> F64 {
-  across = max((@center.x - other.center.x).abs() - @stretch - other.stretch, 0.0)
-  down = @center.y - other.center.y
-  (across * across + down * down).sqrt() - @radius - other.radius
-}
-
-// A large herd needs very many of these sums, so this one stops once it has reached a limit.
-fn Area.overlap_with(self, others: [Area], limit: F64) -> F64 {
-  var overlap = 0.0
-  for other in others {
-    if (@center.y - other.center.y).abs() >= @radius + other.radius { continue }
-    overlap += max(-@gap_to(other), 0.0)
-    if overlap >= limit { break }
-  }
-
-  overlap
-}
-
 fn ball_of(pose: Pose) -> Area { Area { center: pose.center(), radius: pose.radius } }
 
 fn pedestal_of(pose: Pose) -> Area {
   Area { center: pose.foot.mix(pose.center(), 0.25), radius: pose.radius * 0.7 }
-}
-
-// The most room that a name can take, in letters of this size. An emoji counts as two letters.
-fn room_for(name: Str, size: F64) -> Area {
-  letters = F64(unicode.display_width(name))
-  Area { center: Spot.zero(), stretch: letters * 0.33 * size, radius: 0.7 * size }
-}
-
-// A name of unusually wide letters has to be squeezed into this.
-pub fn width_for(name: Str, size: F64) -> F64 {
-  room = room_for(name, size)
-  2.0 * (room.stretch + room.radius)
 }
 
 // How far a spot is from the nearest of these mice, or from its pedestal.
@@ -96,7 +63,7 @@ pub fn lay_out(mice: [Mouse], outlooks: [Outlook], name_size: F64) -> List<Label
   var taken = poses.map(ball_of), names = List<Area>(), labels = List<Label>()
   taken.extend(arrows.filter_map(arrow => Area { center: try arrow, radius: arrow_reach }))
   for turn, id in ids {
-    name = place_name(room_for(mice[id].name, name_size), poses[turn], taken, names)
+    name = place_name(plate.room_for(mice[id].name, name_size), poses[turn], taken, names)
     pin = best_on_moss(poses, turn, 6.0, name.center)
     names.push(name)
     taken.push(name)
@@ -111,18 +78,6 @@ pub fn lay_out(mice: [Mouse], outlooks: [Outlook], name_size: F64) -> List<Label
   }
 
   labels
-}
-
-// A name as it was painted, with room for a border.
-pub data Plate { id: Int, middle: Spot, size: Spot }
-
-// The id of the mouse whose name is at a spot. If several overlap there, it's the one on top.
-pub fn name_at(spot: Spot, plates: [Plate]) -> Int? {
-  plates.last_where(plate => {
-    stretch = max(plate.size.x - plate.size.y, 0.0) / 2.0
-    name = Area { center: plate.middle, stretch, radius: plate.size.y / 2.0 }
-    name.gap_to(Area { center: spot }) <= 0.0
-  })?.id
 }
 
 // These stand for a line, which mustn't seem to lead to a name that it only passes under.

@@ -2,6 +2,7 @@ import ../helpers/samples { mouse_at }
 import ../rules/forecast { Forecast }
 import ../rules/glacier { Glacier }
 import ../rules/mouse { Tumble }
+import ./plate { width_for }
 
 fn falling(side: Side) -> Outlook {
   Outlook { tumbles: [Tumble { hour: 0, side, to: mouse_at("", 800, 400).place() }] }

@@ -7,11 +7,10 @@ import ../rules/ice { Tool, dust_radius, shade_radius }
 import ../rules/moss { Coat, Light }
 import ./brush { Pen, Spot, depth_scale, spot_of }
 import ./fur
-import ./labels
 
-const ink = "#17354f"
-const alarm = "#d6361c"
-const violet = "#8a35d6"
+pub const ink = "#17354f"
+pub const alarm = "#d6361c"
+pub const violet = "#8a35d6"
 
 // Shows how far the tool would reach.
 pub fn paint_cursor(pen: Pen, tool: Tool?, place: Point) {
@@ -70,13 +69,6 @@ pub fn paint_growth(pen: Pen, coat: Coat, light: Light, center: Spot) {
   }
 }
 
-pub table Tag | paper: Str | lettering: Str {
-  plain       | "#f6fafe"  | ink
-  tasked      | violet     | "white"
-  watched     | ink        | "white"
-  in_danger   | alarm      | "white"
-}
-
 // A ring on the ice, round a mouse that has a task.
 pub fn paint_task_ring(pen: Pen, foot: Spot, radius: F64) {
   brush.trace_circle(pen, foot, radius + 16.0, squash: depth_scale)
@@ -92,20 +84,4 @@ pub fn paint_tether(pen: Pen, name: Spot, pin: Spot, size: F64) {
     brush.trace_circle(pen, pin, width / 2.0 + size * 0.13)
     brush.fill(pen, color)
   }
-}
-
-// Returns the size of what a press can hit.
-pub fn paint_name(pen: Pen, name: Str, middle: Spot, tag: Tag, has_task: Bool, size: F64) -> Spot {
-  pen.font = "600 {size}px system-ui, sans-serif"
-  pen.text_align = :center
-  pen.text_baseline = :middle
-  (padding, border) = (size * 0.8, size * 0.4)
-  width = min(pen.measure_text(name).width + padding, labels.width_for(name, size))
-  pen.begin_path()
-  pen.round_rect(middle.x - width / 2.0, middle.y - size * 0.7, width, size * 1.4, size)
-  if has_task { brush.stroke(pen, violet, border) }
-  brush.fill(pen, tag.paper)
-  pen.fill_style = tag.lettering
-  pen.fill_text(name, middle.x, middle.y + size * 0.04, max_width: width - padding)
-  vec2(width + border, size * 1.4 + border)
 }

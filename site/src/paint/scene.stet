@@ -8,8 +8,8 @@ import ./backdrop
 import ./brush { Pen, Spot }
 import ./figure { Figure }
 import ./ground
-import ./labels { Label, Plate }
-import ./marks { Tag }
+import ./labels { Label }
+import ./marks
 import ./props
 import ./sky { Air }
 
@@ -77,18 +77,14 @@ fn Scene.paint_overhead(self, pen: Pen, glacier: Glacier) {
   sky.paint_weather(pen, @air)
 }
 
-// Returns the names that it painted, from the bottom to the top.
+// The ways ahead and the rings of tasks are marked on the ice, so they go under the mice.
 pub fn Scene.paint_with_marks(
   self,
   pen: Pen,
   glacier: Glacier,
   outlooks: [Outlook],
-  labels: [Label],
-  watched_id: Int,
   tasked_ids: [Int],
-  name_size: F64,
-) -> List<Plate> {
-  // What's marked on the ice goes under the mice.
+) {
   @paint_ice(pen, glacier)
   for outlook in outlooks { marks.paint_way(pen, outlook) }
 
@@ -100,35 +96,11 @@ pub fn Scene.paint_with_marks(
 
   @paint_figures(pen, glacier, @back_to_front())
   @paint_overhead(pen, glacier)
+}
 
-  // A label keeps with its ball as that rolls. A new piece may not have its figure yet.
-  moved = labels.filter_map(label => label.moved_to((try @figures.get(label.id)).pose.center()))
-  for label in moved { marks.paint_tether(pen, label.name, label.pin, name_size) }
-
-  // If names must overlap, those that matter go on top.
-  stacked = moved.sorted_by(
-    label => (label.id == watched_id, outlooks[label.id].is_doomed, tasked_ids.has(label.id))
-  )
-  var plates = List<Plate>()
-  for label in stacked {
-    has_task = tasked_ids.has(label.id)
-    tag: Tag = if outlooks[label.id].is_doomed {
-      :in_danger
-    } else if label.id == watched_id {
-      :watched
-    } else if has_task {
-      :tasked
-    } else {
-      :plain
-    }
-
-    name = glacier.herd.mice[label.id].name
-    size = marks.paint_name(pen, name, label.name, tag, has_task, name_size)
-    plates.push(Plate { id: label.id, middle: label.name, size })
-    if label.arrow is some(middle) { marks.paint_arrow(pen, middle, outlooks[label.id]) }
-  }
-
-  plates
+// A label keeps with its ball as that rolls. A new piece may not have its figure yet.
+pub fn Scene.carry(self, labels: [Label]) -> List<Label> {
+  labels.filter_map(label => label.moved_to((try @figures.get(label.id)).pose.center()))
 }
 
 // The same scene through a magnifying glass, on a square canvas.
