@@ -6,11 +6,10 @@ import ../rules/crack { Crack }
 import ../rules/field { Point }
 import ../rules/glacier { Glacier }
 import ../rules/herd { Herd }
-import ../rules/mouse { Mouse }
-import ../rules/stream { row_gap }
+import ../rules/stream { Stream, row_gap }
 import ../words
 import ./brush { Pen, Spot }
-import ./map_names { Box, Name }
+import ./map_names { Box, Request }
 import ./marks
 
 // The sheet has the shape of the scene. The field is on its left, and the key on its right.
@@ -24,6 +23,27 @@ const paper = "#f4ecd8"
 const ink = "#4a3f30"
 const family_colors: List<Text> = ["#3f7d2c", "#c2571a", "#27639e", "#9c3d78", "#9a7400", "#12807c"]
 
+// A mouse as the map shows it on one day. `end` is where its trail has got to.
+data Traveler { id: Size, name: Text, color: Text, end: Point, has_fallen: Bool }
+
+// The founders, and the pieces that were born before the hour `until`.
+fn travelers_before(until: Int, herd: Herd) -> List<Traveler> {
+  var travelers = List<Traveler>()
+  for id, mouse in herd.mice {
+    if id >= herd.founder_count and mouse.born >= until { continue }
+    tumbles = mouse.tumbles_before(until)
+    travelers.push(Traveler {
+      id,
+      name: mouse.name,
+      color: family_color(herd, id),
+      end: mouse.place_after(tumbles),
+      has_fallen: mouse.is_lost and tumbles == mouse.trail.size,
+    })
+  }
+
+  travelers
+}
+
 // Paints all that happened before the hour `until`.
 pub fn paint(pen: Pen, glacier: Glacier, until: Int, watched_id: Int) {
   pen.fill_style = paper
@@ -31,49 +51,19 @@ pub fn paint(pen: Pen, glacier: Glacier, until: Int, watched_id: Int) {
   pen.save()
   pen.translate(margin, margin)
   paint_grid(pen)
-  brush.trace_curve(
-    pen,
-    List.filled_by(
-      glacier.ice.stream.course.size,
-      row => glacier.ice.stream.point_at(row * row_gap).vector(),
-    ),
-  )
-  brush.stroke(pen, "#b5d3d8", 12.0)
+  paint_stream(pen, glacier.ice.stream)
 
   // A thaw takes no time, so its crack has the hour at which the summer before it ended.
   cracks = glacier.ice.cracks.filter(crack => crack.opened < max(until, 1) or until == glacier.hour)
   for crack in cracks { paint_crack(pen, crack) }
 
-  shown = List
-    .filled_by(glacier.herd.mice.size, id => id)
-    .filter(id => id < glacier.herd.founder_count or glacier.herd.mice[id].born < until)
-  for id in shown {
-    paint_trail(pen, glacier.herd, id, until, if id == watched_id { 9.0 } else { 4.0 })
+  travelers = travelers_before(until, glacier.herd)
+  for traveler in travelers {
+    thickness = if traveler.id == watched_id { 9.0 } else { 4.0 }
+    paint_trail(pen, glacier.herd, traveler, until, thickness)
   }
 
-  names = shown.map(id => measure_name(pen, glacier.herd.mice[id], until))
-  boxes = map_names.lay_out(names, notes: cracks.filter_map(room_for_note))
-
-  // Crosses can be close together, so the paper is cleared for all of them before any is drawn.
-  for i, id in shown {
-    if has_fallen(glacier.herd.mice[id], until) {
-      brush.trace_circle(pen, names[i].mark.vector(), 20.0)
-      brush.fill(pen, paper)
-    }
-  }
-
-  for i, name in names {
-    if boxes[i] is some(box) and not box.is_just_above(name.mark) {
-      paint_line(pen, name.mark, box)
-    }
-  }
-
-  for id in shown { paint_traveler(pen, glacier.herd, id, until) }
-
-  for i, id in shown {
-    paint_name(pen, glacier.herd, id, boxes[i] else names[i].above_its_mark())
-  }
-
+  paint_ends(pen, place_names(pen, travelers, cracks))
   pen.translate(F64(field.width) + 32.0, 0)
   paint_key(pen, glacier.herd, until)
   pen.restore()
@@ -113,6 +103,12 @@ fn paint_grid(pen: Pen) {
   brush.stroke(pen, ink, 3.0)
 }
 
+fn paint_stream(pen: Pen, stream: Stream) {
+  course = List.filled_by(stream.course.size, row => stream.point_at(row * row_gap).vector())
+  brush.trace_curve(pen, course)
+  brush.stroke(pen, "#b5d3d8", 12.0)
+}
+
 fn paint_crack(pen: Pen, crack: Crack) {
   pen.begin_path()
   for x in crack.middle.x - crack.half_length..=crack.middle.x + crack.half_length by 7 {
@@ -142,9 +138,9 @@ fn family_color(herd: Herd, id: Int) -> Text {
   family_colors[herd.founder_of(id) % family_colors.size]
 }
 
-fn paint_trail(pen: Pen, herd: Herd, id: Int, until: Int, thickness: F64) {
-  (mouse, color) = (herd.mice[id], family_color(herd, id))
-  if herd.parent_of(id) is some(parent_id) {
+fn paint_trail(pen: Pen, herd: Herd, traveler: Traveler, until: Int, thickness: F64) {
+  (mouse, color) = (herd.mice[traveler.id], traveler.color)
+  if herd.parent_of(traveler.id) is some(parent_id) {
     parent = herd.mice[parent_id]
     parted_at = parent.place_after(parent.tumbles_before(mouse.born + 1))
     brush.trace_line(pen, [parted_at.vector(), mouse.birthplace.vector()])
@@ -167,29 +163,48 @@ fn paint_trail(pen: Pen, herd: Herd, id: Int, until: Int, thickness: F64) {
   }
 }
 
-fn has_fallen(mouse: Mouse, until: Int) -> Bool {
-  mouse.is_lost and mouse.tumbles_before(until) == mouse.trail.size
-}
-
-fn paint_traveler(pen: Pen, herd: Herd, id: Int, until: Int) {
-  (mouse, color) = (herd.mice[id], family_color(herd, id))
-  spot = mouse.place_after(mouse.tumbles_before(until)).vector()
-  if has_fallen(mouse, until) {
-    marks.paint_cross(pen, spot, color)
-  } else {
-    paint_burr(pen, spot, color)
-  }
+// Gives each traveler the box for its name. One that finds no room goes just above its mark.
+fn place_names(pen: Pen, travelers: [Traveler], cracks: [Crack]) -> List<(Traveler, Box)> {
+  requests = travelers.map(traveler => measure_name(pen, traveler))
+  boxes = map_names.lay_out(requests, notes: cracks.filter_map(room_for_note))
+  List.filled_by(travelers.size, i => (travelers[i], boxes[i] else requests[i].above_its_mark()))
 }
 
 // The largest room is enough for 12 emoji, or for four accents on a letter.
-fn measure_name(pen: Pen, mouse: Mouse, until: Int) -> Name {
+fn measure_name(pen: Pen, traveler: Traveler) -> Request {
   choose_font(pen, name_size)
-  letters = pen.measure_text(mouse.name)
+  letters = pen.measure_text(traveler.name)
   reach = max(letters.actual_bounding_box_ascent, letters.actual_bounding_box_descent) + 2.0
-  Name {
-    mark: mouse.place_after(mouse.tumbles_before(until)),
+  Request {
+    mark: traveler.end,
     half_width: (letters.width / 2.0 + name_padding).ceil().to_int_clamped(0, 240),
     half_height: reach.ceil().to_int_clamped(map_names.least_half_height, 48),
+  }
+}
+
+// Trails can end close together, so each layer is painted for all of them before the next: bare
+// paper under the crosses, then the lines, the marks and the names.
+fn paint_ends(pen: Pen, named: [(Traveler, Box)]) {
+  for (traveler, _) in named {
+    if traveler.has_fallen {
+      brush.trace_circle(pen, traveler.end.vector(), 20.0)
+      brush.fill(pen, paper)
+    }
+  }
+
+  for (traveler, box) in named {
+    if not box.is_just_above(traveler.end) { paint_line(pen, traveler.end, box) }
+  }
+
+  for (traveler, _) in named { paint_mark(pen, traveler) }
+  for (traveler, box) in named { paint_name(pen, traveler, box) }
+}
+
+fn paint_mark(pen: Pen, traveler: Traveler) {
+  if traveler.has_fallen {
+    marks.paint_cross(pen, traveler.end.vector(), traveler.color)
+  } else {
+    paint_burr(pen, traveler.end.vector(), traveler.color)
   }
 }
 
@@ -201,14 +216,14 @@ fn paint_line(pen: Pen, mark: Point, box: Box) {
 
 // Nothing is painted outside the box, so a name is squeezed into it, and a tower of accents cut
 // off.
-fn paint_name(pen: Pen, herd: Herd, id: Int, box: Box) {
+fn paint_name(pen: Pen, traveler: Traveler, box: Box) {
   (middle, half) = (box.middle.vector(), vec2(F64(box.half_width), F64(box.half_height)))
   pen.save()
   pen.begin_path()
   pen.rect(middle.x - half.x, middle.y - half.y, 2.0 * half.x, 2.0 * half.y)
   pen.clip()
-  (color, room) = (family_color(herd, id), 2.0 * (half.x - name_padding))
-  write(pen, herd.mice[id].name, middle, name_size, color: color, align: :center, max_width: room)
+  (color, room) = (traveler.color, 2.0 * (half.x - name_padding))
+  write(pen, traveler.name, middle, name_size, color: color, align: :center, max_width: room)
   pen.restore()
 }
 

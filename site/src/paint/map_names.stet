@@ -4,10 +4,26 @@ import ../rules/field { Point }
 // How far the mark at the end of a trail reaches from its middle.
 const mark_reach = 21
 
+// A name that has to move tries the points of a grid, in rings round its mark. It keeps far enough
+// from the mark's middle for its line to show.
+const grid_across = 20
+const grid_down = 12
 const ring_width = 80
+const room_for_a_line = 40
+
+// How many millimeters longer a line may be, to keep clear of one of these. A line that passes
+// under another name is the worst, since it seems to lead there.
+const detour_for_note = 100
+const detour_for_mark = 100
+const detour_for_name = 300
 
 // This is room for letters without accents.
 pub const least_half_height = 18
+
+// Names that are squeezed to this width and the least height always have room for 32. The grid then
+// has 72 x 103 = 7,416 points. Each of the 31 other names rules out at most 22 x 6 of them, each of
+// their marks 14 x 7, and the room for this name's line 15 x 10, which is only 7,280 in all.
+const squeezed_half_width = 110
 
 // Names may go a little outside the field, but not off the sheet, or into the key.
 const west_edge = -34
@@ -15,23 +31,26 @@ const north_edge = -34
 const east_edge = field.width + 24
 const south_edge = field.depth + 34
 
-// `mark` is where the mouse's trail ends. The sizes are half of what the name takes.
-pub data Name { mark: Point, half_width: Size, half_height: Size }
+// A name's request for a place near `mark`, which is where its mouse's trail ends. The sizes are
+// half of what its letters take.
+pub data Request { mark: Point, half_width: Size, half_height: Size }
 pub data Box { middle: Point, half_width: Size, half_height: Size }
 
-fn Name.centered_on(self, middle: Point) -> Box {
+fn Request.centered_on(self, middle: Point) -> Box {
   Box { middle, half_width: @half_width, half_height: @half_height }
 }
 
-pub fn Name.above_its_mark(self) -> Box {
-  @centered_on(Point { x: @mark.x, y: @mark.y - mark_reach - @half_height })
+// The middle of a box of this height that stands on a mark.
+fn middle_above(mark: Point, half_height: Size) -> Point {
+  Point { x: mark.x, y: mark.y - mark_reach - half_height }
 }
 
-pub fn Box.is_just_above(self, mark: Point) -> Bool {
-  @middle == Point { x: mark.x, y: mark.y - mark_reach - @half_height }
-}
+pub fn Request.above_its_mark(self) -> Box { @centered_on(middle_above(@mark, @half_height)) }
 
-fn Name.mark_box(self) -> Box {
+// This goes by the box's own height, which is less than was requested if it has been squeezed.
+pub fn Box.is_just_above(self, mark: Point) -> Bool { @middle == middle_above(mark, @half_height) }
+
+fn Request.mark_box(self) -> Box {
   Box { middle: @mark, half_width: mark_reach, half_height: mark_reach }
 }
 
@@ -69,8 +88,8 @@ spec fn stays_out_of(box: Box, west: Int, north: Int, east: Int, south: Int) -> 
 }
 
 // Each name that has a place is on the sheet, and covers neither a mark nor another such name.
-spec fn hides_nothing(boxes: [Box?], names: [Name]) -> Bool {
-  boxes.size == names.size and every id, placed in boxes {
+spec fn hides_nothing(boxes: [Box?], requests: [Request]) -> Bool {
+  boxes.size == requests.size and every id, placed in boxes {
     if placed is some(box) {
       (west, east) = (box.middle.x - box.half_width, box.middle.x + box.half_width)
       (north, south) = (box.middle.y - box.half_height, box.middle.y + box.half_height)
@@ -78,8 +97,9 @@ spec fn hides_nothing(boxes: [Box?], names: [Name]) -> Bool {
         and east <= 1632
         and -40 <= north
         and south <= 1240
-        and (every name in names {
-          stays_out_of(box, name.mark.x - 21, name.mark.y - 21, name.mark.x + 21, name.mark.y + 21)
+        and (every request in requests {
+          mark = request.mark
+          stays_out_of(box, mark.x - 21, mark.y - 21, mark.x + 21, mark.y + 21)
         })
         and every other_id, other in boxes {
           if other_id != id and other is some(other_box) {
@@ -92,69 +112,68 @@ spec fn hides_nothing(boxes: [Box?], names: [Name]) -> Bool {
 
 // A name gets none if there's no room for it, which takes more than 32 of them. `notes` are other
 // writing, which is only covered if the way round it is long.
-pub fn lay_out(names: [Name], notes: [Box] = []) -> List<Box?> {
-  claim hides_nothing(result, names)
+pub fn lay_out(requests: [Request], notes: [Box] = []) -> List<Box?> {
+  claim hides_nothing(result, requests)
 
-  boxes = place_all(names, notes)
+  boxes = place_all(requests, notes)
   if boxes.all(box => box is not none) { return boxes }
 
-  // At this size, 32 marks and 31 names can rule out 7,280 of the 7,416 places that a name tries.
-  squeezed = names.map(name => Name {
-    mark: name.mark,
-    half_width: min(name.half_width, 110),
-    half_height: min(name.half_height, least_half_height),
+  squeezed = requests.map(request => Request {
+    mark: request.mark,
+    half_width: min(request.half_width, squeezed_half_width),
+    half_height: min(request.half_height, least_half_height),
   })
 
   place_all(squeezed, notes)
 }
 
-fn place_all(names: [Name], notes: [Box]) -> List<Box?> {
-  claim hides_nothing(result, names)
+fn place_all(requests: [Request], notes: [Box]) -> List<Box?> {
+  claim hides_nothing(result, requests)
 
   // Over marks that touch, it takes a line to show whose each name is.
-  var boxes = List<Box?>.filled(names.size, none)
-  for id, name in names {
-    is_alone = names.count(other => other.mark_box().overlaps(name.mark_box())) == 1
-    above = name.above_its_mark()
-    if is_alone and above.is_free(boxes, names) and not notes.any(note => note.overlaps(above)) {
+  var boxes = List<Box?>.filled(requests.size, none)
+  for id, request in requests {
+    is_alone = requests.count(other => other.mark_box().overlaps(request.mark_box())) == 1
+    above = request.above_its_mark()
+    if is_alone and above.is_free(boxes, requests) and not notes.any(note => note.overlaps(above)) {
       boxes[id] = above
     }
   }
 
-  for id, name in names {
-    if boxes[id] is none { boxes[id] = find_place(name, boxes, names, notes) }
+  for id, request in requests {
+    if boxes[id] is none { boxes[id] = find_place(request, boxes, requests, notes) }
   }
 
   boxes
 }
 
-fn Box.is_free(self, boxes: [Box?], names: [Name]) -> Bool {
+fn Box.is_free(self, boxes: [Box?], requests: [Request]) -> Bool {
   west_edge <= @middle.x - @half_width
     and @middle.x + @half_width <= east_edge
     and north_edge <= @middle.y - @half_height
     and @middle.y + @half_height <= south_edge
-    and not names.any(name => @overlaps(name.mark_box()))
+    and not requests.any(request => @overlaps(request.mark_box()))
     and not boxes.any(placed => placed is some(other) and @overlaps(other))
 }
 
 // A free place with a short and plain line. It searches outward in rings, and gives up on a plainer
 // line one ring after the first that had room.
-fn find_place(name: Name, boxes: [Box?], names: [Name], notes: [Box]) -> Box? {
-  claim if result is some(box) { box.is_free(boxes, names) }
+fn find_place(request: Request, boxes: [Box?], requests: [Request], notes: [Box]) -> Box? {
+  claim if result is some(box) { box.is_free(boxes, requests) }
 
-  room_for_line = Box { middle: name.mark, half_width: 40, half_height: 40 }
+  too_near = Box { middle: request.mark, half_width: room_for_a_line, half_height: room_for_a_line }
   var best: Box? = none, least = Int.max_value()
   for inner in 0..field.width + field.depth by ring_width {
     (outer, had_room) = (inner + ring_width, best is not none)
-    for y in north_edge + name.half_height..=south_edge - name.half_height by 12 {
-      if (y - name.mark.y).abs() - name.half_height > outer { continue }
-      for x in west_edge + name.half_width..=east_edge - name.half_width by 20 {
-        if (x - name.mark.x).abs() - name.half_width > outer { continue }
-        box = name.centered_on(Point { x, y })
-        length = box.end_of_line_from(name.mark).distance(name.mark).to_int_clamped()
-        if not (inner <= length < min(outer, least)) or box.overlaps(room_for_line) { continue }
-        if not box.is_free(boxes, names) { continue }
-        cost = length + tangle(box, name, boxes, names, notes, least - length)
+    for y in north_edge + request.half_height..=south_edge - request.half_height by grid_down {
+      if (y - request.mark.y).abs() - request.half_height > outer { continue }
+      for x in west_edge + request.half_width..=east_edge - request.half_width by grid_across {
+        if (x - request.mark.x).abs() - request.half_width > outer { continue }
+        box = request.centered_on(Point { x, y })
+        length = box.end_of_line_from(request.mark).distance(request.mark).to_int_clamped()
+        if not (inner <= length < min(outer, least)) or box.overlaps(too_near) { continue }
+        if not box.is_free(boxes, requests) { continue }
+        cost = length + tangle(box, request, boxes, requests, notes, least - length)
         if cost < least { (best, least) = (box, cost) }
       }
     }
@@ -167,16 +186,29 @@ fn find_place(name: Name, boxes: [Box?], names: [Name], notes: [Box]) -> Box? {
 
 // How much longer a line may be, to keep lines from under other names, and off marks and notes. A
 // large herd needs very many of these sums, so this one stops once it has reached a limit.
-fn tangle(box: Box, name: Name, boxes: [Box?], names: [Name], notes: [Box], limit: Int) -> Int {
-  (own_mark, end) = (name.mark_box(), box.end_of_line_from(name.mark))
-  var cost = 100 * notes.count(note => note.overlaps(box) or note.is_crossed_by(name.mark, end))
-  for id, other in names {
+fn tangle(
+  box: Box,
+  request: Request,
+  boxes: [Box?],
+  requests: [Request],
+  notes: [Box],
+  limit: Int,
+) -> Int {
+  (own_mark, end) = (request.mark_box(), box.end_of_line_from(request.mark))
+  spoiled = notes.count(note => note.overlaps(box) or note.is_crossed_by(request.mark, end))
+  var cost = spoiled * detour_for_note
+  for id, other in requests {
     if cost >= limit { break }
     mark = other.mark_box()
-    if not mark.overlaps(own_mark) and mark.is_crossed_by(name.mark, end) { cost += 100 }
+    if not mark.overlaps(own_mark) and mark.is_crossed_by(request.mark, end) {
+      cost += detour_for_mark
+    }
+
     placed = boxes[id] else continue
-    if placed.is_crossed_by(name.mark, end) { cost += 300 }
-    if box.is_crossed_by(other.mark, placed.end_of_line_from(other.mark)) { cost += 300 }
+    if placed.is_crossed_by(request.mark, end) { cost += detour_for_name }
+    if box.is_crossed_by(other.mark, placed.end_of_line_from(other.mark)) {
+      cost += detour_for_name
+    }
   }
 
   cost
