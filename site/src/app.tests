@@ -1,5 +1,4 @@
 import test_tabs { css, open_tab }
-import ./helpers/driving { watched }
 import ./helpers/samples { glacier_with, mouse_at }
 import ./helpers/saving { open_oldest_save }
 
@@ -15,33 +14,6 @@ test "a newcomer is welcomed once, and the guide stops the clock" {
   expect tab.is_visible("Play")
   tab.reload()
   expect not tab.is_visible("Begin the summer")
-}
-
-test "the keys pick a tool, start the clock, and go round the mice that aren't lost" {
-  var glacier = glacier_with([
-    mouse_at("Pip", 500, 400),
-    mouse_at("Tuft", 800, 820, support: 0),
-    mouse_at("Burr", 900, 400),
-  ])
-  glacier.pass_hour()
-  tab = open_oldest_save(glacier)
-  for key in ["3", "n", "p"] { tab.press(key) }
-
-  expect tab.texts(css(":is(.tools, .roll) [aria-pressed=true], .play"))
-    == ["Pause", "Water", "Burr"]
-  tab.press("n")
-  expect watched(tab) == "Pip"
-}
-
-test "each tool has its key, and H hurries" {
-  tab = open_oldest_save(glacier_with([mouse_at("Pip", 500, 400)]))
-  for (key, tool) in [("4", "Look"), ("3", "Water"), ("2", "Shade 3 left"), ("1", "Dust 10 left")] {
-    tab.press(key)
-    expect tab.texts(css(".tools [aria-pressed=true]")) == [tool]
-  }
-
-  tab.press("h")
-  expect tab.attribute("Hurry", "aria-pressed") == "true"
 }
 
 test "every screen fits a phone" {

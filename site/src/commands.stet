@@ -1,4 +1,4 @@
-// The keyboard's shortcuts.
+// The keyboard: the page's shortcuts, and the glacier's own keys.
 import widgets/shortcuts { Command }
 import ./game
 import ./keeper
@@ -28,4 +28,19 @@ pub fn press(event: KeyEvent) {
     :play => game.play_or_pause()
     :hurry => game.toggle_hurry()
   }
+}
+
+// These only work while the glacier has the focus.
+pub fn press_on_glacier(event: KeyEvent) {
+  if event.alt or event.ctrl or event.meta { return }
+  match event.key {
+    "ArrowUp" => keeper.nudge_pointer(:north)
+    "ArrowRight" => keeper.nudge_pointer(:east)
+    "ArrowDown" => keeper.nudge_pointer(:south)
+    "ArrowLeft" => keeper.nudge_pointer(:west)
+    "Enter" | " " => if not event.repeat { keeper.click_at_pointer() }
+    else => return
+  }
+
+  event.prevent_default()
 }

@@ -167,7 +167,7 @@ test "no button that lies over the glacier lets a second press through to it" {
   }
 }
 
-test "nor does the button that welcomes a newcomer" {
+test "a double click on the button that welcomes a newcomer leaves the ice alone" {
   set_time_limit(120s)
   tab = open_slow_tab()
   tab.press("3")
@@ -176,7 +176,7 @@ test "nor does the button that welcomes a newcomer" {
   expect tending_of(saved_glacier(tab)) == tending_of(Glacier(saved_glacier(tab).seed))
 }
 
-test "nor does a name that rolls away between the two presses" {
+test "a double click on a name leaves the ice alone, even if the name rolls away between its halves" {
   set_time_limit(120s)
   glacier = glacier_with([mouse_at("Pip", 800, 400, weak: :east, support: 0)])
   tab = open_oldest_save(glacier)

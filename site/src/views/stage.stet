@@ -1,6 +1,7 @@
 // The picture of the glacier.
 import browser
 import icons { Icon }
+import ../commands
 import ../game
 import ../keeper
 import ../paint/brush { scene_height, scene_width }
@@ -9,20 +10,6 @@ import ../presses
 import ../rules/forecast
 import ../words
 import ./report { Report }
-
-fn press_key(event: KeyEvent) {
-  if event.alt or event.ctrl or event.meta { return }
-  match event.key {
-    "ArrowUp" => keeper.nudge_pointer(:north)
-    "ArrowRight" => keeper.nudge_pointer(:east)
-    "ArrowDown" => keeper.nudge_pointer(:south)
-    "ArrowLeft" => keeper.nudge_pointer(:west)
-    "Enter" | " " => if not event.repeat { keeper.click_at_pointer() }
-    else => return
-  }
-
-  event.prevent_default()
-}
 
 // Their strip has no room for more.
 const most_warnings = 2
@@ -80,10 +67,10 @@ view Field() {
     on.click={presses.click(event)}
     on.pointerdown={presses.begin(event)}
     on.pointermove={presses.follow(event)}
-    on.pointerup={presses.let_go()}
-    on.pointercancel={presses.let_go()}
+    on.pointerup={presses.end()}
+    on.pointercancel={presses.end()}
     on.pointerleave={keeper.point_away()}
-    on.keydown={press_key(event)}
+    on.keydown={commands.press_on_glacier(event)}
     on.blur={keeper.point_away()}
     on.mount={await picture.show_glacier(element)}
   ></canvas>
