@@ -3,7 +3,7 @@ import ./compass { Side }
 import ./field { Disc }
 import ./ice { Ice }
 import ./moss { Coat, patch_count }
-import ./mouse { Conditions, Mouse }
+import ./mouse { Conditions, Mouse, after_its_turn }
 
 // Of patches that are equally thin, this is the first.
 fn thinnest_patch(coat: Coat) -> Int {
@@ -65,15 +65,9 @@ pub fn best_side(mouse: Mouse, ice: Ice, herd: [Disc]) -> Side? {
 // Whatever tips it, a mouse that takes the advice stays on the ice, unless it grows wider first.
 pub proof fn advice_loses_no_mouse(mouse: Mouse, now: Conditions, ice: Ice, herd: [Disc]) {
   claim if best_side(mouse, ice, herd) returns some(best)
-      and after_an_hour(mouse, now, ice, herd) returns after
+      and after_its_turn(mouse, now, ice, herd) returns (after, _)
       and after.trail.last()?.side == best
       and after.coat.radius() == mouse.coat.radius() {
     mouse.is_lost or not after.is_lost
   }
-}
-
-fn after_an_hour(before: Mouse, now: Conditions, ice: Ice, herd: [Disc]) -> Mouse {
-  var mouse = before
-  _ = mouse.pass_hour(now, ice, herd)
-  mouse
 }

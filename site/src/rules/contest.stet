@@ -2,12 +2,12 @@
 // knows nothing of them.
 import ./calendar { summer_count }
 import ./field { Point }
-import ./glacier { Glacier }
+import ./glacier { Glacier, after_an_hour, after_naming, after_tending, after_the_thaw }
 import ./herd
 import ./ice { Tool }
 import ./tasks { Task, are_fairly_given, fits, was_judged }
 
-part proofs/contest
+part proofs/names_change_nothing/contest
 
 pub const most_ribbons = 3 * summer_count
 
@@ -60,31 +60,6 @@ pub fn Contest.ribbons(self) -> Ribbons { @tasks.count(task => task.ribbon is no
 
 pub fn Contest.won_by(self, id: Int) -> List<Task> {
   @tasks.filter(task => task.mouse == id and task.ribbon is not none)
-}
-
-// What becomes of a glacier that has no tasks.
-spec fn after_an_hour(before: Glacier) -> Glacier {
-  var glacier = before
-  glacier.pass_hour()
-  glacier
-}
-
-spec fn after_tending(before: Glacier, tool: Tool, point: Point) -> Glacier {
-  var glacier = before
-  glacier.tend(tool, point) catch _ {}
-  glacier
-}
-
-spec fn after_the_thaw(before: Glacier) -> Glacier {
-  var glacier = before
-  glacier.thaw()
-  glacier
-}
-
-spec fn after_naming(before: Glacier, id: Size, typed: Str) -> Glacier {
-  var glacier = before
-  glacier.name_next_piece(id, typed) catch _ {}
-  glacier
 }
 
 pub fn Contest.pass_hour(edit self) {

@@ -21,7 +21,7 @@ import ./pedestal { Pedestal }
 import ./stream { Stream }
 import ./weather { Weather }
 
-part proofs/glacier
+part proofs/glacier, proofs/names_change_nothing/glacier
 
 const founder_places = [(560, 470), (790, 390), (1010, 500), (640, 730), (830, 620), (1030, 770)]
 const first_crack_count = 3

@@ -17,7 +17,7 @@ import ./weather { Weather }
 
 part herd/turns, herd/splits, herd/choices
 part proofs/herd
-part proofs/names
+part proofs/names_change_nothing/herd
 
 // `weight` is what the piece weighed just after the split.
 pub data Piece { id: Size, weight: Int }

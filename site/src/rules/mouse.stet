@@ -12,7 +12,7 @@ import ./names { Name }
 import ./pedestal { Melt, Pedestal, load_of }
 import ./weather { Weather }
 
-part proofs/mouse
+part proofs/mouse, proofs/names_change_nothing/mouse
 
 pub data Tumble { hour: Int, side: Side, to: Point }
 pub Tumble is Json

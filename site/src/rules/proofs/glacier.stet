@@ -1,52 +1,28 @@
-// Lemmas that show that names make no difference to a glacier.
+// What each of a glacier's methods makes of it, as a value that a claim can speak of. The claims
+// that tasks change nothing use these, and so does the proof that names change nothing.
 part of glacier
 
-// They're the same glacier, but for names and choices.
-pub spec fn are_twins(a: Glacier, b: Glacier) -> Bool {
-  (a.seed, a.summer, a.hour) == (b.seed, b.summer, b.hour)
-    and identical(a.ice, b.ice)
-    and herd.are_same_but_for_names(a.herd, b.herd)
-}
-
-pub fn an_hour_later(before: Glacier) -> Glacier {
+// These two aren't spec functions, since a lemma has to be able to require that they return.
+pub fn after_an_hour(before: Glacier) -> Glacier {
   var glacier = before
   glacier.pass_hour()
   glacier
 }
 
-pub fn thawed(before: Glacier) -> Glacier {
+pub fn after_the_thaw(before: Glacier) -> Glacier {
   var glacier = before
   glacier.thaw()
   glacier
 }
 
-pub proof fn an_hour_keeps_twins(a: Glacier, b: Glacier) {
-  require are_twins(a, b) and an_hour_later(a) returns _ and an_hour_later(b) returns _
-  claim are_twins(an_hour_later(a), an_hour_later(b))
-
-  prove a.season() == b.season()
-
-  if a.season() != :summer { return }
-  herd.turns_ignore_names(a.herd, b.herd, a.hour, a.weather(), a.ice)
-  herd.splits_ignore_names(
-    herd.after_turns(a.herd, a.hour, a.weather(), a.ice),
-    herd.after_turns(b.herd, a.hour, a.weather(), a.ice),
-    a.hour,
-    a.ice,
-    a.seed,
-  )
+pub spec fn after_tending(before: Glacier, tool: Tool, point: Point) -> Glacier {
+  var glacier = before
+  glacier.tend(tool, point) catch _ {}
+  glacier
 }
 
-proof fn places_ignore_names(a: [Mouse], b: [Mouse]) {
-  require a.size == b.size and every id, one in a { mouse.differ_only_in_names(one, b[id]) }
-  claim if places_of(a) returns one and places_of(b) returns other { identical(one, other) }
-}
-
-pub proof fn a_thaw_keeps_twins(a: Glacier, b: Glacier) {
-  require are_twins(a, b) and thawed(a) returns _ and thawed(b) returns _
-  claim are_twins(thawed(a), thawed(b))
-
-  prove a.season() == b.season()
-
-  places_ignore_names(a.herd.mice, b.herd.mice)
+pub spec fn after_naming(before: Glacier, id: Size, typed: Str) -> Glacier {
+  var glacier = before
+  glacier.name_next_piece(id, typed) catch _ {}
+  glacier
 }

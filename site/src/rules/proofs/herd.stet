@@ -1,4 +1,4 @@
-// Lemmas for the herd's claims.
+// Lemmas for the claims on `Herd.pass_hour`, in herd/turns.stet.
 part of herd
 
 // A mouse that stays where it is leaves the outlines good.

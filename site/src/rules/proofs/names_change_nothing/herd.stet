@@ -1,4 +1,5 @@
-// Lemmas that follow two herds through an hour, to show that their names make no difference.
+// Names make no difference to a herd's turns, or to its splits. contest.stet, beside this, has the
+// overview.
 part of herd
 
 pub fn after_turns(before: Herd, hour: Hour, weather: Weather, ice: Ice) -> Herd {

@@ -1,28 +1,16 @@
-// The proof that choosing names changes nothing but names.
+// The proof that choosing names changes nothing but names. Start reading here.
+//
+// Two games are twins if they differ only in their names and choices. The four `keeps_twins`
+// functions below show that twins are still twins after one of them chooses a name, and after both
+// use a tool, pass an hour or thaw. Each file in this folder rests on the next:
+//
+// - contest.stet shows that twins are given the same tasks, and win the same ribbons.
+// - glacier.stet shows that an hour and a thaw keep their glaciers twins.
+// - herd.stet follows the two herds through their turns and then their splits, a mouse at a time.
+// - mouse.stet shows that one mouse's turn doesn't depend on its names.
+//
+// There are four because each is a part of the module that it's about, whose private code it needs.
 part of contest
-
-proof fn judging_ignores_names(
-  was: Task,
-  one: Task,
-  other: Task,
-  a: Glacier,
-  b: Glacier,
-  a_then: herd.Herd,
-  b_then: herd.Herd,
-) {
-  require glacier.are_twins(a, b) and herd.are_same_but_for_names(a_then, b_then)
-  require was.mouse < a.herd.mice.size and was.mouse < a_then.mice.size
-  require was_judged(was, one, a, a_then) and was_judged(was, other, b, b_then)
-  claim one == other
-}
-
-proof fn giving_ignores_names(one: [Task], other: [Task], a: herd.Herd, b: herd.Herd, summer: Int) {
-  require herd.are_same_but_for_names(a, b)
-  require are_fairly_given(one, a, summer) and are_fairly_given(other, b, summer)
-  claim one == other
-
-  prove every turn in 0..=min(one.size, other.size) { one[..turn] == other[..turn] }
-}
 
 // They're the same game, with the same tasks and ribbons, but for names and choices.
 spec fn are_twins(a: Contest, b: Contest) -> Bool {
@@ -97,4 +85,27 @@ pub fn a_thaw_keeps_twins(edit a: Contest, edit b: Contest) -> ProofOnly<Bool> {
   }
 
   proof_only(are_twins(a, b))
+}
+
+proof fn judging_ignores_names(
+  was: Task,
+  one: Task,
+  other: Task,
+  a: Glacier,
+  b: Glacier,
+  a_then: herd.Herd,
+  b_then: herd.Herd,
+) {
+  require glacier.are_twins(a, b) and herd.are_same_but_for_names(a_then, b_then)
+  require was.mouse < a.herd.mice.size and was.mouse < a_then.mice.size
+  require was_judged(was, one, a, a_then) and was_judged(was, other, b, b_then)
+  claim one == other
+}
+
+proof fn giving_ignores_names(one: [Task], other: [Task], a: herd.Herd, b: herd.Herd, summer: Int) {
+  require herd.are_same_but_for_names(a, b)
+  require are_fairly_given(one, a, summer) and are_fairly_given(other, b, summer)
+  claim one == other
+
+  prove every turn in 0..=min(one.size, other.size) { one[..turn] == other[..turn] }
 }
