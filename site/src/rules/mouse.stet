@@ -29,6 +29,7 @@ pub type Mouse {
   pub readonly is_lost: Bool = false,
   pub readonly next_name: Name? = none,
 }
+  // No mouse is born off the bare ice, or ever rolls off it.
   claim is_in_game(@born) and @birthplace.is_on_bare_ice() and @pedestal.is_standing()
   claim every tumble in @trail { is_in_game(tumble.hour) and tumble.to.is_on_bare_ice() }
   claim @next_name is none or not @is_lost
@@ -206,8 +207,7 @@ pub fn Mouse.pass_hour(edit self, now: Conditions, ice: Ice, herd: [Disc]) -> Bo
   claim @next_name == if @is_lost { none } else { old @next_name }
   claim every other in herd { stopped_short(old @place(), @place(), @coat.radius(), other) }
 
-  // No mouse rolls off the field, and none is lost unless it has tumbled into a crack.
-  claim if old @place().is_on_bare_ice() { @place().is_on_bare_ice() }
+  // No mouse is lost unless it has tumbled into a crack.
   claim if @is_lost and not old @is_lost { result and ice.is_cracked_at(@place()) }
   claim if lies_soundly(old self, ice.cracks) { lies_soundly(self, ice.cracks) }
   claim crosses_no_crack(old @place(), @place(), ice.cracks)

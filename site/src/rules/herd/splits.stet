@@ -14,7 +14,8 @@ pub fn Herd.split_the_heavy(edit self, hour: Hour, ice: Ice, seed: u32) {
   claim if has_likely_weights(hour + 1, old self) { has_likely_weights(hour + 1, self) }
   claim if is_sound(old self, ice) { is_sound(self, ice) }
 
-  // A split is no way for a mouse to move, or to grow.
+  // A split is no way for a mouse to move, or to grow. That follows from `has_only_split`, but the
+  // proof that `Glacier.pass_hour` grows moss only in the light needs it spelled out.
   claim every id, before in old @mice {
     @mice[id].trail == before.trail and every i in 0..patch_count {
       not has_grown(before.coat.patches[i], @mice[id].coat.patches[i])
