@@ -33,7 +33,7 @@ pub fn weather_report(now: Weather) -> Text {
   "{sky_word(now.sky)}, with a warm {now.wind.name} wind"
 }
 
-pub fn advice(tool: Tool?) -> Str {
+pub fn tool_hint(tool: Tool?) -> Str {
   match tool {
     some(:dust) =>
       "Dark dust melts the ice. Click beside a mouse to sprinkle some, and tip it that way, sooner."

@@ -249,7 +249,7 @@ fn without_names(contest: Contest) -> Text {
   )
 }
 
-// The ticket's rules for names, by mouse. It's told who has split, and who is lost.
+// A plain model of the rules under "Names" in README.md. It's told who has split, and who is lost.
 data Register { given: List<Text>, waiting: Map<Int, Text> = Map() }
 
 // Returns false if the name is refused.

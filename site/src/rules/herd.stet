@@ -104,8 +104,8 @@ fn discs_of(mice: [Mouse]) -> List<Disc> {
   mice.filter_map(mouse => if mouse.is_lost { none } else { mouse.disc() })
 }
 
-// The third rule: everyone is still there under the same name and with the same past, and so is
-// every split on record. Nobody joins as a founder, so a newcomer needs a split.
+// Everyone is still there under the same name and with the same past, and so is every split on
+// record. Nobody joins as a founder, so a newcomer needs a split.
 pub spec fn keeps_its_records(before: Herd, after: Herd) -> Bool {
   after.founder_count == before.founder_count
     and after.mice.size >= before.mice.size

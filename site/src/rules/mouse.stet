@@ -84,8 +84,8 @@ pub spec fn lies_soundly(mouse: Mouse, cracks: [Crack]) -> Bool {
     and mouse.is_lost == any crack in cracks { crack.has(mouse.place()) }
 }
 
-// The third rule, and the map's: a mouse keeps its name and all of its past. Once it's lost,
-// nothing about it changes.
+// A mouse keeps its name, and all of its past for the map. Once it's lost, nothing about it
+// changes.
 pub spec fn keeps_its_past(before: Mouse, after: Mouse) -> Bool {
   after.name == before.name
     and after.born == before.born
@@ -100,7 +100,7 @@ pub spec fn differ_only_in_names(a: Mouse, b: Mouse) -> Bool {
   identical(b, Mouse { ..a, name: b.name, next_name: b.next_name })
 }
 
-// The first rule: only patches that face the light get heavier or greener.
+// Only patches that face the light get heavier or greener.
 pub spec fn grew_only_in_light(before: Mouse, after: Mouse, light: Light) -> Bool {
   every i in 0..patch_count {
     if has_grown(before.coat.patches[i], after.coat.patches[i]) {
@@ -109,7 +109,7 @@ pub spec fn grew_only_in_light(before: Mouse, after: Mouse, light: Light) -> Boo
   }
 }
 
-// Moss that never grew would keep the first rule too, so this says that it does.
+// Moss that never grew would pass `grew_only_in_light` too, so this says that it does.
 pub spec fn grew_in_good_light(before: Mouse, after: Mouse, light: Light) -> Bool {
   every i in 0..patch_count {
     if is_well_lit(before.coat.patches[i], light) {
@@ -118,7 +118,8 @@ pub spec fn grew_in_good_light(before: Mouse, after: Mouse, light: Light) -> Boo
   }
 }
 
-// The first rule, for a mouse that has split. A patch's two shares are weighed together.
+// This is `grew_only_in_light` for a mouse that has split. A patch's two shares are weighed
+// together.
 pub spec fn pieces_grew_only_in_light(
   before: Mouse,
   parent: Mouse,
@@ -155,8 +156,8 @@ pub spec fn crosses_no_crack(from: Point, to: Point, cracks: [Crack]) -> Bool {
   }
 }
 
-// The second rule. While every side can bear a mouse, it stays as it lies, on what the melt has
-// left. Otherwise it tumbles once, toward the first of its weakest sides, and lands on flat ice.
+// While every side can bear a mouse, it stays as it lies, on what the melt has left.
+// Otherwise it tumbles once, toward the first of its weakest sides, and lands on flat ice.
 pub spec fn obeyed_its_pedestal(before: Mouse, after: Mouse, melt: Melt, hour: Int) -> Bool {
   is_held = every side: Side {
     support_left(before, melt, side) >= load_of(after.coat.weight())

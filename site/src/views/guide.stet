@@ -47,7 +47,7 @@ view Guide(on.close) {
       </section>
       <section>
         <h3>"How to tend them"</h3>
-        for tool in Tool.all { <p>{words.advice(tool)}</p> }
+        for tool in Tool.all { <p>{words.tool_hint(tool)}</p> }
         <p>
           "Use a tool by clicking the ice, or a number round the close-up. Clicking a name only watches its mouse. You can pause, and take your time."
         </p>

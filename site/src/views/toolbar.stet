@@ -18,7 +18,7 @@ pub view Toolbar() {
       <ToolButton tool={:water} label="Water" icon={icons.droplets}/>
       <ToolButton tool={none} label="Look" icon={icons.search}/>
     </div>
-    <p class="muted">{words.advice(keeper.tool)}</p>
+    <p class="muted">{words.tool_hint(keeper.tool)}</p>
   </div>
 }
 
