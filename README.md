@@ -1,132 +1,126 @@
 # Mice Made of Moss
 
-Glacier mice are balls of moss that live loose on the ice. Each shades the patch under it into a pedestal, falls off, and turns a new side to the sun. In this page you tend six of them for five summers, which take about two minutes each. Keep them tumbling and they stay green, grow and split. Leave them alone and many grow lopsided, and the cracks take most of them. Each summer sets three tasks, so there are 15 ribbons to win.
+Glacier mice are balls of moss that live loose on the ice. Each shades the patch under it into a pedestal, falls off, and turns a new side to the sun. In this game you tend six of them for five summers of about two minutes each. Keep them tumbling and they stay green, grow and split. Leave them alone and many grow lopsided, and the cracks take most of them.
+
+## Getting started
+
+The game is a web page written in Stet, whose pages are experimental. It has only been tried in Chromium, which its tests need too.
 
     stet run --watch    # serves the page, and prints its address
     stet prove          # proves the rules
-    stet test           # runs the tests, which need Chromium
+    stet test           # runs the tests
     stet release        # writes the site to site/dist
 
-It's written in Stet, whose pages are experimental. It has only been tried in Chromium.
+Open that address, and try a first turn. The game starts paused, with Dust in hand.
+
+1. The close-up says which way its mouse will topple. Press one of the eight numbers round it. Dust goes from 10 to 9, and the mouse will almost always topple toward that side now.
+2. Type `Mo` in "Name its next piece", and press Enter. The page says "Its next piece will be Mo."
+3. Press "Begin the summer", and watch the mouse tumble.
 
 ## How to play
 
-Choose a tool, and click the ice. An arrow shows where each mouse will fall if you do nothing, and turns red if that leads to a crack within six days. A line joins each name to its mouse, and in a crowd the arrow is on the mouse itself. Clicking a name picks its mouse for the close-up, and does nothing else, whatever you hold. Clicking a ball picks it and uses the tool too, which is how you reach its north side. A double click on a name or a button never reaches the ice behind it. You can pause at any time, and still use the tools.
+Choose a tool, and click the ice, or a number round the close-up. You can pause at any time, and still use the tools.
 
 | Tool | Key | What it does |
 |-|-|-|
-| Dust | 1 | Melts the ice faster, which tips a mouse toward it. You carry ten pinches, and gather three a day. |
-| Shade | 2 | Slows the melt, which props up that side, but moss under it can't grow. You have three. Click one to lift it. |
-| Water | 3 | Click or drag to bend the stream. It undercuts pedestals, and wet moss grows faster. A crack swallows it. |
-| Look | 4 | Picks a mouse for the close-up, and touches nothing. |
+| Dust | 1 | It melts the ice faster, which tips a mouse toward it. You carry ten pinches, and gather three a day. |
+| Shade | 2 | It slows the melt, which props up that side, but moss under it can't grow. You have three. Click one to lift it. |
+| Water | 3 | Click or drag to bend the stream, which undercuts pedestals and speeds up growth. A crack swallows it. |
+| Look | 4 | It picks a mouse for the close-up, and touches nothing. |
 
-On a touch screen, a swipe up or down always scrolls the page, and two fingers zoom it, whatever you hold. To bend the stream, tap, or set off sideways. After that your finger can lead it any way.
+- An arrow shows where each mouse will fall if you do nothing, and turns red if that leads to a crack within six days. In a crowd, it's on the mouse itself.
+- Crack warnings never cover the glacier. Their strip always has room for two, beside the tabs, or under the glacier in a narrow window.
+- The numbers round the close-up are the support left on each side. The gold one is the weakest now, though another may give way first, and a green ring marks the advised side.
+- Clicking a name only picks its mouse for the close-up. Clicking a ball uses the tool too, which is how you reach its north side. A double click on a name or a button never reaches the ice.
+- P plays or pauses, H hurries, and N goes to the next mouse. To reach any spot, Tab to the glacier, move the ring with the arrow keys, and press Enter.
+- On a touch screen, a swipe up or down always scrolls, and two fingers zoom. To bend the stream, tap, or set off sideways and then go any way.
+- Travels is a map of every trail, which you can wind back and save as a picture. Notebook lists every mouse, split, loss and ribbon.
 
-The numbers round the close-up are the support that's left on each side of that mouse's pedestal. The gold one is the weakest now, which needn't be the one that gives way, and a green ring marks the advised side. Pressing one uses your tool there, which suits a keyboard or a phone. P plays or pauses, H hurries, and N goes to the next mouse. To reach any other spot, Tab to the glacier, move the dotted ring with the arrow keys, and press Enter.
+## The rules
 
-**Travels** is a map of every trail, which you can wind back and save as a picture. **Notebook** lists every mouse, split, loss and ribbon. The browser keeps your game, which is saved each day, at each tumble or ribbon, and when you pause, use a tool or choose a name.
+**A rule in bold is proved,** for any game and a herd of any size. The others are only tested, and the next section says where the proofs stop.
 
-On the map, no name covers another, or the mark where a trail ends, on any day or in the saved picture. A name stands just above its mark, or else a line joins the two. There's always room for 32 mice, counting the lost, though if very wide names crowd the sheet, they're all squeezed. Beyond 32 it works the same way for as long as there's room, which with ordinary names is all the way to 76. A name that finds none is written just above its mark, over whatever is there.
+### The mice
 
-## Tasks, ribbons and advice
+- **Only an hour of summer changes a mouse, apart from the choice of a name for its next piece.** Winter clears the dust and the shades.
+- **A patch of moss gets heavier or greener only if it faces the sun and no shade is over its ball's middle. Out of the shade, one within 60° of the sun does grow.** The sun never sets.
+- **Every side of a pedestal loses support each hour, and its ball doesn't move or turn until one has too little. It then topples toward the weakest, with ties going clockwise from north, and starts again on flat ice.** The warm wind melts the side that it blows on, so the herd drifts into it together.
+- **Every mouse stays inside the snowbank, and no roll leaves two overlapping and closer than they were.** A ball stops at a neighbor or the snowbank, and turns over on the spot if one is right beside it. Neighbors can grow into each other.
+- **A mouse is lost exactly if it lies in a crack, which takes a tumble, and no roll passes over one. A trail only gains tumbles at its end, a lost mouse never changes, and none is dropped from the herd.**
+- **Cracks never move or close, and a winter's new one keeps 13 cm from the middle of each mouse on the ice.** That's measured due north and south, or past its ends, so on a slant it can be about 10 cm. Each winter opens one near the herd, if there's room.
+- **Only a ball of 220 g or more splits, in the hour that it lands, and that neither adds nor loses moss. Each split has one lasting record of both pieces and their weights, and the larger keeps the name.** It does split then if there's room beside it, until the herd has had 76 mice, whatever their names. The piece lands clear of the others, though perhaps across a crack.
 
-As each summer begins, three different mice on the ice get a task, in this order, while there are mice left. They're compared by the figures that the close-up shows, and a tie goes to the first in the herd's list. The tasks are shown under the tools, where pressing one watches its mouse, and those mice are marked in violet.
+### Tasks, ribbons and advice
 
-| Task | Goes to | It's met | What helps |
+**As each summer begins, three different mice on the ice get the tasks and targets below, in order, unless the mice run out. They're compared by the close-up's figures, and a tie goes to the first in the herd.** Those mice are marked in violet. The tasks are shown under the tools, where pressing one watches its mouse.
+
+| Task | It goes to | It's met | What helps |
 |-|-|-|-|
-| Round off | the least round | if it ends the summer 15 points rounder than it began, or at 70%, whichever is lower | Dust, on the advised side |
-| Fatten | the lightest of the rest | in the first hour that ends with it 50 g heavier than it began, counting the pieces that it shed this summer at their weight when they broke off | Water |
-| Sit still | the greenest of the rest | after 8 days in a row of this summer with no tumble and no hour with its middle under a shade. Each later summer asks one more day | Shades, beside it |
+| Round off | the least round | if it ends the summer 15 points rounder, or at 70%, whichever is lower | Dust, on the advised side |
+| Fatten | the lightest of the rest | once an hour ends with it 50 g heavier, to the milligram, counting this summer's pieces at their weight when they broke off | Water |
+| Sit still | the greenest of the rest | after 8 days in a row of this summer with no tumble and no hour with its middle shaded, and one more day each later summer | Shades, beside it |
 
-- Roundness is the thinnest patch's weight as a percentage of the thickest's, rounded down.
-- After a split, the task stays with the name. It fails if its mouse is lost, or the summer ends, before it's met. A loss in that very hour comes first.
-- A ribbon is given exactly when its task is met, once, to that task's mouse. It's never taken back or moved.
-- The last report gives the ribbons out of 15, a title that rises at 5, 10 and 15, and the best total of any game that has ended in this browser. "New herd" keeps that best.
-- Tasks, ribbons and advice change nothing on the ice.
-- The close-up advises the side toward which one tumble would leave the thinnest patch facing most nearly straight up. It never points where tumbling now would end in a crack, and says so if that leaves no side. Ties go clockwise from north.
-- A save from before there were tasks opens with its herd unchanged, and gets them from its next summer.
-- A reopened game watches the first mouse on the ice, if there is one.
+- Roundness is the thinnest patch's weight as a percentage of the thickest's. It's rounded down, as is the progress in fattening, and the weight to reach drops when a piece is shed.
+- **A ribbon is given once, exactly when its task is met, and is never taken back or moved. A task stays with its mouse through a split, and fails if the summer ends first, or the mouse is lost before or in that hour.** A shade that's set and lifted during a pause doesn't restart a sitter's count.
+- The last report gives the ribbons out of 15, and the best total of any game that has ended in this browser. Your title rises from Ice Wanderer to Moss Minder at 5, Herd Warden at 10, and Keeper of the Glacier at 15.
+- The close-up advises the tumble that would turn the thinnest patch most nearly straight up. Ties go to the first patch, and clockwise from north. **It never points where tumbling now would end in a crack, and there's advice whenever some side is safe.** Otherwise it says so. Advice can go stale as the mouse grows or a neighbor moves.
+- **Tasks, ribbons and advice change nothing on the ice.**
 
-## Naming a piece
+### Names
 
-The close-up of any mouse on the ice has a box, "Name its next piece". Type a name and press Enter, or the button beside it, at any time. The next piece that splits from that mouse is born with the name, which uses the choice up. Any other piece gets the first name on the glacier's list that's free.
+Any mouse on the ice has the box "Name its next piece", even when the herd is full or the game is over. Type a name at any time, and press Enter or the button beside it. Typing there sets off none of the game's keys.
 
-- Spaces at either end are dropped, and the rest is shown as it was typed. More than 12 characters are refused, with the reason, and any earlier choice stays.
-- So is a name with a character that draws nothing, other than a space or a part of an emoji, and one with more than four accents on a letter. A save that already has such a name opens with it, and if it's waiting, the piece still gets it.
-- Letters from different alphabets that only look alike are allowed, so "Plover" with a Cyrillic "о" can still pass for Plover. So can a name that differs only in its kind of space, or in how its emoji are joined or styled.
-- A new choice replaces the old one, and an empty one clears it.
-- Each mouse has its own choice. It waits through winters, and lapses if the mouse is lost.
-- Choices are saved with the game. An older save has none, and nor does a new herd.
-- Typing in the box sets off none of the game's keys.
-- A chosen name goes only to the next piece of the mouse that it was chosen for. So the list passes over a name while it's waiting.
-- No two mice share a name. So a name is refused if a mouse has it, even a lost one, or if it's waiting for another mouse's piece.
-- Choosing names changes nothing but names. So a herd stops splitting at 76 mice, counting the lost, however many of the list's 76 names are left. If all that are left are waiting, the list starts again with a number, as in "Wren 2".
+- **No mouse is ever renamed, no two share a name, and choosing names changes nothing but names.**
+- **Each mouse has its own choice, which is kept as typed, without the spaces at its ends. A new one replaces it, and an empty one clears it. It waits, even through winters, until that mouse is lost or splits, and only that piece gets the name. A piece is born with no choice of its own.**
+- Any other piece gets the first of the glacier's 76 names that's neither taken nor waiting. If none is left, the list starts again with a number, as in "Wren 2".
+- **A name is refused exactly if it has over 12 characters, a mouse has it (even a lost one), it's waiting for another piece, or it's found to have an invisible character or over four accents on a letter. A refusal changes nothing.** The page gives the reason.
+- A character is what a reader would count as one, such as an emoji, or a letter with its accents. An accent that's built into a letter counts toward its four, and vowel signs beside a letter have four of their own.
+- Spaces and the parts of an emoji don't count as invisible. A tab inside a name does, as do the joiners of Persian and some Indian alphabets, and codes that Unicode 17 hasn't assigned or kept for emoji.
+- "pip" and "Pip" are different names, but it doesn't matter how an accent was typed. A name can still pass for another by a look-alike letter, such as a Cyrillic "о", by its kind of space, or by how its emoji are joined or styled.
+- On the glacier, a name goes in the nearest place that's clear of the herd, with a line to its mouse. If there's none, names overlap, with the watched mouse's on top. A name of very wide letters is squeezed there and on the map, and wraps in the notebook.
 
-## The rules, and what's proved
+### The map
 
-The rules are in site/src/rules. These are proved for any game, however large its herd, apart from what's marked as only tested. The proofs don't show that a step always finishes, or that the page passes on the right click and shows the right answer.
-
-**The mice**
-
-- **Only an hour of summer changes a mouse.** No tool and no winter does, and choosing a name changes only that choice.
-- **Only patches that face the light can grow.** A patch gets heavier or greener only if the sun is above its own horizon, and no shade is over its ball's middle. A split adds no moss. Out of the shade, a patch that's within 60° of the sun does grow. Where the sun is, and how fast moss grows, are only tested.
-- **A ball topples toward its least supported side, and only when its pedestal can't hold it.** It tumbles in the hour that any side has too little support left, and starts again on flat ice. Until then it doesn't move or turn, and every side loses support each hour. How much melts, how much support a ball needs, and how far it rolls are only tested.
-- **No roll ends inside another ball.** Neighbors can grow into each other, but a roll never leaves them overlapping and closer than they were. That a ball can't pass through a neighbor on its way, and that a new piece lands clear of the others, are only tested.
-- **Every ball keeps its name, and its trail.** No mouse is renamed or dropped from the herd, and no two share a name. A trail only gains tumbles at its end, and a lost mouse never changes.
-- **Any split records both pieces.** Each mouse after the founders has one record, which never changes. It gives the parent, the piece and their weights, which add up to the whole. The larger keeps the name. Only a ball of 220 g or more splits, in the hour that it lands. That it does split then, if there's room and the herd is under 76, is only tested.
-- **Every mouse is inside the snowbank, and is lost exactly if it lies in a crack.** Only a tumble loses a mouse, and no roll passes over a crack. Cracks never move or close, and a winter's new one keeps 13 cm from the middle of each mouse on the ice. That's measured due north and south, or past its ends, so on a slant it can be as near as about 10 cm. A crack's outline, how that distance is measured, and that a winter does open one are only tested.
-
-**Tasks, ribbons and advice**
-
-- **Each summer's tasks go to the right mice,** with the targets in the table above. There are three, for different mice on the ice, unless the mice run out.
-- **A ribbon is given exactly when its task is met, and is never taken back or moved.** A mouse that's lost in that hour gets none. A sitter's count goes up by one each hour, or back to 0 after a tumble or a shade over its middle. No task is dropped, or passed to another mouse.
-- **Tasks, ribbons and advice change nothing on the ice.** An hour, a thaw, and a tool that isn't refused each leave the glacier just as they would with no tasks. That a task never gets a tool refused is only tested.
-- **Advice never points where tumbling now would end in a crack,** and there's advice whenever some side is safe. It can stop being safe once the mouse grows or a neighbor moves. That it's the best side for rounding off is only tested.
-
-**Names**
-
-- **A chosen name goes only to the next piece of the mouse that it was chosen for.** It waits until that mouse splits or is lost, or you change it. The piece is born with that name, and no choice of its own. Which name any other piece gets is only tested.
-- **A name is refused exactly if it's too long, taken, waiting for another piece, or found to have an invisible character or too many accents,** and then nothing changes. Otherwise it becomes the mouse's choice, without the spaces at its ends, or clears the choice if it's empty. Finding those characters and accents, what counts as one character or as the same name, and that you're told of a refusal and why, are only tested.
-- **Choosing names changes nothing but names.** The same glacier, tended the same way, has the same tumbles, splits, losses, cracks, tasks and ribbons, whatever names are chosen.
-
-**The map**
-
-- **A name that's given a place on the map is on the sheet, and covers no mark and no other such name.** That 32 names always find a place, that it's large enough, and that the page measures them and paints them there, with their lines, are only tested.
-
-**Keeping your herd**
-
-- **"New herd" only leaves the old one after a yes.** This rests on Stet's model of a page, which is experimental. That no other control replaces the herd, and that a good save is reopened, are only tested. Another tab's save replaces the herd without asking, and a save that's refused gives way to a new herd without a word.
-- **Play never makes a game that a save's checks would refuse.** A save is checked each time it's read. It's refused if it has no mice, two share a name, a waiting name is empty, too long or in use, a split has no record, a mouse is in a crack but not lost, a figure is out of range, or a task doesn't fit its herd or its summer. One that passes is believed, even if its story is made up. That the page can play it is only tested.
-
-Several rules rest on how wide, round and green a ball is, and on how a tumble turns its patches. Those are only tested.
-
-So is all the rest: what the tools do, the weather, the forecast, the end of the game, saving, the ribbon total, the title and the best total, the rest of the map, where names and arrows go on the glacier, what a press is meant for, and the figures and lists on the page. Tests read some pixels of the glacier, the close-up and the map, and the rest of the painting was checked by eye. The chimes are only tested to run, and nobody has listened to them.
-
-## Where the brief was silent
-
-- Of sides that are equally weak, a ball takes the first, going clockwise from north.
-- A ball stops at a neighbor or the snowbank. If one is right beside it, it falls and turns over where it is.
-- A ball of 220 g splits as it lands, if there's room beside it and the herd has had fewer than 76 mice. The larger piece keeps the name.
-- A new piece may land on the far side of a crack from its parent.
-- Growing balls don't push each other apart, since only a tumble moves a ball. So neighbors can grow into each other.
+- **A name that finds a place is on the sheet, and covers no trail's end mark and no other such name.** That goes for every day, and for the saved picture. It stands just above its mark, or else a line joins the two.
+- There's always room for 32 names, counting the lost, though very wide ones get them all squeezed, and ordinary names fit up to 76. One that finds no place is written just above its mark, over whatever is there.
 - The map shows today's stream, however far it's wound back.
-- Fattening is judged to the milligram, and its progress is shown rounded down. The weight to reach drops when a piece is shed.
-- A shade that's set and lifted again while the game is paused doesn't restart a sitter's count, since no hour was shaded.
-- Of patches that are equally thin, the advice goes by the first. It's for a tumble now, so it can change as the mouse grows or its neighbors move.
-- An older save that's in its last summer gets no tasks, and says that they begin with the next herd.
-- The titles are Ice Wanderer, Moss Minder, Herd Warden and Keeper of the Glacier.
-- A name goes in the nearest place that's clear of the herd. If a huge herd leaves none, names overlap, with the watched mouse's on top.
-- A character is what a reader would count as one, so a letter with its accents is one, and so is an emoji. "pip" and "Pip" are different names, but it doesn't matter how an accent was typed.
-- Invisible characters include a tab inside a name, the joiners that Persian and some Indian alphabets use, and codes that Unicode 17 hasn't assigned, apart from those kept for emoji. An accent that's built into a letter counts toward its four, and vowel signs that stand beside a letter have four of their own.
-- A name of unusually wide letters is squeezed on the glacier and the map, and wraps in the notebook.
-- The box stays when the game is over or the herd is full, though no piece will come.
-- Crack warnings never lie over the glacier. They have a strip of their own, with room for two, which is there even when it's empty. It's beside the tabs, or under the glacier on a phone or in a narrow window.
-- The sun never sets. The warm wind melts the side that it blows on, so the herd drifts into it together.
-- Nothing moves or grows in winter. It clears the dust and the shades, and opens a crack near the herd if there's room, but never under a mouse.
-- If two tabs are open, the one that saves takes over, and the other pauses and follows it. A save that can't be read gives way to a new herd.
+
+### Saving
+
+- The browser saves the game, with its choices of names, each day, at each tumble or ribbon, and when you pause, use a tool or choose a name. A reopened game watches the first mouse on the ice.
+- **"New herd" only leaves the old one after a yes.** It keeps your best total, but no choices. If another tab saves, this one pauses and follows it without asking.
+- A save is refused if it has no mice, two share a name, a waiting name is empty, too long or in use, a split has no record, a mouse is in a crack but not lost, a figure is out of range, or a task doesn't fit. **Play never makes such a game.** A refused or unreadable save gives way to a new herd without a word, and any other is believed.
+- An older save opens unchanged. If it has no tasks, they begin with its next summer, or after the last with the next herd. Its names stay, even with invisible characters or too many accents, and a waiting one still goes to its piece.
+
+## What's proved, and what's only tested
+
+The rules in bold are proved, but they rest on these parts, which are only tested:
+
+- The tests alone check where the sun is, how fast moss grows and ice melts, how much support a ball needs, how far it rolls and how it turns, and how wide, round and green it is.
+- They alone check a crack's outline and the distance from it, that a ball can't pass through a neighbor on its way, that a task never gets a tool refused, and that the page can play any save that it accepts.
+- They alone check how a name's characters and accents are found and counted, when two names are the same, and that the map measures its names and paints them in their places.
+
+The proofs don't show that a step always finishes, or that the page passes on the right click and shows the right answer. The one about "New herd" rests on Stet's experimental model of a page, and that no other control replaces the herd is only tested.
+
+Tests read the page's figures and lists, and some pixels of its pictures. The rest of the painting was checked by eye. The chimes are only tested to run, and nobody has listened to them.
+
+## Known limits
+
+- Space uses the tool, as Enter does.
+- The advice can point at a side where dust is refused.
+- A summer begins playing at once, so a mouse can fall in its first hours.
+- If a mouse is lost while you're naming its piece, the rest of your typing sets off the game's keys.
+- The notebook's table can need scrolling sideways, the page overflows a little at 320 wide, and a toast can cover the list of mice.
+- Dragging the stream is slow in a large herd.
 
 ## The code
 
-In site/src, rules/ has the simulation, with no vars or views, and rules/proofs/ its lemmas, and the proof that names change nothing else. paint/ draws it, and views/ has the markup. rules/contest.stet joins the glacier to its tasks, which the glacier knows nothing of. game.stet holds that and the clock, keeper.stet the tool in hand, presses.stet what a press is meant for, and picture.stet the frame loop.
+Everything is in site/src.
 
-The page uses Stet's look, icons, tabs, dialogs, toasts, tooltips and shortcuts, extra/data_table for the notebook, and extra/zoomable for the map. The glacier itself isn't in a zoomable, because a drag there bends the stream and a double click is two pinches of dust.
+- rules/ has the simulation and its claims, with no vars or views. contest.stet joins the glacier to its tasks, and names.stet has the rules for names.
+- rules/proofs/ has the lemmas. The longest proof is in names_change_nothing/, and starts in contest.stet there.
+- game.stet holds the game and its clock, and keeper.stet the tool in hand. presses.stet and water.stet follow the pointer, and commands.stet the keys.
+- picture.stet runs the frames, paint/ draws them, and views/ has the markup.
+- helpers/ has what the tests share.
+
+The page uses Stet's look, icons, tabs, dialogs, toasts, tooltips and shortcuts, extra/data_table for the notebook, and extra/zoomable for the map. The glacier isn't in a zoomable, because a drag there bends the stream and a double click is two pinches of dust.

@@ -1,6 +1,7 @@
-import test_tabs { css, open_tab }
+import test_tabs { becomes_true, css, open_tab }
+import ./helpers/driving { open_slow_tab, support_button }
 import ./helpers/samples { glacier_with, mouse_at }
-import ./helpers/saving { open_oldest_save }
+import ./helpers/saving { open_oldest_save, saved_glacier }
 
 with test_tabs
 
@@ -14,6 +15,21 @@ test "a newcomer is welcomed once, and the guide stops the clock" {
   expect tab.is_visible("Play")
   tab.reload()
   expect not tab.is_visible("Begin the summer")
+}
+
+test "the first turn in README.md goes as it says" {
+  set_time_limit(120s)
+  tab = open_slow_tab()
+  expect tab.texts(css(".play, .tools [aria-pressed=true]")) == ["Play", "Dust 10 left"]
+  expect not tab.has_text(css(".prospect"), "Will topple south ")
+  tab.click(support_button(:south))
+  expect tab.is_visible("Dust 9 left") and tab.has_text(css(".prospect"), "Will topple south ")
+  tab.type("Name its next piece", "Mo")
+  tab.press("enter")
+  expect tab.is_visible("Its next piece will be Mo.")
+  tab.click("Begin the summer")
+  expect becomes_true(20s, () => not saved_glacier(tab).herd.mice[0].trail.is_empty())
+  expect saved_glacier(tab).herd.mice[0].trail[0].side == :south
 }
 
 test "every screen fits a phone" {
